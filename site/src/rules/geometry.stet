@@ -1,0 +1,15 @@
+// The seabed is a grid of whole numbers, so every question about lines on it has an exact answer.
+
+// The sea is 1,200 across. This leaves room for whatever is dragged past its edge.
+pub const farthest = 4000
+pub type Coordinate = Int where -farthest <= it <= farthest
+
+pub data Point { x: Coordinate, y: Coordinate }
+pub data Segment { from: Point, to: Point }
+
+pub fn Point.new(x: Coordinate, y: Coordinate) -> Point { Point { x, y } }
+
+// Positive on one side of the line from a to b, negative on the other, and zero on the line.
+pub fn side(a: Point, b: Point, point: Point) -> Int {
+  (b.x - a.x) * (point.y - a.y) - (b.y - a.y) * (point.x - a.x)
+}

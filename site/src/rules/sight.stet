@@ -1,0 +1,171 @@
+// What an eye can see of an edge, past any number of walls.
+import ./geometry { Point, Segment, side }
+import ./spans { Fraction, Gap, Span, is_in_shadow, is_lit, is_on_edge }
+
+// Any point of an edge, whether or not it's on the grid.
+pub data Spot { edge: Segment, at: Fraction }
+
+// `geometry.side` of a spot. It's multiplied through by the fraction's bottom, which keeps its
+// sign.
+pub spec fn side_of_spot(a: Point, b: Point, spot: Spot) -> Int {
+  (edge, at) = (spot.edge, spot.at)
+  x = edge.from.x * at.bottom + (edge.to.x - edge.from.x) * at.top
+  y = edge.from.y * at.bottom + (edge.to.y - edge.from.y) * at.top
+  (b.x - a.x) * (y - a.y * at.bottom) - (b.y - a.y) * (x - a.x * at.bottom)
+}
+
+// This is what "blocked" means in every claim: the spot is in the wedge that runs from the eye
+// through the wall's two ends, and is no nearer than the wall. Grazing an end counts as blocked.
+pub spec fn blocks(wall: Segment, eye: Point, spot: Spot) -> Bool {
+  facing = side(wall.from, wall.to, eye)
+  (facing > 0 and is_in_wedge(eye, wall.from, wall.to, spot))
+    or (facing < 0 and is_in_wedge(eye, wall.to, wall.from, spot))
+}
+
+pub spec fn is_in_wedge(eye: Point, first: Point, second: Point, spot: Spot) -> Bool {
+  side_of_spot(eye, first, spot) >= 0
+    and side_of_spot(second, eye, spot) >= 0
+    and side_of_spot(second, first, spot) >= 0
+}
+
+pub spec fn is_in_view(eye: Point, spot: Spot, walls: [Segment]) -> Bool {
+  every wall in walls { not blocks(wall, eye, spot) }
+}
+
+// The part of an edge that's on the line from a to b, or on its positive side.
+fn part_beside(a: Point, b: Point, edge: Segment) -> Span? {
+  claim every at: Fraction {
+    if is_on_edge(at) {
+      (result is some(part) and is_in_shadow(at, part))
+        == (side_of_spot(a, b, Spot { edge, at }) >= 0)
+    }
+  }
+
+  (start, end) = (side(a, b, edge.from), side(a, b, edge.to))
+  if start < 0 and end < 0 { return none }
+  if start < 0 {
+    return Span { ..spans.whole, from: Fraction { top: -start, bottom: end - start } }
+  }
+
+  if end < 0 {
+    return Span { ..spans.whole, to: Fraction { top: start, bottom: start - end } }
+  }
+
+  spans.whole
+}
+
+// The part of an edge that one wall hides.
+fn shadow(wall: Segment, eye: Point, edge: Segment) -> Span? {
+  claim every at: Fraction {
+    if is_on_edge(at) {
+      (result is some(part) and is_in_shadow(at, part)) == blocks(wall, eye, Spot { edge, at })
+    }
+  }
+
+  facing = side(wall.from, wall.to, eye)
+  if facing == 0 { return none }
+  (first, second) = if facing > 0 { (wall.from, wall.to) } else { (wall.to, wall.from) }
+  wedge = spans.overlap(try part_beside(eye, first, edge), try part_beside(second, eye, edge))
+  spans.overlap(wedge, try part_beside(second, first, edge))
+}
+
+// All the stretches of an edge that the eye can see.
+pub fn visible_parts(eye: Point, edge: Segment, walls: [Segment]) -> List<Gap> {
+  claim every at: Fraction {
+    if is_on_edge(at) {
+      is_lit(at, result) == is_in_view(eye, Spot { edge, at }, walls)
+    }
+  }
+
+  var gaps = spans.all_lit()
+  for i, wall in walls {
+    invariant every at: Fraction {
+      if is_on_edge(at) {
+        is_lit(at, gaps) == is_in_view(eye, Spot { edge, at }, walls[..i])
+      }
+    }
+
+    if shadow(wall, eye, edge) is some(hidden) { gaps = spans.darken(gaps, hidden) }
+  }
+
+  gaps
+}
+
+pub fn spot_at(point: Point) -> Spot {
+  Spot { edge: Segment { from: point, to: point }, at: Fraction { top: 0, bottom: 1 } }
+}
+
+pub fn can_see(eye: Point, point: Point, walls: [Segment]) -> Bool {
+  claim result == is_in_view(eye, spot_at(point), walls)
+
+  not walls.any(wall => hides_point(wall, eye, point))
+}
+
+fn hides_point(wall: Segment, eye: Point, point: Point) -> Bool {
+  claim result == blocks(wall, eye, spot_at(point))
+
+  facing = side(wall.from, wall.to, eye)
+  if facing == 0 { return false }
+  (first, second) = if facing > 0 { (wall.from, wall.to) } else { (wall.to, wall.from) }
+  side(eye, first, point) >= 0 and side(second, eye, point) >= 0 and side(second, first, point) >= 0
+}
+
+// Whether going `way` of the way from the eye to the spot, and `along` of the way along the wall,
+// lead to the same place. Both are counted out of `total`.
+spec fn meets(wall: Segment, eye: Point, spot: Spot, way: Int, along: Int, total: Int) -> Bool {
+  (edge, at) = (spot.edge, spot.at)
+  dx = (edge.from.x - eye.x) * at.bottom + (edge.to.x - edge.from.x) * at.top
+  dy = (edge.from.y - eye.y) * at.bottom + (edge.to.y - edge.from.y) * at.top
+  total > 0
+    and 0 <= way <= total
+    and 0 <= along <= total
+    and dx * way == ((wall.from.x - eye.x) * total + (wall.to.x - wall.from.x) * along) * at.bottom
+    and dy * way == ((wall.from.y - eye.y) * total + (wall.to.y - wall.from.y) * along) * at.bottom
+}
+
+// These two check `blocks` itself against the everyday meaning: the sight line touches the wall.
+pub proof fn a_blocked_line_touches_the_wall(wall: Segment, eye: Point, spot: Spot) {
+  spec facing = side(wall.from, wall.to, eye)
+  spec sign = if facing > 0 { 1 } else { -1 }
+  spec along = side_of_spot(eye, wall.from, spot)
+  spec total = along + side_of_spot(wall.to, eye, spot)
+  claim if blocks(wall, eye, spot) {
+    meets(wall, eye, spot, sign * facing * spot.at.bottom, sign * along, sign * total)
+  }
+}
+
+// A wall that's seen exactly edge-on has no width, and hides nothing.
+pub proof fn a_line_that_touches_is_blocked(
+  wall: Segment,
+  eye: Point,
+  spot: Spot,
+  way: Int,
+  along: Int,
+  total: Int,
+) {
+  require side(wall.from, wall.to, eye) != 0
+  claim if meets(wall, eye, spot, way, along, total) { blocks(wall, eye, spot) }
+
+  if meets(wall, eye, spot, way, along, total) {
+    spec area = side(wall.from, wall.to, eye) * spot.at.bottom
+    spec first = side_of_spot(eye, wall.from, spot)
+    spec second = side_of_spot(wall.to, eye, spot)
+    prove first * way == area * along
+    prove second * way == area * (total - along)
+    prove side_of_spot(wall.to, wall.from, spot) == first + second - area
+    if area > 0 {
+      shares_are_positive(first, second, area, way, along, total)
+    } else {
+      shares_are_positive(-first, -second, -area, way, along, total)
+    }
+  }
+}
+
+proof fn shares_are_positive(first: Int, second: Int, area: Int, way: Int, along: Int, total: Int) {
+  require area > 0 and total > 0 and 0 <= way <= total and 0 <= along <= total
+  require first * way == area * along and second * way == area * (total - along)
+  claim first >= 0 and second >= 0 and first + second >= area
+
+  prove (first + second) * way == area * total
+  prove way > 0
+}
