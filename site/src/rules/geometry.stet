@@ -13,3 +13,13 @@ pub fn Point.new(x: Coordinate, y: Coordinate) -> Point { Point { x, y } }
 pub fn side(a: Point, b: Point, point: Point) -> Int {
   (b.x - a.x) * (point.y - a.y) - (b.y - a.y) * (point.x - a.x)
 }
+
+pub fn Segment.length(self) -> F64 { F64(@to.x - @from.x).hypot(F64(@to.y - @from.y)) }
+
+// The edges of the closed shape that has these corners.
+pub fn edges(corners: [Point]) -> List<Segment> {
+  List.filled_by(corners.size, i => Segment {
+    from: corners[i],
+    to: corners[(i + 1) % corners.size],
+  })
+}

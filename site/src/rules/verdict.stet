@@ -1,0 +1,127 @@
+// The three rules of the game: who is fooled, who is alarmed, and when a scene is won.
+import ./geometry { Point, Segment }
+import ./sight { Spot, is_in_view, spot_at }
+import ./spans { Fraction, Gap, Span, is_on_edge }
+
+// When a watcher can see several parts, `fright` weighs which one it notices.
+pub table Part | fright: F64 {
+  teeth        | 3.0
+  jaw          | 1.5
+  brow         | 1.0
+  spines       | 1.0
+  tail         | 1.0
+  belly        | 1.0
+}
+
+pub data BodyEdge { edge: Segment, part: Part }
+
+// All that there is to look at. The walls are the edges of the scenery.
+pub data Stage { walls: List<Segment>, body: List<BodyEdge>, lure: Point }
+
+// A stretch of her outline that a watcher can see. The sight line runs to `spot`, in its middle.
+pub data Glimpse { part: Part, spot: Spot, span: Span }
+
+// A watcher that's unaware sees nothing of her, and no light either.
+pub type Verdict = fooled | unaware | alarmed(Glimpse)
+
+pub spec fn is_concealed(eye: Point, stage: Stage) -> Bool {
+  every skin in stage.body {
+    every at: Fraction {
+      if is_on_edge(at) {
+        not is_in_view(eye, Spot { edge: skin.edge, at }, stage.walls)
+      }
+    }
+  }
+}
+
+pub spec fn sees_only_the_light(eye: Point, stage: Stage) -> Bool {
+  is_in_view(eye, spot_at(stage.lure), stage.walls) and is_concealed(eye, stage)
+}
+
+pub spec fn is_sight_line(eye: Point, stage: Stage, glimpse: Glimpse) -> Bool {
+  stage.body.has(BodyEdge { edge: glimpse.spot.edge, part: glimpse.part })
+    and is_on_edge(glimpse.spot.at)
+    and is_in_view(eye, glimpse.spot, stage.walls)
+}
+
+pub fn judge(eye: Point, stage: Stage) -> Verdict {
+  claim (result is :fooled) == sees_only_the_light(eye, stage)
+  claim (result is :alarmed(_)) == not is_concealed(eye, stage)
+  claim if result is :alarmed(alarm) { is_sight_line(eye, stage, alarm) }
+
+  if first_exposed(eye, stage) is some(exposed) {
+    // That one may be on her far side, so point to the plainest part that faces the watcher.
+    return :alarmed(glimpses(eye, stage).max_by(prominence) else exposed)
+  }
+
+  if sight.can_see(eye, stage.lure, stage.walls) { :fooled } else { :unaware }
+}
+
+// Any stretch of her that the scenery leaves uncovered.
+fn first_exposed(eye: Point, stage: Stage) -> Glimpse? {
+  claim (result is none) == is_concealed(eye, stage)
+  claim if result is some(glimpse) { is_sight_line(eye, stage, glimpse) }
+
+  for skin in stage.body {
+    if sight.visible_parts(eye, skin.edge, stage.walls).first() is some(gap) {
+      return glimpse_through(gap, skin)
+    }
+  }
+
+  none
+}
+
+// The stretches that are hidden neither by the scenery nor by the rest of her.
+pub fn glimpses(eye: Point, stage: Stage) -> List<Glimpse> {
+  claim every glimpse in result { is_sight_line(eye, stage, glimpse) }
+
+  var found = List<Glimpse>()
+  for skin in stage.body {
+    invariant every glimpse in found { is_sight_line(eye, stage, glimpse) }
+
+    for gap in sight.visible_parts(eye, skin.edge, all_that_could_hide(skin.edge, stage)) {
+      invariant every glimpse in found { is_sight_line(eye, stage, glimpse) }
+
+      found.push(glimpse_through(gap, skin))
+    }
+  }
+
+  found
+}
+
+fn all_that_could_hide(edge: Segment, stage: Stage) -> List<Segment> {
+  stage.walls + stage.body.map(skin => skin.edge).filter(other => other != edge)
+}
+
+fn glimpse_through(gap: Gap, skin: BodyEdge) -> Glimpse {
+  Glimpse { part: skin.part, spot: Spot { edge: skin.edge, at: gap.middle() }, span: gap.on_edge() }
+}
+
+fn prominence(glimpse: Glimpse) -> F64 {
+  share = glimpse.span.to.to_float() - glimpse.span.from.to_float()
+  share * glimpse.spot.edge.length() * glimpse.part.fright
+}
+
+// What all the watchers make of a stage.
+pub data Survey { verdicts: List<Verdict>, fooled: Int, is_won: Bool }
+
+pub fn survey(eyes: [Point], stage: Stage) -> Survey {
+  claim result.verdicts.size == eyes.size
+  claim every i, eye in eyes {
+    match result.verdicts[i] {
+      :fooled => sees_only_the_light(eye, stage)
+      :unaware => is_concealed(eye, stage) and not sees_only_the_light(eye, stage)
+      :alarmed(alarm) => is_sight_line(eye, stage, alarm)
+    }
+  }
+
+  claim result.fooled == result.verdicts.count(verdict => verdict is :fooled)
+  claim result.is_won == (result.fooled == eyes.size)
+
+  // Nobody is eaten who could have seen her, and nobody is denied a win that they've earned.
+  claim result.is_won == every eye in eyes { sees_only_the_light(eye, stage) }
+
+  verdicts = eyes.map(eye => judge(eye, stage))
+  fooled = verdicts.count(verdict => verdict is :fooled)
+  Survey { verdicts, fooled, is_won: fooled == eyes.size }
+}
