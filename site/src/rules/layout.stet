@@ -1,0 +1,60 @@
+// Where everything is on the seabed, and where it may be.
+import ./angler { Angler, Joint }
+import ./geometry { Point, Segment }
+import ./scenery { Piece }
+import ./shape { Shape }
+import ./verdict { Stage, Survey }
+
+pub const sea_width = 1200
+pub const sea_height = 720
+
+// Nothing may come this near a watcher, or one pebble on its nose would hide the whole sea.
+pub const shy_radius = 110.0
+
+// The rod stays this far inside the sea, so that there's always a handle to pull it back by.
+const rod_margin = 12
+
+pub data Layout { her: Angler, pieces: List<Piece>, watchers: List<Point> }
+
+pub fn Layout.shapes(self) -> List<Shape> { @pieces.map(piece => piece.shape()) }
+
+pub fn Layout.stage(self) -> Stage {
+  Stage { walls: @shapes().flat_map(shape => shape.edges), body: @her.body(), lure: @her.lure() }
+}
+
+pub fn Layout.survey(self) -> Survey { verdict.survey(@watchers, @stage()) }
+
+// Whether a shape is in the sea, is clear of the others, and gives each watcher room.
+pub fn has_room(shape: Shape, others: [Shape], watchers: [Point]) -> Bool {
+  is_in_sea(shape.low, 0)
+    and is_in_sea(shape.high, 0)
+    and watchers.all(eye => shape.distance(eye) >= shy_radius)
+    and not others.any(other => other.overlaps(shape))
+}
+
+// Whether the link that leads to this joint is clear of the scenery, and ends outside her body.
+pub fn is_link_free(her: Angler, joint: Joint, scenery: [Shape]) -> Bool {
+  points = her.rod_points()
+  link = Segment { from: points[joint], to: points[joint + 1] }
+  is_in_sea(link.to, rod_margin)
+    and not scenery.any(shape => shape.is_crossed_by(link))
+    and not her.shape().contains(link.to)
+}
+
+pub fn Layout.is_legal(self) -> Bool {
+  scenery = @shapes()
+  for i, piece in @pieces {
+    if piece.kind.is_fixed { continue }
+    if not has_room(scenery[i], scenery[..i] + scenery[i + 1..], @watchers) { return false }
+  }
+
+  for joint in 0..=angler.lure_joint {
+    if not is_link_free(@her, joint, scenery) { return false }
+  }
+
+  has_room(@her.shape(), scenery, @watchers)
+}
+
+pub fn is_in_sea(point: Point, margin: Int) -> Bool {
+  margin <= point.x <= sea_width - margin and margin <= point.y <= sea_height - margin
+}
