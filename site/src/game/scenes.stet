@@ -1,0 +1,195 @@
+// The scenes, in the order that they're played. They say nothing of left or right, since a phone
+// shows the sea on its side.
+import ../rules/angler { Angler }
+import ../rules/geometry { Point }
+import ../rules/layout { Layout }
+import ../rules/scenery { Piece }
+import ../rules/shape { Pose }
+import ./scene { Answer, Scene }
+
+pub const all: List<Scene> = [
+  Scene {
+    title: "First Light",
+    advice: "Drag the slab in front of her, until its shadow covers all of her but not the lure.",
+    start: Layout {
+      her: Angler { pose: Pose(330, 400, 0), rod: [275, 300, 350] },
+      pieces: [Piece(:slab, 660, 580, 90)],
+      watchers: [Point(1000, 370)],
+    },
+    answer: Answer {
+      her: Angler { pose: Pose(330, 400, 0), rod: [275, 300, 350] },
+      poses: [Pose(540, 400, 90)],
+    },
+  },
+  Scene {
+    title: "Broadside",
+    advice: "A plank seen end-on hides nothing. Pick it up, then swing its round handle to turn it.",
+    start: Layout {
+      her: Angler { pose: Pose(300, 380, 0), rod: [275, 300, 350] },
+      pieces: [Piece(:plank, 560, 400, 0)],
+      watchers: [Point(1020, 270), Point(1040, 480)],
+    },
+    answer: Answer {
+      her: Angler { pose: Pose(300, 380, 0), rod: [275, 300, 350] },
+      poses: [Pose(470, 385, 90)],
+    },
+  },
+  Scene {
+    title: "Round the Corner",
+    advice: "She's well hidden, but so is the light. Drag the lure to bend her rod.",
+    start: Layout {
+      her: Angler { pose: Pose(330, 400, 0), rod: [310, 10, 70] },
+      pieces: [Piece(:reef, 570, 460, 90)],
+      watchers: [Point(1000, 300), Point(1080, 400), Point(990, 500)],
+    },
+    answer: Answer { her: Angler { pose: Pose(330, 400, 0), rod: [275, 285, 300] }, poses: [] },
+  },
+  Scene {
+    title: "Front and Back",
+    advice: "Three watchers and two rocks, so one shadow has to do double duty. Click a watcher to borrow its eyes.",
+    start: Layout {
+      her: Angler { pose: Pose(600, 380, 0) },
+      pieces: [Piece(:shard, 470, 610, 10), Piece(:slab, 720, 120, 170)],
+      watchers: [Point(130, 330), Point(1060, 220), Point(1080, 470)],
+    },
+    answer: Answer {
+      her: Angler { pose: Pose(581, 627, 166), rod: [249, 200, 246] },
+      poses: [Pose(263, 457, 300), Pose(699, 564, 63)],
+    },
+  },
+  Scene {
+    title: "Small Change",
+    advice: "A small thing casts a wide shadow when it's close to the eye. She's slimmest seen head-on.",
+    start: Layout {
+      her: Angler { pose: Pose(620, 400, 180) },
+      pieces: [
+        Piece(:jar, 380, 600, 340), Piece(:pebble, 820, 590, 20), Piece(:coral, 1150, 670, 0),
+        Piece(:reef, 60, 690, 30),
+      ],
+      watchers: [Point(140, 130), Point(900, 110), Point(1080, 150)],
+    },
+    answer: Answer {
+      her: Angler { pose: Pose(545, 130, 187), rod: [263, 154, 318] },
+      poses: [Pose(740, 131, 91), Pose(325, 131, 84)],
+    },
+  },
+  Scene {
+    title: "Dropped Anchor",
+    advice: "Coral won't budge, but its shadow is free to use.",
+    start: Layout {
+      her: Angler { pose: Pose(380, 380, 0) },
+      pieces: [
+        Piece(:anchor, 600, 610, 330), Piece(:shard, 560, 110, 0), Piece(:coral, 850, 240, 20),
+      ],
+      watchers: [Point(130, 220), Point(100, 450), Point(1080, 130), Point(1090, 590)],
+    },
+    answer: Answer {
+      her: Angler { pose: Pose(569, 313, 346), rod: [266, 308, 237] },
+      poses: [Pose(911, 529, 324), Pose(455, 315, 274)],
+    },
+  },
+  Scene {
+    title: "The Keyhole",
+    advice: "Three of them can only look through the gap. Find the place where their views cross.",
+    start: Layout {
+      her: Angler { pose: Pose(300, 420, 0) },
+      pieces: [
+        Piece(:boulder, 420, 630, 0), Piece(:jar, 450, 110, 20), Piece(:pebble, 560, 560, 60),
+        Piece(:reef, 760, 130, 85), Piece(:reef, 750, 590, 95),
+      ],
+      watchers: [Point(1070, 190), Point(1110, 360), Point(1060, 540), Point(110, 140)],
+    },
+    answer: Answer {
+      her: Angler { pose: Pose(611, 554, 9), rod: [273, 228, 237] },
+      poses: [Pose(335, 351, 310), Pose(490, 51, 163), Pose(864, 331, 32)],
+    },
+  },
+  Scene {
+    title: "Lean Times",
+    advice: "One hull, four mouths to fool. Let the reefs do the rest.",
+    start: Layout {
+      her: Angler { pose: Pose(600, 390, 180) },
+      pieces: [
+        Piece(:hull, 600, 620, 0), Piece(:coral, 400, 250, 0), Piece(:coral, 830, 240, 70),
+        Piece(:reef, 40, 700, 40), Piece(:reef, 1170, 700, 140),
+      ],
+      watchers: [Point(130, 100), Point(1090, 90), Point(330, 630), Point(880, 640)],
+    },
+    answer: Answer {
+      her: Angler { pose: Pose(583, 318, 200), rod: [295, 290, 293] },
+      poses: [Pose(586, 385, 5)],
+    },
+  },
+  Scene {
+    title: "Four Corners",
+    advice: "There's no corner left to skulk in. The nearer a piece is to her, the more eyes it covers.",
+    start: Layout {
+      her: Angler { pose: Pose(600, 400, 0) },
+      pieces: [
+        Piece(:plank, 600, 640, 0), Piece(:slab, 330, 360, 80), Piece(:boulder, 900, 360, 0),
+      ],
+      watchers: [Point(90, 90), Point(1110, 90), Point(90, 630), Point(1110, 630), Point(600, 70)],
+    },
+    answer: Answer {
+      her: Angler { pose: Pose(671, 650, 351), rod: [263, 226, 359] },
+      poses: [Pose(742, 604, 232), Pose(601, 587, 337), Pose(467, 651, 55)],
+    },
+  },
+  Scene {
+    title: "The Coral Garden",
+    advice: "Few spots can be seen by everyone. Put the lure in one of them, and hide her afterward.",
+    start: Layout {
+      her: Angler { pose: Pose(200, 400, 0), rod: [275, 300, 350] },
+      pieces: [
+        Piece(:shard, 620, 660, 0), Piece(:anchor, 1070, 360, 90), Piece(:jar, 400, 70, 10),
+        Piece(:coral, 400, 240, 0), Piece(:coral, 810, 230, 130), Piece(:coral, 430, 540, 250),
+        Piece(:coral, 830, 510, 40),
+      ],
+      watchers: [
+        Point(100, 110), Point(620, 70), Point(1110, 120), Point(1100, 620), Point(110, 640),
+      ],
+    },
+    answer: Answer {
+      her: Angler { pose: Pose(600, 353, 358), rod: [309, 252, 234] },
+      poses: [Pose(317, 554, 234), Pose(595, 262, 354), Pose(854, 674, 34)],
+    },
+  },
+  Scene {
+    title: "The Wreck of the Marigold",
+    advice: "She went down with all hands, and left some useful furniture.",
+    start: Layout {
+      her: Angler { pose: Pose(620, 380, 180) },
+      pieces: [
+        Piece(:hull, 380, 520, 25), Piece(:plank, 840, 220, 30), Piece(:anchor, 400, 200, 140),
+        Piece(:jar, 830, 530, 300), Piece(:coral, 20, 20, 0), Piece(:coral, 1180, 700, 90),
+      ],
+      watchers: [
+        Point(80, 330), Point(230, 650), Point(650, 660), Point(1120, 420), Point(1080, 80),
+        Point(600, 60), Point(230, 70),
+      ],
+    },
+    answer: Answer {
+      her: Angler { pose: Pose(410, 408, 330), rod: [295, 310, 268] },
+      poses: [Pose(414, 477, 345), Pose(498, 337, 61), Pose(258, 381, 324), Pose(298, 198, 144)],
+    },
+  },
+  Scene {
+    title: "The Whole School",
+    advice: "Eyes nearly all the way round. Build her a house, and hold the light high above it.",
+    start: Layout {
+      her: Angler { pose: Pose(600, 380, 0) },
+      pieces: [
+        Piece(:slab, 350, 230, 140), Piece(:anchor, 850, 220, 35), Piece(:plank, 860, 500, 145),
+        Piece(:hull, 370, 510, 30),
+      ],
+      watchers: [
+        Point(80, 360), Point(190, 90), Point(600, 60), Point(1010, 90), Point(1120, 360),
+        Point(1060, 620), Point(140, 620),
+      ],
+    },
+    answer: Answer {
+      her: Angler { pose: Pose(638, 523, 193), rod: [231, 328, 272] },
+      poses: [Pose(599, 665, 351), Pose(789, 553, 112), Pose(701, 464, 46), Pose(550, 498, 129)],
+    },
+  },
+]

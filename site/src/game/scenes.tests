@@ -1,0 +1,11 @@
+test "every scene starts legally, with nobody fooled" {
+  start = all[each(0..all.size)].start
+  expect start.is_legal() and start.watchers.size > 0 and start.survey().fooled == 0
+}
+
+test "every scene's answer is legal, and wins" {
+  scene = all[each(0..all.size)]
+  expect scene.answer.poses.size == scene.start.pieces.count(piece => not piece.kind.is_fixed)
+  expect scene.solved().is_legal()
+  expect scene.solved().survey().is_won
+}
