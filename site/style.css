@@ -50,3 +50,15 @@ canvas {
   touch-action: none;
   user-select: none;
 }
+
+/* Nothing below the tank may change height during a drag, or the sea would move under the pointer. */
+.game > footer { display: flex; align-items: center; gap: 0.5rem 1rem }
+.roster { display: flex; flex: 1; align-items: center; gap: 0.8rem; min-width: 0 }
+.tally { flex: none; margin: 0; text-align: center; line-height: 1.05; color: var(--dim) }
+.tally strong { display: block; font: 700 1.5rem/1 var(--font-heading); color: #eef6fb }
+.tally.won, .tally.won strong { color: var(--lure) }
+.roster ul { display: flex; gap: 0.35rem; margin: 0; padding: 0; list-style: none; overflow-x: auto }
+.roster li { flex: none; width: 7.6rem; font-size: 0.8rem; white-space: nowrap; color: var(--dim) }
+.roster li strong { display: block; font-size: 0.9rem }
+.roster .fooled { color: var(--lure) }
+.roster .alarmed { color: var(--alarm) }

@@ -1,3 +1,4 @@
+import ./roster { Roster }
 import ./sea { Sea }
 import ./session
 
@@ -11,5 +12,6 @@ view Page() {
       </hgroup>
     </header>
     <div class="tank"><div class="glass"><Sea/></div></div>
+    <footer><Roster/></footer>
   </main>
 }

@@ -18,7 +18,12 @@ fn animate(canvas: HTMLCanvasElement) {
     fit(canvas, pixel_ratio)
     picture.draw(
       pen,
-      Picture { layout: session.layout, camera: @camera, time: now / 1000.0 },
+      Picture {
+        layout: session.layout,
+        survey: session.survey,
+        camera: @camera,
+        time: now / 1000.0,
+      },
       pixel_ratio,
     )
   }

@@ -3,3 +3,4 @@ import ./game/scenes
 
 pub var scene = scenes.all[0]
 pub live layout = @scene.start
+pub live survey = @layout.survey()

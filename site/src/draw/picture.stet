@@ -1,21 +1,29 @@
 // One frame, from the sand upward.
 import browser
 import math { pi }
+import ../game/cast
 import ../rules/layout { Layout, sea_height }
 import ../rules/vec { Vec }
+import ../rules/verdict { Survey }
 import ./camera { Camera }
+import ./hunter
 import ./ink { Pen }
 import ./pieces
 import ./seabed
+import ./watchers { Swimmer }
 
 // `time` is in seconds, and only moves things that have no part in the rules.
-pub data Picture { layout: read Layout, camera: Camera, time: F64 }
+pub data Picture { layout: read Layout, survey: read Survey, camera: Camera, time: F64 }
 
 pub fn draw(pen: Pen, picture: Picture, pixel_ratio: F64) {
   pen.save()
   look_through(pen, picture.camera, pixel_ratio)
   seabed.draw_sand(pen)
   draw_scenery(pen, picture.layout)
+  hunter.draw_body(pen, picture.layout.her, picture.time)
+  hunter.draw_rod(pen, picture.layout.her)
+  hunter.draw_lure(pen, Vec.at(picture.layout.her.lure()), picture.time)
+  draw_watchers(pen, picture)
   seabed.draw_snow(pen, picture.time)
   pen.restore()
 }
@@ -23,6 +31,16 @@ pub fn draw(pen: Pen, picture: Picture, pixel_ratio: F64) {
 fn draw_scenery(pen: Pen, layout: Layout) {
   lure = Vec.at(layout.her.lure())
   for piece in layout.pieces { pieces.draw_piece(pen, piece, lure) }
+}
+
+fn draw_watchers(pen: Pen, picture: Picture) {
+  lure = Vec.at(picture.layout.her.lure())
+  for i, verdict in picture.survey.verdicts {
+    eye = Vec.at(picture.layout.watchers[i])
+    fish = Swimmer { eye, heading: (lure - eye).angle(), hue: cast.fish(i).hue, verdict }
+    watchers.draw_fish(pen, fish, picture.time)
+    watchers.draw_thought(pen, fish, picture.camera)
+  }
 }
 
 fn look_through(pen: Pen, camera: Camera, pixel_ratio: F64) {

@@ -1,0 +1,23 @@
+// The watchers' names and colors, and what they have to say.
+import ../rules/verdict { Verdict }
+
+pub table Fish | label: Str | hue: Int {
+  pip          | "Pip"      | 175
+  mabel        | "Mabel"    | 320
+  otis         | "Otis"     | 95
+  juno         | "Juno"     | 265
+  fitz         | "Fitz"     | 28
+  nell         | "Nell"     | 212
+  bram         | "Bram"     | 140
+}
+
+// The fish that plays a scene's watcher.
+pub fn fish(watcher: Int) -> Fish { Fish.all[watcher % Fish.all.size] }
+
+pub fn remark(verdict: Verdict) -> Text {
+  match verdict {
+    :fooled => "sees only the light"
+    :unaware => "can't see the light"
+    :alarmed(glimpse) => "sees her {glimpse.part.name}!"
+  }
+}
