@@ -21,6 +21,7 @@ fn animate(canvas: HTMLCanvasElement) {
       Picture {
         layout: session.layout,
         survey: session.survey,
+        glimpses: session.glimpses,
         camera: @camera,
         time: now / 1000.0,
       },

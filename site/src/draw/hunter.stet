@@ -4,7 +4,7 @@ import ../rules/angler { Angler }
 import ../rules/vec { Vec }
 import ./ink { Pen, scatter }
 
-pub const lure_hue = 45
+const lure_hue = 33
 
 const hinge = Vec(4.0, 16.0)
 const upper_lip = Vec(62.0, -17.0)

@@ -1,0 +1,94 @@
+// The wedges of blocked view, and the sight lines that get past them.
+import browser
+import ../game/cast
+import ../rules/geometry { Point, Segment, side }
+import ../rules/layout { Layout }
+import ../rules/shape { Shape }
+import ../rules/vec { Vec }
+import ../rules/verdict { Glimpse, Verdict }
+import ./ink { Pen }
+import ./watchers { alarm_color }
+
+// A wedge this long leaves the sea, wherever it starts.
+const wedge_length = 4000.0
+
+fn beyond(eye: Point, corner: Point) -> Vec {
+  Vec.at(eye) + (Vec.at(corner) - Vec.at(eye)).with_length(wedge_length)
+}
+
+// Makes all that's hidden from the eye the path. Only the walls that face it are needed, and their
+// wedges all wind the same way, so they fill as one shape.
+fn outline_hidden(pen: Pen, eye: Point, walls: [Segment]) {
+  pen.begin_path()
+  for wall in walls {
+    if side(wall.from, wall.to, eye) >= 0 { continue }
+    ink.add_polygon(pen, [
+      Vec.at(wall.from),
+      Vec.at(wall.to),
+      beyond(eye, wall.to),
+      beyond(eye, wall.from),
+    ])
+  }
+}
+
+pub fn draw_wedges(pen: Pen, layout: Layout) {
+  (shapes, walls) = (layout.shapes(), layout.stage().walls)
+  opacity = 0.55 / F64(layout.watchers.size).sqrt()
+  for i, eye in layout.watchers {
+    outline_hidden(pen, eye, walls)
+    ink.fill(pen, "hsl({cast.fish(i).hue} 70% 10% / {opacity})")
+  }
+
+  // What's hidden from everyone is darkest, since that's where she has to be.
+  pen.save()
+  for eye in layout.watchers {
+    outline_hidden(pen, eye, walls)
+    pen.clip()
+  }
+
+  ink.wash(pen, "rgb(2 5 16 / 0.66)")
+  pen.restore()
+  for i, eye in layout.watchers {
+    for shape in shapes {
+      draw_borders(pen, eye, shape, "hsl({cast.fish(i).hue} 80% 70% / {opacity})")
+    }
+  }
+}
+
+// A shape's wedge is bordered by the rays that have all of the shape on one side.
+fn draw_borders(pen: Pen, eye: Point, shape: Shape, color: Str) {
+  var first = shape.edges[0].from, last = shape.edges[0].from
+  for edge in shape.edges {
+    if side(eye, first, edge.from) < 0 { first = edge.from }
+    if side(eye, last, edge.from) > 0 { last = edge.from }
+  }
+
+  for corner in [first, last] {
+    ink.line(pen, Vec.at(corner), beyond(eye, corner), color, 1.0)
+  }
+}
+
+pub fn draw_sight_line(pen: Pen, eye: Vec, verdict: Verdict, lure: Vec, time: F64) {
+  match verdict {
+    :fooled => {
+      pen.line_dash_offset = -18.0 * time
+      ink.line(pen, eye, lure, "rgb(255 213 107 / 0.75)", 2.0, dash: 5.0)
+      pen.line_dash_offset = 0
+    }
+    :alarmed(glimpse) => {
+      spot = Vec.along(glimpse.spot.edge, glimpse.spot.at.to_float())
+      ink.line(pen, eye, spot, alarm_color, 2.0)
+      ink.glow(pen, spot, 30.0, 355, 0.6)
+      ink.ring(pen, spot, 7.0 + 1.5 * (time * 5.0).sin(), alarm_color, 2.0)
+    }
+    :unaware => {}
+  }
+}
+
+pub fn draw_exposure(pen: Pen, glimpses: [Glimpse]) {
+  for glimpse in glimpses {
+    from = Vec.along(glimpse.spot.edge, glimpse.span.from.to_float())
+    to = Vec.along(glimpse.spot.edge, glimpse.span.to.to_float())
+    ink.line(pen, from, to, alarm_color, 2.5)
+  }
+}
