@@ -30,13 +30,20 @@ pub spec fn is_same_puzzle(a: Layout, b: Layout) -> Bool {
   }
 }
 
-// Makes as much of the move as there's room for.
-pub fn moved(layout: Layout, thing: Thing, move: Move) -> Layout {
+// Makes as much of the move as there's room for. Given a `resting_rod`, the rod springs back as
+// near to that as it can.
+pub fn moved(
+  layout: Layout,
+  thing: Thing,
+  move: Move,
+  resting_rod: [Degrees; 3]? = none,
+) -> Layout {
   claim result == layout or result.is_legal()
   claim is_same_puzzle(layout, result)
 
   if not can_move(layout, thing) { return layout }
   var proposed = layout
+  if resting_rod is some(rod) { proposed.her.rod = rod }
   match (thing, move) {
     (:joint(joint), :pull(target)) => proposed.her = layout.her.reaching(joint, target)
     (:joint(joint), :turn(angle)) => proposed.her.rod[joint] = angle

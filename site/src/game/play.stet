@@ -1,0 +1,103 @@
+// One attempt at a scene: the drag that's under way, the steps to undo, and whether it's won.
+import extra/undo
+import ../rules/layout { Layout }
+import ../rules/moves { Move, Thing, moved, pose_of }
+import ../rules/shape { degrees }
+import ../rules/vec { Vec }
+import ../rules/verdict { sees_only_the_light }
+
+pub type Grip = pulling | turning
+
+// `from` is where the pointer went down, and `before` is how things lay then.
+pub data Drag { thing: Thing, grip: Grip, from: Vec, before: Layout }
+
+pub type Play {
+  pub readonly layout: Layout,
+  pub readonly drag: Drag? = none,
+  history: undo.History<Layout> = undo.History<Layout>.new(),
+  last_nudged: Thing? = none,
+}
+
+pub fn Play.new(layout: Layout) -> Play { Play { layout } }
+
+// The watchers wait until the player lets go, so nobody wins by sweeping a rock past the right
+// spot.
+pub fn Play.is_won(self) -> Bool {
+  claim result
+    == (@drag is none
+      and every eye in @layout.watchers { sees_only_the_light(eye, @layout.stage()) })
+
+  @drag is none and @layout.survey().is_won
+}
+
+fn Play.is_idle(self) -> Bool { @drag is none and not @is_won() }
+
+pub fn Play.grab(edit self, thing: Thing, grip: Grip, from: Vec) {
+  if @is_idle() { @drag = Drag { thing, grip, from, before: @layout } }
+}
+
+pub fn Play.drag_to(edit self, pointer: Vec) {
+  drag = @drag else return
+  resting_rod = if drag.thing is :joint(_) { none } else { some(drag.before.her.rod) }
+  @layout = moved(@layout, drag.thing, drag.move_to(pointer), resting_rod: resting_rod)
+}
+
+fn Drag.move_to(self, pointer: Vec) -> Move {
+  pose = pose_of(@before, @thing)
+  center = Vec.at(pose.at)
+  match @grip {
+    :pulling => :pull((center + pointer - @from).nearest_point())
+    :turning =>
+      :turn(degrees(pose.angle + (pointer - center).degrees() - (@from - center).degrees()))
+  }
+}
+
+pub fn Play.release(edit self) {
+  if @drag.take() is some(drag) { @remember(drag.before) }
+}
+
+// Puts back whatever was being dragged.
+pub fn Play.cancel(edit self) {
+  if @drag.take() is some(drag) { @layout = drag.before }
+}
+
+pub fn Play.shift(edit self, thing: Thing, offset: Vec) {
+  @nudge(thing, :pull((Vec.at(pose_of(@layout, thing).at) + offset).nearest_point()))
+}
+
+pub fn Play.turn(edit self, thing: Thing, angle: Int) {
+  @nudge(thing, :turn(degrees(pose_of(@layout, thing).angle + angle)))
+}
+
+// A run of nudges to one thing is a single step to undo.
+fn Play.nudge(edit self, thing: Thing, move: Move) {
+  if not @is_idle() { return }
+  before = @layout
+  @layout = moved(before, thing, move)
+  if before == @layout or @last_nudged == thing { return }
+  @remember(before)
+  @last_nudged = thing
+}
+
+fn Play.remember(edit self, before: Layout) {
+  if before != @layout { @history.record(before) }
+  @last_nudged = none
+}
+
+// Starting over can be undone too.
+pub fn Play.start_over(edit self, start: Layout) {
+  if not @is_idle() { return }
+  before = replace(edit @layout, start)
+  @remember(before)
+}
+
+pub fn Play.can_undo(self) -> Bool { @history.can_undo() and not @is_won() }
+pub fn Play.can_redo(self) -> Bool { @history.can_redo() and not @is_won() }
+
+pub fn Play.undo(edit self) {
+  if @is_idle() and @history.undo(edit @layout) { @last_nudged = none }
+}
+
+pub fn Play.redo(edit self) {
+  if @is_idle() and @history.redo(edit @layout) { @last_nudged = none }
+}
