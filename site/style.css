@@ -51,6 +51,10 @@ canvas {
   user-select: none;
 }
 
+canvas.can-grab { cursor: grab }
+canvas.can-click { cursor: pointer }
+canvas.dragging { cursor: grabbing }
+
 /* Nothing below the tank may change height during a drag, or the sea would move under the pointer. */
 .game > footer { display: flex; align-items: center; gap: 0.5rem 1rem }
 .roster { display: flex; flex: 1; align-items: center; gap: 0.8rem; min-width: 0 }

@@ -29,3 +29,31 @@ pub fn brightness(tab: BrowserTab, x: Int, y: Int) -> Int {
 }
 
 pub fn roster(tab: BrowserTab) -> List<Text> { tab.texts(css(".tally, .roster li")) }
+
+pub fn point(tab: BrowserTab, x: Int, y: Int) {
+  (left, top) = to_pixels(tab, x, y)
+  tab.point_at(css("canvas"), left, top)
+}
+
+pub fn hold(tab: BrowserTab, from: (Int, Int), to: (Int, Int)) {
+  point(tab, from.0, from.1)
+  tab.pointer_down()
+  point(tab, to.0, to.1)
+}
+
+pub fn drag(tab: BrowserTab, from: (Int, Int), to: (Int, Int)) {
+  hold(tab, from, to)
+  tab.pointer_up()
+}
+
+pub fn click_at(tab: BrowserTab, at: (Int, Int)) { drag(tab, at, at) }
+
+// Places in the first scene: where the slab starts, where it hides just her, and where it hides
+// all.
+pub const slab = (660, 580)
+pub const before_her = (540, 400)
+pub const before_pip = (800, 370)
+
+pub const alarmed: List<Text> = ["0 of 1 fooled", "Pip sees her teeth!"]
+pub const unaware: List<Text> = ["0 of 1 fooled", "Pip can't see the light"]
+pub const fooled: List<Text> = ["1 of 1 fooled", "Pip sees only the light"]

@@ -1,13 +1,78 @@
-// The canvas.
+// The canvas, and what the pointer does on it.
 import browser
 import ./draw/camera { Camera }
 import ./draw/picture { Picture }
+import ./game/targets { Target }
+import ./rules/vec { Vec }
 import ./session
 
 pub var camera = Camera {}
 
+var hovered: Target? = none
+
+// The pointer that began the drag. Other fingers are ignored until it's lifted.
+var holder = 0
+
+// A trackpad's wheel turns by less than a degree at a time, so the remainder is saved up.
+var wheel_degrees = 0.0
+
+live is_dragging = session.attempt.drag is not none
+
 pub view Sea() {
-  <canvas id="sea" role="img" aria-label="The seabed" on.mount={await animate(element)}></canvas>
+  <canvas
+    id="sea"
+    role="img"
+    aria-label="The seabed"
+    class.can-grab={@hovered is some(:thing(_) | :handle(_))}
+    class.can-click={@hovered is some(:watcher(_))}
+    class.dragging={@is_dragging}
+    on.pointerdown={press(event)}
+    on.pointermove={follow(event)}
+    on.pointerup={if event.id == @holder { session.release() }}
+    on.pointercancel={if event.id == @holder { session.cancel() }}
+    on.wheel={turn_by_wheel(event)}
+    on.mount={await animate(element)}
+  ></canvas>
+}
+
+// A button that's let go in another window may never be reported.
+task drop_on_leaving {
+  loop {
+    await Window.wait_for(["blur"])
+    session.cancel()
+  }
+}
+
+fn place_of(event: PointerEvent) -> Vec { @camera.to_sea(Vec(event.x, event.y)) }
+
+fn target_of(event: PointerEvent) -> Target? {
+  reach = (if event.touch { 18.0 } else { 8.0 }) / @camera.scale
+  targets.target_at(session.layout, session.chosen, place_of(event), reach)
+}
+
+fn press(event: PointerEvent) {
+  if event.button != 0 or @is_dragging { return }
+  @holder = event.id
+  session.press(target_of(event), place_of(event))
+}
+
+fn follow(event: PointerEvent) {
+  if not @is_dragging {
+    @hovered = target_of(event)
+  } else if event.id == @holder {
+    session.drag_to(place_of(event))
+  }
+}
+
+// The wheel turns the chosen thing, since a long one would swing out from under the pointer.
+fn turn_by_wheel(event: PointerEvent) {
+  thing = session.chosen else return
+  if event.ctrl { return }
+  event.prevent_default()
+  @wheel_degrees += (event.dy / 20.0).clamp(-5.0, 5.0)
+  whole = @wheel_degrees.trunc()
+  @wheel_degrees -= whole
+  session.turn(thing, whole.to_int_clamped())
 }
 
 fn animate(canvas: HTMLCanvasElement) {
@@ -22,6 +87,7 @@ fn animate(canvas: HTMLCanvasElement) {
         layout: session.layout,
         survey: session.survey,
         glimpses: session.glimpses,
+        chosen: session.chosen,
         camera: @camera,
         time: now / 1000.0,
       },

@@ -1,5 +1,8 @@
-import test_tabs
-import ./player { brightness, color, open_game }
+import test_tabs { css, wait }
+import ./player {
+  alarmed, before_her, before_pip, brightness, click_at, color, drag, fooled, hold, open_game,
+  point, roster, slab, to_pixels, unaware,
+}
 
 with test_tabs
 
@@ -15,4 +18,56 @@ test "a wedge is drawn just where the slab blocks the view" {
 test "an alarm's red line runs from the watcher to what it saw" {
   tab = open_game()
   expect color(tab, 697, 379).r > 180 and color(tab, 697, 385).r < 100
+}
+
+test "the verdict follows a piece while it's dragged" {
+  tab = open_game()
+  hold(tab, slab, before_her)
+  expect roster(tab) == fooled
+  point(tab, 540, 330)
+  expect roster(tab) == ["0 of 1 fooled", "Pip sees her jaw!"]
+  point(tab, before_pip.0, before_pip.1)
+  tab.pointer_up()
+  point(tab, 100, 100)
+  expect roster(tab) == unaware
+}
+
+test "she can be dragged into a shadow, and her lure out of it" {
+  tab = open_game()
+  drag(tab, (450, 250), (490, 400))
+  drag(tab, (330, 400), (330, 200))
+  drag(tab, slab, (700, 400))
+  expect roster(tab) == alarmed
+  drag(tab, (330, 200), (330, 400))
+  expect roster(tab) == unaware
+  hold(tab, (490, 400), (400, 220))
+  expect roster(tab) == fooled
+}
+
+test "a handle turns the chosen piece, and so does the wheel" {
+  tab = open_game()
+  click_at(tab, slab)
+  expect color(tab, 725, 580).r < 40
+  if each(true, false) {
+    drag(tab, (660, 466), (800, 580))
+  } else {
+    for _ in 0..18 { tab.scroll_by(css("canvas"), 0.0, 100.0) }
+  }
+
+  expect color(tab, 725, 580).r > 60 and color(tab, 660, 510).r < 40
+}
+
+test "on a phone, a second finger is ignored and an interrupted drag is put back" {
+  tab = open_game()
+  tab.resize(390, 800)
+  wait(250ms)
+  (from, to, her) = (to_pixels(tab, 660, 580), to_pixels(tab, 540, 400), to_pixels(tab, 330, 400))
+  tab.finger_down(css("canvas"), from.0, from.1)
+  tab.finger_move(css("canvas"), to.0, to.1)
+  tab.finger_down(css("canvas"), her.0, her.1, finger: 2)
+  tab.finger_move(css("canvas"), 40.0, 40.0, finger: 2)
+  tab.finger_up(finger: 2)
+  expect roster(tab) == fooled
+  tab.cancel_touch()
+  expect roster(tab) == alarmed
 }

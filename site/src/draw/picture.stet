@@ -3,9 +3,11 @@ import browser
 import math { pi }
 import ../game/cast
 import ../rules/layout { Layout, sea_height }
+import ../rules/moves { Thing }
 import ../rules/vec { Vec }
 import ../rules/verdict { Glimpse, Survey }
 import ./camera { Camera }
+import ./handles
 import ./hunter
 import ./ink { Pen }
 import ./pieces
@@ -18,6 +20,7 @@ pub data Picture {
   layout: read Layout,
   survey: read Survey,
   glimpses: [Glimpse],
+  chosen: Thing?,
   camera: Camera,
   time: F64,
 }
@@ -33,6 +36,7 @@ pub fn draw(pen: Pen, picture: Picture, pixel_ratio: F64) {
   hunter.draw_lure(pen, Vec.at(picture.layout.her.lure()), picture.time)
   shadows.draw_exposure(pen, picture.glimpses)
   draw_watchers(pen, picture)
+  if picture.chosen is some(thing) { handles.draw_chosen(pen, picture.layout, thing) }
   seabed.draw_snow(pen, picture.time)
   pen.restore()
 }

@@ -1,0 +1,37 @@
+// The marks that show what can be moved, and how.
+import browser
+import ../game/cast
+import ../game/targets
+import ../rules/layout { Layout, shy_radius }
+import ../rules/moves { Thing, pose_of }
+import ../rules/vec { Vec }
+import ./ink { Pen }
+
+const chalk = "#e9f6ff"
+const slate = "#10283c"
+
+pub fn draw_chosen(pen: Pen, layout: Layout, thing: Thing) {
+  shape = targets.shape_of(layout, thing) else {
+    ink.ring(pen, Vec.at(pose_of(layout, thing).at), 15.0, chalk, 1.5)
+    return
+  }
+
+  // Her outline is left for the red marks of what's exposed.
+  if thing is not :her {
+    ink.outline(pen, shape)
+    ink.stroke(pen, chalk, 1.5)
+  }
+
+  for handle in targets.handles(layout, thing) { draw_handle(pen, handle) }
+  for i, eye in layout.watchers {
+    ink.ring(pen, Vec.at(eye), shy_radius, "hsl({cast.fish(i).hue} 70% 75% / 0.35)", 1.2, dash: 6.0)
+  }
+}
+
+fn draw_handle(pen: Pen, at: Vec) {
+  ink.disc(pen, at, 13.0, chalk)
+  pen.begin_path()
+  pen.arc(at.x, at.y, 6.5, 0.6, 5.4)
+  ink.stroke(pen, slate, 2.0)
+  ink.polygon(pen, [at + Vec(8.0, -8.0), at + Vec(8.0, -1.0), at + Vec(1.0, -1.0)], slate)
+}
