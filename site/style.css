@@ -62,7 +62,43 @@ canvas.dragging { cursor: grabbing }
 .tally strong { display: block; font: 700 1.5rem/1 var(--font-heading); color: #eef6fb }
 .tally.won, .tally.won strong { color: var(--lure) }
 .roster ul { display: flex; gap: 0.35rem; margin: 0; padding: 0; list-style: none; overflow-x: auto }
-.roster li { flex: none; width: 7.6rem; font-size: 0.8rem; white-space: nowrap; color: var(--dim) }
+.roster li { flex: none }
+
+.roster button {
+  display: block;
+  width: 8rem;
+  height: auto;
+  padding: 0.3rem 0.55rem;
+  border: 1px solid var(--rim);
+  background: var(--panel);
+  color: var(--dim);
+  font-size: 0.76rem;
+  line-height: 1.25;
+  text-align: left;
+  white-space: nowrap;
+  outline-offset: -2px;
+}
+
+.roster button[aria-pressed="true"] { border-color: currentColor; background: #1a3550 }
 .roster li strong { display: block; font-size: 0.9rem }
 .roster .fooled { color: var(--lure) }
 .roster .alarmed { color: var(--alarm) }
+
+/* Only its button takes the pointer, so a watcher or a piece beneath it can still be reached. */
+.banner {
+  position: absolute;
+  bottom: 0.6rem;
+  left: 50%;
+  translate: -50%;
+  display: flex;
+  align-items: center;
+  gap: 0.7rem;
+  margin: 0;
+  padding: 0.3rem 0.3rem 0.3rem 0.9rem;
+  border-radius: 12px;
+  background: #050d1ac0;
+  white-space: nowrap;
+  pointer-events: none;
+}
+
+.banner button { pointer-events: auto }

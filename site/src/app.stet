@@ -1,4 +1,4 @@
-import ./roster { Roster }
+import ./roster { Roster, ViewerBanner }
 import ./sea { Sea }
 import ./session
 
@@ -11,7 +11,12 @@ view Page() {
         <p>{session.scene.advice}</p>
       </hgroup>
     </header>
-    <div class="tank"><div class="glass"><Sea/></div></div>
+    <div class="tank">
+      <div class="glass">
+        <Sea/>
+        <ViewerBanner/>
+      </div>
+    </div>
     <footer><Roster/></footer>
   </main>
 }

@@ -2,6 +2,15 @@
 import ./game/cast
 import ./session
 
+pub view ViewerBanner() {
+  if session.viewer is some(i) {
+    <p class="banner">
+      <span>"Through {cast.fish(i).label}'s eyes"</span>
+      <button class="small" on.click={session.toggle_viewer(i)}>"Show everything"</button>
+    </p>
+  }
+}
+
 pub view Roster() {
   <div class="roster">
     <p class="tally" role="status" class.won={session.survey.is_won}>
@@ -11,9 +20,16 @@ pub view Roster() {
     <ul aria-label="Watchers">
       for i, verdict in session.survey.verdicts key i {
         fish = cast.fish(i)
-        <li class.fooled={verdict is :fooled} class.alarmed={verdict is :alarmed(_)}>
-          <strong style.color="hsl({fish.hue} 75% 74%)">{fish.label}</strong>
-          " {cast.remark(verdict)}"
+        <li>
+          <button
+            class.fooled={verdict is :fooled}
+            class.alarmed={verdict is :alarmed(_)}
+            aria-pressed={session.viewer == i}
+            on.click={session.toggle_viewer(i)}
+          >
+            <strong style.color="hsl({fish.hue} 75% 74%)">{fish.label}</strong>
+            " {cast.remark(verdict)}"
+          </button>
         </li>
       }
     </ul>

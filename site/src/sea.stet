@@ -88,6 +88,7 @@ fn animate(canvas: HTMLCanvasElement) {
         survey: session.survey,
         glimpses: session.glimpses,
         chosen: session.chosen,
+        viewer: session.viewer,
         camera: @camera,
         time: now / 1000.0,
       },

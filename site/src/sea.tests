@@ -71,3 +71,28 @@ test "on a phone, a second finger is ignored and an interrupted drag is put back
   tab.cancel_touch()
   expect roster(tab) == alarmed
 }
+
+// With the slab at (540, 330), its wedge's lower border passes x = 350 at y = 438.
+test "clicking a watcher shows only the part of her that it can see" {
+  tab = open_game()
+  drag(tab, slab, (540, 330))
+  click_at(tab, (1000, 370))
+  expect tab.is_visible("Through Pip's eyes")
+  expect brightness(tab, 350, 432) < 30 and brightness(tab, 350, 442) > 120
+  match each(0..3) {
+    0 => click_at(tab, (1000, 370))
+    1 => tab.click("Show everything")
+    else => tab.click(css(".roster button"))
+  }
+
+  expect not tab.is_visible("Through Pip's eyes") and brightness(tab, 350, 432) > 120
+}
+
+// The lure starts at (450, 250).
+test "through a watcher's eyes the lure shines only if it's in view" {
+  tab = open_game()
+  tab.click(css(".roster button"))
+  expect brightness(tab, 452, 252) > 600
+  drag(tab, slab, before_pip)
+  expect brightness(tab, 453, 253) < 30
+}

@@ -2,6 +2,7 @@
 import ./game/play { Play }
 import ./game/scenes
 import ./game/targets { Target }
+import ./rules/geometry { Point }
 import ./rules/moves { Thing }
 import ./rules/vec { Vec }
 import ./rules/verdict
@@ -10,10 +11,14 @@ pub var scene = scenes.all[0]
 pub var attempt = Play(@scene.start)
 pub var chosen: Thing? = none
 
+// The watcher whose eyes the player has borrowed.
+pub var viewer: Int? = none
+
 pub live layout = @attempt.layout
 pub live survey = @layout.survey()
 live stage = @layout.stage()
-pub live glimpses = @layout.watchers.flat_map(eye => verdict.glimpses(eye, @stage))
+live eyes: List<Point> = if @viewer is some(i) { [@layout.watchers[i]] } else { @layout.watchers }
+pub live glimpses = @eyes.flat_map(eye => verdict.glimpses(eye, @stage))
 
 pub fn press(target: Target?, at: Vec) {
   match target {
@@ -22,8 +27,18 @@ pub fn press(target: Target?, at: Vec) {
       @attempt.grab(thing, :pulling, at)
     }
     some(:handle(thing)) => @attempt.grab(thing, :turning, at)
-    some(:watcher(_)) | none => @chosen = none
+    some(:watcher(i)) => toggle_viewer(i)
+    none => step_back()
   }
+}
+
+pub fn toggle_viewer(watcher: Int) {
+  @viewer = if @viewer == watcher { none } else { watcher }
+}
+
+pub fn step_back() {
+  @chosen = none
+  @viewer = none
 }
 
 pub fn drag_to(at: Vec) { @attempt.drag_to(at) }

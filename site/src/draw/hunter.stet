@@ -100,6 +100,17 @@ pub fn draw_rod(pen: Pen, her: Angler) {
   }
 }
 
+// Just a dashed outline of her and her rod.
+pub fn draw_ghost(pen: Pen, her: Angler, color: Str) {
+  ink.outline(pen, her.shape())
+  ink.stroke(pen, color, 1.5, dash: 3.0)
+  points = her.rod_points().map(Vec.at)
+  for i in 1..points.size {
+    ink.line(pen, points[i - 1], points[i], color, 1.5, dash: 3.0)
+    ink.ring(pen, points[i], if i == points.size - 1 { 9.0 } else { 4.0 }, color, 1.5)
+  }
+}
+
 pub fn draw_lure(pen: Pen, at: Vec, time: F64) {
   pulse = (time * 2.2).sin()
   ink.glow(pen, at, 190.0 + 12.0 * pulse, lure_hue, 0.42)

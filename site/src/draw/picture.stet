@@ -4,6 +4,7 @@ import math { pi }
 import ../game/cast
 import ../rules/layout { Layout, sea_height }
 import ../rules/moves { Thing }
+import ../rules/sight
 import ../rules/vec { Vec }
 import ../rules/verdict { Glimpse, Survey }
 import ./camera { Camera }
@@ -15,12 +16,14 @@ import ./seabed
 import ./shadows
 import ./watchers { Swimmer }
 
-// `time` is in seconds, and only moves things that have no part in the rules.
+// `viewer` is the watcher whose eyes the player has borrowed. `time` is in seconds, and only moves
+// things that have no part in the rules.
 pub data Picture {
   layout: read Layout,
   survey: read Survey,
   glimpses: [Glimpse],
   chosen: Thing?,
+  viewer: Int?,
   camera: Camera,
   time: F64,
 }
@@ -29,16 +32,42 @@ pub fn draw(pen: Pen, picture: Picture, pixel_ratio: F64) {
   pen.save()
   look_through(pen, picture.camera, pixel_ratio)
   seabed.draw_sand(pen)
-  shadows.draw_wedges(pen, picture.layout)
-  draw_scenery(pen, picture.layout)
-  hunter.draw_body(pen, picture.layout.her, picture.time)
-  hunter.draw_rod(pen, picture.layout.her)
-  hunter.draw_lure(pen, Vec.at(picture.layout.her.lure()), picture.time)
+  if picture.viewer is some(viewer) {
+    draw_through_eyes(pen, picture, viewer)
+  } else {
+    draw_from_above(pen, picture)
+  }
+
   shadows.draw_exposure(pen, picture.glimpses)
   draw_watchers(pen, picture)
   if picture.chosen is some(thing) { handles.draw_chosen(pen, picture.layout, thing) }
   seabed.draw_snow(pen, picture.time)
   pen.restore()
+}
+
+fn draw_from_above(pen: Pen, picture: Picture) {
+  her = picture.layout.her
+  shadows.draw_wedges(pen, picture.layout)
+  draw_scenery(pen, picture.layout)
+  hunter.draw_body(pen, her, picture.time)
+  hunter.draw_rod(pen, her)
+  hunter.draw_lure(pen, Vec.at(her.lure()), picture.time)
+}
+
+// The scenery and her outline still show in the dark, so that the player can go on moving them.
+fn draw_through_eyes(pen: Pen, picture: Picture, viewer: Int) {
+  (her, eye) = (picture.layout.her, picture.layout.watchers[viewer])
+  (walls, outline) = (picture.layout.stage().walls, her.shape().edges)
+  ink.glow(pen, Vec.at(eye), 900.0, cast.fish(viewer).hue, 0.3)
+  if sight.can_see(eye, her.lure(), walls + outline) {
+    hunter.draw_lure(pen, Vec.at(her.lure()), picture.time)
+  }
+
+  shadows.black_out(pen, eye, outline)
+  hunter.draw_body(pen, her, picture.time)
+  shadows.black_out(pen, eye, walls)
+  hunter.draw_ghost(pen, her, "rgb(200 180 230 / 0.5)")
+  draw_scenery(pen, picture.layout)
 }
 
 fn draw_scenery(pen: Pen, layout: Layout) {
@@ -51,10 +80,17 @@ fn draw_watchers(pen: Pen, picture: Picture) {
   for i, verdict in picture.survey.verdicts {
     eye = Vec.at(picture.layout.watchers[i])
     fish = Swimmer { eye, heading: (lure - eye).angle(), hue: cast.fish(i).hue, verdict }
-    shadows.draw_sight_line(pen, eye, verdict, lure, picture.time)
+    is_in_focus = picture.viewer is none or picture.viewer == i
+    pen.global_alpha = if is_in_focus { 1.0 } else { 0.35 }
+    if is_in_focus {
+      shadows.draw_sight_line(pen, eye, verdict, lure, picture.time)
+    }
+
     watchers.draw_fish(pen, fish, picture.time)
     watchers.draw_thought(pen, fish, picture.camera)
   }
+
+  pen.global_alpha = 1.0
 }
 
 fn look_through(pen: Pen, camera: Camera, pixel_ratio: F64) {

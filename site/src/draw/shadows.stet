@@ -55,6 +55,11 @@ pub fn draw_wedges(pen: Pen, layout: Layout) {
   }
 }
 
+pub fn black_out(pen: Pen, eye: Point, walls: [Segment]) {
+  outline_hidden(pen, eye, walls)
+  ink.fill(pen, "#03060f")
+}
+
 // A shape's wedge is bordered by the rays that have all of the shape on one side.
 fn draw_borders(pen: Pen, eye: Point, shape: Shape, color: Str) {
   var first = shape.edges[0].from, last = shape.edges[0].from
