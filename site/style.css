@@ -13,6 +13,8 @@
 }
 
 html, body, .game { background: #050d1a }
+button:where(:not(.primary, .ghost)) { background: #1a3550 }
+button:where(:not(.primary):enabled):hover { background: #27496b }
 
 .game {
   display: grid;
@@ -77,6 +79,7 @@ canvas.dragging { cursor: grabbing }
   text-align: left;
   white-space: nowrap;
   outline-offset: -2px;
+  opacity: 1;
 }
 
 .roster button[aria-pressed="true"] { border-color: currentColor; background: #1a3550 }
@@ -102,3 +105,26 @@ canvas.dragging { cursor: grabbing }
 }
 
 .banner button { pointer-events: auto }
+
+.victory {
+  position: absolute;
+  bottom: 6%;
+  left: 50%;
+  translate: -50%;
+  box-sizing: border-box;
+  width: min(26rem, 94%);
+  padding: 1.1rem;
+  border: 1px solid #ffd56b60;
+  border-radius: 16px;
+  background: #071324e8;
+  text-align: center;
+  animation: surface 0.5s ease-out;
+}
+
+.victory h3 { margin: 0; font: italic 1.9rem var(--font-heading); color: var(--lure) }
+.victory p { margin: 0.3rem 0 0.8rem; color: var(--dim) }
+.victory .row { justify-content: center }
+
+@keyframes surface {
+  from { opacity: 0 }
+}

@@ -1,6 +1,7 @@
 import ./roster { Roster, ViewerBanner }
 import ./sea { Sea }
 import ./session
+import ./victory { Victory }
 
 view Page() {
   <main class="game dark">
@@ -15,6 +16,7 @@ view Page() {
       <div class="glass">
         <Sea/>
         <ViewerBanner/>
+        if session.is_feast_over { <Victory/> }
       </div>
     </div>
     <footer><Roster/></footer>

@@ -1,9 +1,10 @@
 // What the page tests share. Their positions are all in the sea's own units.
-import test_tabs { BrowserTab, TestColor, css, open_tab, wait }
+import test_tabs { BrowserTab, TestColor, css, open_blank_tab, wait }
 
 pub fn open_game() -> BrowserTab {
-  tab = open_tab("/")
+  tab = open_blank_tab()
   tab.set_frame_rate(5)
+  tab.visit("/")
   wait(250ms)
   tab
 }

@@ -24,6 +24,7 @@ pub view Roster() {
           <button
             class.fooled={verdict is :fooled}
             class.alarmed={verdict is :alarmed(_)}
+            disabled={session.is_won}
             aria-pressed={session.viewer == i}
             on.click={session.toggle_viewer(i)}
           >

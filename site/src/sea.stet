@@ -46,6 +46,7 @@ task drop_on_leaving {
 fn place_of(event: PointerEvent) -> Vec { @camera.to_sea(Vec(event.x, event.y)) }
 
 fn target_of(event: PointerEvent) -> Target? {
+  if session.is_won { return none }
   reach = (if event.touch { 18.0 } else { 8.0 }) / @camera.scale
   targets.target_at(session.layout, session.chosen, place_of(event), reach)
 }
@@ -81,19 +82,22 @@ fn animate(canvas: HTMLCanvasElement) {
     now = await Window.next_frame()
     pixel_ratio = min(window.device_pixel_ratio, 2.0)
     fit(canvas, pixel_ratio)
-    picture.draw(
-      pen,
-      Picture {
-        layout: session.layout,
-        survey: session.survey,
-        glimpses: session.glimpses,
-        chosen: session.chosen,
-        viewer: session.viewer,
-        camera: @camera,
-        time: now / 1000.0,
-      },
-      pixel_ratio,
-    )
+    picture.draw(pen, picture_at(now), pixel_ratio)
+  }
+}
+
+fn picture_at(milliseconds: F64) -> Picture {
+  is_calm = Window.matches_media("(prefers-reduced-motion: reduce)")
+  Picture {
+    layout: session.layout,
+    survey: session.survey,
+    glimpses: session.glimpses,
+    chosen: if session.is_won { none } else { session.chosen },
+    viewer: session.viewer,
+    feast_seconds: if session.is_won { session.feast_seconds } else { none },
+    camera: @camera,
+    time: if is_calm { 0.0 } else { milliseconds / 1000.0 },
+    is_calm,
   }
 }
 

@@ -1,4 +1,5 @@
 // What the page knows about the game in progress.
+import ./game/feast
 import ./game/play { Play }
 import ./game/scenes
 import ./game/targets { Target }
@@ -13,12 +14,33 @@ pub var chosen: Thing? = none
 
 // The watcher whose eyes the player has borrowed.
 pub var viewer: Int? = none
+pub var feast_seconds = 0.0
 
 pub live layout = @attempt.layout
 pub live survey = @layout.survey()
 live stage = @layout.stage()
 live eyes: List<Point> = if @viewer is some(i) { [@layout.watchers[i]] } else { @layout.watchers }
 pub live glimpses = @eyes.flat_map(eye => verdict.glimpses(eye, @stage))
+
+pub live is_won = @attempt.is_won()
+pub live is_feast_over = @is_won and @feast_seconds >= feast.ends
+
+task hold_feast {
+  run while @is_won
+
+  step_back()
+  began = await Window.next_frame()
+  loop {
+    now = await Window.next_frame()
+    @feast_seconds = (now - began) / 1000.0
+  }
+}
+
+pub fn replay() {
+  step_back()
+  @attempt = Play(@scene.start)
+  @feast_seconds = 0.0
+}
 
 pub fn press(target: Target?, at: Vec) {
   match target {

@@ -2,6 +2,7 @@
 import browser
 import math { pi }
 import ../game/cast
+import ../game/feast
 import ../rules/layout { Layout, sea_height }
 import ../rules/moves { Thing }
 import ../rules/sight
@@ -11,21 +12,22 @@ import ./camera { Camera }
 import ./handles
 import ./hunter
 import ./ink { Pen }
+import ./jaws
 import ./pieces
 import ./seabed
 import ./shadows
 import ./watchers { Swimmer }
 
-// `viewer` is the watcher whose eyes the player has borrowed. `time` is in seconds, and only moves
-// things that have no part in the rules.
 pub data Picture {
-  layout: read Layout,
-  survey: read Survey,
-  glimpses: [Glimpse],
+  layout: Layout,
+  survey: Survey,
+  glimpses: List<Glimpse>,
   chosen: Thing?,
-  viewer: Int?,
+  viewer: Int?,         // The watcher whose eyes the player has borrowed.
+  feast_seconds: F64?,  // How long ago the scene was won.
   camera: Camera,
-  time: F64,
+  time: F64,      // In seconds. It only moves things that have no part in the rules.
+  is_calm: Bool,  // The player has asked for less motion.
 }
 
 pub fn draw(pen: Pen, picture: Picture, pixel_ratio: F64) {
@@ -39,7 +41,12 @@ pub fn draw(pen: Pen, picture: Picture, pixel_ratio: F64) {
   }
 
   shadows.draw_exposure(pen, picture.glimpses)
-  draw_watchers(pen, picture)
+  if picture.feast_seconds is some(seconds) {
+    draw_feast(pen, picture, seconds)
+  } else {
+    draw_watchers(pen, picture)
+  }
+
   if picture.chosen is some(thing) { handles.draw_chosen(pen, picture.layout, thing) }
   seabed.draw_snow(pen, picture.time)
   pen.restore()
@@ -91,6 +98,23 @@ fn draw_watchers(pen: Pen, picture: Picture) {
   }
 
   pen.global_alpha = 1.0
+}
+
+fn draw_feast(pen: Pen, picture: Picture, seconds: F64) {
+  lure = Vec.at(picture.layout.her.lure())
+  for i, post in picture.layout.watchers {
+    heading = (lure - Vec.at(post)).angle()
+    if seconds < feast.jaws_shut {
+      eye = feast.drifted(Vec.at(post), lure, seconds)
+      fish = Swimmer { eye, heading, hue: cast.fish(i).hue, verdict: :fooled }
+      watchers.draw_fish(pen, fish, picture.time)
+      watchers.draw_thought(pen, fish, picture.camera)
+    } else {
+      jaws.draw_bones(pen, lure, heading, seconds - feast.jaws_shut)
+    }
+  }
+
+  if not picture.is_calm { jaws.draw_jaws(pen, feast.bite(seconds), picture.camera) }
 }
 
 fn look_through(pen: Pen, camera: Camera, pixel_ratio: F64) {

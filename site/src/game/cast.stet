@@ -21,3 +21,14 @@ pub fn remark(verdict: Verdict) -> Text {
     :alarmed(glimpse) => "sees her {glimpse.part.name}!"
   }
 }
+
+pub fn roll_call(count: Int) -> Text {
+  require count > 0
+
+  others = List.filled_by(count - 1, i => fish(i).label)
+  last = fish(count - 1).label
+  if others.is_empty() { last } else { "{others.join(", ")} and {last}" }
+}
+
+expect roll_call(1) == "Pip"
+expect roll_call(3) == "Pip, Mabel and Otis"

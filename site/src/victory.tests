@@ -1,0 +1,31 @@
+import test_tabs { wait }
+import ./player {
+  alarmed, before_her, before_pip, color, drag, fooled, hold, open_game, point, roster, slab,
+}
+
+with test_tabs
+
+test "once all are fooled they drift in, and nothing can be moved" {
+  tab = open_game()
+  expect color(tab, 1010, 376).g > 200
+  drag(tab, slab, before_her)
+  drag(tab, before_her, slab)
+
+  // Pip lingers at the lure from 2.2 seconds until her jaws start to darken the sea, at 2.6.
+  wait(2100ms)
+  expect color(tab, 495, 262).g > 200 and color(tab, 1010, 376).g < 120
+  wait(2s)
+  expect roster(tab) == fooled and tab.is_visible("Pip saw only the light.")
+  tab.click("Play again")
+  expect roster(tab) == alarmed and not tab.is_visible("Pip saw only the light.")
+}
+
+test "passing through a winning place wins nothing" {
+  tab = open_game()
+  hold(tab, slab, before_her)
+  wait(5s)
+  point(tab, before_pip.0, before_pip.1)
+  tab.pointer_up()
+  wait(5s)
+  expect not tab.is_visible("Pip saw only the light.")
+}
