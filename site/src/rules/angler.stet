@@ -18,6 +18,7 @@ pub const outline: List<(F64, F64, Part)> = [
 ]
 
 pub const rod_root = Vec(35.0, -40.0)
+pub const drooping_rod: [Degrees; 3] = [290, 335, 35]
 const link_length = 54.0
 
 // The joints are counted from her brow, and the last one is the lure.
@@ -25,7 +26,7 @@ pub const lure_joint = 2
 pub type Joint = Int where 0 <= it <= lure_joint
 
 // `rod` has the direction of the link that leads to each joint, in her own drawing.
-pub data Angler { pose: Pose, rod: [Degrees; 3] = [290, 335, 35] }
+pub data Angler { pose: Pose, rod: [Degrees; 3] = drooping_rod }
 
 // When she faces left she's mirrored, so that she never swims belly up.
 pub fn Angler.is_mirrored(self) -> Bool { 90 < @pose.angle < 270 }
