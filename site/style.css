@@ -121,6 +121,7 @@ canvas.dragging { cursor: grabbing }
   animation: surface 0.5s ease-out;
 }
 
+.victory.high { top: 6%; bottom: auto }
 .victory h3 { margin: 0; font: italic 1.9rem var(--font-heading); color: var(--lure) }
 .victory p { margin: 0.3rem 0 0.8rem; color: var(--dim) }
 .victory .row { justify-content: center }
@@ -128,3 +129,15 @@ canvas.dragging { cursor: grabbing }
 @keyframes surface {
   from { opacity: 0 }
 }
+
+dialog { border: 1px solid var(--rim); background: var(--panel) }
+dialog h2 { font-family: var(--font-heading); font-size: 1.4rem }
+
+.chart { width: min(52rem, 94vw); max-width: none }
+.chart header { display: flex; align-items: baseline; justify-content: space-between }
+.chart ol { display: grid; grid-template-columns: repeat(auto-fill, minmax(min(11rem, 40%), 1fr)); gap: 0.6rem; padding: 0; list-style: none }
+.chart li { margin: 0 }
+.chart li button { position: relative; display: block; width: 100%; height: 100%; padding: 0.3rem; font-size: 0.78rem; white-space: normal }
+.chart li button[aria-current="true"] { box-shadow: 0 0 0 2px var(--lure) }
+.chart .thumbnail { display: block; width: 100%; height: auto; margin-bottom: 0.3rem; border-radius: 7px; background: #175068 }
+.tick { position: absolute; top: -0.2rem; right: -0.2rem; display: grid; padding: 0.25rem; border-radius: 50%; background: var(--lure); color: #101828 }

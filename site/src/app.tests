@@ -1,10 +1,83 @@
-import test_tabs { css, open_tab }
+import test_tabs { css, wait }
+import ./player { before_her, drag, open_game, roster, slab }
 
 with test_tabs
 
 test "the page opens on the first scene" {
-  tab = open_tab("/")
+  tab = open_game()
   expect tab.texts(css("h2")) == ["First Light"]
   expect tab.texts(css(".roster li")) == ["Pip sees her teeth!"]
   expect tab.texts(css(".tally")) == ["0 of 1 fooled"]
+}
+
+test "a win leads to the next scene, and is remembered once however often it's repeated" {
+  tab = open_game()
+  for button in ["Play again", "Next scene"] {
+    drag(tab, slab, before_her)
+    wait(5s)
+    tab.click(button)
+  }
+
+  expect tab.texts(css("h2")) == ["Broadside"] and roster(tab)[0] == "0 of 2 fooled"
+  tab.reload()
+  expect tab.texts(css("h2")) == ["Broadside"]
+  tab.click("Scenes")
+  expect tab.is_visible("1 of 12 won")
+  expect tab.texts(css("li:has(.tick)")) == ["1. First Light (won)"]
+}
+
+test "leaving during a feast keeps that win, and doesn't win the next scene" {
+  tab = open_game()
+  drag(tab, slab, before_her)
+  tab.click("Scenes")
+  tab.click("3. Round the Corner")
+  wait(5s)
+  expect tab.count(css(".victory")) == 0
+  expect roster(tab) == [
+    "0 of 3 fooled",
+    "Pip can't see the light",
+    "Mabel can't see the light",
+    "Otis can't see the light",
+  ]
+  tab.click("Scenes")
+  expect tab.texts(css("li:has(.tick)")) == ["1. First Light (won)"]
+}
+
+// The reef's tip is at (566, 310). At x = 400, Pip sees down to y = 314, Mabel to 281 and Otis
+// to 236.
+test "the tally counts just the fooled, and two of three isn't a win" {
+  tab = open_game()
+  tab.click("Scenes")
+  tab.click("3. Round the Corner")
+  drag(tab, (471, 379), (400, 260))
+  wait(5s)
+  expect roster(tab) == [
+    "2 of 3 fooled",
+    "Pip sees only the light",
+    "Mabel sees only the light",
+    "Otis can't see the light",
+  ]
+  expect tab.count(css(".victory")) == 0
+  drag(tab, (400, 260), (400, 220))
+  wait(5s)
+  expect tab.texts(css(".victory p")) == ["Pip, Mabel and Otis saw only the light."]
+}
+
+test "a watcher's view isn't carried from the trench into a scene that hasn't got that watcher" {
+  tab = open_game()
+  tab.click("Scenes")
+  tab.click("Dive into the endless trench")
+  expect tab.texts(css("h2")) == ["The Trench, 1,100 m down"]
+  tab.click(css(".roster button", showing: "Juno"))
+  expect tab.is_visible("Through Juno's eyes")
+  tab.click("Scenes")
+  tab.click("1. First Light")
+  expect not tab.is_visible("Through Juno's eyes")
+}
+
+test "progress that can't be read starts the game afresh" {
+  tab = open_game()
+  tab.store(:local, "progress", `{"current": -4}`)
+  tab.reload()
+  expect tab.texts(css("h2")) == ["First Light"]
 }

@@ -1,14 +1,20 @@
 // What the page knows about the game in progress.
+import storage
 import ./game/feast
 import ./game/play { Play }
-import ./game/scenes
+import ./game/progress { Progress, scene_numbered }
 import ./game/targets { Target }
 import ./rules/geometry { Point }
 import ./rules/moves { Thing }
 import ./rules/vec { Vec }
 import ./rules/verdict
 
-pub var scene = scenes.all[0]
+live saved = storage.slot("progress", Progress {})
+pub live so_far = @saved.value
+
+// This is kept apart from what's saved, so that another tab can't change the scene in this one.
+pub var number = @so_far.current
+pub var scene = scene_numbered(@number)
 pub var attempt = Play(@scene.start)
 pub var chosen: Thing? = none
 
@@ -29,6 +35,8 @@ task hold_feast {
   run while @is_won
 
   step_back()
+  won = @number
+  @saved.change(it => it.record_win(won))
   began = await Window.next_frame()
   loop {
     now = await Window.next_frame()
@@ -36,8 +44,11 @@ task hold_feast {
   }
 }
 
-pub fn replay() {
+pub fn open(scene_number: u32) {
   step_back()
+  @saved.change(it => it.current = scene_number)
+  @number = scene_number
+  @scene = scene_numbered(scene_number)
   @attempt = Play(@scene.start)
   @feast_seconds = 0.0
 }

@@ -1,0 +1,66 @@
+// The dialog for choosing a scene.
+import icons { Icon }
+import widgets/dialog
+import ./game/cast
+import ./game/scenes
+import ./rules/layout { Layout, sea_height, sea_width }
+import ./rules/shape { Shape }
+import ./session
+
+pub view Chart(on.close) {
+  live progress = session.so_far
+  live won = @progress.won.count(number => number < scenes.all.size)
+
+  fn choose(number: u32) {
+    session.open(number)
+    on.close()
+  }
+
+  <dialog.Dialog class="chart" aria-label="Choose a scene" on.close={on.close()}>
+    <header>
+      <h2>"Hunting grounds"</h2>
+      <p>"{@won} of {scenes.all.size} won"</p>
+    </header>
+    <ol>
+      for i, scene in scenes.all key i {
+        <li>
+          <button aria-current={session.number == i} on.click={choose(u32(i))}>
+            <Thumbnail layout={scene.start}/>
+            <span>"{i + 1}. {scene.title}"</span>
+            if @progress.won.has(u32(i)) {
+              <span class="tick">
+                <Icon name={icons.check}/><span class="sr-only">" (won)"</span>
+              </span>
+            }
+          </button>
+        </li>
+      }
+    </ol>
+    <footer>
+      <button on.click={on.close()}>"Close"</button>
+      <button class="primary" on.click={choose(@progress.next_in_trench())}>
+        "Dive into the endless trench"
+      </button>
+    </footer>
+  </dialog.Dialog>
+}
+
+view Thumbnail(layout: Layout) {
+  <svg class="thumbnail" viewBox="0 0 {sea_width} {sea_height}" aria-hidden="true">
+    for i, piece in layout.pieces key i {
+      <Outline
+        shape={piece.shape()}
+        color={if piece.kind.is_fixed { "#2b2748" } else { "#a9b4bb" }}
+      />
+    }
+    <Outline shape={layout.her.shape()} color="#a571b5"/>
+    <circle cx={layout.her.lure().x} cy={layout.her.lure().y} r="18" fill="#ffd56b"/>
+    for i, eye in layout.watchers key i {
+      <circle cx={eye.x} cy={eye.y} r="24" fill="hsl({cast.fish(i).hue} 75% 70%)"/>
+    }
+  </svg>
+}
+
+view Outline(shape: Shape, color: Literal) {
+  <polygon points={shape.edges.map(edge => "{edge.from.x},{edge.from.y}").join(" ")} fill={color}/>
+}
