@@ -141,3 +141,29 @@ dialog h2 { font-family: var(--font-heading); font-size: 1.4rem }
 .chart li button[aria-current="true"] { box-shadow: 0 0 0 2px var(--lure) }
 .chart .thumbnail { display: block; width: 100%; height: auto; margin-bottom: 0.3rem; border-radius: 7px; background: #175068 }
 .tick { position: absolute; top: -0.2rem; right: -0.2rem; display: grid; padding: 0.25rem; border-radius: 50%; background: var(--lure); color: #101828 }
+
+.tools { display: flex; flex: none; align-items: center; gap: 0.2rem }
+.help { width: min(48rem, 94vw); max-width: none }
+.help h2 { outline: none }
+.help b { color: var(--lure) }
+
+@media (width < 44rem) and (orientation: portrait) {
+  .game { gap: 0.4rem; padding: 0.5rem }
+  .game > header { flex-wrap: wrap; justify-content: space-between; column-gap: 0 }
+  h1 { font-size: 0.8rem }
+  h1 em { font-size: 1.35rem }
+  .game > header hgroup { order: 1; flex-basis: 100%; padding: 0; border: 0 }
+  .game > header h2 { font-size: 1rem }
+  .game > header p { font-size: 0.8rem }
+  .game > footer { flex-wrap: wrap; justify-content: space-between; row-gap: 0.3rem }
+  .roster { display: contents }
+  .roster ul { order: -1; width: 100% }
+  .tally strong { display: inline }
+}
+
+@media (height < 30rem) {
+  .game { gap: 0.25rem; padding: 0.25rem 0.6rem }
+  h1 em { font-size: 1.2rem }
+  .game > header h2 { font-size: 0.95rem }
+  .game > header p { font-size: 0.75rem }
+}

@@ -1,21 +1,31 @@
 import icons { Icon }
+import widgets/tooltips
 import ./chart { Chart }
+import ./help { Help }
+import ./keys
 import ./roster { Roster, ViewerBanner }
 import ./sea { Sea }
 import ./session
+import ./tools { IconButton, Tools }
 import ./victory { Victory }
 
 view Page() {
   var shows_chart = false
+  var shows_help = false
 
-  <main class="game dark">
+  <main class="game dark" on.keydown={keys.press(event)}>
     <header>
       <h1>"Hide the " <em>"Anglerfish"</em></h1>
       <hgroup>
         <h2>{session.scene.title}</h2>
         <p>{session.scene.advice}</p>
       </hgroup>
-      <button on.click={@shows_chart = true}><Icon name={icons.map}/>"Scenes"</button>
+      <nav class="tools">
+        <button on.click={@shows_chart = true}><Icon name={icons.map}/>"Scenes"</button>
+        <IconButton label="How to play" on.click={@shows_help = true}>
+          <Icon name={icons.circle_question_mark}/>
+        </IconButton>
+      </nav>
     </header>
     <div class="tank">
       <div class="glass">
@@ -24,7 +34,9 @@ view Page() {
         if session.is_feast_over { <Victory/> }
       </div>
     </div>
-    <footer><Roster/></footer>
+    <footer><Roster/><Tools/></footer>
     if @shows_chart { <Chart on.close={@shows_chart = false}/> }
+    if @shows_help { <Help on.close={@shows_help = false}/> }
+    <tooltips.Tooltips/>
   </main>
 }

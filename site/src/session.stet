@@ -69,6 +69,18 @@ pub fn toggle_viewer(watcher: Int) {
   @viewer = if @viewer == watcher { none } else { watcher }
 }
 
+pub fn view_next() {
+  next = (@viewer else -1) + 1
+  @viewer = if next < @layout.watchers.size and not @is_won { next } else { none }
+}
+
+pub fn choose_next() {
+  if @attempt.drag is not none { return }
+  things = targets.things(@layout)
+  position = things.find_where(thing => @chosen == thing) else -1
+  @chosen = things[(position + 1) % things.size]
+}
+
 pub fn step_back() {
   @chosen = none
   @viewer = none
@@ -78,8 +90,12 @@ pub fn drag_to(at: Vec) { @attempt.drag_to(at) }
 pub fn release() { @attempt.release() }
 pub fn cancel() { @attempt.cancel() }
 
-pub fn turn(thing: Thing, angle: Int) {
-  if @attempt.drag is not none { return }
-  @chosen = thing
-  @attempt.turn(thing, angle)
+pub fn turn(thing: Thing, angle: Int) { @attempt.turn(thing, angle) }
+
+pub fn shift(thing: Thing, offset: Vec) { @attempt.shift(thing, offset) }
+pub fn undo() { @attempt.undo() }
+pub fn redo() { @attempt.redo() }
+
+pub fn start_over() {
+  if @is_won { open(@number) } else { @attempt.start_over(@scene.start) }
 }

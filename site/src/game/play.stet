@@ -65,8 +65,10 @@ pub fn Play.shift(edit self, thing: Thing, offset: Vec) {
   @nudge(thing, :pull((Vec.at(pose_of(@layout, thing).at) + offset).nearest_point()))
 }
 
+// A positive angle is clockwise. Her rod's angles are in her own drawing, which may be mirrored.
 pub fn Play.turn(edit self, thing: Thing, angle: Int) {
-  @nudge(thing, :turn(degrees(pose_of(@layout, thing).angle + angle)))
+  change = if thing is :joint(_) and @layout.her.is_mirrored() { -angle } else { angle }
+  @nudge(thing, :turn(degrees(pose_of(@layout, thing).angle + change)))
 }
 
 // A run of nudges to one thing is a single step to undo.

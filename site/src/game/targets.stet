@@ -20,6 +20,14 @@ pub fn things(layout: Layout) -> List<Thing> {
   all.filter(thing => can_move(layout, thing))
 }
 
+pub fn name_of(layout: Layout, thing: Thing) -> Text {
+  match thing {
+    :her => "Anglerfish"
+    :joint(joint) => if joint == angler.lure_joint { "Lure" } else { "Rod joint {joint + 1}" }
+    :piece(i) => layout.pieces[i].kind.label
+  }
+}
+
 pub fn shape_of(layout: Layout, thing: Thing) -> Shape? {
   match thing {
     :her => layout.her.shape()

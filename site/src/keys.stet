@@ -1,0 +1,47 @@
+// The whole game can be played from the keyboard.
+import widgets/shortcuts { Command }
+import ./rules/vec { Vec }
+import ./sea
+import ./session
+
+pub type Action = choose_next | view_next | step_back | undo | redo | start_over
+
+pub const commands: List<Command<Action>> = [
+  Command { id: :choose_next, label: "Choose the next thing", keys: "n" },
+  Command { id: :view_next, label: "See as the next watcher", keys: "w" },
+  Command { id: :step_back, label: "Cancel a drag, or show everything", keys: "escape" },
+  Command { id: :undo, label: "Undo", keys: "mod+z" },
+  Command { id: :redo, label: "Redo", keys: "mod+shift+z" },
+  Command { id: :start_over, label: "Start over", keys: "backspace" },
+]
+
+var listener = shortcuts.Listener()
+
+pub fn press(event: KeyEvent) {
+  action = @listener.press(event, commands) else return nudge(event)
+  match action {
+    :choose_next => session.choose_next()
+    :view_next => session.view_next()
+    :step_back => if session.attempt.drag is none { session.step_back() } else { session.cancel() }
+    :undo => session.undo()
+    :redo => session.redo()
+    :start_over => session.start_over()
+  }
+}
+
+fn nudge(event: KeyEvent) {
+  thing = session.chosen else return
+  if event.ctrl or event.meta or event.alt { return }
+  (stride, angle) = if event.shift { (1.0, 1) } else { (10.0, 5) }
+  match event.key.lower_ascii() {
+    "arrowleft" => session.shift(thing, sea.camera.direction(Vec(-stride, 0.0)))
+    "arrowright" => session.shift(thing, sea.camera.direction(Vec(stride, 0.0)))
+    "arrowup" => session.shift(thing, sea.camera.direction(Vec(0.0, -stride)))
+    "arrowdown" => session.shift(thing, sea.camera.direction(Vec(0.0, stride)))
+    "q" => session.turn(thing, -angle)
+    "e" => session.turn(thing, angle)
+    else => return
+  }
+
+  event.prevent_default()
+}

@@ -1,0 +1,62 @@
+import test_tabs { BrowserTab, css, wait }
+import ./player {
+  alarmed, before_her, before_pip, drag, fooled, hold, open_game, roster, slab, unaware,
+}
+
+with test_tabs
+
+fn press_times(tab: BrowserTab, key: Str, times: Int) {
+  for _ in 0..times { tab.press(key) }
+}
+
+test "a scene can be won by the keyboard alone, which then leads on to the next" {
+  tab = open_game()
+  tab.click("Scenes")
+  tab.click("2. Broadside")
+  press_times(tab, "n", 5)
+  expect tab.has_text(css("footer"), "Plank chosen")
+  press_times(tab, "left", 5)
+  press_times(tab, "e", 18)
+  expect roster(tab)[0] == "2 of 2 fooled"
+  wait(5s)
+  tab.press("enter")
+  expect tab.texts(css("h2")) == ["Round the Corner"]
+}
+
+test "undo, redo and starting over work by button and by key" {
+  tab = open_game()
+  expect tab.is_disabled("Undo") and tab.is_disabled("Redo")
+  drag(tab, slab, before_pip)
+  tab.click("Undo")
+  expect roster(tab) == alarmed
+  tab.click("Redo")
+  expect roster(tab) == unaware
+  tab.click("Start over")
+  expect roster(tab) == alarmed
+  tab.press("ctrl+z")
+  expect roster(tab) == unaware
+  tab.press("ctrl+shift+z")
+  expect roster(tab) == alarmed
+}
+
+test "during a drag Undo does nothing, and Escape puts the piece back" {
+  tab = open_game()
+  drag(tab, slab, before_pip)
+  hold(tab, before_pip, before_her)
+  tab.press("ctrl+z")
+  expect roster(tab) == fooled
+  tab.press("escape")
+  tab.pointer_up()
+  expect roster(tab) == unaware
+}
+
+test "W goes round the watchers, but not from behind the help" {
+  tab = open_game()
+  tab.press("w")
+  tab.click("How to play")
+  tab.press("w")
+  tab.click("Back to the hunt")
+  expect tab.is_visible("Through Pip's eyes")
+  tab.press("w")
+  expect not tab.is_visible("Through Pip's eyes")
+}
