@@ -143,6 +143,7 @@ dialog h2 { font-family: var(--font-heading); font-size: 1.4rem }
 .tick { position: absolute; top: -0.2rem; right: -0.2rem; display: grid; padding: 0.25rem; border-radius: 50%; background: var(--lure); color: #101828 }
 
 .tools { display: flex; flex: none; align-items: center; gap: 0.2rem }
+.hint { width: 6.2rem }
 .help { width: min(48rem, 94vw); max-width: none }
 .help h2 { outline: none }
 .help b { color: var(--lure) }

@@ -93,6 +93,7 @@ fn picture_at(milliseconds: F64) -> Picture {
     survey: session.survey,
     glimpses: session.glimpses,
     chosen: if session.is_won { none } else { session.chosen },
+    hint: session.hint,
     viewer: session.viewer,
     feast_seconds: if session.is_won { session.feast_seconds } else { none },
     camera: @camera,

@@ -96,3 +96,14 @@ test "through a watcher's eyes the lure shines only if it's in view" {
   drag(tab, slab, before_pip)
   expect brightness(tab, 453, 253) < 30
 }
+
+test "hints outline an answer a thing at a time, and can be put away" {
+  tab = open_game()
+  plain = color(tab, 540, 440).g
+  tab.click("Hint")
+  expect color(tab, 540, 440).g < plain + 5
+  tab.click("Next hint")
+  expect color(tab, 540, 440).g > plain + 15 and roster(tab) == alarmed
+  tab.click("Hide hints")
+  expect color(tab, 540, 440).g < plain + 5
+}

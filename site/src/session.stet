@@ -21,6 +21,7 @@ pub var chosen: Thing? = none
 // The watcher whose eyes the player has borrowed.
 pub var viewer: Int? = none
 pub var feast_seconds = 0.0
+pub var hints_shown = 0
 
 pub live layout = @attempt.layout
 pub live survey = @layout.survey()
@@ -29,6 +30,7 @@ live eyes: List<Point> = if @viewer is some(i) { [@layout.watchers[i]] } else { 
 pub live glimpses = @eyes.flat_map(eye => verdict.glimpses(eye, @stage))
 
 pub live is_won = @attempt.is_won()
+pub live hint = @scene.hinted(if @is_won { 0 } else { @hints_shown })
 pub live is_feast_over = @is_won and @feast_seconds >= feast.ends
 
 task hold_feast {
@@ -51,6 +53,7 @@ pub fn open(scene_number: u32) {
   @scene = scene_numbered(scene_number)
   @attempt = Play(@scene.start)
   @feast_seconds = 0.0
+  @hints_shown = 0
 }
 
 pub fn press(target: Target?, at: Vec) {
@@ -95,6 +98,11 @@ pub fn turn(thing: Thing, angle: Int) { @attempt.turn(thing, angle) }
 pub fn shift(thing: Thing, offset: Vec) { @attempt.shift(thing, offset) }
 pub fn undo() { @attempt.undo() }
 pub fn redo() { @attempt.redo() }
+
+// After the last hint, this puts them all away.
+pub fn next_hint() {
+  @hints_shown = (@hints_shown + 1) % (@scene.hint_count() + 1)
+}
 
 pub fn start_over() {
   if @is_won { open(@number) } else { @attempt.start_over(@scene.start) }

@@ -13,6 +13,20 @@ pub view Tools() {
     <IconButton label="Start over" on.click={session.start_over()}>
       <Icon name={icons.rotate_ccw}/>
     </IconButton>
+    <button
+      class="hint"
+      data-tip="Green outlines show one way to win"
+      disabled={session.is_won}
+      on.click={session.next_hint()}
+    >
+      if session.hints_shown == 0 {
+        "Hint"
+      } else if session.hints_shown < session.scene.hint_count() {
+        "Next hint"
+      } else {
+        "Hide hints"
+      }
+    </button>
     <p class="sr-only" role="status">
       if session.chosen is some(thing) { "{targets.name_of(session.layout, thing)} chosen" }
     </p>

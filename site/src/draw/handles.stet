@@ -5,9 +5,11 @@ import ../game/targets
 import ../rules/layout { Layout, shy_radius }
 import ../rules/moves { Thing, pose_of }
 import ../rules/vec { Vec }
+import ./hunter
 import ./ink { Pen }
 
 const chalk = "#e9f6ff"
+const hint_color = "#8dffb0"
 const slate = "#10283c"
 
 pub fn draw_chosen(pen: Pen, layout: Layout, thing: Thing) {
@@ -25,6 +27,15 @@ pub fn draw_chosen(pen: Pen, layout: Layout, thing: Thing) {
   for handle in targets.handles(layout, thing) { draw_handle(pen, handle) }
   for i, eye in layout.watchers {
     ink.ring(pen, Vec.at(eye), shy_radius, "hsl({cast.fish(i).hue} 70% 75% / 0.35)", 1.2, dash: 6.0)
+  }
+}
+
+pub fn draw_hint(pen: Pen, hint: Layout) {
+  hunter.draw_ghost(pen, hint.her, hint_color)
+  for shape in hint.shapes() + [hint.her.shape()] {
+    ink.outline(pen, shape)
+    ink.fill(pen, "rgb(141 255 176 / 0.16)")
+    ink.stroke(pen, hint_color, 1.5, dash: 3.0)
   }
 }
 

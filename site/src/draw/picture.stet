@@ -23,6 +23,7 @@ pub data Picture {
   survey: Survey,
   glimpses: List<Glimpse>,
   chosen: Thing?,
+  hint: Layout?,
   viewer: Int?,         // The watcher whose eyes the player has borrowed.
   feast_seconds: F64?,  // How long ago the scene was won.
   camera: Camera,
@@ -47,6 +48,7 @@ pub fn draw(pen: Pen, picture: Picture, pixel_ratio: F64) {
     draw_watchers(pen, picture)
   }
 
+  if picture.hint is some(hint) { handles.draw_hint(pen, hint) }
   if picture.chosen is some(thing) { handles.draw_chosen(pen, picture.layout, thing) }
   seabed.draw_snow(pen, picture.time)
   pen.restore()

@@ -16,3 +16,11 @@ pub fn Scene.solved(self) -> Layout {
 
 // The first hint places her, and each of the others places a piece.
 pub fn Scene.hint_count(self) -> Int { 1 + @answer.poses.size }
+
+// As much of the answer as this many hints give away.
+pub fn Scene.hinted(self, count: Int) -> Layout? {
+  if count <= 0 { return none }
+  var layout = @solved()
+  layout.pieces.truncate(count - 1)
+  layout
+}
