@@ -6,6 +6,7 @@ import ./keys
 import ./roster { Roster, ViewerBanner }
 import ./sea { Sea }
 import ./session
+import ./sound
 import ./tools { IconButton, Tools }
 import ./victory { Victory }
 
@@ -22,6 +23,12 @@ view Page() {
       </hgroup>
       <nav class="tools">
         <button on.click={@shows_chart = true}><Icon name={icons.map}/>"Scenes"</button>
+        <IconButton
+          label={if sound.is_muted { "Unmute" } else { "Mute" }}
+          on.click={sound.toggle()}
+        >
+          <Icon name={if sound.is_muted { icons.volume_x } else { icons.volume_2 }}/>
+        </IconButton>
         <IconButton label="How to play" on.click={@shows_help = true}>
           <Icon name={icons.circle_question_mark}/>
         </IconButton>

@@ -81,3 +81,10 @@ test "progress that can't be read starts the game afresh" {
   tab.reload()
   expect tab.texts(css("h2")) == ["First Light"]
 }
+
+test "muting is remembered" {
+  tab = open_game()
+  tab.click("Mute")
+  tab.reload()
+  expect tab.is_visible("Unmute")
+}

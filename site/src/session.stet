@@ -8,6 +8,7 @@ import ./rules/geometry { Point }
 import ./rules/moves { Thing }
 import ./rules/vec { Vec }
 import ./rules/verdict
+import ./sound
 
 live saved = storage.slot("progress", Progress {})
 pub live so_far = @saved.value
@@ -44,6 +45,21 @@ task hold_feast {
     now = await Window.next_frame()
     @feast_seconds = (now - began) / 1000.0
   }
+}
+
+task gulp {
+  run while @feast_seconds >= feast.jaws_shut
+
+  sound.gulp()
+}
+
+var fooled_before = 0
+
+task chime_for_each_fooled {
+  restart on @survey.fooled
+
+  if @survey.fooled > @fooled_before { sound.chime(@survey.fooled) }
+  @fooled_before = @survey.fooled
 }
 
 pub fn open(scene_number: u32) {
