@@ -26,7 +26,7 @@ pub fn scene_at(depth: Int) -> Scene {
     var solved = hideout(edit rng, piece_count)
     if not solved.is_legal() { continue }
     solved.watchers = gullible_places(edit rng, solved, watcher_count)
-    if solved.watchers.size < watcher_count { continue }
+    if solved.watchers.size < watcher_count or not is_surrounded(solved) { continue }
     scene = Scene {
       title: "The Trench, {(1000 + 100 * depth).with_commas()} m down",
       advice: "Nobody has charted these waters, but there is always a way to hide.",
@@ -46,6 +46,17 @@ pub fn is_fair(scene: Scene) -> Bool {
     and scene.solved().is_legal()
     and scene.start.survey().fooled == 0
     and scene.start.is_legal()
+}
+
+// Watchers that all look from one side could be fooled with a single piece. The directions to
+// watchers that are spread out mostly cancel.
+fn is_surrounded(layout: Layout) -> Bool {
+  var total = Vec(0.0, 0.0)
+  for eye in layout.watchers {
+    total += (Vec.at(eye) - Vec.at(layout.her.pose.at)).with_length(1.0)
+  }
+
+  total.length() < 0.55 * F64(layout.watchers.size)
 }
 
 // She lies near the middle, with the pieces standing round her like screens.
