@@ -1,9 +1,9 @@
-// Endless scenes. Each is made backward: hide her first, then look for places from which a watcher
-// would be fooled, and then scatter the pieces.
+// Endless scenes. Each is made backward: stand a piece beside her, post watchers where it hides
+// her, do the same with the next piece, and then scatter them all.
 import random { Rng }
 import ../rules/angler { Angler }
-import ../rules/geometry { Point }
-import ../rules/layout { Layout, sea_height, sea_width, shy_radius }
+import ../rules/geometry { Point, Segment }
+import ../rules/layout { Layout, is_in_sea, sea_height, sea_width, shy_radius }
 import ../rules/moves { moved }
 import ../rules/scenery { Kind, Piece }
 import ../rules/shape { Pose, degrees }
@@ -12,7 +12,11 @@ import ../rules/vec { Vec }
 import ../rules/verdict { Stage }
 import ./scene { Answer, Scene }
 
-const watcher_spacing = 150.0
+const watcher_spacing = 100.0
+
+// A long piece can hide her from two watchers at once.
+const long_kinds: List<Kind> = [:shard, :slab, :plank, :hull]
+const short_kinds: List<Kind> = [:pebble, :boulder, :jar, :anchor]
 
 // A depth always gives the same scene. There are more watchers than pieces, and more of both
 // further down.
@@ -20,20 +24,17 @@ pub fn scene_at(depth: Int) -> Scene {
   claim is_fair(result)
 
   var rng = random.new(depth)
-  piece_count = min(2 + depth / 3, 4)
-  watcher_count = piece_count + rng.between(2, 3)
+  (pairs, singles) = (if depth < 5 { 2 } else { 3 }, 1 - depth % 2)
   loop {
-    var solved = hideout(edit rng, piece_count)
-    if not solved.is_legal() { continue }
-    solved.watchers = gullible_places(edit rng, solved, watcher_count)
-    if solved.watchers.size < watcher_count or not is_surrounded(solved) { continue }
+    kinds = rng.sample(long_kinds, pairs) + rng.sample(short_kinds, singles)
+    solved = hideout(edit rng, kinds) else continue
     scene = Scene {
       title: "The Trench, {(1000 + 100 * depth).with_commas()} m down",
       advice: "Nobody has charted these waters, but there is always a way to hide.",
       start: scattered(edit rng, solved),
       answer: Answer {
         her: solved.her,
-        poses: solved.pieces[..piece_count].map(piece => piece.pose),
+        poses: solved.pieces[..kinds.size].map(piece => piece.pose),
       },
     }
 
@@ -48,66 +49,80 @@ pub fn is_fair(scene: Scene) -> Bool {
     and scene.start.is_legal()
 }
 
-// Watchers that all look from one side could be fooled with a single piece. The directions to
-// watchers that are spread out mostly cancel.
-fn is_surrounded(layout: Layout) -> Bool {
-  var total = Vec(0.0, 0.0)
-  for eye in layout.watchers {
-    total += (Vec.at(eye) - Vec.at(layout.her.pose.at)).with_length(1.0)
+// The pieces stand on alternate sides of her, so that no one of them could do the whole job.
+fn hideout(edit rng: Rng, kinds: [Kind]) -> Layout? {
+  pose = Pose {
+    at: somewhere(edit rng, 280),
+    angle: degrees(180 * rng.below(2) + rng.between(-25, 25)),
   }
 
-  total.length() < 0.55 * F64(layout.watchers.size)
+  her = Angler { pose, rod: [rng.between(250, 300), rng.between(240, 300), rng.between(230, 310)] }
+  var layout = Layout { her, pieces: [], watchers: [] }
+  for i, kind in kinds { layout = try with_cover(edit rng, layout, kind, 180 * i) }
+  for _ in 0..4 {
+    coral = Piece {
+      kind: :coral,
+      pose: Pose { at: somewhere(edit rng, 30), angle: rng.below(360) },
+    }
+
+    if with_added(layout, coral, []) is some(grown) { layout = grown }
+  }
+
+  layout
 }
 
-// She lies near the middle, with the pieces standing round her like screens.
-fn hideout(edit rng: Rng, piece_count: Size) -> Layout {
-  her = Angler {
-    pose: Pose {
-      at: somewhere(edit rng, 280),
-      angle: degrees(180 * rng.below(2) + rng.between(-25, 25)),
-    },
-    rod: [rng.between(250, 300), rng.between(240, 320), rng.between(230, 340)],
+// Adds a piece on roughly this side of her, and the watchers that it hides her from.
+fn with_cover(edit rng: Rng, layout: Layout, kind: Kind, side: Int) -> Layout? {
+  (her, outline) = (Vec.at(layout.her.pose.at), layout.her.shape().edges)
+  for _ in 0..80 {
+    bearing = side + rng.between(-80, 80)
+    outward = Vec.toward(F64(bearing).to_radians())
+    at = her + outward * F64(rng.between(110, 300))
+    piece = Piece { kind, pose: Pose { at: at.nearest_point(), angle: degrees(bearing - 90) } }
+
+    post = at + outward * F64(rng.between(160, 450))
+    aside = Vec(-outward.y, outward.x) * F64(rng.between(55, 110))
+    posts: List<Vec> = if long_kinds.has(kind) { [post + aside, post - aside] } else { [post] }
+    eyes = posts.map(Vec.nearest_point)
+    if not eyes.all(eye => is_good_post(eye, layout) and is_well_covered(eye, outline, piece)) {
+      continue
+    }
+
+    if with_added(layout, piece, eyes) is some(grown) { return grown }
   }
 
-  var pieces = List<Piece>()
-  for kind in rng.sample(Kind.all.filter(kind => not kind.is_fixed), piece_count) {
-    bearing = rng.below(360)
-    at = Vec.at(her.pose.at) + Vec.toward(F64(bearing).to_radians()) * F64(rng.between(100, 260))
-    pieces.push(Piece { kind, pose: Pose { at: at.nearest_point(), angle: degrees(bearing - 90) } })
-  }
-
-  for _ in 0..rng.between(1, 3) {
-    pose = Pose { at: somewhere(edit rng, 30), angle: rng.below(360) }
-    pieces.push(Piece { kind: :coral, pose })
-  }
-
-  Layout { her, pieces, watchers: [] }
+  none
 }
 
-fn gullible_places(edit rng: Rng, layout: Layout, count: Int) -> List<Point> {
-  stage = layout.stage()
-  shapes = layout.shapes() + [layout.her.shape()]
-  var places = List<Point>()
-  for _ in 0..300 {
-    eye = somewhere(edit rng, 60)
-    if places.any(other => Vec.at(other).distance(Vec.at(eye)) < watcher_spacing) { continue }
-    if not has_leeway(eye, stage) { continue }
-    if shapes.any(shape => shape.distance(eye) < shy_radius + 20.0) { continue }
-    places.push(eye)
-    if places.size == count { break }
-  }
-
-  places
+fn is_good_post(eye: Point, layout: Layout) -> Bool {
+  is_in_sea(eye, 60)
+    and layout.watchers.all(other => Vec.at(other).distance(Vec.at(eye)) > watcher_spacing)
 }
 
-// A quick guess that a watcher anywhere near here is fooled, so that the answer needn't be matched
-// to the pixel. It only looks at her corners, and `is_fair` has the last word.
-fn has_leeway(eye: Point, stage: Stage) -> Bool {
-  [(-16, 0), (16, 0), (0, -16), (0, 16)].all(((dx, dy)) => {
-    near = Point(eye.x + dx, eye.y + dy)
-    sight.can_see(near, stage.lure, stage.walls)
-      and not stage.body.any(skin => sight.can_see(near, skin.edge.from, stage.walls))
-  })
+// A quick guess that she's hidden from anywhere near this eye, so that the answer needn't be
+// matched to the pixel. It only looks at her corners, and `is_fair` has the last word.
+fn is_well_covered(eye: Point, outline: [Segment], piece: Piece) -> Bool {
+  walls = piece.shape().edges
+  around(eye).all(near => not outline.any(edge => sight.can_see(near, edge.from, walls)))
+}
+
+fn around(point: Point) -> List<Point> {
+  [(-12, 0), (12, 0), (0, -12), (0, 12)].map(((dx, dy)) => Point(point.x + dx, point.y + dy))
+}
+
+// This is none if there's no room for them, or if anyone would be close to losing sight of the
+// lure.
+fn with_added(layout: Layout, piece: Piece, eyes: [Point]) -> Layout? {
+  var grown = copy layout
+  grown.pieces.push(piece)
+  grown.watchers.extend(eyes)
+  Stage { walls, lure, .. } = grown.stage()
+  for eye in grown.watchers {
+    if piece.shape().distance(eye) < shy_radius + 15.0 { return none }
+    if not around(lure).all(near => sight.can_see(eye, near, walls)) { return none }
+  }
+
+  if grown.is_legal() { grown } else { none }
 }
 
 // Everything is moved as a player could move it, so the layout stays legal.
