@@ -149,10 +149,7 @@ pub const all: List<Scene> = [
         Point(100, 110), Point(620, 70), Point(1110, 120), Point(1100, 620), Point(110, 640),
       ],
     },
-    answer: Answer {
-      her: Angler { pose: Pose(600, 353, 358), rod: [309, 252, 234] },
-      poses: [Pose(317, 554, 234), Pose(595, 262, 354), Pose(854, 674, 34)],
-    },
+    answer: Answer { her: Angler { pose: Pose(591, 361, 223), rod: [348, 338, 270] }, poses: [Pose(610, 260, 220), Pose(297, 544, 177), Pose(959, 240, 249)] },
   },
   Scene {
     title: "The Wreck of the Marigold",
@@ -168,14 +165,11 @@ pub const all: List<Scene> = [
         Point(600, 60), Point(230, 70),
       ],
     },
-    answer: Answer {
-      her: Angler { pose: Pose(410, 408, 330), rod: [295, 310, 268] },
-      poses: [Pose(414, 477, 345), Pose(498, 337, 61), Pose(258, 381, 324), Pose(298, 198, 144)],
-    },
+    answer: Answer { her: Angler { pose: Pose(885, 440, 253), rod: [14, 14, 42] }, poses: [Pose(804, 418, 98), Pose(983, 475, 84), Pose(799, 574, 51), Pose(991, 233, 219)] },
   },
   Scene {
     title: "The Whole School",
-    advice: "Eyes nearly all the way round. Build her a house, and hold the light high above it.",
+    advice: "Eyes nearly all the way round. Find the one quiet side, and make every piece count.",
     start: Layout {
       her: Angler { pose: Pose(600, 380, 0) },
       pieces: [
@@ -187,9 +181,6 @@ pub const all: List<Scene> = [
         Point(1060, 620), Point(140, 620),
       ],
     },
-    answer: Answer {
-      her: Angler { pose: Pose(638, 523, 193), rod: [231, 328, 272] },
-      poses: [Pose(599, 665, 351), Pose(789, 553, 112), Pose(701, 464, 46), Pose(550, 498, 129)],
-    },
+    answer: Answer { her: Angler { pose: Pose(723, 586, 195), rod: [278, 311, 339] }, poses: [Pose(688, 248, 112), Pose(843, 327, 191), Pose(831, 571, 49), Pose(614, 543, 112)] },
   },
 ]

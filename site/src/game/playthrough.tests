@@ -1,0 +1,84 @@
+// Whole scenes, played by real moves and checked against a plain model of sight.
+import ../rules/geometry { Point, Segment }
+import ../rules/layout { Layout }
+import ../rules/moves { moved, pose_of }
+import ../rules/shape { Degrees }
+import ../rules/vec { Vec }
+import ./progress { scene_numbered }
+import ./targets
+
+type Number = u32 where it < 15
+type Offset = Int where -60 <= it <= 60
+data Slip { thing: u8, dx: Offset, dy: Offset, angle: Degrees? }
+
+// Solves for where the two lines cross, in floats, as a textbook would. A positive `slack` makes
+// both a little longer and a negative one shorter, so that rounding doesn't decide a near miss.
+fn crosses(eye: Vec, target: Vec, wall: Segment, slack: F64) -> Bool {
+  (ray, run, gap) = (target - eye, Vec.at(wall.to) - Vec.at(wall.from), Vec.at(wall.from) - eye)
+  area = ray.x * run.y - ray.y * run.x
+  along_ray = (gap.x * run.y - gap.y * run.x) / area
+  along_wall = (gap.x * ray.y - gap.y * ray.x) / area
+  -slack <= along_ray <= 1.0 + slack and -slack <= along_wall <= 1.0 + slack
+}
+
+fn is_hidden(eye: Point, target: Vec, walls: [Segment]) -> Bool {
+  walls.any(wall => crosses(Vec.at(eye), target, wall, 1e-9))
+}
+
+fn is_clear(eye: Point, target: Vec, walls: [Segment]) -> Bool {
+  not walls.any(wall => crosses(Vec.at(eye), target, wall, -1e-9))
+}
+
+fn check_verdicts(layout: Layout) {
+  walls = layout.pieces.flat_map(piece => piece.shape().edges)
+  outline = layout.her.shape().edges
+  lure = Vec.at(layout.her.lure())
+  for i, verdict in layout.survey().verdicts {
+    eye = layout.watchers[i]
+    if verdict is :alarmed(glimpse) {
+      spot = Vec.along(glimpse.spot.edge, glimpse.spot.at.to_float())
+      expect is_clear(eye, spot, walls) and is_clear(eye, spot, outline)
+      continue
+    }
+
+    expect if verdict is :fooled {
+      is_clear(eye, lure, walls) and is_clear(eye, lure, outline)
+    } else {
+      is_hidden(eye, lure, walls)
+    }
+
+    for share in [0.0, 0.3, 0.6] {
+      expect outline.all(edge => is_hidden(eye, Vec.along(edge, share), walls))
+    }
+  }
+}
+
+// Starting from an answer keeps her near the edges of the shadows, where a mistake would show.
+test "verdicts match the model, and no sight line passes through her" (
+  number: Number,
+  slips: List<Slip>,
+) {
+  var layout = scene_numbered(number).solved()
+  things = targets.things(layout)
+  for slip in slips {
+    thing = things[Int(slip.thing) % things.size]
+    at = pose_of(layout, thing).at
+    layout = moved(layout, thing, :pull(Point(at.x + slip.dx, at.y + slip.dy)))
+    if slip.angle is some(angle) { layout = moved(layout, thing, :turn(angle)) }
+    check_verdicts(layout)
+  }
+}
+
+// A thing may have to wait for another to leave its place, so this goes round several times.
+test "moving everything onto its hint wins the scene" {
+  scene = scene_numbered(u32(each(0..24)))
+  var layout = scene.start
+  for _ in 0..6 {
+    for thing in targets.things(layout).reversed() {
+      goal = pose_of(scene.solved(), thing)
+      layout = moved(moved(layout, thing, :pull(goal.at)), thing, :turn(goal.angle))
+    }
+  }
+
+  expect layout.survey().is_won
+}
