@@ -18,7 +18,7 @@ button:where(:not(.primary):enabled):hover { background: #27496b }
 
 .game {
   display: grid;
-  grid-template: auto minmax(16rem, 1fr) auto / minmax(0, 1fr);
+  grid-template: auto minmax(13rem, 1fr) auto / minmax(0, 1fr);
   gap: 0.6rem;
   box-sizing: border-box;
   height: 100dvh;

@@ -88,3 +88,22 @@ test "muting is remembered" {
   tab.reload()
   expect tab.is_visible("Unmute")
 }
+
+test "the fullest scene fits a phone, either way up" {
+  set_time_limit(2m)
+  tab = open_game()
+  tab.click("Scenes")
+  tab.click("12. The Whole School")
+  for (width, height) in [(360, 640), (740, 360)] {
+    tab.resize(width, height)
+    hint = tab.bounding_box("Hint")
+    expect not tab.overflows_horizontally(css("html")) and hint.y + hint.height <= F64(height)
+  }
+}
+
+test "clicking about at random breaks nothing" {
+  set_time_limit(3m)
+  tab = open_game()
+  tab.run_random_steps(30)
+  expect tab.count(css("canvas")) == 1
+}

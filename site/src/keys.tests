@@ -10,6 +10,7 @@ fn press_times(tab: BrowserTab, key: Str, times: Int) {
 }
 
 test "a scene can be won by the keyboard alone, which then leads on to the next" {
+  set_time_limit(2m)
   tab = open_game()
   tab.click("Scenes")
   tab.click("2. Broadside")

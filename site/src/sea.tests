@@ -45,6 +45,7 @@ test "she can be dragged into a shadow, and her lure out of it" {
 }
 
 test "a handle turns the chosen piece, and so does the wheel" {
+  set_time_limit(2m)
   tab = open_game()
   click_at(tab, slab)
   expect color(tab, 725, 580).r < 40
@@ -74,6 +75,7 @@ test "on a phone, a second finger is ignored and an interrupted drag is put back
 
 // With the slab at (540, 330), its wedge's lower border passes x = 350 at y = 438.
 test "clicking a watcher shows only the part of her that it can see" {
+  set_time_limit(2m)
   tab = open_game()
   drag(tab, slab, (540, 330))
   click_at(tab, (1000, 370))

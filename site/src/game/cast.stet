@@ -8,7 +8,7 @@ pub table Fish | label: Str | hue: Int {
   juno         | "Juno"     | 265
   fitz         | "Fitz"     | 28
   nell         | "Nell"     | 212
-  bram         | "Bram"     | 140
+  bram         | "Bram"     | 56
 }
 
 // The fish that plays a scene's watcher.

@@ -10,7 +10,7 @@ import ./scene { Answer, Scene }
 pub const all: List<Scene> = [
   Scene {
     title: "First Light",
-    advice: "Drag the slab in front of her, until its shadow covers all of her but not the lure.",
+    advice: "Pip must see the lure, and none of the hunter. Drag the slab between them, so that its shadow hides just her.",
     start: Layout {
       her: Angler { pose: Pose(330, 400, 0), rod: [275, 300, 350] },
       pieces: [Piece(:slab, 660, 580, 90)],
@@ -149,7 +149,10 @@ pub const all: List<Scene> = [
         Point(100, 110), Point(620, 70), Point(1110, 120), Point(1100, 620), Point(110, 640),
       ],
     },
-    answer: Answer { her: Angler { pose: Pose(591, 361, 223), rod: [348, 338, 270] }, poses: [Pose(610, 260, 220), Pose(297, 544, 177), Pose(959, 240, 249)] },
+    answer: Answer {
+      her: Angler { pose: Pose(591, 361, 223), rod: [348, 338, 270] },
+      poses: [Pose(610, 260, 220), Pose(297, 544, 177), Pose(959, 240, 249)],
+    },
   },
   Scene {
     title: "The Wreck of the Marigold",
@@ -165,7 +168,10 @@ pub const all: List<Scene> = [
         Point(600, 60), Point(230, 70),
       ],
     },
-    answer: Answer { her: Angler { pose: Pose(885, 440, 253), rod: [14, 14, 42] }, poses: [Pose(804, 418, 98), Pose(983, 475, 84), Pose(799, 574, 51), Pose(991, 233, 219)] },
+    answer: Answer {
+      her: Angler { pose: Pose(885, 440, 253), rod: [14, 14, 42] },
+      poses: [Pose(804, 418, 98), Pose(983, 475, 84), Pose(799, 574, 51), Pose(991, 233, 219)],
+    },
   },
   Scene {
     title: "The Whole School",
@@ -181,6 +187,9 @@ pub const all: List<Scene> = [
         Point(1060, 620), Point(140, 620),
       ],
     },
-    answer: Answer { her: Angler { pose: Pose(723, 586, 195), rod: [278, 311, 339] }, poses: [Pose(688, 248, 112), Pose(843, 327, 191), Pose(831, 571, 49), Pose(614, 543, 112)] },
+    answer: Answer {
+      her: Angler { pose: Pose(723, 586, 195), rod: [278, 311, 339] },
+      poses: [Pose(688, 248, 112), Pose(843, 327, 191), Pose(831, 571, 49), Pose(614, 543, 112)],
+    },
   },
 ]
