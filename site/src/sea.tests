@@ -109,3 +109,15 @@ test "hints outline an answer a thing at a time, and can be put away" {
   tab.click("Hide hints")
   expect color(tab, 540, 440).g < plain + 5
 }
+
+// The plank lies end-on, from x = 462 to 658. It hides (150, 505) from Pip, and (150, 330) from
+// Mabel.
+test "each watcher has its own view" {
+  tab = open_game()
+  tab.click("Scenes")
+  tab.click("2. Broadside")
+  click_at(tab, (1020, 270))
+  expect brightness(tab, 150, 505) < 30 and brightness(tab, 150, 330) > 120
+  click_at(tab, (1040, 480))
+  expect brightness(tab, 150, 505) > 120 and brightness(tab, 150, 330) < 30
+}
