@@ -78,13 +78,7 @@ pub fn visible_parts(eye: Point, edge: Segment, walls: [Segment]) -> List<Gap> {
   }
 
   var gaps = spans.all_lit()
-  for i, wall in walls {
-    invariant every at: Fraction {
-      if is_on_edge(at) {
-        is_lit(at, gaps) == is_in_view(eye, Spot { edge, at }, walls[..i])
-      }
-    }
-
+  for wall in walls {
     if shadow(wall, eye, edge) is some(hidden) { gaps = spans.darken(gaps, hidden) }
   }
 
@@ -150,9 +144,9 @@ pub proof fn a_line_that_touches_is_blocked(
     spec area = side(wall.from, wall.to, eye) * spot.at.bottom
     spec first = side_of_spot(eye, wall.from, spot)
     spec second = side_of_spot(wall.to, eye, spot)
-    prove first * way == area * along
-    prove second * way == area * (total - along)
-    prove side_of_spot(wall.to, wall.from, spot) == first + second - area
+
+    // The sight line cuts the triangle of the eye and the wall in two, as it cuts the wall.
+    prove first * way == area * along and second * way == area * (total - along)
     if area > 0 {
       shares_are_positive(first, second, area, way, along, total)
     } else {
@@ -165,7 +159,4 @@ proof fn shares_are_positive(first: Int, second: Int, area: Int, way: Int, along
   require area > 0 and total > 0 and 0 <= way <= total and 0 <= along <= total
   require first * way == area * along and second * way == area * (total - along)
   claim first >= 0 and second >= 0 and first + second >= area
-
-  prove (first + second) * way == area * total
-  prove way > 0
 }

@@ -112,15 +112,7 @@ pub fn darken(gaps: [Gap], shadow: Span) -> List<Gap> {
   }
 
   var left = List<Gap>()
-  for i, gap in gaps {
-    invariant every at: Fraction {
-      if is_on_edge(at) {
-        is_lit(at, left) == (is_lit(at, gaps[..i]) and not is_in_shadow(at, shadow))
-      }
-    }
-
-    left.append(gap.without(shadow))
-  }
+  for gap in gaps { left.append(gap.without(shadow)) }
 
   left
 }

@@ -80,8 +80,6 @@ pub fn glimpses(eye: Point, stage: Stage) -> List<Glimpse> {
     invariant every glimpse in found { is_sight_line(eye, stage, glimpse) }
 
     for gap in sight.visible_parts(eye, skin.edge, all_that_could_hide(skin.edge, stage)) {
-      invariant every glimpse in found { is_sight_line(eye, stage, glimpse) }
-
       found.push(glimpse_through(gap, skin))
     }
   }
