@@ -1,6 +1,6 @@
 import test_tabs { BrowserTab, css, wait }
 import ./player {
-  alarmed, before_her, before_pip, drag, fooled, hold, open_game, roster, slab, unaware,
+  alarmed, before_her, before_pip, color, drag, fooled, hold, open_game, roster, slab, unaware,
 }
 
 with test_tabs
@@ -60,4 +60,15 @@ test "W goes round the watchers, but not from behind the help" {
   expect tab.is_visible("Through Pip's eyes")
   tab.press("w")
   expect not tab.is_visible("Through Pip's eyes")
+}
+
+// On a phone the sea lies on its side, so the way from the slab to her is up and to the right.
+test "the arrows follow the screen when the sea is on its side" {
+  tab = open_game()
+  tab.resize(390, 800)
+  wait(250ms)
+  press_times(tab, "n", 5)
+  press_times(tab, "up", 6)
+  press_times(tab, "right", 4)
+  expect color(tab, 600, 470).r > 60 and color(tab, 660, 540).r < 50
 }

@@ -1,4 +1,4 @@
-import test_tabs { wait }
+import test_tabs { css, wait }
 import ./player {
   alarmed, before_her, before_pip, color, drag, fooled, hold, open_game, point, roster, slab,
 }
@@ -28,4 +28,14 @@ test "passing through a winning place wins nothing" {
   tab.pointer_up()
   wait(5s)
   expect not tab.is_visible("Pip saw only the light.")
+}
+
+test "playing again puts the hints away, and the next feast starts from its beginning" {
+  tab = open_game()
+  tab.click("Hint")
+  drag(tab, slab, before_her)
+  wait(5s)
+  tab.click("Play again")
+  expect tab.is_enabled("Hint")
+  always(() => tab.count(css(".victory")) == 0, () => drag(tab, slab, before_her))
 }
