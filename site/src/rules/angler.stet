@@ -1,5 +1,5 @@
 // The anglerfish: her outline, and her jointed rod. In her own drawing she faces right.
-import ./geometry { Point }
+import ./geometry { Point, is_closed }
 import ./shape { Degrees, Pose, Shape, degrees }
 import ./vec { Vec }
 import ./verdict { BodyEdge, Part }
@@ -42,9 +42,17 @@ fn Angler.to_local(self, point: Point) -> Vec {
   @mirror(Vec.toward(offset.angle() - @pose.radians()) * offset.length())
 }
 
-pub fn Angler.shape(self) -> Shape { Shape(outline.map(((x, y, _)) => @place(Vec(x, y)))) }
+pub fn Angler.shape(self) -> Shape {
+  claim result.edges.size == outline.size and is_closed(result.edges)
+  claim every i, corner in outline { result.edges[i].from == @place(Vec(corner.0, corner.1)) }
+
+  Shape(outline.map(((x, y, _)) => @place(Vec(x, y))))
+}
 
 pub fn Angler.body(self) -> List<BodyEdge> {
+  claim result.map(skin => skin.edge) == @shape().edges
+  claim result.map(skin => skin.part) == outline.map(corner => corner.2)
+
   edges = @shape().edges
   List.filled_by(edges.size, i => BodyEdge { edge: edges[i], part: outline[i].2 })
 }

@@ -16,8 +16,18 @@ pub fn side(a: Point, b: Point, point: Point) -> Int {
 
 pub fn Segment.length(self) -> F64 { F64(@to.x - @from.x).hypot(F64(@to.y - @from.y)) }
 
+// Each edge ends where the next begins, all the way round, so there's no crack to see through.
+pub spec fn is_closed(outline: [Segment]) -> Bool {
+  every i, edge in outline {
+    edge.to == outline[if i + 1 < outline.size { i + 1 } else { 0 }].from
+  }
+}
+
 // The edges of the closed shape that has these corners.
 pub fn edges(corners: [Point]) -> List<Segment> {
+  claim result.size == corners.size and is_closed(result)
+  claim every i, corner in corners { result[i].from == corner }
+
   List.filled_by(corners.size, i => Segment {
     from: corners[i],
     to: corners[(i + 1) % corners.size],

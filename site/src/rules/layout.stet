@@ -3,7 +3,7 @@ import ./angler { Angler, Joint }
 import ./geometry { Point, Segment }
 import ./scenery { Piece }
 import ./shape { Shape }
-import ./verdict { Stage, Survey }
+import ./verdict { Stage, Survey, is_right }
 
 pub const sea_width = 1200
 pub const sea_height = 720
@@ -19,10 +19,25 @@ pub data Layout { her: Angler, pieces: List<Piece>, watchers: List<Point> }
 pub fn Layout.shapes(self) -> List<Shape> { @pieces.map(piece => piece.shape()) }
 
 pub fn Layout.stage(self) -> Stage {
+  // Every edge of every piece blocks the view, and nothing else does.
+  claim every wall: Segment {
+    result.walls.has(wall) == any piece in @pieces { piece.shape().edges.has(wall) }
+  }
+
+  claim result.body == @her.body() and result.lure == @her.lure()
+
   Stage { walls: @shapes().flat_map(shape => shape.edges), body: @her.body(), lure: @her.lure() }
 }
 
-pub fn Layout.survey(self) -> Survey { verdict.survey(@watchers, @stage()) }
+// This is what the page shows, so it carries the three rules over to the layout's own watchers.
+pub fn Layout.survey(self) -> Survey {
+  claim result.verdicts.size == @watchers.size
+  claim every i, eye in @watchers { is_right(result.verdicts[i], eye, @stage()) }
+  claim result.fooled == result.verdicts.count(verdict => verdict is :fooled)
+  claim result.is_won == (result.fooled == @watchers.size)
+
+  verdict.survey(@watchers, @stage())
+}
 
 // Whether a shape is in the sea, is clear of the others, and gives each watcher room.
 pub fn has_room(shape: Shape, others: [Shape], watchers: [Point]) -> Bool {

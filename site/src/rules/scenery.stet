@@ -1,5 +1,5 @@
 // Rocks and wreckage. A piece blocks the view with just the outline that it's drawn with.
-import ./geometry { Coordinate }
+import ./geometry { Coordinate, is_closed }
 import ./shape { Degrees, Pose, Shape }
 import ./vec { Vec }
 
@@ -69,4 +69,9 @@ pub fn Piece.new(kind: Kind, x: Coordinate, y: Coordinate, angle: Degrees) -> Pi
   Piece { kind, pose: Pose(x, y, angle) }
 }
 
-pub fn Piece.shape(self) -> Shape { Shape(@kind.corners().map(corner => @pose.place(corner))) }
+pub fn Piece.shape(self) -> Shape {
+  claim result.edges.size == @kind.corners().size and is_closed(result.edges)
+  claim every i, corner in @kind.corners() { result.edges[i].from == @pose.place(corner) }
+
+  Shape(@kind.corners().map(corner => @pose.place(corner)))
+}

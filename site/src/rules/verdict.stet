@@ -103,16 +103,17 @@ fn prominence(glimpse: Glimpse) -> F64 {
 // What all the watchers make of a stage.
 pub data Survey { verdicts: List<Verdict>, fooled: Int, is_won: Bool }
 
+pub spec fn is_right(verdict: Verdict, eye: Point, stage: Stage) -> Bool {
+  match verdict {
+    :fooled => sees_only_the_light(eye, stage)
+    :unaware => is_concealed(eye, stage) and not sees_only_the_light(eye, stage)
+    :alarmed(alarm) => is_sight_line(eye, stage, alarm)
+  }
+}
+
 pub fn survey(eyes: [Point], stage: Stage) -> Survey {
   claim result.verdicts.size == eyes.size
-  claim every i, eye in eyes {
-    match result.verdicts[i] {
-      :fooled => sees_only_the_light(eye, stage)
-      :unaware => is_concealed(eye, stage) and not sees_only_the_light(eye, stage)
-      :alarmed(alarm) => is_sight_line(eye, stage, alarm)
-    }
-  }
-
+  claim every i, eye in eyes { is_right(result.verdicts[i], eye, stage) }
   claim result.fooled == result.verdicts.count(verdict => verdict is :fooled)
   claim result.is_won == (result.fooled == eyes.size)
 
