@@ -2,7 +2,7 @@
 import storage
 import ./game/feast
 import ./game/play { Play }
-import ./game/progress { Progress, scene_numbered }
+import ./game/progress { Progress }
 import ./game/targets { Target }
 import ./rules/geometry { Point }
 import ./rules/moves { Thing }
@@ -14,9 +14,7 @@ live saved = storage.slot("progress", Progress {})
 pub live so_far = @saved.value
 
 // This is kept apart from what's saved, so that another tab can't change the scene in this one.
-pub var number = @so_far.current
-pub var scene = scene_numbered(@number)
-pub var attempt = Play(@scene.start)
+pub var attempt = Play(@so_far.current)
 pub var chosen: Thing? = none
 
 // The watcher whose eyes the player has borrowed.
@@ -24,6 +22,8 @@ pub var viewer: Int? = none
 pub var feast_seconds = 0.0
 pub var hints_shown = 0
 
+pub live number = @attempt.number
+pub live scene = @attempt.scene
 pub live layout = @attempt.layout
 pub live survey = @layout.survey()
 live stage = @layout.stage()
@@ -65,9 +65,7 @@ task chime_for_each_fooled {
 pub fn open(scene_number: u32) {
   step_back()
   @saved.change(it => it.current = scene_number)
-  @number = scene_number
-  @scene = scene_numbered(scene_number)
-  @attempt = Play(@scene.start)
+  @attempt = Play(scene_number)
   @feast_seconds = 0.0
   @hints_shown = 0
 }
@@ -121,5 +119,5 @@ pub fn next_hint() {
 }
 
 pub fn start_over() {
-  if @is_won { open(@number) } else { @attempt.start_over(@scene.start) }
+  if @is_won { open(@number) } else { @attempt.start_over() }
 }

@@ -5,6 +5,8 @@ import ../rules/moves { Move, Thing, moved, pose_of }
 import ../rules/shape { degrees }
 import ../rules/vec { Vec }
 import ../rules/verdict { sees_only_the_light }
+import ./progress { scene_numbered }
+import ./scene { Scene }
 
 pub type Grip = pulling | turning
 
@@ -12,13 +14,22 @@ pub type Grip = pulling | turning
 pub data Drag { thing: Thing, grip: Grip, from: Vec, before: Layout }
 
 pub type Play {
+  pub readonly number: u32,
+  pub readonly scene: Scene,
   pub readonly layout: Layout,
   pub readonly drag: Drag? = none,
   history: undo.History<Layout> = undo.History<Layout>.new(),
   last_nudged: Thing? = none,
 }
+  claim @scene == scene_numbered(@number)
+  claim every method { @number == old @number }
 
-pub fn Play.new(layout: Layout) -> Play { Play { layout } }
+pub fn Play.new(number: u32) -> Play {
+  claim result.number == number and result.layout == result.scene.start
+
+  scene = scene_numbered(number)
+  Play { number, scene, layout: scene.start }
+}
 
 // The watchers wait until the player lets go, so nobody wins by sweeping a rock past the right
 // spot.
@@ -87,9 +98,9 @@ fn Play.remember(edit self, before: Layout) {
 }
 
 // Starting over can be undone too.
-pub fn Play.start_over(edit self, start: Layout) {
+pub fn Play.start_over(edit self) {
   if not @is_idle() { return }
-  before = replace(edit @layout, start)
+  before = replace(edit @layout, @scene.start)
   @remember(before)
 }
 

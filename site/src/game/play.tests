@@ -6,7 +6,7 @@ const start = scenes.all[0].start
 
 // The slab lies at (660, 580), and is picked up a little off its center.
 fn holding_the_slab_at(x: F64, y: F64) -> Play {
-  var play = Play(start)
+  var play = Play(0)
   play.grab(slab, :pulling, Vec(665.0, 570.0))
   play.drag_to(Vec(x + 5.0, y - 10.0))
   play
@@ -47,17 +47,17 @@ test "the rod springs back once a piece has passed" {
 }
 
 test "a handle turns its piece by the angle that it's swung through" {
-  var play = Play(start)
+  var play = Play(0)
   play.grab(slab, :turning, Vec(660.0, 480.0))
   play.drag_to(Vec(760.0, 480.0))
   expect pose_of(play.layout, slab) == Pose(660, 580, 135)
 }
 
 test "nudges are undone a thing at a time, and so is starting over" {
-  var play = Play(start)
+  var play = Play(0)
   for _ in 0..3 { play.turn(slab, 10) }
   for _ in 0..3 { play.shift(:her, Vec(-5.0, 0.0)) }
-  play.start_over(start)
+  play.start_over()
   play.undo()
   expect play.layout.her.pose == Pose(315, 400, 0)
   play.undo()
