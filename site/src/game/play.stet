@@ -1,7 +1,7 @@
 // One attempt at a scene: the drag that's under way, the steps to undo, and whether it's won.
 import extra/undo
 import ../rules/layout { Layout }
-import ../rules/moves { Move, Thing, moved, pose_of }
+import ../rules/moves { Move, Thing, is_same_puzzle, moved, pose_of }
 import ../rules/shape { degrees }
 import ../rules/vec { Vec }
 import ../rules/verdict { sees_only_the_light }
@@ -13,21 +13,37 @@ pub type Grip = pulling | turning
 // `from` is where the pointer went down, and `before` is how things lay then.
 pub data Drag { thing: Thing, grip: Grip, from: Vec, before: Layout }
 
+// No claim can look inside a History, so each step in it carries its own.
+type Step { number: u32, layout: Layout }
+  claim is_allowed(@layout, scene_numbered(@number))
+
 pub type Play {
   pub readonly number: u32,
   pub readonly scene: Scene,
   pub readonly layout: Layout,
   pub readonly drag: Drag? = none,
-  history: undo.History<Layout> = undo.History<Layout>.new(),
+  history: undo.History<Step> = undo.History<Step>.new(),
   last_nudged: Thing? = none,
 }
   claim @scene == scene_numbered(@number)
+  claim is_allowed(@scene.start, @scene) and is_allowed(@layout, @scene)
+  claim if @drag is some(drag) { is_allowed(drag.before, @scene) }
   claim every method { @number == old @number }
+
+  // Nothing that the player does can change a scene that's been won.
+  claim every pub method {
+    if old @is_won() { identical(self, old self) }
+  }
+
+spec fn is_allowed(layout: Layout, scene: Scene) -> Bool {
+  layout.is_legal() and is_same_puzzle(scene.start, layout)
+}
 
 pub fn Play.new(number: u32) -> Play {
   claim result.number == number and result.layout == result.scene.start
 
   scene = scene_numbered(number)
+  if not scene.start.is_legal() { panic("a scene has to start legally") }
   Play { number, scene, layout: scene.start }
 }
 
@@ -69,6 +85,8 @@ pub fn Play.release(edit self) {
 
 // Puts back whatever was being dragged.
 pub fn Play.cancel(edit self) {
+  claim @drag is none and @layout == old (@drag?.before else @layout)
+
   if @drag.take() is some(drag) { @layout = drag.before }
 }
 
@@ -93,7 +111,9 @@ fn Play.nudge(edit self, thing: Thing, move: Move) {
 }
 
 fn Play.remember(edit self, before: Layout) {
-  if before != @layout { @history.record(before) }
+  proved require is_allowed(before, @scene)
+
+  if before != @layout { @history.record(Step { number: @number, layout: before }) }
   @last_nudged = none
 }
 
@@ -108,9 +128,18 @@ pub fn Play.can_undo(self) -> Bool { @history.can_undo() and not @is_won() }
 pub fn Play.can_redo(self) -> Bool { @history.can_redo() and not @is_won() }
 
 pub fn Play.undo(edit self) {
-  if @is_idle() and @history.undo(edit @layout) { @last_nudged = none }
+  var step = Step { number: @number, layout: @layout }
+  if @is_idle() and @history.undo(edit step) { @go_to(step) }
 }
 
 pub fn Play.redo(edit self) {
-  if @is_idle() and @history.redo(edit @layout) { @last_nudged = none }
+  var step = Step { number: @number, layout: @layout }
+  if @is_idle() and @history.redo(edit step) { @go_to(step) }
+}
+
+fn Play.go_to(edit self, step: Step) {
+  require step.number == @number
+
+  @layout = step.layout
+  @last_nudged = none
 }
