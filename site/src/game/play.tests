@@ -63,3 +63,115 @@ test "nudges are undone a thing at a time, and so is starting over" {
   play.undo()
   expect play.layout.her == start.her and pose_of(play.layout, slab).angle == 120
 }
+
+// Hauling the slab from its start to `winning` wins, and hauling anything to `crowded` runs it into
+// Pip's ring.
+table Haul | x: F64 | y: F64 {
+  nowhere  | 0.0    | 0.0
+  aside    | 40.0   | 10.0
+  crowded  | 340.0  | -200.0
+  winning  | -120.0 | -180.0
+}
+
+type Subject = her | lure | slab
+
+type Action =
+  | grab(Subject)
+  | haul(Haul)
+  | release
+  | cancel
+  | shift(Subject, Haul)
+  | turn(Subject)
+  | undo
+  | redo
+  | start_over
+
+type Actions = List<Action> where it.size <= 40
+
+table thing_for(subject: Subject) -> Thing {
+  :her  => :her
+  :lure => :joint(2)
+  :slab => slab
+}
+
+fn act(edit play: Play, action: Action) {
+  match action {
+    :grab(subject) => play.grab(thing_for(subject), :pulling, Vec(0.0, 0.0))
+    :haul(haul) => play.drag_to(Vec(haul.x, haul.y))
+    :release => play.release()
+    :cancel => play.cancel()
+    :shift(subject, haul) => play.shift(thing_for(subject), Vec(haul.x, haul.y))
+    :turn(subject) => play.turn(thing_for(subject), 40)
+    :undo => play.undo()
+    :redo => play.redo()
+    :start_over => play.start_over()
+  }
+}
+
+// All the layouts that the player has come to rest at, and which of them they're at now.
+data Model { stops: List<Layout>, at: Int = 0, held: Layout? = none, nudged: Subject? = none }
+
+fn Model.layout(self) -> Layout { @held else @stops[@at] }
+
+// Where a move ends up is for moves.tests, so the model is told that as `outcome`.
+fn Model.act(edit self, action: Action, outcome: Layout) {
+  if @held is some(held) {
+    if action is :release { @stop_at(held) }
+    if action is :release | :cancel { @held = none }
+    if action is :haul(_) { @held = outcome }
+    return
+  }
+
+  if @layout().survey().is_won { return }
+  match action {
+    :grab(_) => @held = @layout()
+    :shift(subject, _) | :turn(subject) => if outcome != @layout() {
+      if @nudged == subject { @stops[@at] = outcome } else { @stop_at(outcome) }
+      @nudged = subject
+    }
+    :undo => @go_to(@at - 1)
+    :redo => @go_to(@at + 1)
+    :start_over => @stop_at(start)
+    :haul(_) | :release | :cancel => {}
+  }
+}
+
+fn Model.stop_at(edit self, layout: Layout) {
+  @nudged = none
+  if layout == @stops[@at] { return }
+  @stops = @stops[..@at + 1] + [layout]
+  @at += 1
+}
+
+fn Model.go_to(edit self, at: Int) {
+  if 0 <= at < @stops.size { (@at, @nudged) = (at, none) }
+}
+
+fn check_run(actions: [Action]) {
+  var play = Play(0), model = Model { stops: [start] }
+  for action in actions {
+    act(edit play, action)
+    model.act(action, play.layout)
+    is_won = model.held is none and model.layout().survey().is_won
+    expect play.layout == model.layout() and play.is_won() == is_won
+    expect play.can_undo() == (model.at > 0 and not is_won)
+    expect play.can_redo() == (model.at + 1 < model.stops.size and not is_won)
+  }
+}
+
+test "any run of actions agrees with a plain list of layouts" (actions: Actions) {
+  check_run(actions + [:release, :undo, :undo, :redo])
+}
+
+test "a nudge that follows any other action is undone as the model says" {
+  nudge = Action.turn(:slab)
+  between: List<Action> = match each(0..5) {
+    0 => [:undo]
+    1 => [:undo, :redo]
+    2 => [:start_over]
+    3 => [:grab(:her), :haul(:aside), :release]
+    else => [:grab(:her), :haul(:aside), nudge, :start_over, :undo, :cancel]
+  }
+
+  check_run([nudge] + between + [nudge, :undo, :undo, :redo])
+}
