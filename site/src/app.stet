@@ -10,6 +10,9 @@ import ./sound
 import ./tools { IconButton, Tools }
 import ./victory { Victory }
 
+// No handler can go round `Progress.record_win` by saving something of its own.
+claim never uses Storage.set except [session.save_win, session.save_place, sound.toggle]
+
 view Page() {
   var shows_chart = false
   var shows_help = false

@@ -1,5 +1,5 @@
 import test_tabs { css, wait }
-import ./player { before_her, drag, open_game, roster, slab }
+import ./player { before_her, drag, fooled, hold, open_game, roster, slab }
 
 with test_tabs
 
@@ -41,6 +41,30 @@ test "leaving during a feast keeps that win, and doesn't win the next scene" {
   ]
   tab.click("Scenes")
   expect tab.texts(css("li:has(.tick)")) == ["1. First Light (won)"]
+}
+
+test "a scene that's left with a piece held in a winning place isn't recorded as won" {
+  tab = open_game()
+  hold(tab, slab, before_her)
+  wait(1s)
+  expect roster(tab) == fooled
+  tab.reload()
+  tab.pointer_up()
+  tab.click("Scenes")
+  expect tab.is_visible("0 of 12 won")
+}
+
+test "two tabs that play at once each record a win for their own scene, and lose neither" {
+  (first, second) = (open_game(), open_game())
+  second.click("Scenes")
+  second.click("3. Round the Corner")
+  drag(first, slab, before_her)
+  second.click("Scenes")
+  expect second.texts(css("li:has(.tick)")) == ["1. First Light (won)"]
+  second.click("Close")
+  drag(second, (471, 379), (400, 220))
+  first.click("Scenes")
+  expect first.texts(css("li:has(.tick)")) == ["1. First Light (won)", "3. Round the Corner (won)"]
 }
 
 // The reef's tip is at (566, 310). At x = 400, Pip sees down to y = 314, Mabel to 281 and Otis

@@ -10,7 +10,7 @@ import ./rules/vec { Vec }
 import ./rules/verdict
 import ./sound
 
-live saved = storage.slot("progress", Progress {})
+live saved = storage.slot("progress", Progress())
 pub live so_far = @saved.value
 
 // This is kept apart from what's saved, so that another tab can't change the scene in this one.
@@ -34,12 +34,14 @@ pub live is_won = @attempt.is_won()
 pub live hint = @scene.hinted(if @is_won { 0 } else { @hints_shown })
 pub live is_feast_over = @is_won and @feast_seconds >= feast.ends
 
+fn save_win(won: Play) { @saved.change(it => it.record_win(won)) }
+fn save_place(scene_number: u32) { @saved.change(it => it.current = scene_number) }
+
 task hold_feast {
   run while @is_won
 
   step_back()
-  won = @number
-  @saved.change(it => it.record_win(won))
+  save_win(@attempt)
   began = await Window.next_frame()
   loop {
     now = await Window.next_frame()
@@ -64,7 +66,7 @@ task chime_for_each_fooled {
 
 pub fn open(scene_number: u32) {
   step_back()
-  @saved.change(it => it.current = scene_number)
+  save_place(scene_number)
   @attempt = Play(scene_number)
   @feast_seconds = 0.0
   @hints_shown = 0
