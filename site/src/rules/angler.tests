@@ -1,3 +1,5 @@
+import ./geometry
+
 const straight = Angler { pose: Pose(600, 400, 0), rod: [0, 0, 0] }
 
 type Offset = Int where -100 <= it <= 100
@@ -24,4 +26,13 @@ test "the rod points at what it can't reach, and doesn't stretch" {
 
 test "bending the first joint carries the rest of the rod along" {
   expect straight.reaching(0, Point(635, 0)).rod == [270, 0, 0]
+}
+
+// The proof that no sight line passes through her rests on this. Rounding could differ a little
+// from place to place, so the test tries several.
+test "her outline is simple at every angle" {
+  (x, y) = each((60, 60), (600, 400), (1141, 659))
+  edges = Angler { pose: Pose(x, y, each(0..360)) }.shape().edges
+  expect edges.size == outline.size
+  claim geometry.is_simple(edges)
 }

@@ -33,3 +33,45 @@ pub fn edges(corners: [Point]) -> List<Segment> {
     to: corners[(i + 1) % corners.size],
   })
 }
+
+// How far along an edge a point lies, times the edge's length.
+pub spec fn reach(edge: Segment, point: Point) -> Int {
+  (point.x - edge.from.x) * (edge.to.x - edge.from.x)
+    + (point.y - edge.from.y) * (edge.to.y - edge.from.y)
+}
+
+// The line through p and q has an edge on each side. They may touch it, but can't both lie on it.
+pub spec fn separates(p: Point, q: Point, a: Segment, b: Segment) -> Bool {
+  (a1, a2) = (side(p, q, a.from), side(p, q, a.to))
+  (b1, b2) = (side(p, q, b.from), side(p, q, b.to))
+  (a1 >= 0 and a2 >= 0 and b1 <= 0 and b2 <= 0) != (a1 <= 0 and a2 <= 0 and b1 >= 0 and b2 >= 0)
+}
+
+pub spec fn is_untangled(outline: [Segment]) -> Bool {
+  every a in outline {
+    every b in outline {
+      a == b or any c in outline {
+        separates(a.from, c.from, a, b) or separates(b.from, c.from, a, b)
+      }
+    }
+  }
+}
+
+pub spec fn other_end(edge: Segment, corner: Point) -> Point {
+  if edge.from == corner { edge.to } else { edge.from }
+}
+
+// `next` shares this corner with the edge, and doesn't double back along it.
+pub spec fn leads_on(next: Segment, edge: Segment, corner: Point) -> Bool {
+  (back, ahead) = (other_end(edge, corner), other_end(next, corner))
+  (next.from == corner or next.to == corner)
+    and (side(corner, back, ahead) != 0 or reach(Segment { from: corner, to: back }, ahead) < 0)
+}
+
+// An outline that never crosses itself, and has no loose ends.
+pub spec fn is_simple(outline: [Segment]) -> Bool {
+  is_untangled(outline) and every edge in outline {
+    (any next in outline { leads_on(next, edge, edge.from) })
+      and any next in outline { leads_on(next, edge, edge.to) }
+  }
+}

@@ -32,6 +32,14 @@ pub spec fn is_in_view(eye: Point, spot: Spot, walls: [Segment]) -> Bool {
   every wall in walls { not blocks(wall, eye, spot) }
 }
 
+// A spot on an outline, which neither the walls nor the outline's other edges hide.
+pub spec fn is_in_plain_view(eye: Point, spot: Spot, outline: [Segment], walls: [Segment]) -> Bool {
+  outline.has(spot.edge)
+    and is_on_edge(spot.at)
+    and is_in_view(eye, spot, walls)
+    and every edge in outline { edge == spot.edge or not blocks(edge, eye, spot) }
+}
+
 // The part of an edge that's on the line from a to b, or on its positive side.
 fn part_beside(a: Point, b: Point, edge: Segment) -> Span? {
   claim every at: Fraction {

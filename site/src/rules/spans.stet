@@ -119,6 +119,10 @@ pub fn darken(gaps: [Gap], shadow: Span) -> List<Gap> {
 
 // The gap without any overhang.
 pub fn Gap.on_edge(self) -> Span {
+  claim every at: Fraction {
+    if is_on_edge(at) and is_in_gap(at, @span) { is_in_shadow(at, result) }
+  }
+
   Span { from: later(@span.from, zero), to: earlier(@span.to, one) }
 }
 

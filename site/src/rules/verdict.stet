@@ -1,7 +1,8 @@
 // The three rules of the game: who is fooled, who is alarmed, and when a scene is won.
-import ./geometry { Point, Segment }
-import ./sight { Spot, is_in_view, spot_at }
-import ./spans { Fraction, Gap, Span, is_on_edge }
+import ./geometry { Point, Segment, is_simple }
+import ./near_side
+import ./sight { Spot, blocks, is_in_plain_view, is_in_view, spot_at }
+import ./spans { Fraction, Gap, Span, is_in_gap, is_in_shadow, is_on_edge }
 
 // When a watcher can see several parts, `fright` weighs which one it notices.
 pub table Part | fright: F64 {
@@ -38,29 +39,64 @@ pub spec fn sees_only_the_light(eye: Point, stage: Stage) -> Bool {
   is_in_view(eye, spot_at(stage.lure), stage.walls) and is_concealed(eye, stage)
 }
 
-pub spec fn is_sight_line(eye: Point, stage: Stage, glimpse: Glimpse) -> Bool {
+pub spec fn outline_of(stage: Stage) -> [Segment] { stage.body.map(skin => skin.edge) }
+
+// The spot is on the part that's named, and no scenery is in the way.
+pub spec fn is_uncovered(eye: Point, stage: Stage, glimpse: Glimpse) -> Bool {
   stage.body.has(BodyEdge { edge: glimpse.spot.edge, part: glimpse.part })
     and is_on_edge(glimpse.spot.at)
     and is_in_view(eye, glimpse.spot, stage.walls)
 }
 
+// Nor is any other part of her.
+pub spec fn is_sight_line(eye: Point, stage: Stage, glimpse: Glimpse) -> Bool {
+  is_uncovered(eye, stage, glimpse)
+    and is_in_plain_view(eye, glimpse.spot, outline_of(stage), stage.walls)
+}
+
 pub fn judge(eye: Point, stage: Stage) -> Verdict {
   claim (result is :fooled) == sees_only_the_light(eye, stage)
   claim (result is :alarmed(_)) == not is_concealed(eye, stage)
-  claim if result is :alarmed(alarm) { is_sight_line(eye, stage, alarm) }
+  claim if result is :alarmed(alarm) { is_uncovered(eye, stage, alarm) }
+  claim if result is :alarmed(alarm) and is_simple(outline_of(stage)) {
+    is_sight_line(eye, stage, alarm)
+  }
+
+  // Nobody is fooled by a light that's behind her.
+  claim if result is :fooled { is_in_view(eye, spot_at(stage.lure), outline_of(stage)) }
 
   if first_exposed(eye, stage) is some(exposed) {
     // That one may be on her far side, so point to the plainest part that faces the watcher.
-    return :alarmed(glimpses(eye, stage).max_by(prominence) else exposed)
+    facing = glimpses(eye, stage)
+    proof something_faces_the_eye(eye, stage, exposed, facing)
+    return :alarmed(facing.max_by(prominence) else exposed)
   }
 
+  proof near_side.what_is_in_front_shows(eye, stage.lure, outline_of(stage), stage.walls)
   if sight.can_see(eye, stage.lure, stage.walls) { :fooled } else { :unaware }
+}
+
+proof fn something_faces_the_eye(eye: Point, stage: Stage, exposed: Glimpse, facing: [Glimpse]) {
+  require is_uncovered(eye, stage, exposed)
+  require every skin in stage.body { is_all_marked(skin.edge, eye, stage, facing) }
+  claim if is_simple(outline_of(stage)) { not facing.is_empty() }
+
+  if is_simple(outline_of(stage)) {
+    spec spot = near_side.plain_spot(eye, exposed.spot, outline_of(stage), stage.walls)
+    prove is_all_marked(spot.edge, eye, stage, facing)
+    prove is_in_plain_view(
+      eye,
+      Spot { edge: spot.edge, at: spot.at },
+      outline_of(stage),
+      stage.walls,
+    )
+  }
 }
 
 // Any stretch of her that the scenery leaves uncovered.
 fn first_exposed(eye: Point, stage: Stage) -> Glimpse? {
   claim (result is none) == is_concealed(eye, stage)
-  claim if result is some(glimpse) { is_sight_line(eye, stage, glimpse) }
+  claim if result is some(glimpse) { is_uncovered(eye, stage, glimpse) }
 
   for skin in stage.body {
     if sight.visible_parts(eye, skin.edge, stage.walls).first() is some(gap) {
@@ -71,23 +107,54 @@ fn first_exposed(eye: Point, stage: Stage) -> Glimpse? {
   none
 }
 
+// Every point of the edge that's in plain view is in one of the marked stretches.
+spec fn is_all_marked(edge: Segment, eye: Point, stage: Stage, marks: [Glimpse]) -> Bool {
+  every at: Fraction {
+    if is_in_plain_view(eye, Spot { edge, at }, outline_of(stage), stage.walls) {
+      any mark in marks { mark.spot.edge == edge and is_in_shadow(at, mark.span) }
+    }
+  }
+}
+
 // The stretches that are hidden neither by the scenery nor by the rest of her.
 pub fn glimpses(eye: Point, stage: Stage) -> List<Glimpse> {
   claim every glimpse in result { is_sight_line(eye, stage, glimpse) }
+  claim every skin in stage.body { is_all_marked(skin.edge, eye, stage, result) }
 
   var found = List<Glimpse>()
-  for skin in stage.body {
+  for i, skin in stage.body {
     invariant every glimpse in found { is_sight_line(eye, stage, glimpse) }
+    invariant every done in stage.body[..i] { is_all_marked(done.edge, eye, stage, found) }
 
-    for gap in sight.visible_parts(eye, skin.edge, all_that_could_hide(skin.edge, stage)) {
-      found.push(glimpse_through(gap, skin))
-    }
+    found.append(glimpses_of(skin, eye, stage))
   }
 
   found
 }
 
+fn glimpses_of(skin: BodyEdge, eye: Point, stage: Stage) -> List<Glimpse> {
+  proved require stage.body.has(skin)
+  claim every glimpse in result { is_sight_line(eye, stage, glimpse) }
+  claim is_all_marked(skin.edge, eye, stage, result)
+
+  gaps = sight.visible_parts(eye, skin.edge, all_that_could_hide(skin.edge, stage))
+  prove outline_of(stage).has(skin.edge)
+  prove every gap in gaps {
+    every at: Fraction {
+      if is_on_edge(at) and is_in_gap(at, gap.span) {
+        is_in_plain_view(eye, Spot { edge: skin.edge, at }, outline_of(stage), stage.walls)
+      }
+    }
+  }
+
+  gaps.map(gap => glimpse_through(gap, skin))
+}
+
 fn all_that_could_hide(edge: Segment, stage: Stage) -> List<Segment> {
+  claim every wall: Segment {
+    result.has(wall) == (stage.walls.has(wall) or (wall != edge and outline_of(stage).has(wall)))
+  }
+
   stage.walls + stage.body.map(skin => skin.edge).filter(other => other != edge)
 }
 
@@ -105,9 +172,11 @@ pub data Survey { verdicts: List<Verdict>, fooled: Int, is_won: Bool }
 
 pub spec fn is_right(verdict: Verdict, eye: Point, stage: Stage) -> Bool {
   match verdict {
-    :fooled => sees_only_the_light(eye, stage)
+    :fooled =>
+      sees_only_the_light(eye, stage) and is_in_view(eye, spot_at(stage.lure), outline_of(stage))
     :unaware => is_concealed(eye, stage) and not sees_only_the_light(eye, stage)
-    :alarmed(alarm) => is_sight_line(eye, stage, alarm)
+    :alarmed(alarm) => is_uncovered(eye, stage, alarm)
+      and if is_simple(outline_of(stage)) { is_sight_line(eye, stage, alarm) }
   }
 }
 

@@ -1,0 +1,177 @@
+// At a corner, each of two edges hides the other. But a spot that's in view can always be moved a
+// little along its edge, so that it's still in view and its line touches no corner.
+import ../geometry { Point, Segment, side }
+import ../sight { Spot, blocks, side_of_spot }
+import ../spans { Fraction, Span, is_in_gap, is_in_shadow, is_on_edge, precedes }
+import ./crossings {
+  cut_by, is_modest, is_real, largest_side, misses_corners, side_is_limited, side_is_linear,
+}
+
+// Its numbers are no larger than those of a `mark`.
+spec fn is_mark(at: Fraction) -> Bool { is_on_edge(at) and at.bottom <= 2 * largest_side }
+
+spec fn surrounds(span: Span, at: Fraction) -> Bool {
+  is_mark(span.from)
+    and is_mark(span.to)
+    and precedes(span.from, span.to)
+    and is_in_shadow(at, span)
+}
+
+// Where something that runs evenly from `start` to `end` changes its sign, or 0 if it doesn't.
+spec fn root(start: Int, end: Int) -> Fraction {
+  require -largest_side <= start <= largest_side and -largest_side <= end <= largest_side
+  claim is_mark(result)
+
+  if start < 0 < end { return Fraction { top: -start, bottom: end - start } }
+  if end < 0 < start { return Fraction { top: start, bottom: start - end } }
+  Fraction { top: 0, bottom: 1 }
+}
+
+// Where an edge passes from one side of the line through a and b to the other.
+spec fn mark(a: Point, b: Point, edge: Segment) -> Fraction {
+  claim is_mark(result)
+
+  proof side_is_limited(a, b, edge.from)
+  proof side_is_limited(a, b, edge.to)
+
+  root(side(a, b, edge.from), side(a, b, edge.to))
+}
+
+spec fn trimmed(span: Span, at: Fraction, limit: Fraction) -> Span {
+  opaque
+
+  require surrounds(span, at) and is_mark(limit)
+  claim surrounds(result, at) and not is_in_gap(limit, result)
+  claim every other: Fraction {
+    if is_in_gap(other, result) { is_in_gap(other, span) }
+  }
+
+  if not is_in_gap(limit, span) { return span }
+  if precedes(at, limit) { Span { ..span, to: limit } } else { Span { ..span, from: limit } }
+}
+
+// None of the three lines that bound the wall's wedge passes through the span.
+spec fn is_unmarked(span: Span, wall: Segment, eye: Point, edge: Segment) -> Bool {
+  not is_in_gap(mark(eye, wall.from, edge), span)
+    and not is_in_gap(mark(wall.to, eye, edge), span)
+    and not is_in_gap(mark(wall.to, wall.from, edge), span)
+}
+
+// A stretch of edge round the spot, in which no wedge begins or ends.
+spec fn leeway(eye: Point, spot: Spot, walls: [Segment]) -> Span {
+  require is_on_edge(spot.at)
+  claim surrounds(result, spot.at)
+  claim every wall in walls { is_unmarked(result, wall, eye, spot.edge) }
+
+  wall = walls.first()
+    else return Span { from: Fraction { top: 0, bottom: 1 }, to: Fraction { top: 1, bottom: 1 } }
+  rest = leeway(eye, spot, walls[1..])
+  once = trimmed(rest, spot.at, mark(eye, wall.from, spot.edge))
+  twice = trimmed(once, spot.at, mark(wall.to, eye, spot.edge))
+  trimmed(twice, spot.at, mark(wall.to, wall.from, spot.edge))
+}
+
+// Adding the tops and the bottoms keeps the numbers smaller than taking the middle would.
+spec fn inside(span: Span) -> Fraction {
+  opaque
+
+  require is_mark(span.from) and is_mark(span.to) and precedes(span.from, span.to)
+  claim is_in_gap(result, span) and 0 < result.top < result.bottom <= 4 * largest_side
+
+  Fraction { top: span.from.top + span.to.top, bottom: span.from.bottom + span.to.bottom }
+}
+
+proof fn signs_hold(start: Int, end: Int, span: Span, at: Fraction, near: Fraction) {
+  require -largest_side <= start <= largest_side and -largest_side <= end <= largest_side
+  require not is_in_gap(root(start, end), span) and is_in_shadow(at, span) and is_in_gap(near, span)
+  require is_on_edge(at) and 0 < near.top < near.bottom
+
+  spec was = start * (at.bottom - at.top) + end * at.top
+  spec now = start * (near.bottom - near.top) + end * near.top
+  claim if was < 0 { now < 0 }
+  claim if was > 0 { now > 0 }
+  claim if now == 0 { start == 0 and end == 0 }
+
+  spec limit = root(start, end)
+  prove (precedes(limit, near) and not precedes(at, limit))
+    or (precedes(near, limit) and not precedes(limit, at))
+}
+
+proof fn sides_hold(a: Point, b: Point, span: Span, spot: Spot) {
+  require is_on_edge(spot.at)
+    and surrounds(span, spot.at)
+    and not is_in_gap(mark(a, b, spot.edge), span)
+
+  spec was = side_of_spot(a, b, spot)
+  spec now = side_of_spot(a, b, Spot { ..spot, at: inside(span) })
+  claim if was < 0 { now < 0 }
+  claim if was > 0 { now > 0 }
+  claim if now == 0 {
+    side(a, b, spot.edge.from) == 0 and side(a, b, spot.edge.to) == 0
+  }
+
+  side_is_limited(a, b, spot.edge.from)
+  side_is_limited(a, b, spot.edge.to)
+  side_is_linear(a, b, spot)
+  side_is_linear(a, b, Spot { ..spot, at: inside(span) })
+  signs_hold(side(a, b, spot.edge.from), side(a, b, spot.edge.to), span, spot.at, inside(span))
+}
+
+proof fn in_line_is_edge_on(eye: Point, corner: Point, edge: Segment) {
+  claim if corner != eye and side(eye, corner, edge.from) == 0 and side(eye, corner, edge.to) == 0 {
+    side(edge.from, edge.to, eye) == 0
+  }
+
+  prove side(edge.from, edge.to, eye) * (corner.x - eye.x)
+    == side(eye, corner, edge.to) * (edge.from.x - eye.x)
+      - side(eye, corner, edge.from) * (edge.to.x - eye.x)
+  prove side(edge.from, edge.to, eye) * (corner.y - eye.y)
+    == side(eye, corner, edge.to) * (edge.from.y - eye.y)
+      - side(eye, corner, edge.from) * (edge.to.y - eye.y)
+}
+
+proof fn a_small_step_is_harmless(wall: Segment, eye: Point, span: Span, spot: Spot) {
+  require is_on_edge(spot.at)
+    and surrounds(span, spot.at)
+    and is_unmarked(span, wall, eye, spot.edge)
+  require side(spot.edge.from, spot.edge.to, eye) != 0
+
+  spec near = Spot { ..spot, at: inside(span) }
+  claim if blocks(wall, eye, near) { blocks(wall, eye, spot) }
+  claim misses_corners(wall, eye, near)
+
+  sides_hold(eye, wall.from, span, spot)
+  sides_hold(wall.to, eye, span, spot)
+  sides_hold(wall.to, wall.from, span, spot)
+  in_line_is_edge_on(eye, wall.from, spot.edge)
+  in_line_is_edge_on(eye, wall.to, spot.edge)
+  prove if is_real(cut_by(wall, eye, near)) { is_real(cut_by(wall, eye, spot)) }
+}
+
+proof fn a_line_meets_its_own_edge(eye: Point, spot: Spot) {
+  require is_on_edge(spot.at) and side(spot.edge.from, spot.edge.to, eye) != 0
+  claim blocks(spot.edge, eye, spot)
+
+  side_is_linear(eye, spot.edge.from, spot)
+  side_is_linear(spot.edge.to, eye, spot)
+  prove is_real(cut_by(spot.edge, eye, spot))
+}
+
+pub spec fn off_the_corners(eye: Point, spot: Spot, walls: [Segment]) -> Spot {
+  require is_on_edge(spot.at) and side(spot.edge.from, spot.edge.to, eye) != 0
+  claim result.edge == spot.edge and is_modest(result) and blocks(result.edge, eye, result)
+  claim every wall in walls {
+    misses_corners(wall, eye, result) and if blocks(wall, eye, result) { blocks(wall, eye, spot) }
+  }
+
+  span = leeway(eye, spot, walls)
+  near = Spot { ..spot, at: inside(span) }
+  proof a_line_meets_its_own_edge(eye, near)
+  prove every wall in walls {
+    misses_corners(wall, eye, near) and if blocks(wall, eye, near) { blocks(wall, eye, spot) }
+  } by {
+    a_small_step_is_harmless(wall, eye, span, spot)
+  }
+
+  near
+}

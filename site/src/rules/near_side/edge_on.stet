@@ -1,0 +1,188 @@
+// If an edge points straight at the eye and some of it is in view, then so is its nearer corner.
+// That's on the next edge too, and so on until the outline turns or comes to the eye.
+import ../geometry { Point, Segment, is_simple, leads_on, other_end, reach, side }
+import ../sight { Spot, blocks, is_in_view, side_of_spot }
+import ../spans { Fraction, is_on_edge }
+import ./crossings { side_is_linear }
+
+pub spec fn is_edge_on(edge: Segment, eye: Point) -> Bool { side(edge.from, edge.to, eye) == 0 }
+
+pub spec fn is_alongside(edge: Segment, point: Point) -> Bool {
+  0 <= reach(edge, point) <= reach(edge, edge.to)
+}
+
+proof fn side_of_an_eye_in_line(edge: Segment, eye: Point, a: Point, b: Point) {
+  require is_edge_on(edge, eye)
+  claim side(a, b, eye) * reach(edge, edge.to)
+    == side(a, b, edge.from) * (reach(edge, edge.to) - reach(edge, eye))
+      + side(a, b, edge.to) * reach(edge, eye)
+
+  prove side(a, b, eye) * reach(edge, edge.to)
+    == side(a, b, edge.from) * (reach(edge, edge.to) - reach(edge, eye))
+      + side(a, b, edge.to) * reach(edge, eye)
+      + side(edge.from, edge.to, eye) * (reach(edge, b) - reach(edge, a))
+}
+
+pub spec fn closest(edge: Segment, eye: Point) -> Spot {
+  require edge.from != edge.to
+  claim is_on_edge(result.at)
+
+  length = reach(edge, edge.to)
+  Spot { edge, at: Fraction { top: max(0, min(reach(edge, eye), length)), bottom: length } }
+}
+
+// Something runs evenly along an edge from `start` to `end`. The eye is `way / length` along it.
+proof fn it_grows_away_from_the_eye(
+  start: Int,
+  end: Int,
+  at: Fraction,
+  way: Int,
+  length: Int,
+  at_eye: Int,
+) {
+  require is_on_edge(at)
+    and length > 0
+    and at_eye <= 0
+    and at_eye * length == start * (length - way) + end * way
+
+  spec top = max(0, min(way, length))
+  claim if start * (length - top) + end * top >= 0 {
+    if top == way { at_eye == 0 } else { start * (at.bottom - at.top) + end * at.top >= 0 }
+  }
+}
+
+proof fn side_of_the_closest(eye: Point, spot: Spot, a: Point, b: Point) {
+  require spot.edge.from != spot.edge.to and is_edge_on(spot.edge, eye) and is_on_edge(spot.at)
+  require side(a, b, eye) <= 0
+  claim if side_of_spot(a, b, closest(spot.edge, eye)) >= 0 {
+    if is_alongside(spot.edge, eye) { side(a, b, eye) == 0 } else { side_of_spot(a, b, spot) >= 0 }
+  }
+
+  side_is_linear(a, b, spot)
+  side_is_linear(a, b, closest(spot.edge, eye))
+  side_of_an_eye_in_line(spot.edge, eye, a, b)
+  it_grows_away_from_the_eye(
+    side(a, b, spot.edge.from),
+    side(a, b, spot.edge.to),
+    spot.at,
+    reach(spot.edge, eye),
+    reach(spot.edge, spot.edge.to),
+    side(a, b, eye),
+  )
+}
+
+pub proof fn what_hides_the_closest(wall: Segment, eye: Point, spot: Spot) {
+  require spot.edge.from != spot.edge.to and is_edge_on(spot.edge, eye) and is_on_edge(spot.at)
+  claim if blocks(wall, eye, closest(spot.edge, eye)) {
+    blocks(wall, eye, spot) and not is_alongside(spot.edge, eye)
+  }
+
+  spec first = if side(wall.from, wall.to, eye) > 0 { wall.from } else { wall.to }
+  spec second = if side(wall.from, wall.to, eye) > 0 { wall.to } else { wall.from }
+  side_of_the_closest(eye, spot, eye, first)
+  side_of_the_closest(eye, spot, second, eye)
+  side_of_the_closest(eye, spot, second, first)
+}
+
+spec fn is_at(spot: Spot, corner: Point) -> Bool {
+  (spot.at.top == 0 and spot.edge.from == corner)
+    or (spot.at.top == spot.at.bottom and spot.edge.to == corner)
+}
+
+proof fn side_of_a_corner(spot: Spot, corner: Point, a: Point, b: Point) {
+  require is_at(spot, corner)
+  claim (side_of_spot(a, b, spot) >= 0) == (side(a, b, corner) >= 0)
+
+  side_is_linear(a, b, spot)
+}
+
+proof fn a_corner_is_one_place(wall: Segment, eye: Point, one: Spot, other: Spot, corner: Point) {
+  require is_at(one, corner) and is_at(other, corner)
+  claim blocks(wall, eye, one) == blocks(wall, eye, other)
+
+  prove every a: Point {
+    every b: Point {
+      (side_of_spot(a, b, one) >= 0) == (side_of_spot(a, b, other) >= 0)
+    }
+  } by {
+    side_of_a_corner(one, corner, a, b)
+    side_of_a_corner(other, corner, a, b)
+  }
+}
+
+pub spec fn points_at(edge: Segment, eye: Point) -> Bool {
+  is_edge_on(edge, eye) and not is_alongside(edge, eye)
+}
+
+spec fn nearer_corner(edge: Segment, eye: Point) -> Point {
+  if reach(edge, eye) < 0 { edge.from } else { edge.to }
+}
+
+spec fn distance_squared(a: Point, b: Point) -> Int {
+  claim result >= 0
+
+  reach(Segment { from: a, to: b }, b)
+}
+
+proof fn it_heads_for_the_eye(back: Point, corner: Point, ahead: Point, eye: Point) {
+  spec behind = Segment { from: corner, to: back }
+  spec onward = Segment { from: corner, to: ahead }
+
+  require side(corner, back, eye) == 0 and reach(behind, eye) < 0 and side(corner, ahead, eye) == 0
+  require side(corner, back, ahead) != 0 or reach(behind, ahead) < 0
+
+  claim reach(onward, eye) > 0
+
+  prove side(corner, ahead, eye) * reach(behind, back)
+    == side(corner, back, eye) * reach(behind, ahead)
+      - reach(behind, eye) * side(corner, back, ahead)
+  prove reach(onward, eye) * reach(behind, back)
+    == reach(behind, eye) * reach(behind, ahead)
+      + side(corner, back, eye) * side(corner, back, ahead)
+  prove side(corner, back, ahead) == 0
+  two_negatives(
+    reach(onward, eye),
+    distance_squared(corner, back),
+    reach(behind, eye),
+    reach(behind, ahead),
+  )
+}
+
+proof fn two_negatives(share: Int, scale: Int, a: Int, b: Int) {
+  require a < 0 and b < 0 and scale >= 0 and share * scale == a * b
+  claim share > 0
+}
+
+proof fn each_step_gets_nearer(next: Segment, edge: Segment, eye: Point) {
+  spec corner = nearer_corner(edge, eye)
+
+  require points_at(edge, eye) and points_at(next, eye) and leads_on(next, edge, corner)
+
+  claim distance_squared(nearer_corner(next, eye), eye) < distance_squared(corner, eye)
+
+  it_heads_for_the_eye(other_end(edge, corner), corner, other_end(next, corner), eye)
+}
+
+pub spec fn round_the_corner(eye: Point, spot: Spot, outline: [Segment], walls: [Segment]) -> Spot {
+  require is_simple(outline) and outline.has(spot.edge) and points_at(spot.edge, eye)
+  require is_on_edge(spot.at) and is_in_view(eye, spot, walls)
+  claim outline.has(result.edge) and not points_at(result.edge, eye)
+  claim is_on_edge(result.at) and is_in_view(eye, result, walls)
+  decreases distance_squared(nearer_corner(spot.edge, eye), eye)
+
+  corner = nearer_corner(spot.edge, eye)
+  next = outline.first_where(edge => leads_on(edge, spot.edge, corner)) else return spot
+  near = Spot {
+    edge: next,
+    at: Fraction { top: if next.from == corner { 0 } else { 1 }, bottom: 1 },
+  }
+
+  prove every wall in walls { not blocks(wall, eye, near) } by {
+    what_hides_the_closest(wall, eye, spot)
+    a_corner_is_one_place(wall, eye, near, closest(spot.edge, eye), corner)
+  }
+
+  if not points_at(next, eye) { return near }
+  proof each_step_gets_nearer(next, spot.edge, eye)
+  round_the_corner(eye, near, outline, walls)
+}
