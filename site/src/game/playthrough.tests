@@ -1,7 +1,8 @@
 // Whole scenes, played by real moves and checked against a plain model of sight.
-import ../rules/geometry { Point, Segment }
+import ../rules/geometry { Point }
 import ../rules/layout { Layout }
 import ../rules/moves { moved, pose_of }
+import ../rules/plain { is_clear, is_hidden }
 import ../rules/shape { Degrees }
 import ../rules/vec { Vec }
 import ./progress { scene_numbered }
@@ -10,24 +11,6 @@ import ./targets
 type Number = u32 where it < 15
 type Offset = Int where -60 <= it <= 60
 data Slip { thing: u8, dx: Offset, dy: Offset, angle: Degrees? }
-
-// Solves for where the two lines cross, in floats, as a textbook would. A positive `slack` makes
-// both a little longer and a negative one shorter, so that rounding doesn't decide a near miss.
-fn crosses(eye: Vec, target: Vec, wall: Segment, slack: F64) -> Bool {
-  (ray, run, gap) = (target - eye, Vec.at(wall.to) - Vec.at(wall.from), Vec.at(wall.from) - eye)
-  area = ray.x * run.y - ray.y * run.x
-  along_ray = (gap.x * run.y - gap.y * run.x) / area
-  along_wall = (gap.x * ray.y - gap.y * ray.x) / area
-  -slack <= along_ray <= 1.0 + slack and -slack <= along_wall <= 1.0 + slack
-}
-
-fn is_hidden(eye: Point, target: Vec, walls: [Segment]) -> Bool {
-  walls.any(wall => crosses(Vec.at(eye), target, wall, 1e-9))
-}
-
-fn is_clear(eye: Point, target: Vec, walls: [Segment]) -> Bool {
-  not walls.any(wall => crosses(Vec.at(eye), target, wall, -1e-9))
-}
 
 fn check_verdicts(layout: Layout) {
   walls = layout.pieces.flat_map(piece => piece.shape().edges)

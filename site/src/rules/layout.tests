@@ -1,4 +1,8 @@
+import random { Rng }
+import ./plain { crosses, distance_to_any, is_inside }
+import ./scenery { Kind }
 import ./shape { Pose }
+import ./vec { Vec }
 
 fn with_pieces(pieces: List<Piece>) -> Layout {
   Layout {
@@ -22,4 +26,72 @@ test "a piece can't lie on her, on her rod, beside a watcher or outside the sea"
 test "pieces can't overlap, though reefs may grow together and out of the sea" {
   expect not with_pieces([Piece(:pebble, 600, 100, 0), Piece(:reef, 600, 100, 0)]).is_legal()
   expect with_pieces([Piece(:coral, 600, 0, 0), Piece(:reef, 600, 0, 0)]).is_legal()
+}
+
+// How far apart two sets of lines are, which is 0 if any cross.
+fn gap_between(a: [Segment], b: [Segment]) -> F64 {
+  if a.any(one => b.any(other => crosses(Vec.at(one.from), Vec.at(one.to), other, 0.0))) {
+    return 0.0
+  }
+
+  gaps = ends(a).map(end => distance_to_any(end, b)) + ends(b).map(end => distance_to_any(end, a))
+  gaps.min() else F64.infinity()
+}
+
+fn ends(lines: [Segment]) -> List<Vec> {
+  lines.flat_map(line => [Vec.at(line.from), Vec.at(line.to)])
+}
+
+fn are_apart(a: [Segment], b: [Segment]) -> Bool {
+  gap_between(a, b) > 1e-9
+    and not is_inside(Vec.at(a[0].from), b)
+    and not is_inside(Vec.at(b[0].from), a)
+}
+
+fn is_legal_by_the_model(layout: Layout) -> Bool {
+  (body, rod) = (layout.her.shape().edges, layout.her.rod_points())
+  solids = layout.pieces.map(piece => (piece.shape().edges, piece.kind.is_fixed)) + [(body, false)]
+  for i, (outline, is_fixed) in solids {
+    if is_fixed { continue }
+    if not ends(outline).all(end => 0.0 <= end.x <= 1200.0 and 0.0 <= end.y <= 720.0) {
+      return false
+    }
+
+    if layout.watchers.any(eye => distance_to_any(Vec.at(eye), outline) < 110.0) { return false }
+    for j, (other, _) in solids {
+      if i != j and not are_apart(outline, other) { return false }
+    }
+  }
+
+  walls = layout.pieces.flat_map(piece => piece.shape().edges)
+  for i in 1..=3 {
+    if not (12 <= rod[i].x <= 1188 and 12 <= rod[i].y <= 708) { return false }
+    if is_inside(Vec.at(rod[i]), body) { return false }
+    if gap_between([Segment { from: rod[i - 1], to: rod[i] }], walls) < 1e-9 { return false }
+  }
+
+  true
+}
+
+fn any_pose(edit rng: Rng) -> Pose {
+  Pose(rng.between(65, 1135), rng.between(65, 655), rng.below(360))
+}
+
+fn any_layout(edit rng: Rng) -> Layout {
+  her = Angler { pose: any_pose(edit rng), rod: [rng.below(360), rng.below(360), rng.below(360)] }
+  pieces = rng.sample(Kind.all, 3).map(kind => Piece { kind, pose: any_pose(edit rng) })
+  Layout { her, pieces, watchers: List.filled_by(2, _ => any_pose(edit rng).at) }
+}
+
+test "what's legal matches a plain model" (seed: Int) {
+  var rng = random.new(seed)
+  for _ in 0..20 {
+    layout = any_layout(edit rng)
+    expect layout.is_legal() == is_legal_by_the_model(layout)
+  }
+}
+
+test "those layouts are often legal, and often not" {
+  var rng = random.new(1)
+  expect 100 < List.filled_by(1000, _ => any_layout(edit rng)).count(Layout.is_legal) < 900
 }
