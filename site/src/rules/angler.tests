@@ -1,4 +1,5 @@
 import ./geometry
+import ./layout { Layout }
 
 const straight = Angler { pose: Pose(600, 400, 0), rod: [0, 0, 0] }
 
@@ -35,4 +36,46 @@ test "her outline is simple at every angle" {
   edges = Angler { pose: Pose(x, y, each(0..360)) }.shape().edges
   expect edges.size == outline.size
   claim geometry.is_simple(edges)
+}
+
+// Undoes a pose by angle and distance. Her back is up whichever way she faces.
+fn in_her_drawing(at: Vec, pose: Pose) -> Vec {
+  offset = at - Vec.at(pose.at)
+  turn = offset.angle() - F64(pose.angle).to_radians()
+  faces_left = F64(pose.angle).to_radians().cos() < -1e-9
+  Vec.toward(if faces_left { -turn } else { turn }) * offset.length()
+}
+
+// Her parts as they look in her drawing, whatever `outline` calls them.
+fn part_drawn_at(at: Vec) -> Part {
+  if at.x < -50.0 { return :tail }
+  if at.x > 0.0 and at.y.abs() < 18.0 { return :teeth }
+  if at.y < 0.0 {
+    return if at.x < 2.0 { :spines } else { :brow }
+  }
+
+  if at.x > 36.0 { :jaw } else { :belly }
+}
+
+test "at every angle she keeps her shape, and each edge is named for the part that's drawn there" {
+  pose = Pose(600, 400, each(0..360))
+  for i, skin in (Angler { pose }).body() {
+    (x, y, _) = outline[i]
+    expect in_her_drawing(Vec.at(skin.edge.from), pose).distance(Vec(x, y)) < 0.71
+    expect skin.part == part_drawn_at(in_her_drawing(Vec.along(skin.edge, 0.5), pose))
+  }
+}
+
+fn part_seen_from(x: geometry.Coordinate, y: geometry.Coordinate) -> Part? {
+  layout = Layout { her: straight, pieces: [], watchers: [Point(x, y)] }
+  [:alarmed(alarm)] = layout.survey().verdicts else return none
+  alarm.part
+}
+
+// From straight below, her jaw shows as well as her belly, and is the more frightening.
+test part_seen_from {
+  1000, 400 => :teeth
+  600, 700  => :jaw
+  300, 500  => :belly
+  490, 403  => :tail
 }
