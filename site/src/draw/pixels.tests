@@ -1,0 +1,42 @@
+// What the tests of the drawing share. They read the canvas back, and compare it with a plain model.
+import test_tabs { BrowserTab, TestColor, css, open_blank_tab, wait }
+import ../rules/vec { Vec }
+
+// With less motion, nothing drifts or pulses between one reading and the next.
+pub fn open_scene(number: Int) -> BrowserTab {
+  tab = open_blank_tab()
+  tab.set_frame_rate(5)
+  tab.set_reduced_motion(true)
+  tab.store(:local, "progress", "\{\"current\": {number}}")
+  tab.visit("/")
+  wait(250ms)
+  tab
+}
+
+// The canvas as it is now, to be read in the sea's own units.
+pub type Frame { tab: BrowserTab, scale: F64 }
+
+pub fn Frame.new(tab: BrowserTab) -> Frame {
+  wait(250ms)
+  Frame { tab, scale: tab.bounding_box(css("canvas")).width / 1200.0 }
+}
+
+pub fn Frame.color(self, at: Vec) -> TestColor {
+  @tab.color_at(css("canvas"), at.x * @scale, at.y * @scale)
+}
+
+pub fn Frame.brightness(self, at: Vec) -> Int {
+  pixel = @color(at)
+  pixel.r + pixel.g + pixel.b
+}
+
+// A thin line may only partly cover the pixel at its center, so this tries those beside it too.
+pub fn Frame.shows(self, at: Vec, is_wanted: fn(TestColor) -> Bool) -> Bool {
+  is_wanted(@color(at)) or around(at, 0.8).any(near => is_wanted(@color(near)))
+}
+
+pub fn around(at: Vec, radius: F64, count: Size = 4) -> List<Vec> {
+  List.filled_by(count, i => at + Vec.toward((360.0 * F64(i) / F64(count)).to_radians()) * radius)
+}
+
+pub fn is_on_canvas(at: Vec) -> Bool { 2.0 < at.x < 1198.0 and 2.0 < at.y < 718.0 }

@@ -1,0 +1,83 @@
+import test_tabs { TestColor }
+import ../game/scenes
+import ../player { hold, slab }
+import ../rules/moves { moved }
+import ../rules/plain { distance_to_line, is_clear, is_hidden }
+import ./pixels { Frame, around, open_scene }
+
+with test_tabs
+
+fn is_red(pixel: TestColor) -> Bool { pixel.r > 230 and pixel.g < 150 and pixel.b > pixel.g }
+fn is_gold(pixel: TestColor) -> Bool { pixel.r > 170 and pixel.g > 150 and pixel.b < 140 }
+
+fn exposed_spot(glimpse: Glimpse) -> Vec {
+  (edge, at) = (glimpse.spot.edge, glimpse.spot.at)
+  (Vec.at(edge.from) * F64(at.bottom - at.top) + Vec.at(edge.to) * F64(at.top)) / F64(at.bottom)
+}
+
+fn check_sight_lines(frame: Frame, layout: Layout) {
+  lure = Vec.at(layout.her.lure())
+  for i, verdict in layout.survey().verdicts {
+    eye = Vec.at(layout.watchers[i])
+    thought = frame.color(eye + Vec(24.0, -44.0))
+    expect is_red(thought) == (verdict is :alarmed(_)) and is_gold(thought) == (verdict is :fooled)
+
+    // The line to the lure is dashed, so this looks along the length of one dash and its gap.
+    dashes = [30.0, 34.0, 38.0].map(far => eye + (lure - eye).with_length(far))
+    expect dashes.any(at => frame.shows(at, is_gold)) == (verdict is :fooled)
+
+    :alarmed(glimpse) = verdict else continue
+    spot = exposed_spot(glimpse)
+    for share in [0.2, 0.5, 0.8, 0.9, 0.95] { expect frame.shows(eye.mix(spot, share), is_red) }
+    for on_ring in around(spot, 7.0) { expect frame.shows(on_ring, is_red) }
+  }
+}
+
+test "in every scene, each alarmed watcher has a red line to the spot that it sees" {
+  set_time_limit(3m)
+  number = each(0..scenes.all.size)
+  check_sight_lines(Frame(open_scene(number)), scenes.all[number].start)
+}
+
+test "when only the tip of an edge shows, the red line goes there and not through the rock" {
+  tab = open_scene(0)
+  hold(tab, slab, (540, 442))
+  layout = moved(scenes.all[0].start, :piece(0), :pull(Point(540, 442)))
+  [:alarmed(glimpse)] = layout.survey().verdicts else panic("Pip isn't alarmed")
+  (pip, rock) = (layout.watchers[0], layout.pieces[0].shape().edges)
+  expect is_hidden(pip, Vec.along(glimpse.spot.edge, 0.5), rock)
+  expect is_clear(pip, exposed_spot(glimpse), rock)
+  check_sight_lines(Frame(tab), layout)
+}
+
+test "each fooled watcher has a golden line to the lure, and nobody else has" {
+  (tab, start) = (open_scene(2), scenes.all[2].start)
+  hold(tab, (start.her.lure().x, start.her.lure().y), (400, 260))
+  layout = moved(start, :joint(2), :pull(Point(400, 260)))
+  expect layout.survey().verdicts is [:fooled, :fooled, :unaware]
+  check_sight_lines(Frame(tab), layout)
+}
+
+test "her outline is red wherever someone can see it, and nowhere else" {
+  set_time_limit(2m)
+  number = each(1, 5, 6)
+  (frame, layout) = (Frame(open_scene(number)), scenes.all[number].start)
+  outline = layout.her.shape().edges
+  solid = layout.pieces.flat_map(piece => piece.shape().edges) + outline
+  rings = layout.survey().verdicts.filter_map(verdict => {
+    if verdict is :alarmed(glimpse) { some(exposed_spot(glimpse)) } else { none }
+  })
+
+  var red = 0, plain = 0
+  for edge in outline {
+    middle = Vec.along(edge, 0.5)
+    seen = [0.2, 0.5, 0.8].count(
+      share => layout.watchers.any(eye => is_clear(eye, Vec.along(edge, share), solid))
+    )
+    if 0 < seen < 3 or rings.any(ring => ring.distance(middle) < 10.0) { continue }
+    expect frame.shows(middle, is_red) == (seen == 3)
+    if seen == 3 { red += 1 } else { plain += 1 }
+  }
+
+  expect red > 0 and plain > 0
+}
