@@ -40,3 +40,12 @@ pub fn around(at: Vec, radius: F64, count: Size = 4) -> List<Vec> {
 }
 
 pub fn is_on_canvas(at: Vec) -> Bool { 2.0 < at.x < 1198.0 and 2.0 < at.y < 718.0 }
+
+pub fn grid(spacing: Size) -> List<Vec> {
+  var points = List<Vec>()
+  for x in 20..1180 by spacing {
+    for y in 20..700 by spacing { points.push(Vec(F64(x), F64(y))) }
+  }
+
+  points
+}

@@ -2,8 +2,8 @@ import test_tabs { TestColor }
 import ../game/scenes
 import ../player { hold, slab }
 import ../rules/moves { moved }
-import ../rules/plain { distance_to_line, is_clear, is_hidden }
-import ./pixels { Frame, around, open_scene }
+import ../rules/plain { distance_to_any, distance_to_line, is_clear, is_hidden, is_inside }
+import ./pixels { Frame, around, grid, open_scene }
 
 with test_tabs
 
@@ -80,4 +80,74 @@ test "her outline is red wherever someone can see it, and nowhere else" {
   }
 
   expect red > 0 and plain > 0
+}
+
+// Which watchers a point is hidden from. It's none beside the border of any piece's wedge, which is
+// drawn as a line.
+fn hidden_from(layout: Layout, at: Vec) -> List<Bool>? {
+  outlines = layout.pieces.map(piece => piece.shape().edges)
+  for eye in layout.watchers {
+    for outline in outlines {
+      if 0 < around(at, 4.0).count(near => is_hidden(eye, near, outline)) < 4 { return none }
+    }
+  }
+
+  layout.watchers.map(eye => outlines.any(outline => is_hidden(eye, at, outline)))
+}
+
+// Those of the points where nothing is drawn over the wedges, not even a glow.
+fn in_open_water(layout: Layout, points: [Vec]) -> List<Vec> {
+  (her, lure) = (Vec.at(layout.her.pose.at), Vec.at(layout.her.lure()))
+  outlines = layout.pieces.map(piece => piece.shape().edges)
+  points.filter(at => {
+    at.distance(lure) > 150.0
+      and layout.watchers.all(eye => distance_to_line(at, Vec.at(eye), her) > 90.0)
+      and outlines.all(outline => not is_inside(at, outline) and distance_to_any(at, outline) > 3.0)
+  })
+}
+
+// Of two points, a drifting speck can only be on one.
+fn water_brightness(frame: Frame, at: Vec) -> Int {
+  min(frame.brightness(at - Vec(2.0, 0.0)), frame.brightness(at + Vec(2.0, 0.0)))
+}
+
+test "the darkest water is hidden from everyone, and no other water is" {
+  set_time_limit(2m)
+  number = each(2, 6)
+  (frame, layout) = (Frame(open_scene(number)), scenes.all[number].start)
+  var from_all = List<Int>(), from_some = List<Int>(), from_none = List<Int>()
+  for at in in_open_water(layout, grid(40)) {
+    hidden = hidden_from(layout, at) else continue
+    edit readings = if not hidden.has(false) {
+      from_all
+    } else if hidden.has(true) {
+      from_some
+    } else {
+      from_none
+    }
+
+    readings.push(water_brightness(frame, at))
+  }
+
+  expect from_all.size > 0 and from_some.size > 10
+  expect from_all.all(darkest => (from_some + from_none).all(other => darkest < other))
+}
+
+test "each watcher's own wedges darken the water" {
+  set_time_limit(2m)
+  (frame, layout) = (Frame(open_scene(2)), scenes.all[2].start)
+  var drops = layout.watchers.map(_ => List<Int>())
+  for at in in_open_water(layout, grid(6)) {
+    below = at + Vec(0.0, 14.0)
+    here = hidden_from(layout, at) else continue
+    there = hidden_from(layout, below) else continue
+    [watcher] = List.filled_by(here.size, i => i).filter(i => here[i] != there[i]) else continue
+    (inside, outside) = if here[watcher] { (at, below) } else { (below, at) }
+    drops[watcher].push(frame.brightness(outside) - frame.brightness(inside))
+  }
+
+  // The sand's ripples are as strong as one wedge, so this goes by the middle reading.
+  for readings in drops {
+    expect readings.size > 10 and readings.sorted()[readings.size / 2] > 10
+  }
 }
