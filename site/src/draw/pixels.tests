@@ -1,4 +1,5 @@
-// What the tests of the drawing share. They read the canvas back, and compare it with a plain model.
+// What the tests of the drawing share. They read the canvas back, and compare it with a plain
+// model.
 import test_tabs { BrowserTab, TestColor, css, open_blank_tab, wait }
 import ../rules/vec { Vec }
 
@@ -28,6 +29,11 @@ pub fn Frame.color(self, at: Vec) -> TestColor {
 pub fn Frame.brightness(self, at: Vec) -> Int {
   pixel = @color(at)
   pixel.r + pixel.g + pixel.b
+}
+
+// Of two points, a drifting speck can only be on one.
+pub fn Frame.water_brightness(self, at: Vec) -> Int {
+  min(@brightness(at - Vec(2.5, 0.0)), @brightness(at + Vec(2.5, 0.0)))
 }
 
 // A thin line may only partly cover the pixel at its center, so this tries those beside it too.

@@ -106,11 +106,6 @@ fn in_open_water(layout: Layout, points: [Vec]) -> List<Vec> {
   })
 }
 
-// Of two points, a drifting speck can only be on one.
-fn water_brightness(frame: Frame, at: Vec) -> Int {
-  min(frame.brightness(at - Vec(2.0, 0.0)), frame.brightness(at + Vec(2.0, 0.0)))
-}
-
 test "the darkest water is hidden from everyone, and no other water is" {
   set_time_limit(2m)
   number = each(2, 6)
@@ -126,7 +121,7 @@ test "the darkest water is hidden from everyone, and no other water is" {
       from_none
     }
 
-    readings.push(water_brightness(frame, at))
+    readings.push(frame.water_brightness(at))
   }
 
   expect from_all.size > 0 and from_some.size > 10

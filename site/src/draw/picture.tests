@@ -1,0 +1,120 @@
+import test_tabs { BrowserTab, TestColor, css }
+import ../game/play { Play }
+import ../game/scenes
+import ../rules/geometry { Point, Segment }
+import ../rules/plain { distance_to_any, distance_to_line, is_hidden, is_inside }
+import ../rules/scenery { Kind }
+import ../player
+import ../rules/verdict { Verdict }
+import ./pixels { Frame, around, grid, is_on_canvas, open_scene }
+
+with test_tabs
+
+// Through Pip's eyes the water is teal or black, and everything solid has far more red in it.
+type Paint = solid | water
+
+fn paint_at(frame: Frame, at: Vec) -> Paint {
+  pixel = frame.color(at)
+  if pixel.r > 15 and 100 * pixel.r > 66 * pixel.g { :solid } else { :water }
+}
+
+fn through_the_eyes_of(tab: BrowserTab, watcher: Int) -> Frame {
+  tab.click(css(".roster button", showing: cast.fish(watcher).label))
+  Frame(tab)
+}
+
+// Whether the rod, the lure, a fish, or the viewer's sight line and its glow may be drawn here.
+fn is_drawn_over(layout: Layout, verdict: Verdict, eye: Point, at: Vec) -> Bool {
+  rod = layout.her.rod_points().map(Vec.at)
+  if verdict is :alarmed(glimpse) {
+    spot = Vec.along(glimpse.spot.edge, glimpse.spot.at.to_float())
+    if at.distance(spot) < 30.0 or distance_to_line(at, Vec.at(eye), spot) < 4.0 { return true }
+  }
+
+  at.distance(rod[3]) < 60.0
+    or [1, 2, 3].any(i => distance_to_line(at, rod[i - 1], rod[i]) < 7.0)
+    or layout.watchers.any(post => at.distance(Vec.at(post)) < 60.0)
+}
+
+// What Pip should see here, or none if it's too near a border to say. The scenery always shows, but
+// any of her that's behind it is blacked out.
+fn expected_paint(pip: Point, body: [Segment], pieces: [List<Segment>], at: Vec) -> Paint? {
+  walls = pieces.flat_map(edges => edges)
+  if distance_to_any(at, walls + body) < 2.6 { return none }
+  if pieces.any(edges => is_inside(at, edges)) { return :solid }
+  if not is_inside(at, body) { return :water }
+  match around(at, 3.0).count(near => is_hidden(pip, near, walls)) {
+    0 => :solid
+    4 => :water
+    else => none
+  }
+}
+
+// Reads the pixels all round every corner, and round the middle of every edge.
+fn check_outlines(frame: Frame, layout: Layout) {
+  (body, pieces) = (layout.her.shape().edges, layout.pieces.map(piece => piece.shape().edges))
+  (pip, verdict) = (layout.watchers[0], layout.survey().verdicts[0])
+  for outline in pieces + [body] {
+    var found = Set<Paint>()
+    for edge in outline {
+      for at in around(Vec.at(edge.from), 4.0) + around(Vec.along(edge, 0.5), 4.0) {
+        if not is_on_canvas(at) or is_drawn_over(layout, verdict, pip, at) { continue }
+        expected = expected_paint(pip, body, pieces, at) else continue
+        expect paint_at(frame, at) == expected
+        found.add(expected)
+      }
+    }
+
+    expect found.size == 2
+  }
+}
+
+// Between them, these scenes have every kind of piece.
+const showcase = [3, 6, 10]
+
+expect Kind.all.all(
+  kind => showcase.any(i => scenes.all[i].start.pieces.any(it => it.kind == kind))
+)
+
+test "she and each kind of piece fill the outlines that are judged, and go no further" {
+  set_time_limit(3m)
+  number = showcase[each(0..showcase.size)]
+  check_outlines(through_the_eyes_of(open_scene(number), 0), scenes.all[number].start)
+}
+
+test "her face and her paint turn with her outline" {
+  set_time_limit(3m)
+  tab = open_scene(0)
+  var play = Play(0)
+
+  // She's at (330, 400), and her front handle at (443, 400).
+  (x, y) = each((380, 490), (240, 340))
+  player.click_at(tab, (330, 400))
+  player.drag(tab, (443, 400), (x, y))
+  tab.press("escape")
+  play.grab(:her, :turning, Vec(443.0, 400.0))
+  play.drag_to(Vec(F64(x), F64(y)))
+
+  // Her eye is pale, and the back of her mouth is dark.
+  (her, from_above) = (play.layout.her, Frame(tab))
+  expect from_above.brightness(Vec.at(her.place(Vec(25.0, -19.0)))) > 600
+  expect from_above.brightness(Vec.at(her.place(Vec(22.0, 17.0)))) < 130
+  check_outlines(through_the_eyes_of(tab, 0), play.layout)
+}
+
+test "each watcher's view is black just where something is in its way" {
+  set_time_limit(3m)
+  (tab, layout) = (open_scene(6), scenes.all[6].start)
+  outlines = layout.pieces.map(piece => piece.shape().edges) + [layout.her.shape().edges]
+  (solid, lure) = (outlines.flat_map(edges => edges), Vec.at(layout.her.lure()))
+  for i, verdict in layout.survey().verdicts {
+    (frame, eye) = (through_the_eyes_of(tab, i), layout.watchers[i])
+    expect (frame.brightness(lure + Vec(3.0, 0.0)) < 300) == is_hidden(eye, lure, solid)
+    for at in grid(75) {
+      if is_drawn_over(layout, verdict, eye, at) or distance_to_any(at, solid) < 6.0 { continue }
+      if outlines.any(edges => is_inside(at, edges)) { continue }
+      hidden = around(at, 5.0).count(near => is_hidden(eye, near, solid))
+      if hidden is 0 | 4 { expect (frame.water_brightness(at) < 30) == (hidden == 4) }
+    }
+  }
+}
