@@ -1,4 +1,4 @@
-import test_tabs { BrowserTab, TestColor, css }
+import test_tabs { BrowserTab, TestColor, css, wait }
 import ../game/play { Play }
 import ../game/scenes
 import ../rules/geometry { Point, Segment }
@@ -115,6 +115,34 @@ test "each watcher's view is black just where something is in its way" {
       if outlines.any(edges => is_inside(at, edges)) { continue }
       hidden = around(at, 5.0).count(near => is_hidden(eye, near, solid))
       if hidden is 0 | 4 { expect (frame.water_brightness(at) < 30) == (hidden == 4) }
+    }
+  }
+}
+
+// How much of the way to the lure a fish has come. Its nose, which is 12 ahead of its eye, is the
+// first bright thing on its line once that's clear of the lure's glare.
+fn share_swum(frame: Frame, post: Vec, lure: Vec) -> F64? {
+  for left in 60..post.distance(lure).to_int_clamped() by 4 {
+    if frame.brightness(lure + (post - lure).with_length(F64(left))) > 500 {
+      return 1.0 - F64(left + 12) / post.distance(lure)
+    }
+  }
+
+  none
+}
+
+test "after a win all the watchers drift in together, each down its own sight line" {
+  set_time_limit(3m)
+  (tab, start) = (open_scene(2), scenes.all[2].start)
+  lure = Vec(400.0, 220.0)
+  player.drag(tab, (start.her.lure().x, start.her.lure().y), (400, 220))
+  for (pause, least, most) in [(750ms, 0.1, 0.4), (450ms, 0.55, 0.9)] {
+    wait(pause)
+    frame = Frame(tab)
+    pip = share_swum(frame, Vec.at(start.watchers[0]), lure) else panic("Pip has gone")
+    expect least < pip < most
+    for post in start.watchers {
+      expect share_swum(frame, Vec.at(post), lure) is some(share) and (share - pip).abs() < 0.03
     }
   }
 }
