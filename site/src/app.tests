@@ -81,6 +81,7 @@ test "the tally counts just the fooled, and two of three isn't a win" {
     "Mabel sees only the light",
     "Otis can't see the light",
   ]
+  expect tab.texts(css(".fooled strong")) == ["Pip", "Mabel"]
   expect tab.count(css(".victory")) == 0
   drag(tab, (400, 260), (400, 220))
   wait(5s)

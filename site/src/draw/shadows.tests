@@ -17,6 +17,9 @@ fn exposed_spot(glimpse: Glimpse) -> Vec {
 
 fn check_sight_lines(frame: Frame, layout: Layout) {
   lure = Vec.at(layout.her.lure())
+
+  // A sight line may cover two of these four points of the bulb.
+  expect around(lure, 4.0).count(on_bulb => frame.brightness(on_bulb) > 700) >= 2
   for i, verdict in layout.survey().verdicts {
     eye = Vec.at(layout.watchers[i])
     thought = frame.color(eye + Vec(24.0, -44.0))
@@ -47,7 +50,22 @@ test "when only the tip of an edge shows, the red line goes there and not throug
   (pip, rock) = (layout.watchers[0], layout.pieces[0].shape().edges)
   expect is_hidden(pip, Vec.along(glimpse.spot.edge, 0.5), rock)
   expect is_clear(pip, exposed_spot(glimpse), rock)
-  check_sight_lines(Frame(tab), layout)
+  frame = Frame(tab)
+  check_sight_lines(frame, layout)
+  expect not frame.shows(Vec.along(glimpse.spot.edge, 0.85), is_red)
+}
+
+test "through a watcher's eyes, its own red line shows and the other's doesn't" {
+  (tab, layout) = (open_scene(1), scenes.all[1].start)
+  for viewer in 0..2 {
+    tab.press("w")
+    frame = Frame(tab)
+    for i, verdict in layout.survey().verdicts {
+      :alarmed(glimpse) = verdict else panic("both should be alarmed")
+      on_line = Vec.at(layout.watchers[i]).mix(exposed_spot(glimpse), 0.3)
+      expect frame.shows(on_line, is_red) == (i == viewer)
+    }
+  }
 }
 
 test "each fooled watcher has a golden line to the lure, and nobody else has" {
