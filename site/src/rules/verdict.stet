@@ -84,12 +84,6 @@ proof fn something_faces_the_eye(eye: Point, stage: Stage, exposed: Glimpse, fac
   if is_simple(outline_of(stage)) {
     spec spot = near_side.plain_spot(eye, exposed.spot, outline_of(stage), stage.walls)
     prove is_all_marked(spot.edge, eye, stage, facing)
-    prove is_in_plain_view(
-      eye,
-      Spot { edge: spot.edge, at: spot.at },
-      outline_of(stage),
-      stage.walls,
-    )
   }
 }
 
@@ -122,12 +116,7 @@ pub fn glimpses(eye: Point, stage: Stage) -> List<Glimpse> {
   claim every skin in stage.body { is_all_marked(skin.edge, eye, stage, result) }
 
   var found = List<Glimpse>()
-  for i, skin in stage.body {
-    invariant every glimpse in found { is_sight_line(eye, stage, glimpse) }
-    invariant every done in stage.body[..i] { is_all_marked(done.edge, eye, stage, found) }
-
-    found.append(glimpses_of(skin, eye, stage))
-  }
+  for skin in stage.body { found.append(glimpses_of(skin, eye, stage)) }
 
   found
 }

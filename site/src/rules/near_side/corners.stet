@@ -110,10 +110,6 @@ proof fn sides_hold(a: Point, b: Point, span: Span, spot: Spot) {
     side(a, b, spot.edge.from) == 0 and side(a, b, spot.edge.to) == 0
   }
 
-  side_is_limited(a, b, spot.edge.from)
-  side_is_limited(a, b, spot.edge.to)
-  side_is_linear(a, b, spot)
-  side_is_linear(a, b, Spot { ..spot, at: inside(span) })
   signs_hold(side(a, b, spot.edge.from), side(a, b, spot.edge.to), span, spot.at, inside(span))
 }
 
@@ -121,13 +117,6 @@ proof fn in_line_is_edge_on(eye: Point, corner: Point, edge: Segment) {
   claim if corner != eye and side(eye, corner, edge.from) == 0 and side(eye, corner, edge.to) == 0 {
     side(edge.from, edge.to, eye) == 0
   }
-
-  prove side(edge.from, edge.to, eye) * (corner.x - eye.x)
-    == side(eye, corner, edge.to) * (edge.from.x - eye.x)
-      - side(eye, corner, edge.from) * (edge.to.x - eye.x)
-  prove side(edge.from, edge.to, eye) * (corner.y - eye.y)
-    == side(eye, corner, edge.to) * (edge.from.y - eye.y)
-      - side(eye, corner, edge.from) * (edge.to.y - eye.y)
 }
 
 proof fn a_small_step_is_harmless(wall: Segment, eye: Point, span: Span, spot: Spot) {
@@ -145,16 +134,11 @@ proof fn a_small_step_is_harmless(wall: Segment, eye: Point, span: Span, spot: S
   sides_hold(wall.to, wall.from, span, spot)
   in_line_is_edge_on(eye, wall.from, spot.edge)
   in_line_is_edge_on(eye, wall.to, spot.edge)
-  prove if is_real(cut_by(wall, eye, near)) { is_real(cut_by(wall, eye, spot)) }
 }
 
 proof fn a_line_meets_its_own_edge(eye: Point, spot: Spot) {
   require is_on_edge(spot.at) and side(spot.edge.from, spot.edge.to, eye) != 0
   claim blocks(spot.edge, eye, spot)
-
-  side_is_linear(eye, spot.edge.from, spot)
-  side_is_linear(spot.edge.to, eye, spot)
-  prove is_real(cut_by(spot.edge, eye, spot))
 }
 
 pub spec fn off_the_corners(eye: Point, spot: Spot, walls: [Segment]) -> Spot {

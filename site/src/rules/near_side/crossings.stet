@@ -27,8 +27,6 @@ proof fn side_of_spot_is_limited(a: Point, b: Point, spot: Spot) {
     <= 4 * largest_side * largest_side
 
   side_is_linear(a, b, spot)
-  side_is_limited(a, b, spot.edge.from)
-  side_is_limited(a, b, spot.edge.to)
 }
 
 // Whichever way a wall runs, this times a `side` of it is positive on the eye's side.
@@ -78,8 +76,6 @@ proof fn a_crossing_is_on_the_line(edge: Segment, eye: Point, spot: Spot, a: Poi
     == cut.tail * side(a, b, edge.from) + cut.head * side(a, b, edge.to)
   claim cut.tail * side(a, b, edge.from) + cut.head * side(a, b, edge.to)
     == cut.before * side_of_spot(a, b, spot) + cut.behind * side(a, b, eye)
-
-  side_is_linear(a, b, crossing(edge, eye, spot))
 }
 
 // How a wall cuts a line that's been stopped short, at the cut `end`.
@@ -151,8 +147,6 @@ proof fn equal_cuts_agree(a: Cut, b: Cut, at_spot: Int, at_eye: Int) {
   claim if is_no_farther(a, b) and is_no_farther(b, a) {
     (at_a > 0) == (at_b > 0) and (at_a < 0) == (at_b < 0)
   }
-
-  if is_no_farther(a, b) and is_no_farther(b, a) { prove at_a * b.before == at_b * a.before }
 }
 
 proof fn nearness_is_transitive(a: Cut, b: Cut, c: Cut) {

@@ -11,18 +11,6 @@ pub spec fn is_alongside(edge: Segment, point: Point) -> Bool {
   0 <= reach(edge, point) <= reach(edge, edge.to)
 }
 
-proof fn side_of_an_eye_in_line(edge: Segment, eye: Point, a: Point, b: Point) {
-  require is_edge_on(edge, eye)
-  claim side(a, b, eye) * reach(edge, edge.to)
-    == side(a, b, edge.from) * (reach(edge, edge.to) - reach(edge, eye))
-      + side(a, b, edge.to) * reach(edge, eye)
-
-  prove side(a, b, eye) * reach(edge, edge.to)
-    == side(a, b, edge.from) * (reach(edge, edge.to) - reach(edge, eye))
-      + side(a, b, edge.to) * reach(edge, eye)
-      + side(edge.from, edge.to, eye) * (reach(edge, b) - reach(edge, a))
-}
-
 pub spec fn closest(edge: Segment, eye: Point) -> Spot {
   require edge.from != edge.to
   claim is_on_edge(result.at)
@@ -58,9 +46,7 @@ proof fn side_of_the_closest(eye: Point, spot: Spot, a: Point, b: Point) {
     if is_alongside(spot.edge, eye) { side(a, b, eye) == 0 } else { side_of_spot(a, b, spot) >= 0 }
   }
 
-  side_is_linear(a, b, spot)
   side_is_linear(a, b, closest(spot.edge, eye))
-  side_of_an_eye_in_line(spot.edge, eye, a, b)
   it_grows_away_from_the_eye(
     side(a, b, spot.edge.from),
     side(a, b, spot.edge.to),
@@ -79,9 +65,9 @@ pub proof fn what_hides_the_closest(wall: Segment, eye: Point, spot: Spot) {
 
   spec first = if side(wall.from, wall.to, eye) > 0 { wall.from } else { wall.to }
   spec second = if side(wall.from, wall.to, eye) > 0 { wall.to } else { wall.from }
-  side_of_the_closest(eye, spot, eye, first)
-  side_of_the_closest(eye, spot, second, eye)
-  side_of_the_closest(eye, spot, second, first)
+  side_of_the_closest(eye, spot, eye, first)     // One border of the wall's wedge.
+  side_of_the_closest(eye, spot, second, eye)    // The other.
+  side_of_the_closest(eye, spot, second, first)  // The wall itself.
 }
 
 spec fn is_at(spot: Spot, corner: Point) -> Bool {
@@ -92,8 +78,6 @@ spec fn is_at(spot: Spot, corner: Point) -> Bool {
 proof fn side_of_a_corner(spot: Spot, corner: Point, a: Point, b: Point) {
   require is_at(spot, corner)
   claim (side_of_spot(a, b, spot) >= 0) == (side(a, b, corner) >= 0)
-
-  side_is_linear(a, b, spot)
 }
 
 proof fn a_corner_is_one_place(wall: Segment, eye: Point, one: Spot, other: Spot, corner: Point) {
@@ -106,7 +90,7 @@ proof fn a_corner_is_one_place(wall: Segment, eye: Point, one: Spot, other: Spot
     }
   } by {
     side_of_a_corner(one, corner, a, b)
-    side_of_a_corner(other, corner, a, b)
+    side_of_a_corner(other, corner, a, b)  // Both are on the same side as the corner.
   }
 }
 
@@ -124,6 +108,7 @@ spec fn distance_squared(a: Point, b: Point) -> Int {
   reach(Segment { from: a, to: b }, b)
 }
 
+// The outline runs from `back` to `corner` toward the eye, and goes on to `ahead` in the same line.
 proof fn it_heads_for_the_eye(back: Point, corner: Point, ahead: Point, eye: Point) {
   spec behind = Segment { from: corner, to: back }
   spec onward = Segment { from: corner, to: ahead }
@@ -133,13 +118,6 @@ proof fn it_heads_for_the_eye(back: Point, corner: Point, ahead: Point, eye: Poi
 
   claim reach(onward, eye) > 0
 
-  prove side(corner, ahead, eye) * reach(behind, back)
-    == side(corner, back, eye) * reach(behind, ahead)
-      - reach(behind, eye) * side(corner, back, ahead)
-  prove reach(onward, eye) * reach(behind, back)
-    == reach(behind, eye) * reach(behind, ahead)
-      + side(corner, back, eye) * side(corner, back, ahead)
-  prove side(corner, back, ahead) == 0
   two_negatives(
     reach(onward, eye),
     distance_squared(corner, back),
