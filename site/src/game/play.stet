@@ -30,6 +30,11 @@ pub type Play {
   claim if @drag is some(drag) { is_allowed(drag.before, @scene) }
   claim every method { @number == old @number }
 
+  // However long a drag goes on, it remembers how things lay when it began.
+  claim every pub method {
+    if @drag is some(drag) { drag.before == old (@drag?.before else @layout) }
+  }
+
   // Nothing that the player does can change a scene that's been won.
   claim every pub method {
     if old @is_won() { identical(self, old self) }
