@@ -31,41 +31,70 @@ Where the brief was silent, these were decided:
 - The rod is too thin to be seen, and the lure is the point at the center of its bulb. Watchers look
   in every direction, and don't block each other. A line that grazes a rock is blocked.
 - Watchers hold their places until the scene is won, which isn't until the player lets go.
-- Everything is solid and stays in the sea. Her body and the pieces stay outside a ring round each watcher.
+- A layout is *legal* when she and the pieces that move are in the sea, overlap nothing, and are
+  outside a ring round each watcher. The rod can't touch the scenery. It may cross her, but its joints
+  stay outside her and in the sea. Coral may grow anywhere.
 
 ## What's proved
 
-Sight is worked out in whole numbers and exact fractions, with no sampling, so a gap far thinner than
-a pixel still gives her away. For any outline, walls, lure and eyes:
+**The verdicts,** for any outline, walls, lure and eyes. Sight is worked out in whole numbers and exact
+fractions, with no sampling, so a gap far thinner than a pixel still gives her away.
 
-- A watcher is fooled exactly when the scenery leaves the lure in view and hides every point of her outline.
-- It's alarmed exactly when some point of her outline isn't hidden. The alarm's line then ends on the
-  part that it names, and no scenery blocks it.
+- A watcher is fooled exactly when the scenery leaves the lure in view and hides every point of her
+  outline. She's then never in the way of the lure herself.
+- It's alarmed exactly when some point of her outline isn't hidden. The alarm's line then ends on an
+  edge that's labeled with the part that it names, and no scenery blocks it.
+- No other part of her blocks that line either, provided that her outline passes `is_simple`: it has no
+  loose ends, and never crosses itself. That it does pass is only tested, at all 360 angles.
 - The count is the number of fooled watchers. A scene is won exactly when that's all of them and
   nothing is being dragged.
 - "Blocked" means that the line from the eye touches a wall, unless that wall is exactly edge-on.
-- No pull or turn moves a watcher or a reef, or adds or removes a piece.
-- Recording a win adds that scene to those won, and changes no others.
 
-The proofs say nothing about a call that panics or never ends. Two more rules are checked on every
-call: a move that would leave an illegal layout is refused, and a trench scene is only offered if its
-answer wins and nobody starts out fooled.
+**What's judged** is every edge of every piece and no other wall, all of her outline, and her lure, from
+each of the layout's watchers. Each outline joins all of its corners in a closed loop. The proof stops
+at where a corner or the lure lies, which is worked out in floats.
+
+**Play,** over any run of drags, cancels, nudges, undos, redos and starts over.
+
+- The puzzle stays the same: no watcher or coral moves, and no piece is added, removed or swapped.
+- The layout stays legal. That rests on the checks below, and deciding what's legal is only tested.
+- A canceled drag puts everything back.
+- A won attempt never changes. Playing again, or choosing a scene, begins a new one.
+
+**Wins.** Recording an attempt adds its own scene to those won if it was won, and changes no others.
+The compiler checks that the page saves only through the three one-line functions that record a win,
+the current scene and muting. Wins that are read from the browser's storage are taken on trust.
+
+The proofs say nothing about a call that panics or never ends, or about what's drawn.
+
+## What's checked on every call
+
+- A scene starts legally, and a move that would leave an illegal layout is refused.
+- A step that undo or redo brings back belongs to this scene. No claim can look inside extra/undo.
+- A trench scene is only offered if its answer wins and nobody starts out fooled.
 
 ## What's only tested
 
-- Turning positions and angles into outlines, and deciding what overlaps.
-- That a sight line doesn't pass through her own body. Verdicts on real scenes are compared with a
-  plain floating-point model.
+- Turning positions and angles into corners, and that each edge of her is labeled with the right part.
+- Deciding what's legal. That, and the verdicts on real scenes, are compared with a plain
+  floating-point model.
+- That things go where they're moved, and that undo and redo bring back the right layout. Random runs
+  are compared with a plain list of layouts.
 - That following the hints wins each of the twelve scenes and the first twelve of the trench, and that
   the search for a trench scene ends, for the first thirty.
-- The page itself: dragging, keys, undo, saving, the words that it shows, and sample pixels of its
-  wedges, lines and views. Nothing checks how it sounds.
+- The drawing, by reading pixels back: every watcher's line at the start of all twelve scenes, and in
+  a few scenes, the red marks on her, each watcher's wedges and view, the darkest water, the watchers
+  drifting in together, and that she and each kind of piece fill their outlines to within about three
+  pixels.
+- The rest of the page: dragging, keys, the words that it shows, and that a win does get saved, even
+  with two tabs open. Nothing checks how it sounds, or how her jaws and the bones look.
 
 ## The code
 
 In site/src, rules/ has the geometry and the verdicts: read spans, sight and verdict, in that order.
-game/ has the scenes and the course of a game, and draw/ paints the canvas. None of those has a var or
-a view. session.stet holds the state, and the files beside it are the views and handlers.
+near_side is all proof, of why her own body never spoils a sight line. game/ has the scenes and the
+course of a game, and draw/ paints the canvas. None of those has a var or a view. session.stet holds
+the state, and the files beside it are the views and handlers.
 
 It uses Stet's look, icons, dialog, tooltips, shortcuts and undo. It leaves extra/gestures and
 extra/zoomable, which pan and zoom a whole picture, since here the pointer moves one piece at a time.
