@@ -28,6 +28,12 @@ test "pieces can't overlap, though reefs may grow together and out of the sea" {
   expect with_pieces([Piece(:coral, 600, 0, 0), Piece(:reef, 600, 0, 0)]).is_legal()
 }
 
+test "a joint can't lie on her outline, whichever way she faces" {
+  her = Angler { pose: Pose(600, 400, each(0, 92, 180, 270)), rod: [230, 50, 270] }
+  expect her.joint(1) == her.place(angler.rod_root)
+  expect not Layout { her, pieces: [], watchers: [] }.is_legal()
+}
+
 // How far apart two sets of lines are, which is 0 if any cross.
 fn gap_between(a: [Segment], b: [Segment]) -> F64 {
   if a.any(one => b.any(other => crosses(Vec.at(one.from), Vec.at(one.to), other, 0.0))) {
