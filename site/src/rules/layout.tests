@@ -72,7 +72,8 @@ fn is_legal_by_the_model(layout: Layout) -> Bool {
   walls = layout.pieces.flat_map(piece => piece.shape().edges)
   for i in 1..=3 {
     if not (12 <= rod[i].x <= 1188 and 12 <= rod[i].y <= 708) { return false }
-    if is_inside(Vec.at(rod[i]), body) { return false }
+    joint = Vec.at(rod[i])
+    if is_inside(joint, body) or distance_to_any(joint, body) < 1e-9 { return false }
     if gap_between([Segment { from: rod[i - 1], to: rod[i] }], walls) < 1e-9 { return false }
   }
 

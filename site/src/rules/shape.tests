@@ -1,3 +1,6 @@
+import ./plain { distance_to_any, is_inside }
+import ./scenery { Kind, Piece }
+
 fn square(x: Coordinate, y: Coordinate, size: Coordinate) -> Shape {
   Shape([Point(x, y), Point(x + size, y), Point(x + size, y + size), Point(x, y + size)])
 }
@@ -8,6 +11,17 @@ expect degrees(-10) == 350
 test "a notch is outside its shape" {
   arrow = Shape([Point(0, 0), Point(100, 50), Point(0, 100), Point(40, 50)])
   expect arrow.contains(Point(60, 50)) and not arrow.contains(Point(20, 50))
+}
+
+test "a shape holds its outline and all within it, and nothing else" (kind: Kind, angle: Degrees) {
+  shape = Piece(kind, 600, 400, angle).shape()
+  for edge in shape.edges {
+    for share in [0.0, 0.25, 0.5, 0.75] {
+      point = Vec.along(edge, share).nearest_point()
+      is_on_outline = distance_to_any(Vec.at(point), shape.edges) < 1e-9
+      expect shape.contains(point) == (is_on_outline or is_inside(Vec.at(point), shape.edges))
+    }
+  }
 }
 
 test "distance is to the nearest edge or corner" {
