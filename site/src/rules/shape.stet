@@ -34,8 +34,9 @@ pub fn Shape.new(corners: [Point]) -> Shape {
   Shape { edges: geometry.edges(corners), low, high }
 }
 
-// A point is inside if a ray from it crosses the outline an odd number of times.
+// A point is inside if it's on the outline, or a ray from it crosses that an odd number of times.
 pub fn Shape.contains(self, point: Point) -> Bool {
+  if @is_crossed_by(Segment { from: point, to: point }) { return true }
   crossings = @edges.count(edge => {
     is_level = (edge.from.y > point.y) != (edge.to.y > point.y)
     is_level and (side(edge.from, edge.to, point) > 0) == (edge.to.y > point.y)
