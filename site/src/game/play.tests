@@ -64,6 +64,13 @@ test "nudges are undone a thing at a time, and so is starting over" {
   expect play.layout.her == start.her and pose_of(play.layout, slab).angle == 120
 }
 
+test "twenty small steps move the lure twenty units" {
+  var play = Play(3)
+  goal = Vec.at(play.layout.her.lure()) + Vec(0.0, -20.0)
+  for _ in 0..20 { play.shift(:joint(2), Vec(0.0, -1.0)) }
+  expect Vec.at(play.layout.her.lure()).distance(goal) < 1.5
+}
+
 // Hauling the slab from its start to `winning` wins, and hauling anything to `crowded` runs it into
 // Pip's ring.
 table Haul | x: F64 | y: F64 {

@@ -21,6 +21,12 @@ test "the lure goes anywhere within reach" (
   expect Vec.at(her.reaching(lure_joint, target).lure()).distance(Vec.at(target)) < 4.0
 }
 
+test "a rod that's folded back along itself still reaches its target" {
+  her = Angler { pose: Pose(600, 400, 7), rod: [191, 191, 0] }
+  target = Vec.at(her.place(rod_root)) + Vec(-56.0, -18.0)
+  expect Vec.at(her.reaching(lure_joint, target.nearest_point()).lure()).distance(target) < 1.5
+}
+
 test "the rod points at what it can't reach, and doesn't stretch" {
   expect straight.reaching(lure_joint, Point(635, 0)).lure() == Point(635, 198)
 }
