@@ -18,7 +18,26 @@ test "the lure goes anywhere within reach" (
 ) {
   her = Angler { pose: Pose(600, 400, angle), rod }
   target = (Vec.at(her.place(rod_root)) + Vec(F64(x), F64(y))).nearest_point()
-  expect Vec.at(her.reaching(lure_joint, target).lure()).distance(Vec.at(target)) < 4.0
+  expect Vec.at(her.reaching(lure_joint, target).lure()).distance(Vec.at(target)) < 1.5
+}
+
+type Step = Int where -1 <= it <= 1
+
+// The first joint is left out, since it can only go round a circle.
+test "a joint follows the smallest pull that leaves some slack in the rod" (
+  angle: Degrees,
+  rod: [Degrees; 3],
+  x: Step,
+  y: Step,
+) {
+  (her, pull) = (Angler { pose: Pose(600, 400, angle), rod }, Vec(F64(x), F64(y)))
+  for joint in 1..=lure_joint {
+    from = Vec.at(her.joint(joint))
+    slack = link_length * F64(joint + 1) - (from + pull).distance(Vec.at(her.place(rod_root)))
+    if slack < 2.0 or (x, y) == (0, 0) { continue }
+    gone = Vec.at(her.reaching(joint, (from + pull).nearest_point()).joint(joint)) - from
+    expect gone.x * pull.x + gone.y * pull.y > 0.0 and gone.distance(pull) < 1.5
+  }
 }
 
 test "a rod that's folded back along itself still reaches its target" {
