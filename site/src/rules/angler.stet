@@ -78,6 +78,7 @@ pub fn Angler.reaching(self, joint: Joint, target: Point) -> Angler {
   claim if @joint(joint) == target { result == self }
   claim result.pose == @pose
 
+  if @joint(joint) == target { return self }
   goal = @to_local(target)
   var points = @local_rod()
   for round in 0..120 {
@@ -93,9 +94,52 @@ pub fn Angler.reaching(self, joint: Joint, target: Point) -> Angler {
     for i in 0..=joint { points[i + 1] = linked_to(points[i], points[i + 1]) }
   }
 
-  var bent = self
-  for i in 0..=joint { bent.rod[i] = degrees((points[i + 1] - points[i]).degrees()) }
-  bent
+  // Links that lie in a line settle very slowly, so this finishes the job.
+  for i in 1..=joint {
+    rest = link_length * F64(joint + 1 - i)
+    if i == joint or points[i].distance(goal) > rest {
+      points[i] = elbow(points[i - 1], goal, rest, points[i])
+    }
+  }
+
+  points[joint + 1] = linked_to(points[joint], goal)
+  var rod = @rod
+  for i in 0..=joint { rod[i] = degrees((points[i + 1] - points[i]).degrees()) }
+  Angler { ..self, rod: @fine_tuned(rod, joint, target) }
+}
+
+// Where a link that starts at `from` has to end, to leave as nearly as it can `rest` of the way to
+// `to`. Of the two such places, this is the one on the side of `near`.
+fn elbow(from: Vec, to: Vec, rest: F64, near: Vec) -> Vec {
+  span = from.distance(to)
+  if span == 0.0 { return near }
+  cosine = (link_length * link_length - rest * rest + span * span) / (2.0 * link_length * span)
+  bend = cosine.clamp(-1.0, 1.0).acos()
+  left = from + Vec.toward((to - from).angle() - bend) * link_length
+  right = from + Vec.toward((to - from).angle() + bend) * link_length
+  if left.distance(near) < right.distance(near) { left } else { right }
+}
+
+// Rounding each link to a whole degree can undo all of a small pull, so this tries the angles on
+// either side too. It would rather overshoot by a unit than fall a unit short and never move.
+fn Angler.fine_tuned(self, rough: [Degrees; 3], joint: Joint, target: Point) -> [Degrees; 3] {
+  var rods: List<[Degrees; 3]> = [rough]
+  for link in 0..=joint {
+    rods = rods.flat_map(rod => [0, -1, 1, -2, 2].map(swing => swung(rod, link, swing)))
+  }
+
+  start = Vec.at(@joint(joint))
+  best = rods.min_by(rod => {
+    end = Vec.at(Angler { ..self, rod }.joint(joint))
+    (end.distance(Vec.at(target)), -end.distance(start))
+  })
+
+  best else panic("there's always a rod to try")
+}
+
+fn swung(take rod: [Degrees; 3], link: Joint, angle: Int) -> [Degrees; 3] {
+  rod[link] = degrees(rod[link] + angle)
+  rod
 }
 
 fn linked_to(anchor: Vec, point: Vec) -> Vec { anchor + (point - anchor).with_length(link_length) }
