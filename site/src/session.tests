@@ -1,5 +1,10 @@
-import test_tabs
+import random
+import test_tabs { BrowserTab }
+import ./draw/pixels { Frame, around, open_scene }
+import ./game/cast
+import ./game/scenes
 import ./player { before_pip, drag, open_game, roster, slab, unaware }
+import ./rules/layout { Layout }
 
 with test_tabs
 
@@ -16,4 +21,58 @@ test "choosing the scene that's being played keeps its layout, and its steps to 
   tab.click("Scenes")
   tab.click("1. First Light")
   expect roster(tab) == unaware and tab.is_enabled("Undo")
+}
+
+// The lure's bulb is so small and bright that it shows where she is to within a few units.
+fn check_shows(tab: BrowserTab, expected: Layout) {
+  (frame, lure) = (Frame(tab), Vec.at(expected.her.lure()))
+  expect around(lure, 4.0).count(on_bulb => frame.brightness(on_bulb) > 700) >= 2
+  for i, seen in expected.survey().verdicts {
+    expect roster(tab)[i + 1] == "{cast.fish(i).label} {cast.remark(seen)}"
+  }
+}
+
+type Errand = haul | nudge | nudge_and_undo | begin_again
+type Departure = reload | reload_in_a_drag | choose
+
+test "however the player comes and goes, each scene is as they left it" {
+  set_time_limit(3m)
+  var rng = random.new(each(0..3)), playing = 0
+  var left = scenes.all[..2].map(it => it.start)
+  tab = open_scene(playing)
+  for _ in 0..10 {
+    at = left[playing].her.pose.at
+    match Errand.all[rng.below(4)] {
+      :haul => {
+        drag(tab, (at.x, at.y), (at.x, at.y + 20))
+        left[playing].her.pose.at.y += 20
+      }
+      :nudge => {
+        for key in ["escape", "n", "left"] { tab.press(key) }
+        left[playing].her.pose.at.x -= 10
+      }
+      :nudge_and_undo => for key in ["escape", "n", "up", "ctrl+z"] { tab.press(key) }
+      :begin_again => {
+        tab.click("Start over")
+        left[playing] = scenes.all[playing].start
+      }
+    }
+
+    match Departure.all[rng.below(3)] {
+      :reload => tab.reload()
+      :reload_in_a_drag => {
+        her = left[playing].her.pose.at
+        player.hold(tab, (her.x, her.y), (her.x, her.y - 50))
+        tab.reload()
+        tab.pointer_up()
+      }
+      :choose => {
+        playing = rng.below(left.size)
+        tab.click("Scenes")
+        tab.click("{playing + 1}. {scenes.all[playing].title}")
+      }
+    }
+
+    check_shows(tab, left[playing])
+  }
 }
