@@ -11,8 +11,8 @@ together. There are twelve scenes, and below them an endless trench of generated
 - **Hint** outlines one way to win, a thing at a time.
 
 The darkest water is hidden from everyone, and a red line shows what gave her away. It also plays by
-touch or by keyboard, and the help lists the keys. The browser remembers which scenes are won, but
-not a half-finished one.
+touch or by keyboard, and the help lists the keys. The browser remembers which scenes are won, and
+how each half-finished one was left, though not its steps to undo.
 
 It's written in Stet, whose pages are experimental. It has only been tried in Chromium.
 
@@ -61,15 +61,22 @@ at where a corner or the lure lies, which is worked out in floats.
 - A canceled drag puts everything back.
 - A won attempt never changes. Playing again, or choosing a scene, begins a new one.
 
-**Wins.** Recording an attempt adds its own scene to those won if it was won, and changes no others.
-The compiler checks that the page saves only through the three one-line functions that record a win,
-the current scene and muting. Wins that are read from the browser's storage are taken on trust.
+**What's saved.**
+
+- Recording an attempt adds its own scene to those won if it was won, and changes no others. Wins that
+  are read from the browser's storage are taken on trust.
+- Recording a layout keeps how things lay when the player last let go, or forgets it once it's won, and
+  changes no other scene's. Resuming accepts any unwon layout that play could have left, and never
+  begins with a win. That the page does record every move is only tested.
+- The compiler checks that the page saves only through the four one-line functions that record a win,
+  a layout, the current scene and muting.
 
 The proofs say nothing about a call that panics or never ends, or about what's drawn.
 
 ## What's checked on every call
 
-- A scene starts legally, and a move that would leave an illegal layout is refused.
+- A scene starts legally and unwon, and a move that would leave an illegal layout is refused.
+- A saved layout is ignored unless it's legal, unwon and of this puzzle.
 - A step that undo or redo brings back belongs to this scene. No claim can look inside extra/undo.
 - A trench scene is only offered if its answer wins and nobody starts out fooled.
 

@@ -11,7 +11,12 @@ import ./tools { IconButton, Tools }
 import ./victory { Victory }
 
 // No handler can go round `Progress.record_win` by saving something of its own.
-claim never uses Storage.set except [session.save_win, session.save_place, sound.toggle]
+claim never uses Storage.set except [
+  session.save_win,
+  session.save_place,
+  session.save_layout,
+  sound.toggle,
+]
 
 view Page() {
   var shows_chart = false

@@ -4,6 +4,7 @@ import ./game/feast
 import ./game/play { Play }
 import ./game/progress { Progress }
 import ./game/targets { Target }
+import ./game/unfinished { Unfinished }
 import ./rules/geometry { Point }
 import ./rules/moves { Thing }
 import ./rules/vec { Vec }
@@ -13,8 +14,11 @@ import ./sound
 live saved = storage.slot("progress", Progress())
 pub live so_far = @saved.value
 
+// These have a slot of their own, so that a layout that can't be read costs nobody their wins.
+live begun = storage.slot("unfinished", Unfinished())
+
 // This is kept apart from what's saved, so that another tab can't change the scene in this one.
-pub var attempt = Play(@so_far.current)
+pub var attempt = @begun.value.resume(@so_far.current)
 pub var chosen: Thing? = none
 
 // The watcher whose eyes the player has borrowed.
@@ -36,6 +40,14 @@ pub live is_feast_over = @is_won and @feast_seconds >= feast.ends
 
 fn save_win(won: Play) { @saved.change(it => it.record_win(won)) }
 fn save_place(scene_number: u32) { @saved.change(it => it.current = scene_number) }
+fn save_layout(changed: Play) { @begun.change(it => it.record(changed)) }
+
+// Every move goes through here, so that it's saved as soon as it comes to rest.
+fn make_move(move: pure fn(edit Play)) {
+  before = @attempt.resting_layout()
+  move(edit @attempt)
+  if @attempt.resting_layout() != before { save_layout(@attempt) }
+}
 
 task hold_feast {
   run while @is_won
@@ -67,7 +79,8 @@ task chime_for_each_fooled {
 pub fn open(scene_number: u32) {
   step_back()
   save_place(scene_number)
-  @attempt = Play(scene_number)
+  if scene_number == @number and not @is_won { return }
+  @attempt = @begun.value.resume(scene_number)
   @feast_seconds = 0.0
   @hints_shown = 0
 }
@@ -76,9 +89,9 @@ pub fn press(target: Target?, at: Vec) {
   match target {
     some(:thing(thing)) => {
       @chosen = thing
-      @attempt.grab(thing, :pulling, at)
+      make_move(it => it.grab(thing, :pulling, at))
     }
-    some(:handle(thing)) => @attempt.grab(thing, :turning, at)
+    some(:handle(thing)) => make_move(it => it.grab(thing, :turning, at))
     some(:watcher(i)) => toggle_viewer(i)
     none => step_back()
   }
@@ -105,15 +118,15 @@ pub fn step_back() {
   @viewer = none
 }
 
-pub fn drag_to(at: Vec) { @attempt.drag_to(at) }
-pub fn release() { @attempt.release() }
-pub fn cancel() { @attempt.cancel() }
+pub fn drag_to(at: Vec) { make_move(it => it.drag_to(at)) }
+pub fn release() { make_move(it => it.release()) }
+pub fn cancel() { make_move(it => it.cancel()) }
 
-pub fn turn(thing: Thing, angle: Int) { @attempt.turn(thing, angle) }
+pub fn turn(thing: Thing, angle: Int) { make_move(it => it.turn(thing, angle)) }
 
-pub fn shift(thing: Thing, offset: Vec) { @attempt.shift(thing, offset) }
-pub fn undo() { @attempt.undo() }
-pub fn redo() { @attempt.redo() }
+pub fn shift(thing: Thing, offset: Vec) { make_move(it => it.shift(thing, offset)) }
+pub fn undo() { make_move(it => it.undo()) }
+pub fn redo() { make_move(it => it.redo()) }
 
 // After the last hint, this puts them all away.
 pub fn next_hint() {
@@ -121,5 +134,5 @@ pub fn next_hint() {
 }
 
 pub fn start_over() {
-  if @is_won { open(@number) } else { @attempt.start_over() }
+  if @is_won { open(@number) } else { make_move(it => it.start_over()) }
 }

@@ -23,6 +23,36 @@ test "choosing the scene that's being played keeps its layout, and its steps to 
   expect roster(tab) == unaware and tab.is_enabled("Undo")
 }
 
+test "two tabs that play different scenes at once lose neither" {
+  (first, second) = (open_game(), open_game())
+  second.click("Scenes")
+  second.click("3. Round the Corner")
+  player.hold(first, slab, before_pip)
+  drag(second, (471, 379), (400, 260))
+  first.pointer_up()
+  third = open_game()
+  expect roster(third)[0] == "2 of 3 fooled"
+  third.click("Scenes")
+  third.click("1. First Light")
+  expect roster(third) == unaware
+}
+
+test "a layout that can't be read doesn't cost the player their wins" {
+  tab = open_game()
+  drag(tab, slab, player.before_her)
+  tab.store(:local, "unfinished", `{"layouts": [[1, {}]]}`)
+  tab.reload()
+  tab.click("Scenes")
+  expect tab.is_visible("1 of 12 won")
+}
+
+test "when storage is full the player is told, and can play on" {
+  tab = open_game()
+  tab.set_storage_full(true)
+  drag(tab, slab, before_pip)
+  expect roster(tab) == unaware and tab.screen().contains("couldn't be saved")
+}
+
 // The lure's bulb is so small and bright that it shows where she is to within a few units.
 fn check_shows(tab: BrowserTab, expected: Layout) {
   (frame, lure) = (Frame(tab), Vec.at(expected.her.lure()))
@@ -32,7 +62,7 @@ fn check_shows(tab: BrowserTab, expected: Layout) {
   }
 }
 
-type Errand = haul | nudge | nudge_and_undo | begin_again
+type Errand = haul | nudge | haul_and_undo | begin_again
 type Departure = reload | reload_in_a_drag | choose
 
 test "however the player comes and goes, each scene is as they left it" {
@@ -51,7 +81,10 @@ test "however the player comes and goes, each scene is as they left it" {
         for key in ["escape", "n", "left"] { tab.press(key) }
         left[playing].her.pose.at.x -= 10
       }
-      :nudge_and_undo => for key in ["escape", "n", "up", "ctrl+z"] { tab.press(key) }
+      :haul_and_undo => {
+        drag(tab, (at.x, at.y), (at.x, at.y - 20))
+        tab.click("Undo")
+      }
       :begin_again => {
         tab.click("Start over")
         left[playing] = scenes.all[playing].start

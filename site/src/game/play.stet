@@ -40,15 +40,17 @@ pub type Play {
     if old @is_won() { identical(self, old self) }
   }
 
-spec fn is_allowed(layout: Layout, scene: Scene) -> Bool {
+fn is_allowed(layout: Layout, scene: Scene) -> Bool {
   layout.is_legal() and is_same_puzzle(scene.start, layout)
 }
 
 pub fn Play.new(number: u32) -> Play {
   claim result.number == number and result.layout == result.scene.start
+  claim result.drag is none and not result.is_won()
 
   scene = scene_numbered(number)
   if not scene.start.is_legal() { panic("a scene has to start legally") }
+  if scene.start.survey().is_won { panic("a scene can't start out won") }
   Play { number, scene, layout: scene.start }
 }
 
@@ -63,6 +65,18 @@ pub fn Play.is_won(self) -> Bool {
 }
 
 fn Play.is_idle(self) -> Bool { @drag is none and not @is_won() }
+
+// How things lay when the player last let go.
+pub fn Play.resting_layout(self) -> Layout { @drag?.before else @layout }
+
+// Takes up a saved layout. Another version of the page may have saved it, so it has to suit this
+// scene, and leave the winning to the player.
+pub fn Play.restore(edit self, saved: Layout) {
+  spec suits = is_allowed(saved, old @scene) and not saved.survey().is_won
+  claim @layout == if old @is_idle() and suits { saved } else { old @layout }
+
+  if @is_idle() and is_allowed(saved, @scene) and not saved.survey().is_won { @layout = saved }
+}
 
 pub fn Play.grab(edit self, thing: Thing, grip: Grip, from: Vec) {
   if @is_idle() { @drag = Drag { thing, grip, from, before: @layout } }
