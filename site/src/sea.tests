@@ -90,6 +90,12 @@ test "clicking a watcher shows only the part of her that it can see" {
   expect not tab.is_visible("Through Pip's eyes") and brightness(tab, 350, 432) > 120
 }
 
+test "clicking a watcher's tail shows its view too" {
+  tab = open_game()
+  click_at(tab, (1046, 390))
+  expect tab.is_visible("Through Pip's eyes")
+}
+
 // The lure starts at (450, 250).
 test "through a watcher's eyes the lure shines only if it's in view" {
   tab = open_game()
