@@ -1,6 +1,7 @@
 import test_tabs { BrowserTab, TestColor, css, wait }
 import ../game/play { Play }
 import ../game/scenes
+import ../game/targets
 import ../rules/geometry { Point, Segment }
 import ../rules/plain { distance_to_any, distance_to_line, is_hidden, is_inside }
 import ../rules/scenery { Kind }
@@ -115,6 +116,21 @@ test "each watcher's view is black just where something is in its way" {
       if outlines.any(edges => is_inside(at, edges)) { continue }
       hidden = around(at, 5.0).count(near => is_hidden(eye, near, solid))
       if hidden is 0 | 4 { expect (frame.water_brightness(at) < 30) == (hidden == 4) }
+    }
+  }
+}
+
+// Nobody has a sight line at the start of this scene, so all that's bright near a watcher is its
+// own.
+test "a watcher can be clicked wherever it's painted" {
+  set_time_limit(3m)
+  (frame, layout) = (Frame(open_scene(2)), scenes.all[2].start)
+  for eye in layout.watchers {
+    near = [36.0, 44.0, 52.0, 60.0].flat_map(radius => around(Vec.at(eye), radius, count: 48))
+    painted = near.filter(at => frame.brightness(at) > 330)
+    expect painted.size > 5
+    for at in painted {
+      expect targets.target_at(layout, none, at, 0.0) is some(:watcher(_))
     }
   }
 }
