@@ -9,8 +9,10 @@ pub type Target = thing(Thing) | handle(Thing) | watcher(Int)
 
 const handle_gap = 26.0
 const handle_margin = 16.0
-const fish_radius = 34.0
 const close_reach = 14.0
+
+// From a watcher's eye, this takes in its tail and its thought bubble.
+const fish_radius = 54.0
 
 // Everything that the player can move.
 pub fn things(layout: Layout) -> List<Thing> {
