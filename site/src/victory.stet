@@ -5,6 +5,8 @@ import ./rules/layout { sea_height }
 import ./session
 
 pub view Victory() {
+  live next = session.attempt.next_number()
+
   <section
     class="victory"
     class.high={session.layout.her.pose.at.y > sea_height * 3 / 5}
@@ -12,13 +14,13 @@ pub view Victory() {
   >
     <h3>"Dinner is served"</h3>
     <p>"{cast.roll_call(session.layout.watchers.size)} saw only the light."</p>
-    if session.number + 1 == scenes.all.size {
+    if @next == scenes.all.size {
       <p>"That was the last charted scene. Below lies the trench, which has no bottom."</p>
     }
     <div class="row">
       <button on.click={session.open(session.number)}>"Play again"</button>
-      <button class="primary" autofocus on.click={session.open(session.number + 1)}>
-        if session.number + 1 < scenes.all.size { "Next scene" } else { "Dive deeper" }
+      <button class="primary" autofocus on.click={session.open(@next)}>
+        if @next < scenes.all.size { "Next scene" } else { "Dive deeper" }
       </button>
     </div>
   </section>

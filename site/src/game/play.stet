@@ -54,6 +54,8 @@ pub fn Play.new(number: u32) -> Play {
   Play { number, scene, layout: scene.start }
 }
 
+pub fn Play.next_number(self) -> u32 { @number.saturating_add(1) }
+
 // The watchers wait until the player lets go, so nobody wins by sweeping a rock past the right
 // spot.
 pub fn Play.is_won(self) -> Bool {

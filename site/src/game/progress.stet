@@ -27,7 +27,7 @@ pub fn Progress.record_win(edit self, attempt: Play) {
 
   if not attempt.is_won() { return }
   if not @won.has(attempt.number) { @won.push(attempt.number) }
-  @current = attempt.number + 1
+  @current = attempt.next_number()
 }
 
 pub fn Progress.next_in_trench(self) -> u32 {
