@@ -1,4 +1,8 @@
+import json
 import test_tabs { BrowserTab, css, wait }
+import ./draw/pixels { open_scene }
+import ./game/unfinished { Unfinished }
+import ./rules/layout { Layout }
 import ./player {
   alarmed, before_her, before_pip, color, drag, fooled, hold, open_game, roster, slab, unaware,
 }
@@ -71,4 +75,17 @@ test "the arrows follow the screen when the sea is on its side" {
   press_times(tab, "up", 6)
   press_times(tab, "right", 4)
   expect color(tab, 600, 470).r > 60 and color(tab, 660, 540).r < 50
+}
+
+fn saved_layout(tab: BrowserTab, number: u32) -> Layout {
+  json.decode<Unfinished>(tab.stored(:local, "unfinished") else "\{}").resume(number).layout
+}
+
+// The rings of four watchers make a wall from the top of the sea to the bottom, east of x = 730.
+test "the keyboard can bring out a piece that starts behind the watchers" {
+  tab = open_scene(1140)
+  press_times(tab, "n", 7)
+  expect tab.has_text(css("footer"), "Shard chosen")
+  tab.press("ctrl+left")
+  expect saved_layout(tab, 1140).pieces[2].pose.at.x < 730
 }
