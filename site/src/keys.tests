@@ -1,11 +1,15 @@
 import json
+import random
 import test_tabs { BrowserTab, css, wait }
 import ./draw/pixels { open_scene }
+import ./game/progress { scene_numbered }
+import ./game/targets
 import ./game/unfinished { Unfinished }
-import ./rules/layout { Layout }
 import ./player {
   alarmed, before_her, before_pip, color, drag, fooled, hold, open_game, roster, slab, unaware,
 }
+import ./rules/layout { Layout }
+import ./rules/moves { Thing, moved, pose_of }
 
 with test_tabs
 
@@ -88,4 +92,42 @@ test "the keyboard can bring out a piece that starts behind the watchers" {
   expect tab.has_text(css("footer"), "Shard chosen")
   tab.press("ctrl+left")
   expect saved_layout(tab, 1140).pieces[2].pose.at.x < 730
+}
+
+// The layout after dragging a thing this way until it first comes out beyond something.
+fn dragged_over(layout: Layout, thing: Thing, way: Vec) -> Layout {
+  var was_blocked = false
+  for far in 1..1200 {
+    at = (Vec.at(pose_of(layout, thing).at) + way * F64(far)).nearest_point()
+    if not (0 < at.x < 1200 and 0 < at.y < 720) { break }
+    dropped = moved(layout, thing, :pull(at))
+    if pose_of(dropped, thing).at != at {
+      was_blocked = true
+    } else if was_blocked {
+      return dropped
+    }
+  }
+
+  layout
+}
+
+test "the keys hop a thing over whatever a drag would, and otherwise leave it be" {
+  set_time_limit(3m)
+  number = u32(each(6, 10, 20))
+  var rng = random.new(number), layout = scene_numbered(number).start, hops = 0
+  tab = open_scene(number)
+  for thing in targets.things(layout) {
+    tab.press("n")
+    if thing is :joint(_) { continue }
+    for _ in 0..2 {
+      (key, x, y) = [("left", -1, 0), ("right", 1, 0), ("up", 0, -1), ("down", 0, 1)][rng.below(4)]
+      tab.press(if rng.chance(0.5) { "ctrl+{key}" } else { "meta+{key}" })
+      expected = dragged_over(layout, thing, Vec(F64(x), F64(y)))
+      expect saved_layout(tab, number) == expected
+      if expected != layout { hops += 1 }
+      layout = expected
+    }
+  }
+
+  expect hops > 0
 }
