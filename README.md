@@ -7,6 +7,7 @@ together. There are twelve scenes, and below them an endless trench of generated
 - **Drag** her, the rocks and the wreckage. Purple coral stays put.
 - **Turn** the thing you last touched by its round handles, or with the wheel.
 - **Bend** the rod by its lure or its joints.
+- **Hop** a thing over an obstacle by dragging it across, or with Ctrl or ⌘ and an arrow.
 - **Click a watcher** to see what it sees.
 - **Hint** outlines one way to win, a thing at a time.
 

@@ -27,7 +27,8 @@ pub view Help(on.close) {
         <shortcuts.Sheet commands={keys.commands}/>
         <p>
           "The arrows move the chosen thing, and " <kbd>"Q"</kbd> " and " <kbd>"E"</kbd>
-          " turn it. Hold " <kbd>"Shift"</kbd> " for small steps."
+          " turn it. Hold " <kbd>"Shift"</kbd> " for small steps. With " <kbd>"Ctrl"</kbd> " or "
+          <kbd>"⌘"</kbd> ", an arrow hops her or a piece over whatever is in the way."
         </p>
       </div>
     </div>

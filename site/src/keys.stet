@@ -29,18 +29,32 @@ pub fn press(event: KeyEvent) {
   }
 }
 
+table arrow(key: Str) -> Vec? {
+  "ArrowLeft"  => Vec(-1.0, 0.0)
+  "ArrowRight" => Vec(1.0, 0.0)
+  "ArrowUp"    => Vec(0.0, -1.0)
+  "ArrowDown"  => Vec(0.0, 1.0)
+  else         => none
+}
+
 fn nudge(event: KeyEvent) {
   thing = session.chosen else return
-  if event.ctrl or event.meta or event.alt { return }
+  if event.alt { return }
+  is_command = event.ctrl or event.meta
   (stride, angle) = if event.shift { (1.0, 1) } else { (10.0, 5) }
-  match event.key.lower_ascii() {
-    "arrowleft" => session.shift(thing, sea.camera.direction(Vec(-stride, 0.0)))
-    "arrowright" => session.shift(thing, sea.camera.direction(Vec(stride, 0.0)))
-    "arrowup" => session.shift(thing, sea.camera.direction(Vec(0.0, -stride)))
-    "arrowdown" => session.shift(thing, sea.camera.direction(Vec(0.0, stride)))
-    "q" => session.turn(thing, -angle)
-    "e" => session.turn(thing, angle)
-    else => return
+  if arrow(event.key) is some(on_screen) {
+    direction = sea.camera.direction(on_screen)
+    if is_command {
+      session.hop(thing, direction)
+    } else {
+      session.shift(thing, direction * stride)
+    }
+  } else {
+    match event.key.lower_ascii() {
+      "q" if not is_command => session.turn(thing, -angle)
+      "e" if not is_command => session.turn(thing, angle)
+      else => return
+    }
   }
 
   event.prevent_default()

@@ -125,6 +125,7 @@ pub fn cancel() { make_move(it => it.cancel()) }
 pub fn turn(thing: Thing, angle: Int) { make_move(it => it.turn(thing, angle)) }
 
 pub fn shift(thing: Thing, offset: Vec) { make_move(it => it.shift(thing, offset)) }
+pub fn hop(thing: Thing, direction: Vec) { make_move(it => it.hop(thing, direction)) }
 pub fn undo() { make_move(it => it.undo()) }
 pub fn redo() { make_move(it => it.redo()) }
 

@@ -115,6 +115,10 @@ pub fn Play.shift(edit self, thing: Thing, offset: Vec) {
   @nudge(thing, :pull((Vec.at(pose_of(@layout, thing).at) + offset).nearest_point()))
 }
 
+pub fn Play.hop(edit self, thing: Thing, direction: Vec) {
+  if moves.far_side(@layout, thing, direction) is some(at) { @nudge(thing, :pull(at)) }
+}
+
 // A positive angle is clockwise. Her rod's angles are in her own drawing, which may be mirrored.
 pub fn Play.turn(edit self, thing: Thing, angle: Int) {
   change = if thing is :joint(_) and @layout.her.is_mirrored() { -angle } else { angle }

@@ -2,7 +2,7 @@
 // is in its way, and hops over once there's room on the far side. The rod bends out of the way.
 import ./angler { Angler, Joint }
 import ./geometry { Point }
-import ./layout { Layout, has_room, is_link_free }
+import ./layout { Layout, has_room, is_link_free, sea_width }
 import ./scenery { Piece }
 import ./shape { Degrees, Pose, Shape, degrees }
 import ./vec { Vec }
@@ -53,6 +53,21 @@ pub fn moved(
 
   proposed.her = with_rod_freed(proposed.her, proposed.shapes())
   if proposed.is_legal() { proposed } else { layout }
+}
+
+// The first place with room for a solid thing, past the next obstacle in this direction.
+pub fn far_side(layout: Layout, thing: Thing, direction: Vec) -> Point? {
+  if thing is :joint(_) { return none }
+  (mover, start) = (Mover(layout, thing), pose_of(layout, thing))
+  var has_met_obstacle = false
+  for distance in 1..sea_width {
+    at = (Vec.at(start.at) + direction.with_length(F64(distance))).nearest_point()
+    fits = mover.fits(Pose { ..start, at })
+    if fits and has_met_obstacle { return at }
+    if not fits { has_met_obstacle = true }
+  }
+
+  none
 }
 
 // Swings each link in turn by the least angle that frees it.
