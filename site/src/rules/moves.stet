@@ -41,6 +41,12 @@ pub fn moved(
   claim result == layout or result.is_legal()
   claim is_same_puzzle(layout, result)
 
+  // Moving one thing never disturbs another that the player has placed, apart from the rod.
+  claim thing is :her or result.her.pose == layout.her.pose
+  claim every i, piece in layout.pieces {
+    (thing is :piece(held) and held == i) or result.pieces[i] == piece
+  }
+
   if not can_move(layout, thing) { return layout }
   var proposed = layout
   if resting_rod is some(rod) { proposed.her.rod = rod }
