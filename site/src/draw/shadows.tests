@@ -42,6 +42,14 @@ test "in every scene, each alarmed watcher has a red line to the spot that it se
   check_sight_lines(Frame(open_scene(number)), scenes.all[number].start)
 }
 
+test "the sight lines are in their places on screens of other sizes and densities" {
+  set_time_limit(2m)
+  (width, height, ratio) = each((1024, 768, 2.0), (1536, 864, 1.25), (1180, 820, 3.0))
+  tab = open_scene(3)
+  tab.resize(width, height, pixel_ratio: ratio)
+  check_sight_lines(Frame(tab), scenes.all[3].start)
+}
+
 test "when only the tip of an edge shows, the red line goes there and not through the rock" {
   tab = open_scene(0)
   hold(tab, slab, (540, 442))
