@@ -31,7 +31,8 @@ Where the brief was silent, these were decided:
 
 - The rod is too thin to be seen, and the lure is the point at the center of its bulb. Watchers look
   in every direction, and don't block each other. A line that grazes a rock is blocked.
-- Watchers hold their places until the scene is won, which isn't until the player lets go.
+- Watchers hold their places until the scene is won. A drag doesn't win until it's let go, but each step
+  by key or wheel counts at once.
 - A layout is *legal* when she and the pieces that move are in the sea, overlap nothing, and are
   outside a ring round each watcher. The rod can't touch the scenery. It may cross her, but its joints
   stay outside her and in the sea. Coral may grow anywhere.

@@ -32,6 +32,15 @@ test "a scene can be won by the keyboard alone, which then leads on to the next"
   expect tab.texts(css("h2")) == ["Round the Corner"]
 }
 
+test "a held key wins as soon as it reaches a winning place" {
+  tab = open_game()
+  drag(tab, slab, (540, 480))
+  tab.key_down("up")
+  for _ in 0..15 { tab.key_repeat("up") }
+  wait(5s)
+  expect tab.is_visible("Pip saw only the light.")
+}
+
 test "undo, redo and starting over work by button and by key" {
   tab = open_game()
   expect tab.is_disabled("Undo") and tab.is_disabled("Redo")

@@ -56,8 +56,7 @@ pub fn Play.new(number: u32) -> Play {
 
 pub fn Play.next_number(self) -> u32 { @number.saturating_add(1) }
 
-// The watchers wait until the player lets go, so nobody wins by sweeping a rock past the right
-// spot.
+// The watchers wait for a drag to end, so nobody wins by dragging a rock past the right spot.
 pub fn Play.is_won(self) -> Bool {
   claim result
     == (@drag is none
