@@ -21,6 +21,19 @@ It's written in Stet, whose pages are experimental. It has only been tried in Ch
     stet prove --thorough
     stet test --thorough --scripts    # needs Chromium
 
+## Questions for the owner
+
+1. The brief speaks of "each passing fish". Should the watchers swim about? They hold still, and moving
+   them would make this a game of timing, with new scenes.
+2. Does "in clear view" mean the whole bulb? Only its center counts, so a watcher can be fooled by a
+   bulb that's half behind a rock.
+3. Should a held key or a spinning wheel have to stop before it wins, as a drag does? They can sweep a
+   piece along until it happens to win.
+4. Should the rod be kept from crossing her body, and out of the watchers' rings? It may do both, and
+   coral may overlap and leave the sea. None of that makes a verdict wrong.
+5. Should Undo outlast a reload or a change of scene? Only the layout does. If two tabs play the same
+   scene, the later move is the one that's kept.
+
 ## The rules
 
 1. A watcher is fooled only when the lure is in clear view and none of her body is.
@@ -56,10 +69,11 @@ fractions, with no sampling, so a gap far thinner than a pixel still gives her a
 each of the layout's watchers. Each outline joins all of its corners in a closed loop. The proof stops
 at where a corner or the lure lies, which is worked out in floats.
 
-**Play,** over any run of drags, cancels, nudges, undos, redos and starts over.
+**Play,** over any run of drags, cancels, nudges, hops, undos, redos and starts over.
 
 - The puzzle stays the same: no watcher or coral moves, and no piece is added, removed or swapped.
 - The layout stays legal. That rests on the checks below, and deciding what's legal is only tested.
+- Pulling or turning one thing moves nothing else, apart from the rod.
 - A canceled drag puts everything back.
 - A won attempt never changes. Playing again, or choosing a scene, begins a new one.
 
@@ -87,8 +101,10 @@ The proofs say nothing about a call that panics or never ends, or about what's d
 - Turning positions and angles into corners, and that each edge of her is labeled with the right part.
 - Deciding what's legal. That, and the verdicts on real scenes, are compared with a plain
   floating-point model.
-- That things go where they're moved, and that undo and redo bring back the right layout. Random runs
-  are compared with a plain list of layouts.
+- That things go where they're moved, since the claims would allow every move to be refused. The lure
+  follows a pull of one unit, and a hop by key lands where a drag would.
+- That undo, redo, a reload and a change of scene bring back the right layout. Random runs are compared
+  with a plain list of layouts.
 - That following the hints wins each of the twelve scenes and the first twelve of the trench, and that
   the search for a trench scene ends, for the first thirty.
 - The drawing, by reading pixels back: every watcher's line at the start of all twelve scenes, and in
