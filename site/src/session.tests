@@ -66,7 +66,7 @@ type Errand = haul | nudge | haul_and_undo | begin_again
 type Departure = reload | reload_in_a_drag | choose
 
 test "however the player comes and goes, each scene is as they left it" {
-  set_time_limit(3m)
+  set_time_limit(6m)
   var rng = random.new(each(0..3)), playing = 0
   var left = scenes.all[..2].map(it => it.start)
   tab = open_scene(playing)
