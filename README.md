@@ -21,34 +21,32 @@ It's written in Stet, whose pages are experimental. It has only been tried in Ch
     stet prove --thorough
     stet test --thorough --scripts    # needs Chromium
 
-## Questions for the owner
-
-1. The brief speaks of "each passing fish". Should the watchers swim about? They hold still, and moving
-   them would make this a game of timing, with new scenes.
-2. Does "in clear view" mean the whole bulb? Only its center counts, so a watcher can be fooled by a
-   bulb that's half behind a rock.
-3. Should a held key or a spinning wheel have to stop before it wins, as a drag does? They can sweep a
-   piece along until it happens to win.
-4. Should the rod be kept from crossing her body, and out of the watchers' rings? It may do both, and
-   coral may overlap and leave the sea. None of that makes a verdict wrong.
-5. Should Undo outlast a reload or a change of scene? Only the layout does. If two tabs play the same
-   scene, the later move is the one that's kept.
-
 ## The rules
 
 1. A watcher is fooled only when the lure is in clear view and none of her body is.
 2. Every alarm comes with an unblocked sight line to the exposed part.
 3. A scene is won only when the fooled count equals the number of watchers.
 
-Where the brief was silent, these were decided:
+A watcher holds still, or is a *swimmer*, which glides to and fro along a straight route of 100 to 400
+units. A swimmer is judged from all of its *spots* at once: every point of its route, ends included,
+rounded to whole units. Waiting, or holding a swimmer, never changes a verdict or a win.
+
+- It's alarmed if any spot shows any part of her. Its red line starts from such a spot.
+- Otherwise it's fooled if every spot has the lure in clear view.
+- Otherwise it "loses sight of the light", or "can't see the light" if no spot does.
+
+And in detail:
 
 - The rod is too thin to be seen, and the lure is the point at the center of its bulb. Watchers look
   in every direction, and don't block each other. A line that grazes a rock is blocked.
-- Watchers hold their places until the scene is won. A drag doesn't win until it's let go, but each step
-  by key or wheel counts at once.
-- A layout is *legal* when she and the pieces that move are in the sea, overlap nothing, and are
-  outside a ring round each watcher. The rod can't touch the scenery. It may cross her, but its joints
-  stay outside her and in the sea. Coral may grow anywhere.
+- A drag doesn't win until it's let go, but each step by key or wheel counts at once.
+- A layout is *legal* when she and the pieces that move are in the sea, overlap nothing, and keep a
+  ring's distance from each watcher's whole route. The rod can't touch the scenery. It may cross her
+  and the rings, but its joints stay outside her and in the sea. Coral may overlap and leave the sea,
+  but never lies on a route.
+- From 2,000 m down each trench scene has a swimmer, and from 3,000 m two.
+- Saved progress stays with the same scenes and depths. A half-finished layout is dropped only if its
+  puzzle has changed, as those from 2,000 m down did when swimmers were added.
 
 ## What's proved
 
