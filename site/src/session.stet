@@ -31,7 +31,13 @@ pub live scene = @attempt.scene
 pub live layout = @attempt.layout
 pub live survey = @layout.survey()
 live stage = @layout.stage()
-live eyes: List<Point> = if @viewer is some(i) { [@layout.watchers[i]] } else { @layout.watchers }
+
+live eyes: List<Point> = if @viewer is some(i) {
+  [@layout.watchers[i].post()]
+} else {
+  @layout.watchers.map(fish => fish.post())
+}
+
 pub live glimpses = @eyes.flat_map(eye => verdict.glimpses(eye, @stage))
 
 pub live is_won = @attempt.is_won()

@@ -1,7 +1,9 @@
 // The marks that show what can be moved, and how.
 import browser
+import math { pi }
 import ../game/cast
 import ../game/targets
+import ../rules/geometry { Segment }
 import ../rules/layout { Layout, shy_radius }
 import ../rules/moves { Thing, pose_of }
 import ../rules/vec { Vec }
@@ -25,9 +27,20 @@ pub fn draw_chosen(pen: Pen, layout: Layout, thing: Thing) {
   }
 
   for handle in targets.handles(layout, thing) { draw_handle(pen, handle) }
-  for i, eye in layout.watchers {
-    ink.ring(pen, Vec.at(eye), shy_radius, "hsl({cast.fish(i).hue} 70% 75% / 0.35)", 1.2, dash: 6.0)
+  for i, fish in layout.watchers {
+    outline_ring(pen, fish.route())
+    ink.stroke(pen, "hsl({cast.fish(i).hue} 70% 75% / 0.35)", 1.2, dash: 6.0)
   }
+}
+
+// A swimmer's ring is stretched along its whole route.
+fn outline_ring(pen: Pen, route: Segment) {
+  (from, to) = (Vec.at(route.from), Vec.at(route.to))
+  aside = (to - from).angle() + pi / 2.0
+  pen.begin_path()
+  pen.arc(from.x, from.y, shy_radius, aside, aside + pi)
+  pen.arc(to.x, to.y, shy_radius, aside - pi, aside)
+  pen.close_path()
 }
 
 pub fn draw_hint(pen: Pen, hint: Layout) {

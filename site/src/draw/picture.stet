@@ -65,7 +65,7 @@ fn draw_from_above(pen: Pen, picture: Picture) {
 
 // The scenery and her outline still show in the dark, so that the player can go on moving them.
 fn draw_through_eyes(pen: Pen, picture: Picture, viewer: Int) {
-  (her, eye) = (picture.layout.her, picture.layout.watchers[viewer])
+  (her, eye) = (picture.layout.her, picture.layout.watchers[viewer].post())
   (walls, outline) = (picture.layout.stage().walls, her.shape().edges)
   ink.glow(pen, Vec.at(eye), 900.0, cast.fish(viewer).hue, 0.3)
   if sight.can_see(eye, her.lure(), walls + outline) {
@@ -87,7 +87,7 @@ fn draw_scenery(pen: Pen, layout: Layout) {
 fn draw_watchers(pen: Pen, picture: Picture) {
   lure = Vec.at(picture.layout.her.lure())
   for i, verdict in picture.survey.verdicts {
-    eye = Vec.at(picture.layout.watchers[i])
+    eye = Vec.at(picture.layout.watchers[i].post())
     fish = Swimmer { eye, heading: (lure - eye).angle(), hue: cast.fish(i).hue, verdict }
     is_in_focus = picture.viewer is none or picture.viewer == i
     pen.global_alpha = if is_in_focus { 1.0 } else { 0.35 }
@@ -104,7 +104,7 @@ fn draw_watchers(pen: Pen, picture: Picture) {
 
 fn draw_feast(pen: Pen, picture: Picture, seconds: F64) {
   lure = Vec.at(picture.layout.her.lure())
-  for i, post in picture.layout.watchers {
+  for i, post in picture.layout.watchers.map(it => it.post()) {
     heading = (lure - Vec.at(post)).angle()
     if seconds < feast.jaws_shut {
       eye = feast.drifted(Vec.at(post), lure, seconds)

@@ -7,7 +7,7 @@ import ../rules/plain { distance_to_any, distance_to_line, is_hidden, is_inside 
 import ../rules/scenery { Kind }
 import ../player
 import ../rules/verdict { Verdict }
-import ./pixels { Frame, around, grid, is_on_canvas, open_scene }
+import ./pixels { Frame, around, grid, is_on_canvas, open_scene, posts }
 
 with test_tabs
 
@@ -34,7 +34,7 @@ fn is_drawn_over(layout: Layout, verdict: Verdict, eye: Point, at: Vec) -> Bool 
 
   at.distance(rod[3]) < 60.0
     or [1, 2, 3].any(i => distance_to_line(at, rod[i - 1], rod[i]) < 7.0)
-    or layout.watchers.any(post => at.distance(Vec.at(post)) < 60.0)
+    or posts(layout).any(post => at.distance(Vec.at(post)) < 60.0)
 }
 
 // What Pip should see here, or none if it's too near a border to say. The scenery always shows, but
@@ -54,7 +54,7 @@ fn expected_paint(pip: Point, body: [Segment], pieces: [List<Segment>], at: Vec)
 // Reads the pixels all round every corner, and round the middle of every edge.
 fn check_outlines(frame: Frame, layout: Layout) {
   (body, pieces) = (layout.her.shape().edges, layout.pieces.map(piece => piece.shape().edges))
-  (pip, verdict) = (layout.watchers[0], layout.survey().verdicts[0])
+  (pip, verdict) = (layout.watchers[0].post(), layout.survey().verdicts[0])
   for outline in pieces + [body] {
     var found = Set<Paint>()
     for edge in outline {
@@ -109,7 +109,7 @@ test "each watcher's view is black just where something is in its way" {
   outlines = layout.pieces.map(piece => piece.shape().edges) + [layout.her.shape().edges]
   (solid, lure) = (outlines.flat_map(edges => edges), Vec.at(layout.her.lure()))
   for i, verdict in layout.survey().verdicts {
-    (frame, eye) = (through_the_eyes_of(tab, i), layout.watchers[i])
+    (frame, eye) = (through_the_eyes_of(tab, i), layout.watchers[i].post())
     expect (frame.brightness(lure + Vec(3.0, 0.0)) < 300) == is_hidden(eye, lure, solid)
     for at in grid(75) {
       if is_drawn_over(layout, verdict, eye, at) or distance_to_any(at, solid) < 6.0 { continue }
@@ -125,7 +125,7 @@ test "each watcher's view is black just where something is in its way" {
 test "a watcher can be clicked wherever it's painted" {
   set_time_limit(3m)
   (frame, layout) = (Frame(open_scene(2)), scenes.all[2].start)
-  for eye in layout.watchers {
+  for eye in posts(layout) {
     near = [36.0, 44.0, 52.0, 60.0].flat_map(radius => around(Vec.at(eye), radius, count: 48))
     painted = near.filter(at => frame.brightness(at) > 330)
     expect painted.size > 5
@@ -155,9 +155,9 @@ test "after a win all the watchers drift in together, each down its own sight li
   for (pause, least, most) in [(750ms, 0.1, 0.4), (450ms, 0.55, 0.9)] {
     wait(pause)
     frame = Frame(tab)
-    pip = share_swum(frame, Vec.at(start.watchers[0]), lure) else panic("Pip has gone")
+    pip = share_swum(frame, Vec.at(start.watchers[0].post()), lure) else panic("Pip has gone")
     expect least < pip < most
-    for post in start.watchers {
+    for post in posts(start) {
       expect share_swum(frame, Vec.at(post), lure) is some(share) and (share - pip).abs() < 0.03
     }
   }

@@ -1,6 +1,8 @@
 // What the tests of the drawing share. They read the canvas back, and compare it with a plain
 // model.
 import test_tabs { BrowserTab, TestColor, css, open_blank_tab, wait }
+import ../rules/geometry { Point }
+import ../rules/layout { Layout }
 import ../rules/vec { Vec }
 
 // With less motion, nothing drifts or pulses between one reading and the next.
@@ -13,6 +15,9 @@ pub fn open_scene(number: Int) -> BrowserTab {
   wait(250ms)
   tab
 }
+
+// With less motion, this is where every watcher rests, even a swimmer.
+pub fn posts(layout: Layout) -> List<Point> { layout.watchers.map(fish => fish.post()) }
 
 // The canvas as it is now, to be read in the sea's own units.
 pub type Frame { tab: BrowserTab, scale: F64 }

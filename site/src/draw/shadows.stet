@@ -33,22 +33,23 @@ fn outline_hidden(pen: Pen, eye: Point, walls: [Segment]) {
 
 pub fn draw_wedges(pen: Pen, layout: Layout) {
   (shapes, walls) = (layout.shapes(), layout.stage().walls)
+  eyes = layout.watchers.map(fish => fish.post())
   opacity = 0.55 / F64(layout.watchers.size).sqrt()
-  for i, eye in layout.watchers {
+  for i, eye in eyes {
     outline_hidden(pen, eye, walls)
     ink.fill(pen, "hsl({cast.fish(i).hue} 70% 10% / {opacity})")
   }
 
   // What's hidden from everyone is darkest, since that's where she has to be.
   pen.save()
-  for eye in layout.watchers {
+  for eye in eyes {
     outline_hidden(pen, eye, walls)
     pen.clip()
   }
 
   ink.wash(pen, "rgb(2 5 16 / 0.66)")
   pen.restore()
-  for i, eye in layout.watchers {
+  for i, eye in eyes {
     for shape in shapes {
       draw_borders(pen, eye, shape, "hsl({cast.fish(i).hue} 80% 70% / {opacity})")
     }

@@ -3,7 +3,7 @@ import ../game/scenes
 import ../player { hold, slab }
 import ../rules/moves { moved }
 import ../rules/plain { distance_to_any, distance_to_line, is_clear, is_hidden, is_inside }
-import ./pixels { Frame, around, grid, open_scene }
+import ./pixels { Frame, around, grid, open_scene, posts }
 
 with test_tabs
 
@@ -21,7 +21,7 @@ fn check_sight_lines(frame: Frame, layout: Layout) {
   // A sight line may cover two of these four points of the bulb.
   expect around(lure, 4.0).count(on_bulb => frame.brightness(on_bulb) > 700) >= 2
   for i, verdict in layout.survey().verdicts {
-    eye = Vec.at(layout.watchers[i])
+    eye = Vec.at(layout.watchers[i].post())
     thought = frame.color(eye + Vec(24.0, -44.0))
     expect is_red(thought) == (verdict is :alarmed(_)) and is_gold(thought) == (verdict is :fooled)
 
@@ -55,7 +55,7 @@ test "when only the tip of an edge shows, the red line goes there and not throug
   hold(tab, slab, (540, 442))
   layout = moved(scenes.all[0].start, :piece(0), :pull(Point(540, 442)))
   [:alarmed(glimpse)] = layout.survey().verdicts else panic("Pip isn't alarmed")
-  (pip, rock) = (layout.watchers[0], layout.pieces[0].shape().edges)
+  (pip, rock) = (layout.watchers[0].post(), layout.pieces[0].shape().edges)
   expect is_hidden(pip, Vec.along(glimpse.spot.edge, 0.5), rock)
   expect is_clear(pip, exposed_spot(glimpse), rock)
   frame = Frame(tab)
@@ -70,7 +70,7 @@ test "through a watcher's eyes, its own red line shows and the other's doesn't" 
     frame = Frame(tab)
     for i, verdict in layout.survey().verdicts {
       :alarmed(glimpse) = verdict else panic("both should be alarmed")
-      on_line = Vec.at(layout.watchers[i]).mix(exposed_spot(glimpse), 0.3)
+      on_line = Vec.at(layout.watchers[i].post()).mix(exposed_spot(glimpse), 0.3)
       expect frame.shows(on_line, is_red) == (i == viewer)
     }
   }
@@ -98,7 +98,7 @@ test "her outline is red wherever someone can see it, and nowhere else" {
   for edge in outline {
     middle = Vec.along(edge, 0.5)
     seen = [0.2, 0.5, 0.8].count(
-      share => layout.watchers.any(eye => is_clear(eye, Vec.along(edge, share), solid))
+      share => posts(layout).any(eye => is_clear(eye, Vec.along(edge, share), solid))
     )
     if 0 < seen < 3 or rings.any(ring => ring.distance(middle) < 10.0) { continue }
     expect frame.shows(middle, is_red) == (seen == 3)
@@ -112,13 +112,13 @@ test "her outline is red wherever someone can see it, and nowhere else" {
 // drawn as a line.
 fn hidden_from(layout: Layout, at: Vec) -> List<Bool>? {
   outlines = layout.pieces.map(piece => piece.shape().edges)
-  for eye in layout.watchers {
+  for eye in posts(layout) {
     for outline in outlines {
       if 0 < around(at, 4.0).count(near => is_hidden(eye, near, outline)) < 4 { return none }
     }
   }
 
-  layout.watchers.map(eye => outlines.any(outline => is_hidden(eye, at, outline)))
+  posts(layout).map(eye => outlines.any(outline => is_hidden(eye, at, outline)))
 }
 
 // Those of the points where nothing is drawn over the wedges, not even a glow.
@@ -127,7 +127,7 @@ fn in_open_water(layout: Layout, points: [Vec]) -> List<Vec> {
   outlines = layout.pieces.map(piece => piece.shape().edges)
   points.filter(at => {
     at.distance(lure) > 150.0
-      and layout.watchers.all(eye => distance_to_line(at, Vec.at(eye), her) > 90.0)
+      and posts(layout).all(eye => distance_to_line(at, Vec.at(eye), her) > 90.0)
       and outlines.all(outline => not is_inside(at, outline) and distance_to_any(at, outline) > 3.0)
   })
 }

@@ -60,7 +60,7 @@ pub fn Play.next_number(self) -> u32 { @number.saturating_add(1) }
 pub fn Play.is_won(self) -> Bool {
   claim result
     == (@drag is none
-      and every eye in @layout.watchers { sees_only_the_light(eye, @layout.stage()) })
+      and every fish in @layout.watchers { sees_only_the_light(fish.post(), @layout.stage()) })
 
   @drag is none and @layout.survey().is_won
 }

@@ -17,7 +17,7 @@ fn check_verdicts(layout: Layout) {
   outline = layout.her.shape().edges
   lure = Vec.at(layout.her.lure())
   for i, verdict in layout.survey().verdicts {
-    eye = layout.watchers[i]
+    eye = layout.watchers[i].post()
     if verdict is :alarmed(glimpse) {
       spot = Vec.along(glimpse.spot.edge, glimpse.spot.at.to_float())
       expect is_clear(eye, spot, walls) and is_clear(eye, spot, outline)

@@ -1,10 +1,10 @@
 // The scenes, in the order that they're played. They say nothing of left or right, since a phone
 // shows the sea on its side.
 import ../rules/angler { Angler }
-import ../rules/geometry { Point }
 import ../rules/layout { Layout }
 import ../rules/scenery { Piece }
 import ../rules/shape { Pose }
+import ../rules/watcher { Watcher }
 import ./scene { Answer, Scene }
 
 pub const all: List<Scene> = [
@@ -14,7 +14,7 @@ pub const all: List<Scene> = [
     start: Layout {
       her: Angler { pose: Pose(330, 400, 0), rod: [275, 300, 350] },
       pieces: [Piece(:slab, 660, 580, 90)],
-      watchers: [Point(1000, 370)],
+      watchers: [Watcher(1000, 370)],
     },
     answer: Answer {
       her: Angler { pose: Pose(330, 400, 0), rod: [275, 300, 350] },
@@ -27,7 +27,7 @@ pub const all: List<Scene> = [
     start: Layout {
       her: Angler { pose: Pose(300, 380, 0), rod: [275, 300, 350] },
       pieces: [Piece(:plank, 560, 400, 0)],
-      watchers: [Point(1020, 270), Point(1040, 480)],
+      watchers: [Watcher(1020, 270), Watcher(1040, 480)],
     },
     answer: Answer {
       her: Angler { pose: Pose(300, 380, 0), rod: [275, 300, 350] },
@@ -40,7 +40,7 @@ pub const all: List<Scene> = [
     start: Layout {
       her: Angler { pose: Pose(330, 400, 0), rod: [310, 10, 70] },
       pieces: [Piece(:reef, 570, 460, 90)],
-      watchers: [Point(1000, 300), Point(1080, 400), Point(990, 500)],
+      watchers: [Watcher(1000, 300), Watcher(1080, 400), Watcher(990, 500)],
     },
     answer: Answer { her: Angler { pose: Pose(330, 400, 0), rod: [275, 285, 300] }, poses: [] },
   },
@@ -50,7 +50,7 @@ pub const all: List<Scene> = [
     start: Layout {
       her: Angler { pose: Pose(600, 380, 0) },
       pieces: [Piece(:shard, 470, 610, 10), Piece(:slab, 720, 120, 170)],
-      watchers: [Point(130, 330), Point(1060, 220), Point(1080, 470)],
+      watchers: [Watcher(130, 330), Watcher(1060, 220), Watcher(1080, 470)],
     },
     answer: Answer {
       her: Angler { pose: Pose(581, 627, 166), rod: [249, 200, 246] },
@@ -66,7 +66,7 @@ pub const all: List<Scene> = [
         Piece(:jar, 380, 600, 340), Piece(:pebble, 820, 590, 20), Piece(:coral, 1150, 670, 0),
         Piece(:reef, 60, 690, 30),
       ],
-      watchers: [Point(140, 130), Point(900, 110), Point(1080, 150)],
+      watchers: [Watcher(140, 130), Watcher(900, 110), Watcher(1080, 150)],
     },
     answer: Answer {
       her: Angler { pose: Pose(545, 130, 187), rod: [263, 154, 318] },
@@ -81,7 +81,7 @@ pub const all: List<Scene> = [
       pieces: [
         Piece(:anchor, 600, 610, 330), Piece(:shard, 560, 110, 0), Piece(:coral, 850, 240, 20),
       ],
-      watchers: [Point(130, 220), Point(100, 450), Point(1080, 130), Point(1090, 590)],
+      watchers: [Watcher(130, 220), Watcher(100, 450), Watcher(1080, 130), Watcher(1090, 590)],
     },
     answer: Answer {
       her: Angler { pose: Pose(569, 313, 346), rod: [266, 308, 237] },
@@ -97,7 +97,7 @@ pub const all: List<Scene> = [
         Piece(:boulder, 420, 630, 0), Piece(:jar, 450, 110, 20), Piece(:pebble, 560, 560, 60),
         Piece(:reef, 760, 130, 85), Piece(:reef, 750, 590, 95),
       ],
-      watchers: [Point(1070, 190), Point(1110, 360), Point(1060, 540), Point(110, 140)],
+      watchers: [Watcher(1070, 190), Watcher(1110, 360), Watcher(1060, 540), Watcher(110, 140)],
     },
     answer: Answer {
       her: Angler { pose: Pose(611, 554, 9), rod: [273, 228, 237] },
@@ -113,7 +113,7 @@ pub const all: List<Scene> = [
         Piece(:hull, 600, 620, 0), Piece(:coral, 400, 250, 0), Piece(:coral, 830, 240, 70),
         Piece(:reef, 40, 700, 40), Piece(:reef, 1170, 700, 140),
       ],
-      watchers: [Point(130, 100), Point(1090, 90), Point(330, 630), Point(880, 640)],
+      watchers: [Watcher(130, 100), Watcher(1090, 90), Watcher(330, 630), Watcher(880, 640)],
     },
     answer: Answer {
       her: Angler { pose: Pose(583, 318, 200), rod: [295, 290, 293] },
@@ -128,7 +128,9 @@ pub const all: List<Scene> = [
       pieces: [
         Piece(:plank, 600, 640, 0), Piece(:slab, 330, 360, 80), Piece(:boulder, 900, 360, 0),
       ],
-      watchers: [Point(90, 90), Point(1110, 90), Point(90, 630), Point(1110, 630), Point(600, 70)],
+      watchers: [
+        Watcher(90, 90), Watcher(1110, 90), Watcher(90, 630), Watcher(1110, 630), Watcher(600, 70),
+      ],
     },
     answer: Answer {
       her: Angler { pose: Pose(671, 650, 351), rod: [263, 226, 359] },
@@ -146,7 +148,8 @@ pub const all: List<Scene> = [
         Piece(:coral, 830, 510, 40),
       ],
       watchers: [
-        Point(100, 110), Point(620, 70), Point(1110, 120), Point(1100, 620), Point(110, 640),
+        Watcher(100, 110), Watcher(620, 70), Watcher(1110, 120), Watcher(1100, 620),
+        Watcher(110, 640),
       ],
     },
     answer: Answer {
@@ -164,8 +167,8 @@ pub const all: List<Scene> = [
         Piece(:jar, 830, 530, 300), Piece(:coral, 20, 20, 0), Piece(:coral, 1180, 700, 90),
       ],
       watchers: [
-        Point(80, 330), Point(230, 650), Point(650, 660), Point(1120, 420), Point(1080, 80),
-        Point(600, 60), Point(230, 70),
+        Watcher(80, 330), Watcher(230, 650), Watcher(650, 660), Watcher(1120, 420),
+        Watcher(1080, 80), Watcher(600, 60), Watcher(230, 70),
       ],
     },
     answer: Answer {
@@ -183,8 +186,8 @@ pub const all: List<Scene> = [
         Piece(:hull, 370, 510, 30),
       ],
       watchers: [
-        Point(80, 360), Point(190, 90), Point(600, 60), Point(1010, 90), Point(1120, 360),
-        Point(1060, 620), Point(140, 620),
+        Watcher(80, 360), Watcher(190, 90), Watcher(600, 60), Watcher(1010, 90), Watcher(1120, 360),
+        Watcher(1060, 620), Watcher(140, 620),
       ],
     },
     answer: Answer {

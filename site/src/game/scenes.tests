@@ -15,7 +15,7 @@ test "every scene's answer is legal, and wins" {
 // `is_legal` leaves out the coral, since it can't move.
 test "no watcher is outside the sea or buried in coral" {
   start = all[each(0..all.size)].start
-  for eye in start.watchers {
+  for eye in start.watchers.flat_map(Watcher.eyes) {
     expect is_in_sea(eye, 40) and start.shapes().all(shape => shape.distance(eye) > 50.0)
   }
 }

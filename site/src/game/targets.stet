@@ -62,8 +62,8 @@ pub fn target_at(layout: Layout, chosen: Thing?, pointer: Vec, reach: F64) -> Ta
     distances.push((:thing(thing), distance_to(layout, thing, pointer)))
   }
 
-  for i, eye in layout.watchers {
-    distances.push((:watcher(i), max(pointer.distance(Vec.at(eye)) - fish_radius, 0.0)))
+  for i, fish in layout.watchers {
+    distances.push((:watcher(i), max(pointer.distance(Vec.at(fish.post())) - fish_radius, 0.0)))
   }
 
   if chosen is some(thing) {

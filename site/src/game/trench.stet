@@ -10,6 +10,7 @@ import ../rules/shape { Pose, degrees }
 import ../rules/sight
 import ../rules/vec { Vec }
 import ../rules/verdict { Stage }
+import ../rules/watcher { Watcher }
 import ./scene { Answer, Scene }
 
 const watcher_spacing = 100.0
@@ -96,7 +97,7 @@ fn with_cover(edit rng: Rng, layout: Layout, kind: Kind, side: Int) -> Layout? {
 
 fn is_good_post(eye: Point, layout: Layout) -> Bool {
   is_in_sea(eye, 60)
-    and layout.watchers.all(other => Vec.at(other).distance(Vec.at(eye)) > watcher_spacing)
+    and layout.watchers.all(other => Vec.at(other.post()).distance(Vec.at(eye)) > watcher_spacing)
 }
 
 // A quick guess that she's hidden from anywhere near this eye, so that the answer needn't be
@@ -115,9 +116,9 @@ fn around(point: Point) -> List<Point> {
 fn with_added(layout: Layout, piece: Piece, eyes: [Point]) -> Layout? {
   var grown = copy layout
   grown.pieces.push(piece)
-  grown.watchers.extend(eyes)
+  grown.watchers.extend(eyes.map(eye => Watcher(eye.x, eye.y)))
   Stage { walls, lure, .. } = grown.stage()
-  for eye in grown.watchers {
+  for eye in grown.watchers.map(Watcher.post) {
     if piece.shape().distance(eye) < shy_radius + 15.0 { return none }
     if not around(lure).all(near => sight.can_see(eye, near, walls)) { return none }
   }

@@ -1,5 +1,6 @@
 import ./geometry
 import ./layout { Layout }
+import ./watcher { Watcher }
 
 const straight = Angler { pose: Pose(600, 400, 0), rod: [0, 0, 0] }
 
@@ -92,7 +93,7 @@ test "at every angle she keeps her shape, and each edge is named for the part th
 }
 
 fn part_seen_from(x: geometry.Coordinate, y: geometry.Coordinate) -> Part? {
-  layout = Layout { her: straight, pieces: [], watchers: [Point(x, y)] }
+  layout = Layout { her: straight, pieces: [], watchers: [Watcher(x, y)] }
   [:alarmed(alarm)] = layout.survey().verdicts else return none
   alarm.part
 }

@@ -4,17 +4,18 @@ import ./geometry { Point, Segment }
 import ./scenery { Piece }
 import ./shape { Shape }
 import ./verdict { Stage, Survey, is_right }
+import ./watcher { Watcher }
 
 pub const sea_width = 1200
 pub const sea_height = 720
 
-// Nothing may come this near a watcher, or one pebble on its nose would hide the whole sea.
+// Nothing may come this near a route, or one pebble on a watcher's nose would hide the whole sea.
 pub const shy_radius = 110.0
 
 // The rod stays this far inside the sea, so that there's always a handle to pull it back by.
 const rod_margin = 12
 
-pub data Layout { her: Angler, pieces: List<Piece>, watchers: List<Point> }
+pub data Layout { her: Angler, pieces: List<Piece>, watchers: List<Watcher> }
 
 pub fn Layout.shapes(self) -> List<Shape> { @pieces.map(piece => piece.shape()) }
 
@@ -32,18 +33,18 @@ pub fn Layout.stage(self) -> Stage {
 // This is what the page shows, so it carries the three rules over to the layout's own watchers.
 pub fn Layout.survey(self) -> Survey {
   claim result.verdicts.size == @watchers.size
-  claim every i, eye in @watchers { is_right(result.verdicts[i], eye, @stage()) }
+  claim every i, fish in @watchers { is_right(result.verdicts[i], fish.post(), @stage()) }
   claim result.fooled == result.verdicts.count(verdict => verdict is :fooled)
   claim result.is_won == (result.fooled == @watchers.size)
 
-  verdict.survey(@watchers, @stage())
+  verdict.survey(@watchers.map(Watcher.post), @stage())
 }
 
 // Whether a shape is in the sea, is clear of the others, and gives each watcher room.
-pub fn has_room(shape: Shape, others: [Shape], watchers: [Point]) -> Bool {
+pub fn has_room(shape: Shape, others: [Shape], watchers: [Watcher]) -> Bool {
   is_in_sea(shape.low, 0)
     and is_in_sea(shape.high, 0)
-    and watchers.all(eye => shape.distance(eye) >= shy_radius)
+    and watchers.all(fish => fish.distance(shape) >= shy_radius)
     and not others.any(other => other.overlaps(shape))
 }
 
@@ -59,8 +60,13 @@ pub fn is_link_free(her: Angler, joint: Joint, scenery: [Shape]) -> Bool {
 pub fn Layout.is_legal(self) -> Bool {
   scenery = @shapes()
   for i, piece in @pieces {
-    if piece.kind.is_fixed { continue }
-    if not has_room(scenery[i], scenery[..i] + scenery[i + 1..], @watchers) { return false }
+    is_placed_well = if piece.kind.is_fixed {
+      @watchers.all(fish => not fish.swims() or fish.distance(scenery[i]) > 0.0)
+    } else {
+      has_room(scenery[i], scenery[..i] + scenery[i + 1..], @watchers)
+    }
+
+    if not is_placed_well { return false }
   }
 
   for joint in 0..=angler.lure_joint {

@@ -8,7 +8,7 @@ fn with_pieces(pieces: List<Piece>) -> Layout {
   Layout {
     her: Angler { pose: Pose(300, 400, 0), rod: [270, 270, 270] },
     pieces,
-    watchers: [Point(1000, 400)],
+    watchers: [Watcher(1000, 400)],
   }
 }
 
@@ -32,6 +32,28 @@ test "a joint can't lie on her outline, whichever way she faces" {
   her = Angler { pose: Pose(600, 400, each(0, 92, 180, 270)), rod: [230, 50, 270] }
   expect her.joint(1) == her.place(angler.rod_root)
   expect not Layout { her, pieces: [], watchers: [] }.is_legal()
+}
+
+// She is as First Light starts, and Pip swims past.
+fn passing(pieces: List<Piece>) -> Layout {
+  Layout {
+    her: Angler { pose: Pose(330, 400, 0), rod: [275, 300, 350] },
+    pieces,
+    watchers: [Watcher(1000, 270, to: Point(1000, 470))],
+  }
+}
+
+const good_slab = Piece(:slab, 540, 400, 90)
+
+test "a piece keeps a ring's distance from the middle of a route, as well as its ends" {
+  expect passing([good_slab, Piece(:pebble, 850, 370, 0)]).is_legal()
+  expect not passing([good_slab, Piece(:pebble, 880, 370, 0)]).is_legal()
+}
+
+test "coral may lie beside a route, but not on it" {
+  expect passing([Piece(:coral, 935, 370, 0)]).is_legal()
+  expect not passing([Piece(:coral, 936, 370, 0)]).is_legal()
+  expect not passing([Piece(:reef, 1000, 370, 90)]).is_legal()
 }
 
 // How far apart two sets of lines are, which is 0 if any cross.
@@ -58,12 +80,22 @@ fn is_legal_by_the_model(layout: Layout) -> Bool {
   (body, rod) = (layout.her.shape().edges, layout.her.rod_points())
   solids = layout.pieces.map(piece => (piece.shape().edges, piece.kind.is_fixed)) + [(body, false)]
   for i, (outline, is_fixed) in solids {
+    for fish in layout.watchers {
+      end = fish.to else {
+        if not is_fixed and distance_to_any(Vec.at(fish.post()), outline) < 110.0 { return false }
+        continue
+      }
+
+      route = [Segment { from: fish.post(), to: end }]
+      if not are_apart(route, outline) { return false }
+      if not is_fixed and gap_between(route, outline) < 110.0 { return false }
+    }
+
     if is_fixed { continue }
     if not ends(outline).all(end => 0.0 <= end.x <= 1200.0 and 0.0 <= end.y <= 720.0) {
       return false
     }
 
-    if layout.watchers.any(eye => distance_to_any(Vec.at(eye), outline) < 110.0) { return false }
     for j, (other, _) in solids {
       if i != j and not are_apart(outline, other) { return false }
     }
@@ -84,21 +116,32 @@ fn any_pose(edit rng: Rng) -> Pose {
   Pose(rng.between(65, 1135), rng.between(65, 655), rng.below(360))
 }
 
-fn any_layout(edit rng: Rng) -> Layout {
+fn any_layout(edit rng: Rng, has_swimmer: Bool) -> Layout {
   her = Angler { pose: any_pose(edit rng), rod: [rng.below(360), rng.below(360), rng.below(360)] }
   pieces = rng.sample(Kind.all, 3).map(kind => Piece { kind, pose: any_pose(edit rng) })
-  Layout { her, pieces, watchers: List.filled_by(2, _ => any_pose(edit rng).at) }
+  posts = List.filled_by(2, _ => any_pose(edit rng))
+  if not has_swimmer {
+    return Layout { her, pieces, watchers: posts.map(post => Watcher(post.at.x, post.at.y)) }
+  }
+
+  // A route takes up more room, so this leaves out a piece and the other watcher.
+  end = posts[0].place(Vec(F64(rng.between(101, 399)), 0.0))
+  Layout { her, pieces: pieces[..2], watchers: [Watcher(posts[0].at.x, posts[0].at.y, to: end)] }
 }
 
 test "what's legal matches a plain model" (seed: Int) {
   var rng = random.new(seed)
   for _ in 0..20 {
-    layout = any_layout(edit rng)
-    expect layout.is_legal() == is_legal_by_the_model(layout)
+    for has_swimmer in [false, true] {
+      layout = any_layout(edit rng, has_swimmer)
+      expect layout.is_legal() == is_legal_by_the_model(layout)
+    }
   }
 }
 
 test "those layouts are often legal, and often not" {
   var rng = random.new(1)
-  expect 100 < List.filled_by(1000, _ => any_layout(edit rng)).count(Layout.is_legal) < 900
+  has_swimmer = each(false, true)
+  layouts = List.filled_by(1000, _ => any_layout(edit rng, has_swimmer))
+  expect 100 < layouts.count(Layout.is_legal) < 900
 }

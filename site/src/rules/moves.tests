@@ -1,3 +1,5 @@
+import ./watcher { Watcher }
+
 const plank = Thing.piece(0)
 const coral = Thing.piece(1)
 
@@ -5,7 +7,7 @@ fn start() -> Layout {
   Layout {
     her: Angler { pose: Pose(300, 400, 0), rod: [270, 270, 270] },
     pieces: [Piece(:plank, 600, 400, 90), Piece(:coral, 700, 100, 0)],
-    watchers: [Point(1000, 400)],
+    watchers: [Watcher(1000, 400)],
   }
 }
 

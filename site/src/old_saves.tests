@@ -1,0 +1,47 @@
+// Saves as the page wrote them when it had twelve charted scenes and no swimmers.
+import test_tabs { BrowserTab, css, open_blank_tab }
+import ./draw/pixels { Frame, around }
+import ./rules/vec { Vec }
+
+with test_tabs
+
+// At 1,300 m and at 2,100 m, she has been moved and the first piece has been turned.
+const old_layouts = concat([
+  `{"layouts":[[14,{"her":{"pose":{"at":{"x":869,"y":423},"angle":180},"rod":[290,335,35]},`,
+  `"pieces":[{"kind":"slab","pose":{"at":{"x":583,"y":605},"angle":354}},`,
+  `{"kind":"shard","pose":{"at":{"x":570,"y":245},"angle":163}},`,
+  `{"kind":"coral","pose":{"at":{"x":1067,"y":593},"angle":18}}],`,
+  `"watchers":[{"x":1041,"y":284},{"x":970,"y":125},{"x":216,"y":119},{"x":168,"y":218}]}],`,
+  `[22,{"her":{"pose":{"at":{"x":610,"y":493},"angle":0},"rod":[290,335,35]},`,
+  `"pieces":[{"kind":"plank","pose":{"at":{"x":249,"y":283},"angle":120}},`,
+  `{"kind":"shard","pose":{"at":{"x":566,"y":121},"angle":260}},`,
+  `{"kind":"slab","pose":{"at":{"x":691,"y":132},"angle":206}},`,
+  `{"kind":"coral","pose":{"at":{"x":778,"y":518},"angle":209}},`,
+  `{"kind":"coral","pose":{"at":{"x":1056,"y":585},"angle":80}}],`,
+  `"watchers":[{"x":906,"y":186},{"x":850,"y":71},{"x":137,"y":105},{"x":81,"y":231},`,
+  `{"x":1093,"y":314},{"x":1060,"y":127}]}]]}`,
+]).utf8_lossy()
+
+// Every scene before the current one has been won.
+fn open_old_save(current: Size) -> BrowserTab {
+  won = List.filled_by(current, number => "{number}").join(",")
+  tab = open_blank_tab()
+  tab.set_frame_rate(5)
+  tab.set_reduced_motion(true)
+  tab.store(:local, "progress", "\{\"current\":{current},\"won\":[{won}]}")
+  tab.store(:local, "unfinished", old_layouts)
+  tab.visit("/")
+  tab
+}
+
+fn has_lure_at(tab: BrowserTab, lure: Vec) -> Bool {
+  frame = Frame(tab)
+  around(lure, 4.0).count(on_bulb => frame.brightness(on_bulb) > 700) >= 2
+}
+
+// As she was left, her lure is at (722, 340). It starts at (752, 320).
+test "an old save opens at the same depth, laid out as it was left" {
+  tab = open_old_save(14)
+  expect tab.texts(css("h2")) == ["The Trench, 1,300 m down"]
+  expect has_lure_at(tab, Vec(722.0, 340.0)) and not has_lure_at(tab, Vec(752.0, 320.0))
+}
