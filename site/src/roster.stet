@@ -14,22 +14,22 @@ pub view ViewerBanner() {
 pub view Roster() {
   <div class="roster">
     <p class="tally" role="status" class.won={session.survey.is_won}>
-      <strong>"{session.survey.fooled} of {session.survey.verdicts.size}"</strong>
+      <strong>"{session.survey.fooled} of {session.survey.reports.size}"</strong>
       " fooled"
     </p>
     <ul aria-label="Watchers">
-      for i, verdict in session.survey.verdicts key i {
+      for i, report in session.survey.reports key i {
         fish = cast.fish(i)
         <li>
           <button
-            class.fooled={verdict is :fooled}
-            class.alarmed={verdict is :alarmed(_)}
+            class.fooled={report.verdict is :fooled}
+            class.alarmed={report.verdict is :alarmed(_)}
             disabled={session.is_won}
             aria-pressed={session.viewer == i}
             on.click={session.toggle_viewer(i)}
           >
             <strong style.color="hsl({fish.hue} 75% 74%)">{fish.label}</strong>
-            " {cast.remark(verdict)}"
+            " {cast.remark(report)}"
           </button>
         </li>
       }

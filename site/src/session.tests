@@ -57,7 +57,7 @@ test "when storage is full the player is told, and can play on" {
 fn check_shows(tab: BrowserTab, expected: Layout) {
   (frame, lure) = (Frame(tab), Vec.at(expected.her.lure()))
   expect around(lure, 4.0).count(on_bulb => frame.brightness(on_bulb) > 700) >= 2
-  for i, seen in expected.survey().verdicts {
+  for i, seen in expected.survey().reports {
     expect roster(tab)[i + 1] == "{cast.fish(i).label} {cast.remark(seen)}"
   }
 }

@@ -6,8 +6,9 @@ import ../game/feast
 import ../rules/layout { Layout, sea_height }
 import ../rules/moves { Thing }
 import ../rules/sight
+import ../rules/survey { Survey }
 import ../rules/vec { Vec }
-import ../rules/verdict { Glimpse, Survey }
+import ../rules/verdict { Glimpse }
 import ./camera { Camera }
 import ./handles
 import ./hunter
@@ -86,7 +87,7 @@ fn draw_scenery(pen: Pen, layout: Layout) {
 
 fn draw_watchers(pen: Pen, picture: Picture) {
   lure = Vec.at(picture.layout.her.lure())
-  for i, verdict in picture.survey.verdicts {
+  for i, verdict in picture.survey.verdicts() {
     eye = Vec.at(picture.layout.watchers[i].post())
     fish = Swimmer { eye, heading: (lure - eye).angle(), hue: cast.fish(i).hue, verdict }
     is_in_focus = picture.viewer is none or picture.viewer == i

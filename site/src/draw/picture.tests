@@ -54,7 +54,7 @@ fn expected_paint(pip: Point, body: [Segment], pieces: [List<Segment>], at: Vec)
 // Reads the pixels all round every corner, and round the middle of every edge.
 fn check_outlines(frame: Frame, layout: Layout) {
   (body, pieces) = (layout.her.shape().edges, layout.pieces.map(piece => piece.shape().edges))
-  (pip, verdict) = (layout.watchers[0].post(), layout.survey().verdicts[0])
+  (pip, verdict) = (layout.watchers[0].post(), layout.survey().verdicts()[0])
   for outline in pieces + [body] {
     var found = Set<Paint>()
     for edge in outline {
@@ -108,7 +108,7 @@ test "each watcher's view is black just where something is in its way" {
   (tab, layout) = (open_scene(6), scenes.all[6].start)
   outlines = layout.pieces.map(piece => piece.shape().edges) + [layout.her.shape().edges]
   (solid, lure) = (outlines.flat_map(edges => edges), Vec.at(layout.her.lure()))
-  for i, verdict in layout.survey().verdicts {
+  for i, verdict in layout.survey().verdicts() {
     (frame, eye) = (through_the_eyes_of(tab, i), layout.watchers[i].post())
     expect (frame.brightness(lure + Vec(3.0, 0.0)) < 300) == is_hidden(eye, lure, solid)
     for at in grid(75) {

@@ -20,7 +20,7 @@ fn check_sight_lines(frame: Frame, layout: Layout) {
 
   // A sight line may cover two of these four points of the bulb.
   expect around(lure, 4.0).count(on_bulb => frame.brightness(on_bulb) > 700) >= 2
-  for i, verdict in layout.survey().verdicts {
+  for i, verdict in layout.survey().verdicts() {
     eye = Vec.at(layout.watchers[i].post())
     thought = frame.color(eye + Vec(24.0, -44.0))
     expect is_red(thought) == (verdict is :alarmed(_)) and is_gold(thought) == (verdict is :fooled)
@@ -54,7 +54,7 @@ test "when only the tip of an edge shows, the red line goes there and not throug
   tab = open_scene(0)
   hold(tab, slab, (540, 442))
   layout = moved(scenes.all[0].start, :piece(0), :pull(Point(540, 442)))
-  [:alarmed(glimpse)] = layout.survey().verdicts else panic("Pip isn't alarmed")
+  [:alarmed(glimpse)] = layout.survey().verdicts() else panic("Pip isn't alarmed")
   (pip, rock) = (layout.watchers[0].post(), layout.pieces[0].shape().edges)
   expect is_hidden(pip, Vec.along(glimpse.spot.edge, 0.5), rock)
   expect is_clear(pip, exposed_spot(glimpse), rock)
@@ -68,7 +68,7 @@ test "through a watcher's eyes, its own red line shows and the other's doesn't" 
   for viewer in 0..2 {
     tab.press("w")
     frame = Frame(tab)
-    for i, verdict in layout.survey().verdicts {
+    for i, verdict in layout.survey().verdicts() {
       :alarmed(glimpse) = verdict else panic("both should be alarmed")
       on_line = Vec.at(layout.watchers[i].post()).mix(exposed_spot(glimpse), 0.3)
       expect frame.shows(on_line, is_red) == (i == viewer)
@@ -80,7 +80,7 @@ test "each fooled watcher has a golden line to the lure, and nobody else has" {
   (tab, start) = (open_scene(2), scenes.all[2].start)
   hold(tab, (start.her.lure().x, start.her.lure().y), (400, 260))
   layout = moved(start, :joint(2), :pull(Point(400, 260)))
-  expect layout.survey().verdicts is [:fooled, :fooled, :unaware]
+  expect layout.survey().verdicts() is [:fooled, :fooled, :unaware]
   check_sight_lines(Frame(tab), layout)
 }
 
@@ -90,7 +90,7 @@ test "her outline is red wherever someone can see it, and nowhere else" {
   (frame, layout) = (Frame(open_scene(number)), scenes.all[number].start)
   outline = layout.her.shape().edges
   solid = layout.pieces.flat_map(piece => piece.shape().edges) + outline
-  rings = layout.survey().verdicts.filter_map(verdict => {
+  rings = layout.survey().verdicts().filter_map(verdict => {
     if verdict is :alarmed(glimpse) { some(exposed_spot(glimpse)) } else { none }
   })
 

@@ -1,5 +1,5 @@
 // The watchers' names and colors, and what they have to say.
-import ../rules/verdict { Verdict }
+import ../rules/survey { Report }
 
 pub table Fish | label: Str | hue: Int {
   pip          | "Pip"      | 175
@@ -14,9 +14,10 @@ pub table Fish | label: Str | hue: Int {
 // The fish that plays a scene's watcher.
 pub fn fish(watcher: Int) -> Fish { Fish.all[watcher % Fish.all.size] }
 
-pub fn remark(verdict: Verdict) -> Text {
-  match verdict {
+pub fn remark(report: Report) -> Text {
+  match report.verdict {
     :fooled => "sees only the light"
+    :unaware if report.is_ever_fooled() => "loses sight of the light"
     :unaware => "can't see the light"
     :alarmed(glimpse) => "sees her {glimpse.part.name}!"
   }

@@ -3,8 +3,8 @@ import extra/undo
 import ../rules/layout { Layout }
 import ../rules/moves { Move, Thing, is_same_puzzle, moved, pose_of }
 import ../rules/shape { degrees }
+import ../rules/survey { is_fooled }
 import ../rules/vec { Vec }
-import ../rules/verdict { sees_only_the_light }
 import ./progress { scene_numbered }
 import ./scene { Scene }
 
@@ -59,8 +59,7 @@ pub fn Play.next_number(self) -> u32 { @number.saturating_add(1) }
 // The watchers wait for a drag to end, so nobody wins by dragging a rock past the right spot.
 pub fn Play.is_won(self) -> Bool {
   claim result
-    == (@drag is none
-      and every fish in @layout.watchers { sees_only_the_light(fish.post(), @layout.stage()) })
+    == (@drag is none and every fish in @layout.watchers { is_fooled(fish, @layout.stage()) })
 
   @drag is none and @layout.survey().is_won
 }

@@ -16,7 +16,7 @@ fn check_verdicts(layout: Layout) {
   walls = layout.pieces.flat_map(piece => piece.shape().edges)
   outline = layout.her.shape().edges
   lure = Vec.at(layout.her.lure())
-  for i, verdict in layout.survey().verdicts {
+  for i, verdict in layout.survey().verdicts() {
     eye = layout.watchers[i].post()
     if verdict is :alarmed(glimpse) {
       spot = Vec.along(glimpse.spot.edge, glimpse.spot.at.to_float())

@@ -94,7 +94,7 @@ test "at every angle she keeps her shape, and each edge is named for the part th
 
 fn part_seen_from(x: geometry.Coordinate, y: geometry.Coordinate) -> Part? {
   layout = Layout { her: straight, pieces: [], watchers: [Watcher(x, y)] }
-  [:alarmed(alarm)] = layout.survey().verdicts else return none
+  [:alarmed(alarm)] = layout.survey().verdicts() else return none
   alarm.part
 }
 

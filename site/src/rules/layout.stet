@@ -3,7 +3,8 @@ import ./angler { Angler, Joint }
 import ./geometry { Point, Segment }
 import ./scenery { Piece }
 import ./shape { Shape }
-import ./verdict { Stage, Survey, is_right }
+import ./survey { Survey, is_true_report }
+import ./verdict { Stage }
 import ./watcher { Watcher }
 
 pub const sea_width = 1200
@@ -32,12 +33,12 @@ pub fn Layout.stage(self) -> Stage {
 
 // This is what the page shows, so it carries the three rules over to the layout's own watchers.
 pub fn Layout.survey(self) -> Survey {
-  claim result.verdicts.size == @watchers.size
-  claim every i, fish in @watchers { is_right(result.verdicts[i], fish.post(), @stage()) }
-  claim result.fooled == result.verdicts.count(verdict => verdict is :fooled)
+  claim result.reports.size == @watchers.size
+  claim every i, fish in @watchers { is_true_report(result.reports[i], fish, @stage()) }
+  claim result.fooled == result.reports.count(it => it.verdict is :fooled)
   claim result.is_won == (result.fooled == @watchers.size)
 
-  verdict.survey(@watchers.map(Watcher.post), @stage())
+  Survey(@watchers, @stage())
 }
 
 // Whether a shape is in the sea, is clear of the others, and gives each watcher room.

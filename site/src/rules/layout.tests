@@ -2,6 +2,7 @@ import random { Rng }
 import ./plain { crosses, distance_to_any, is_inside }
 import ./scenery { Kind }
 import ./shape { Pose }
+import ./survey { good_slab, passing }
 import ./vec { Vec }
 
 fn with_pieces(pieces: List<Piece>) -> Layout {
@@ -14,7 +15,7 @@ fn with_pieces(pieces: List<Piece>) -> Layout {
 
 test "a slab hides her when it's turned across the view, and not when it's end-on" {
   expect with_pieces([Piece(:slab, 480, 400, 90)]).survey().is_won
-  expect with_pieces([Piece(:slab, 480, 400, 0)]).survey().verdicts is [:alarmed(_)]
+  expect with_pieces([Piece(:slab, 480, 400, 0)]).survey().verdicts() is [:alarmed(_)]
 }
 
 test "a piece can't lie on her, on her rod, beside a watcher or outside the sea" {
@@ -33,17 +34,6 @@ test "a joint can't lie on her outline, whichever way she faces" {
   expect her.joint(1) == her.place(angler.rod_root)
   expect not Layout { her, pieces: [], watchers: [] }.is_legal()
 }
-
-// She is as First Light starts, and Pip swims past.
-fn passing(pieces: List<Piece>) -> Layout {
-  Layout {
-    her: Angler { pose: Pose(330, 400, 0), rod: [275, 300, 350] },
-    pieces,
-    watchers: [Watcher(1000, 270, to: Point(1000, 470))],
-  }
-}
-
-const good_slab = Piece(:slab, 540, 400, 90)
 
 test "a piece keeps a ring's distance from the middle of a route, as well as its ends" {
   expect passing([good_slab, Piece(:pebble, 850, 370, 0)]).is_legal()

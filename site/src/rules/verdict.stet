@@ -1,4 +1,4 @@
-// The three rules of the game: who is fooled, who is alarmed, and when a scene is won.
+// The verdict from one spot: whether an eye there is fooled or alarmed.
 import ./geometry { Point, Segment, is_simple }
 import ./near_side
 import ./sight { Spot, blocks, is_in_plain_view, is_in_view, spot_at }
@@ -156,9 +156,6 @@ fn prominence(glimpse: Glimpse) -> F64 {
   share * glimpse.spot.edge.length() * glimpse.part.fright
 }
 
-// What all the watchers make of a stage.
-pub data Survey { verdicts: List<Verdict>, fooled: Int, is_won: Bool }
-
 pub spec fn is_right(verdict: Verdict, eye: Point, stage: Stage) -> Bool {
   match verdict {
     :fooled =>
@@ -167,18 +164,4 @@ pub spec fn is_right(verdict: Verdict, eye: Point, stage: Stage) -> Bool {
     :alarmed(alarm) => is_uncovered(eye, stage, alarm)
       and if is_simple(outline_of(stage)) { is_sight_line(eye, stage, alarm) }
   }
-}
-
-pub fn survey(eyes: [Point], stage: Stage) -> Survey {
-  claim result.verdicts.size == eyes.size
-  claim every i, eye in eyes { is_right(result.verdicts[i], eye, stage) }
-  claim result.fooled == result.verdicts.count(verdict => verdict is :fooled)
-  claim result.is_won == (result.fooled == eyes.size)
-
-  // Nobody is eaten who could have seen her, and nobody is denied a win that they've earned.
-  claim result.is_won == every eye in eyes { sees_only_the_light(eye, stage) }
-
-  verdicts = eyes.map(eye => judge(eye, stage))
-  fooled = verdicts.count(verdict => verdict is :fooled)
-  Survey { verdicts, fooled, is_won: fooled == eyes.size }
 }

@@ -1,4 +1,6 @@
 import ./geometry { Coordinate }
+import ./survey { Survey }
+import ./watcher { Watcher }
 
 const west = Point(-400, 0)
 const east = Point(400, 0)
@@ -40,8 +42,9 @@ test "an alarm names the part that faces the watcher, and not a worse one behind
 }
 
 test "a scene is won by fooling everyone, and not by fooling some" {
-  one = survey([west, east], stage_with([screen(-225, -25, 25), screen(225, -100, 25)]))
+  both_sides = [west, east].map(eye => Watcher(eye.x, eye.y))
+  one = Survey(both_sides, stage_with([screen(-225, -25, 25), screen(225, -100, 25)]))
   expect one.fooled == 1 and not one.is_won
-  both = survey([west, east], stage_with([screen(-225, -25, 25), screen(225, -25, 25)]))
+  both = Survey(both_sides, stage_with([screen(-225, -25, 25), screen(225, -25, 25)]))
   expect both.fooled == 2 and both.is_won
 }

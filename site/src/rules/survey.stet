@@ -1,0 +1,94 @@
+// What each watcher makes of a stage from its whole route, and when a scene is won.
+import ./geometry { Point }
+import ./verdict { Stage, Verdict, is_concealed, is_right, sees_only_the_light }
+import ./watcher { Watcher }
+
+// What one spot shows. A watcher goes by the gravest on its route.
+pub table Sight | gravity: Int {
+  only_light    | 0
+  no_light      | 1
+  her           | 2
+}
+
+// The spots from `first` to `last` steps along a route, which all show the same.
+pub data Stretch { first: Size, last: Size, sight: Sight }
+
+// The verdict is from `eye`, a spot in the middle of the worst stretch.
+pub data Report { verdict: Verdict, eye: Point, stretches: List<Stretch> }
+
+// Whether any of the route is fine.
+pub fn Report.is_ever_fooled(self) -> Bool { @stretches.any(it => it.sight is :only_light) }
+
+pub spec fn is_fooled(watcher: Watcher, stage: Stage) -> Bool {
+  every eye in watcher.eyes() { sees_only_the_light(eye, stage) }
+}
+
+spec fn is_shown(sight: Sight, eye: Point, stage: Stage) -> Bool {
+  match sight {
+    :only_light => sees_only_the_light(eye, stage)
+    :no_light => is_concealed(eye, stage) and not sees_only_the_light(eye, stage)
+    :her => not is_concealed(eye, stage)
+  }
+}
+
+pub spec fn is_true_report(report: Report, watcher: Watcher, stage: Stage) -> Bool {
+  eyes = watcher.eyes()
+  (report.verdict is :fooled) == is_fooled(watcher, stage)
+    and (report.verdict is :alarmed(_)) == (any eye in eyes { not is_concealed(eye, stage) })
+    and report.is_ever_fooled() == (any eye in eyes { sees_only_the_light(eye, stage) })
+    and eyes.has(report.eye)
+    and is_right(report.verdict, report.eye, stage)
+}
+
+pub fn report(watcher: Watcher, stage: Stage) -> Report {
+  claim is_true_report(result, watcher, stage)
+
+  eyes = watcher.eyes()
+  stretches = stretches_of(sights_from(eyes, stage))
+  worst = stretches.max_by(it => (it.sight.gravity, it.last - it.first))
+    else panic("every route has a spot")
+
+  eye = eyes[(worst.first + worst.last) / 2]
+  Report { verdict: verdict.judge(eye, stage), eye, stretches }
+}
+
+fn sights_from(eyes: [Point], stage: Stage) -> List<Sight> {
+  claim result.size == eyes.size
+  claim every i, eye in eyes { is_shown(result[i], eye, stage) }
+
+  eyes.map(eye => match verdict.judge(eye, stage) {
+    :fooled => Sight.only_light
+    :unaware => :no_light
+    :alarmed(_) => :her
+  })
+}
+
+fn stretches_of(sights: [Sight]) -> List<Stretch> {
+  var stretches = List<Stretch>(), first = 0
+  for last, sight in sights {
+    if sights.get(last + 1) == sight { continue }
+    stretches.push(Stretch { first, last, sight })
+    first = last + 1
+  }
+
+  stretches
+}
+
+// What all the watchers make of a stage.
+pub data Survey { reports: List<Report>, fooled: Int, is_won: Bool }
+
+pub fn Survey.new(watchers: [Watcher], stage: Stage) -> Survey {
+  claim result.reports.size == watchers.size
+  claim every i, fish in watchers { is_true_report(result.reports[i], fish, stage) }
+  claim result.fooled == result.reports.count(it => it.verdict is :fooled)
+  claim result.is_won == (result.fooled == watchers.size)
+
+  // Nobody is eaten who could have seen her, and nobody is denied a win that they've earned.
+  claim result.is_won == every fish in watchers { is_fooled(fish, stage) }
+
+  reports = watchers.map(fish => report(fish, stage))
+  fooled = reports.count(it => it.verdict is :fooled)
+  Survey { reports, fooled, is_won: fooled == watchers.size }
+}
+
+pub fn Survey.verdicts(self) -> List<Verdict> { @reports.map(it => it.verdict) }

@@ -1,0 +1,55 @@
+import ../game/cast { remark }
+import ./angler { Angler }
+import ./layout { Layout }
+import ./scenery { Piece }
+import ./shape { Pose }
+
+// She is as First Light starts. Pip's step 0 is at y = 270, and its step 200 at y = 470.
+pub fn passing(pieces: List<Piece>) -> Layout {
+  Layout {
+    her: Angler { pose: Pose(330, 400, 0), rod: [275, 300, 350] },
+    pieces,
+    watchers: [Watcher(1000, 270, to: Point(1000, 470))],
+  }
+}
+
+pub const good_slab = Piece(:slab, 540, 400, 90)
+
+// Each stretch, by where it lies down the sea.
+fn stretches_in(seen: Survey) -> List<(Int, Int, Sight)> {
+  seen.reports[0].stretches.map(it => (270 + it.first, 270 + it.last, it.sight))
+}
+
+test "a swimmer that sees only the light all along its route is fooled, and counts once" {
+  seen = passing([good_slab]).survey()
+  expect stretches_in(seen) == [(270, 470, :only_light)]
+  expect seen.reports.map(remark) == ["sees only the light"] and seen.fooled == 1 and seen.is_won
+}
+
+test "one stretch that sees her alarms a swimmer, whatever the others see" {
+  seen = passing([Piece(:slab, 660, 400, 90)]).survey()
+  expect stretches_in(seen) == [(270, 279, :her), (280, 410, :only_light), (411, 470, :no_light)]
+  expect seen.reports.map(remark) == ["sees her spines!"] and seen.fooled == 0
+  expect seen.reports[0].eye == Point(1000, 274)
+}
+
+test "a glimpse from a single spot alarms a swimmer" {
+  seen = passing([Piece(:shard, 520, 438, 150), Piece(:jar, 470, 373, 105)]).survey()
+  expect stretches_in(seen) == [(270, 297, :only_light), (298, 298, :her), (299, 470, :only_light)]
+  expect seen.reports.map(remark) == ["sees her jaw!"] and not seen.is_won
+  expect seen.reports[0].eye == Point(1000, 298)
+}
+
+test "a swimmer that misses the light between its ends loses sight of it" {
+  seen = passing([good_slab, Piece(:pebble, 800, 330, 0)]).survey()
+  expect stretches_in(seen)
+    == [(270, 342, :only_light), (343, 411, :no_light), (412, 470, :only_light)]
+  expect seen.reports.map(remark) == ["loses sight of the light"] and seen.fooled == 0
+  expect seen.reports[0].eye == Point(1000, 377)
+}
+
+test "a swimmer that misses the light everywhere can't see it" {
+  seen = passing([Piece(:reef, 600, 340, 90)]).survey()
+  expect stretches_in(seen) == [(270, 470, :no_light)]
+  expect seen.reports.map(remark) == ["can't see the light"]
+}
