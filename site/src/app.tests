@@ -22,7 +22,7 @@ test "a win leads to the next scene, and is remembered once however often it's r
   tab.reload()
   expect tab.texts(css("h2")) == ["Broadside"]
   tab.click("Scenes")
-  expect tab.is_visible("1 of 12 won")
+  expect tab.is_visible("1 of 13 won")
   expect tab.texts(css("li:has(.tick)")) == ["1. First Light (won)"]
 }
 
@@ -51,7 +51,7 @@ test "a scene that's left with a piece held in a winning place isn't recorded as
   tab.reload()
   tab.pointer_up()
   tab.click("Scenes")
-  expect tab.is_visible("0 of 12 won")
+  expect tab.is_visible("0 of 13 won")
 }
 
 test "two tabs that play at once each record a win for their own scene, and lose neither" {

@@ -2,14 +2,15 @@
 import icons { Icon }
 import widgets/dialog
 import ./game/cast
+import ./game/progress { charted }
 import ./game/scenes
 import ./rules/layout { Layout, sea_height, sea_width }
 import ./rules/shape { Shape }
 import ./session
 
 pub view Chart(on.close) {
-  live progress = session.so_far
-  live won = @progress.won.count(number => number < scenes.all.size)
+  live so_far = session.so_far
+  live won = charted.count(number => @so_far.won.has(number))
 
   fn choose(number: u32) {
     session.open(number)
@@ -24,10 +25,10 @@ pub view Chart(on.close) {
     <ol>
       for i, scene in scenes.all key i {
         <li>
-          <button aria-current={session.number == i} on.click={choose(u32(i))}>
+          <button aria-current={session.number == charted[i]} on.click={choose(charted[i])}>
             <Thumbnail layout={scene.start}/>
             <span>"{i + 1}. {scene.title}"</span>
-            if @progress.won.has(u32(i)) {
+            if @so_far.won.has(charted[i]) {
               <span class="tick">
                 <Icon name={icons.check}/><span class="sr-only">" (won)"</span>
               </span>
@@ -38,7 +39,7 @@ pub view Chart(on.close) {
     </ol>
     <footer>
       <button on.click={on.close()}>"Close"</button>
-      <button class="primary" on.click={choose(@progress.next_in_trench())}>
+      <button class="primary" on.click={choose(@so_far.next_in_trench())}>
         "Dive into the endless trench"
       </button>
     </footer>
@@ -55,8 +56,20 @@ view Thumbnail(layout: Layout) {
     }
     <Outline shape={layout.her.shape()} color="#a571b5"/>
     <circle cx={layout.her.lure().x} cy={layout.her.lure().y} r="18" fill="#ffd56b"/>
-    for i, eye in layout.watchers key i {
-      <circle cx={eye.x} cy={eye.y} r="24" fill="hsl({cast.fish(i).hue} 75% 70%)"/>
+    for i, watcher in layout.watchers key i {
+      hue = cast.fish(i).hue
+      if watcher.to is some(end) {
+        <line
+          x1={watcher.x}
+          y1={watcher.y}
+          x2={end.x}
+          y2={end.y}
+          stroke="hsl({hue} 75% 70%)"
+          stroke-width="14"
+          stroke-linecap="round"
+        />
+      }
+      <circle cx={watcher.x} cy={watcher.y} r="24" fill="hsl({hue} 75% 70%)"/>
     }
   </svg>
 }

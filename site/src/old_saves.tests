@@ -45,3 +45,18 @@ test "an old save opens at the same depth, laid out as it was left" {
   expect tab.texts(css("h2")) == ["The Trench, 1,300 m down"]
   expect has_lure_at(tab, Vec(722.0, 340.0)) and not has_lure_at(tab, Vec(752.0, 320.0))
 }
+
+test "an old save's wins stay with their scenes and depths, and none goes to a new scene" {
+  tab = open_old_save(14)
+  tab.click("Scenes")
+  ticked = tab.texts(css("li:has(.tick)"))
+  expect tab.is_visible("12 of 13 won")
+  expect ticked.size == 12 and ticked.last() == "12. The Whole School (won)"
+  tab.click("13. Passing By")
+  tab.reload()
+  expect tab.texts(css("h2")) == ["Passing By"]
+  tab.click("Scenes")
+  tab.click("Dive into the endless trench")
+  expect tab.texts(css("h2")) == ["The Trench, 1,300 m down"]
+  expect has_lure_at(tab, Vec(722.0, 340.0))
+}

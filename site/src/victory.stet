@@ -1,6 +1,6 @@
 // The card that follows a feast.
 import ./game/cast
-import ./game/scenes
+import ./game/progress { charted }
 import ./rules/layout { sea_height }
 import ./session
 
@@ -14,13 +14,13 @@ pub view Victory() {
   >
     <h3>"Dinner is served"</h3>
     <p>"{cast.roll_call(session.layout.watchers.size)} saw only the light."</p>
-    if @next == scenes.all.size {
+    if charted.last() == session.number {
       <p>"That was the last charted scene. Below lies the trench, which has no bottom."</p>
     }
     <div class="row">
       <button on.click={session.open(session.number)}>"Play again"</button>
       <button class="primary" autofocus on.click={session.open(@next)}>
-        if @next < scenes.all.size { "Next scene" } else { "Dive deeper" }
+        if charted.has(@next) { "Next scene" } else { "Dive deeper" }
       </button>
     </div>
   </section>

@@ -1,4 +1,9 @@
-import test_tabs { css, wait }
+import json
+import test_tabs { BrowserTab, css, wait }
+import ./draw/pixels { open_scene }
+import ./game/play { Play }
+import ./game/progress { charted }
+import ./game/unfinished { Unfinished }
 import ./player {
   alarmed, before_her, before_pip, color, drag, fooled, hold, open_game, point, roster, slab,
 }
@@ -38,4 +43,39 @@ test "playing again puts the hints away, and the next feast starts from its begi
   tab.click("Play again")
   expect tab.is_enabled("Hint")
   always(() => tab.count(css(".victory")) == 0, () => drag(tab, slab, before_her))
+}
+
+// Opens a scene with all but its first piece on their hints, and drags that one home.
+fn win(number: u32) -> BrowserTab {
+  var attempt = Play(number), saved = Unfinished()
+  var layout = attempt.scene.solved()
+  (from, to) = (attempt.layout.pieces[0].pose.at, layout.pieces[0].pose.at)
+  layout.pieces[0].pose.at = from
+  attempt.restore(layout)
+  expect attempt.layout == layout
+  saved.record(attempt)
+
+  tab = open_scene(number)
+  tab.store(:local, "unfinished", json.encode(saved))
+  tab.reload()
+  wait(250ms)
+  drag(tab, (from.x, from.y), (to.x, to.y))
+  wait(5s)
+  tab
+}
+
+test "the twelfth scene leads to the thirteenth" {
+  set_time_limit(2m)
+  tab = win(11)
+  expect tab.count(css(".victory p")) == 1
+  tab.click("Next scene")
+  expect tab.texts(css("h2")) == ["Passing By"]
+}
+
+test "the last charted scene says so, and leads to the top of the trench" {
+  set_time_limit(2m)
+  tab = win(charted[charted.size - 1])
+  expect tab.has_text(css(".victory"), "That was the last charted scene.")
+  tab.click("Dive deeper")
+  expect tab.texts(css("h2")) == ["The Trench, 1,100 m down"]
 }

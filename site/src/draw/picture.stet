@@ -87,13 +87,19 @@ fn draw_scenery(pen: Pen, layout: Layout) {
 
 fn draw_watchers(pen: Pen, picture: Picture) {
   lure = Vec.at(picture.layout.her.lure())
-  for i, verdict in picture.survey.verdicts() {
+  for i, report in picture.survey.reports {
     eye = Vec.at(picture.layout.watchers[i].post())
-    fish = Swimmer { eye, heading: (lure - eye).angle(), hue: cast.fish(i).hue, verdict }
+    fish = Swimmer {
+      eye,
+      heading: (lure - eye).angle(),
+      hue: cast.fish(i).hue,
+      verdict: report.verdict,
+    }
+
     is_in_focus = picture.viewer is none or picture.viewer == i
     pen.global_alpha = if is_in_focus { 1.0 } else { 0.35 }
     if is_in_focus {
-      shadows.draw_sight_line(pen, eye, verdict, lure, picture.time)
+      shadows.draw_sight_line(pen, eye, report, lure, picture.time)
     }
 
     watchers.draw_fish(pen, fish, picture.time)

@@ -4,8 +4,9 @@ import ../game/cast
 import ../rules/geometry { Point, Segment, side }
 import ../rules/layout { Layout }
 import ../rules/shape { Shape }
+import ../rules/survey { Report }
 import ../rules/vec { Vec }
-import ../rules/verdict { Glimpse, Verdict }
+import ../rules/verdict { Glimpse }
 import ./ink { Pen }
 import ./watchers { alarm_color }
 
@@ -74,8 +75,8 @@ fn draw_borders(pen: Pen, eye: Point, shape: Shape, color: Str) {
   }
 }
 
-pub fn draw_sight_line(pen: Pen, eye: Vec, verdict: Verdict, lure: Vec, time: F64) {
-  match verdict {
+pub fn draw_sight_line(pen: Pen, eye: Vec, report: Report, lure: Vec, time: F64) {
+  match report.verdict {
     :fooled => {
       pen.line_dash_offset = -18.0 * time
       ink.line(pen, eye, lure, "rgb(255 213 107 / 0.75)", 2.0, dash: 5.0)
@@ -83,7 +84,7 @@ pub fn draw_sight_line(pen: Pen, eye: Vec, verdict: Verdict, lure: Vec, time: F6
     }
     :alarmed(glimpse) => {
       spot = Vec.along(glimpse.spot.edge, glimpse.spot.at.to_float())
-      ink.line(pen, eye, spot, alarm_color, 2.0)
+      ink.line(pen, Vec.at(report.eye), spot, alarm_color, 2.0)
       ink.glow(pen, spot, 30.0, 355, 0.6)
       ink.ring(pen, spot, 7.0 + 1.5 * (time * 5.0).sin(), alarm_color, 2.0)
     }

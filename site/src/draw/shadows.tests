@@ -1,4 +1,5 @@
 import test_tabs { TestColor }
+import ../game/progress { charted }
 import ../game/scenes
 import ../player { hold, slab }
 import ../rules/moves { moved }
@@ -21,7 +22,7 @@ fn check_sight_lines(frame: Frame, layout: Layout) {
   // A sight line may cover two of these four points of the bulb.
   expect around(lure, 4.0).count(on_bulb => frame.brightness(on_bulb) > 700) >= 2
   for i, verdict in layout.survey().verdicts() {
-    eye = Vec.at(layout.watchers[i].post())
+    (eye, marked) = (Vec.at(layout.watchers[i].post()), Vec.at(layout.survey().reports[i].eye))
     thought = frame.color(eye + Vec(24.0, -44.0))
     expect is_red(thought) == (verdict is :alarmed(_)) and is_gold(thought) == (verdict is :fooled)
 
@@ -31,15 +32,15 @@ fn check_sight_lines(frame: Frame, layout: Layout) {
 
     :alarmed(glimpse) = verdict else continue
     spot = exposed_spot(glimpse)
-    for share in [0.2, 0.5, 0.8, 0.9, 0.95] { expect frame.shows(eye.mix(spot, share), is_red) }
+    for share in [0.2, 0.5, 0.8, 0.9, 0.95] { expect frame.shows(marked.mix(spot, share), is_red) }
     for on_ring in around(spot, 7.0) { expect frame.shows(on_ring, is_red) }
   }
 }
 
 test "in every scene, each alarmed watcher has a red line to the spot that it sees" {
   set_time_limit(3m)
-  number = each(0..scenes.all.size)
-  check_sight_lines(Frame(open_scene(number)), scenes.all[number].start)
+  i = each(0..scenes.all.size)
+  check_sight_lines(Frame(open_scene(charted[i])), scenes.all[i].start)
 }
 
 test "the sight lines are in their places on screens of other sizes and densities" {

@@ -5,7 +5,7 @@ import ../rules/moves { Move, Thing, is_same_puzzle, moved, pose_of }
 import ../rules/shape { degrees }
 import ../rules/survey { is_fooled }
 import ../rules/vec { Vec }
-import ./progress { scene_numbered }
+import ./progress { number_after, scene_numbered }
 import ./scene { Scene }
 
 pub type Grip = pulling | turning
@@ -54,7 +54,7 @@ pub fn Play.new(number: u32) -> Play {
   Play { number, scene, layout: scene.start }
 }
 
-pub fn Play.next_number(self) -> u32 { @number.saturating_add(1) }
+pub fn Play.next_number(self) -> u32 { number_after(@number) }
 
 // The watchers wait for a drag to end, so nobody wins by dragging a rock past the right spot.
 pub fn Play.is_won(self) -> Bool {

@@ -5,7 +5,7 @@ import ../rules/moves { moved, pose_of }
 import ../rules/plain { is_clear, is_hidden }
 import ../rules/shape { Degrees }
 import ../rules/vec { Vec }
-import ./progress { scene_numbered }
+import ./progress { charted, scene_numbered }
 import ./targets
 
 type Number = u32 where it < 15
@@ -54,7 +54,8 @@ test "verdicts match the model, and no sight line passes through her" (
 
 // A thing may have to wait for another to leave its place, so this goes round several times.
 test "moving everything onto its hint wins the scene" {
-  scene = scene_numbered(u32(each(0..24)))
+  numbers = charted + List.filled_by(12, i => u32(12 + i))
+  scene = scene_numbered(numbers[each(0..numbers.size)])
   var layout = scene.start
   for _ in 0..6 {
     for thing in targets.things(layout).reversed() {

@@ -1,4 +1,4 @@
-// How far the player has got. The scenes are numbered from 0, and run on into the trench.
+// How far the player has got, and the numbers that scenes are saved under.
 import json { Json }
 import ./play { Play }
 import ./scene { Scene }
@@ -15,8 +15,25 @@ pub fn Progress.new() -> Progress {
   Progress {}
 }
 
+// Saves hold scenes by number, so a number never changes its meaning. The first twelve scenes are 0
+// to 11, and the trench runs on from there. Those that were charted later have numbers far deeper
+// than anyone could dive.
+const first_in_trench = 12
+const first_charted_later = 4_000_000_000
+
+// The charted scenes' numbers, in the order that they're played.
+pub const charted: List<u32> = List.filled_by(scenes.all.size, i => {
+  u32(if i < first_in_trench { i } else { first_charted_later + i - first_in_trench })
+})
+
 pub fn scene_numbered(number: u32) -> Scene {
-  scenes.all.get(number) else trench.scene_at(Int(number) - scenes.all.size + 1)
+  if charted.find(number) is some(i) { return scenes.all[i] }
+  trench.scene_at(Int(number) - first_in_trench + 1)
+}
+
+pub fn number_after(number: u32) -> u32 {
+  i = charted.find(number) else return number.saturating_add(1)
+  charted.get(i + 1) else first_in_trench
 }
 
 // Someone who leaves after a win comes back to the next scene.
@@ -31,7 +48,7 @@ pub fn Progress.record_win(edit self, attempt: Play) {
 }
 
 pub fn Progress.next_in_trench(self) -> u32 {
-  var number = u32(scenes.all.size)
+  var number: u32 = first_in_trench
   while @won.has(number) { number += 1 }
   number
 }

@@ -41,3 +41,14 @@ test "the first twelve scenes, and the trench above 2,000 m, keep their numbers 
     93832, 98701, 125146, 88323, 88560, 110995, 99597, 64264, 28192,
   ]
 }
+
+test "play runs through the charted scenes in order, and then down the trench" {
+  var titles = List<Text>(), number: u32 = 0
+  for _ in 0..scenes.all.size + 2 {
+    titles.push(scene_numbered(number).title)
+    number = number_after(number)
+  }
+
+  expect titles
+    == scenes.all.map(it => it.title) + ["The Trench, 1,100 m down", "The Trench, 1,200 m down"]
+}

@@ -1,6 +1,7 @@
 // The scenes, in the order that they're played. They say nothing of left or right, since a phone
 // shows the sea on its side.
 import ../rules/angler { Angler }
+import ../rules/geometry { Point }
 import ../rules/layout { Layout }
 import ../rules/scenery { Piece }
 import ../rules/shape { Pose }
@@ -193,6 +194,19 @@ pub const all: List<Scene> = [
     answer: Answer {
       her: Angler { pose: Pose(723, 586, 195), rod: [278, 311, 339] },
       poses: [Pose(688, 248, 112), Pose(843, 327, 191), Pose(831, 571, 49), Pose(614, 543, 112)],
+    },
+  },
+  Scene {
+    title: "Passing By",
+    advice: "Pip swims now, and every spot on the route counts, so there's no use waiting. Turn all of it gold.",
+    start: Layout {
+      her: Angler { pose: Pose(330, 400, 0), rod: [275, 300, 350] },
+      pieces: [Piece(:slab, 660, 580, 90)],
+      watchers: [Watcher(1000, 270, to: Point(1000, 470))],
+    },
+    answer: Answer {
+      her: Angler { pose: Pose(330, 400, 0), rod: [275, 300, 350] },
+      poses: [Pose(540, 400, 90)],
     },
   },
 ]

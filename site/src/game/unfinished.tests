@@ -1,8 +1,10 @@
 import ../rules/vec { Vec }
+import ./progress { charted }
 import ./scenes
 
 test "every scene's layout comes back from its saved text" {
-  var attempt = Play(u32(each(0..14))), saved = Unfinished()
+  numbers = charted + [12, 13, 21, 31]
+  var attempt = Play(numbers[each(0..numbers.size)]), saved = Unfinished()
   attempt.shift(:her, Vec(-10.0, 10.0))
   saved.record(attempt)
   resumed = json.decode<Unfinished>(json.encode(saved)).resume(attempt.number)
