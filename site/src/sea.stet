@@ -48,7 +48,7 @@ fn place_of(event: PointerEvent) -> Vec { @camera.to_sea(Vec(event.x, event.y)) 
 fn target_of(event: PointerEvent) -> Target? {
   if session.is_won { return none }
   reach = (if event.touch { 18.0 } else { 8.0 }) / @camera.scale
-  targets.target_at(session.layout, session.chosen, place_of(event), reach)
+  targets.target_at(session.layout, session.swims, session.chosen, place_of(event), reach)
 }
 
 fn press(event: PointerEvent) {
@@ -78,18 +78,22 @@ fn turn_by_wheel(event: PointerEvent) {
 
 fn animate(canvas: HTMLCanvasElement) {
   pen = canvas.get_context("2d") else return
+  var last_frame: F64? = none
   loop {
     now = await Window.next_frame()
+    is_calm = Window.matches_media("(prefers-reduced-motion: reduce)")
+    if not is_calm { session.let_swim((now - (last_frame else now)) / 1000.0) }
+    last_frame = now
     pixel_ratio = min(window.device_pixel_ratio, 2.0)
     fit(canvas, pixel_ratio)
-    picture.draw(pen, picture_at(now), pixel_ratio)
+    picture.draw(pen, picture_at(now, is_calm), pixel_ratio)
   }
 }
 
-fn picture_at(milliseconds: F64) -> Picture {
-  is_calm = Window.matches_media("(prefers-reduced-motion: reduce)")
+fn picture_at(milliseconds: F64, is_calm: Bool) -> Picture {
   Picture {
     layout: session.layout,
+    swims: session.swims,
     survey: session.survey,
     glimpses: session.glimpses,
     chosen: if session.is_won { none } else { session.chosen },

@@ -3,12 +3,14 @@ import storage
 import ./game/feast
 import ./game/play { Play }
 import ./game/progress { Progress }
+import ./game/swim
 import ./game/targets { Target }
 import ./game/unfinished { Unfinished }
 import ./rules/geometry { Point }
 import ./rules/moves { Thing }
 import ./rules/vec { Vec }
 import ./rules/verdict
+import ./rules/watcher { Watcher }
 import ./sound
 
 live saved = storage.slot("progress", Progress())
@@ -19,6 +21,7 @@ live begun = storage.slot("unfinished", Unfinished())
 
 // This is kept apart from what's saved, so that another tab can't change the scene in this one.
 pub var attempt = @begun.value.resume(@so_far.current)
+pub var swims = swim.setting_out(@attempt.layout.watchers)
 pub var chosen: Thing? = none
 
 // The watcher whose eyes the player has borrowed.
@@ -32,10 +35,12 @@ pub live layout = @attempt.layout
 pub live survey = @layout.survey()
 live stage = @layout.stage()
 
+
+// The spots whose glimpses of her are marked. From above, a swimmer has its ends and its worst spot.
 live eyes: List<Point> = if @viewer is some(i) {
-  [@layout.watchers[i].post()]
+  [@swims[i].eye()]
 } else {
-  @layout.watchers.map(fish => fish.post())
+  @layout.watchers.flat_map(Watcher.ends) + @survey.reports.filter(it => it.stretches.size > 1).map(it => it.eye)
 }
 
 pub live glimpses = @eyes.flat_map(eye => verdict.glimpses(eye, @stage))
@@ -87,8 +92,15 @@ pub fn open(scene_number: u32) {
   save_place(scene_number)
   if scene_number == @number and not @is_won { return }
   @attempt = @begun.value.resume(scene_number)
+  @swims = swim.setting_out(@layout.watchers)
   @feast_seconds = 0.0
   @hints_shown = 0
+}
+
+// Once the scene is won, each swimmer leaves its route from wherever it had got to.
+pub fn let_swim(seconds: F64) {
+  if @is_won { return }
+  for edit fish in @swims { fish.glide(seconds) }
 }
 
 pub fn press(target: Target?, at: Vec) {

@@ -3,6 +3,7 @@ import browser
 import math { pi }
 import ../game/cast
 import ../game/feast
+import ../game/swim { Swim }
 import ../rules/layout { Layout, sea_height }
 import ../rules/moves { Thing }
 import ../rules/sight
@@ -17,10 +18,11 @@ import ./jaws
 import ./pieces
 import ./seabed
 import ./shadows
-import ./watchers { Swimmer }
+import ./watchers { Figure }
 
 pub data Picture {
   layout: Layout,
+  swims: List<Swim>,
   survey: Survey,
   glimpses: List<Glimpse>,
   chosen: Thing?,
@@ -57,7 +59,7 @@ pub fn draw(pen: Pen, picture: Picture, pixel_ratio: F64) {
 
 fn draw_from_above(pen: Pen, picture: Picture) {
   her = picture.layout.her
-  shadows.draw_wedges(pen, picture.layout)
+  shadows.draw_wedges(pen, picture.layout, picture.swims.map(Swim.place))
   draw_scenery(pen, picture.layout)
   hunter.draw_body(pen, her, picture.time)
   hunter.draw_rod(pen, her)
@@ -66,16 +68,16 @@ fn draw_from_above(pen: Pen, picture: Picture) {
 
 // The scenery and her outline still show in the dark, so that the player can go on moving them.
 fn draw_through_eyes(pen: Pen, picture: Picture, viewer: Int) {
-  (her, eye) = (picture.layout.her, picture.layout.watchers[viewer].post())
+  (her, eye) = (picture.layout.her, picture.swims[viewer].eye())
   (walls, outline) = (picture.layout.stage().walls, her.shape().edges)
   ink.glow(pen, Vec.at(eye), 900.0, cast.fish(viewer).hue, 0.3)
   if sight.can_see(eye, her.lure(), walls + outline) {
     hunter.draw_lure(pen, Vec.at(her.lure()), picture.time)
   }
 
-  shadows.black_out(pen, eye, outline)
+  shadows.black_out(pen, Vec.at(eye), outline)
   hunter.draw_body(pen, her, picture.time)
-  shadows.black_out(pen, eye, walls)
+  shadows.black_out(pen, Vec.at(eye), walls)
   hunter.draw_ghost(pen, her, "rgb(200 180 230 / 0.5)")
   draw_scenery(pen, picture.layout)
 }
@@ -88,10 +90,10 @@ fn draw_scenery(pen: Pen, layout: Layout) {
 fn draw_watchers(pen: Pen, picture: Picture) {
   lure = Vec.at(picture.layout.her.lure())
   for i, report in picture.survey.reports {
-    eye = Vec.at(picture.layout.watchers[i].post())
-    fish = Swimmer {
+    eye = picture.swims[i].place()
+    fish = Figure {
       eye,
-      heading: (lure - eye).angle(),
+      heading: picture.swims[i].heading(lure),
       hue: cast.fish(i).hue,
       verdict: report.verdict,
     }
@@ -111,11 +113,11 @@ fn draw_watchers(pen: Pen, picture: Picture) {
 
 fn draw_feast(pen: Pen, picture: Picture, seconds: F64) {
   lure = Vec.at(picture.layout.her.lure())
-  for i, post in picture.layout.watchers.map(it => it.post()) {
-    heading = (lure - Vec.at(post)).angle()
+  for i, place in picture.swims.map(Swim.place) {
+    heading = (lure - place).angle()
     if seconds < feast.jaws_shut {
-      eye = feast.drifted(Vec.at(post), lure, seconds)
-      fish = Swimmer { eye, heading, hue: cast.fish(i).hue, verdict: :fooled }
+      eye = feast.drifted(place, lure, seconds)
+      fish = Figure { eye, heading, hue: cast.fish(i).hue, verdict: :fooled }
       watchers.draw_fish(pen, fish, picture.time)
       watchers.draw_thought(pen, fish, picture.camera)
     } else {

@@ -1,6 +1,7 @@
 import test_tabs { BrowserTab, TestColor, css, wait }
 import ../game/play { Play }
 import ../game/scenes
+import ../game/swim
 import ../game/targets
 import ../rules/geometry { Point, Segment }
 import ../rules/plain { distance_to_any, distance_to_line, is_hidden, is_inside }
@@ -130,7 +131,8 @@ test "a watcher can be clicked wherever it's painted" {
     painted = near.filter(at => frame.brightness(at) > 330)
     expect painted.size > 5
     for at in painted {
-      expect targets.target_at(layout, none, at, 0.0) is some(:watcher(_))
+      expect targets.target_at(layout, swim.setting_out(layout.watchers), none, at, 0.0)
+        is some(:watcher(_))
     }
   }
 }

@@ -1,7 +1,7 @@
 // The wedges of blocked view, and the sight lines that get past them.
 import browser
 import ../game/cast
-import ../rules/geometry { Point, Segment, side }
+import ../rules/geometry { Segment }
 import ../rules/layout { Layout }
 import ../rules/shape { Shape }
 import ../rules/survey { Report }
@@ -13,29 +13,23 @@ import ./watchers { alarm_color }
 // A wedge this long leaves the sea, wherever it starts.
 const wedge_length = 4000.0
 
-fn beyond(eye: Point, corner: Point) -> Vec {
-  Vec.at(eye) + (Vec.at(corner) - Vec.at(eye)).with_length(wedge_length)
-}
+fn beyond(eye: Vec, corner: Vec) -> Vec { eye + (corner - eye).with_length(wedge_length) }
 
 // Makes all that's hidden from the eye the path. Only the walls that face it are needed, and their
 // wedges all wind the same way, so they fill as one shape.
-fn outline_hidden(pen: Pen, eye: Point, walls: [Segment]) {
+fn outline_hidden(pen: Pen, eye: Vec, walls: [Segment]) {
   pen.begin_path()
   for wall in walls {
-    if side(wall.from, wall.to, eye) >= 0 { continue }
-    ink.add_polygon(pen, [
-      Vec.at(wall.from),
-      Vec.at(wall.to),
-      beyond(eye, wall.to),
-      beyond(eye, wall.from),
-    ])
+    (from, to) = (Vec.at(wall.from), Vec.at(wall.to))
+    if eye.side(from, to) >= 0.0 { continue }
+    ink.add_polygon(pen, [from, to, beyond(eye, to), beyond(eye, from)])
   }
 }
 
-pub fn draw_wedges(pen: Pen, layout: Layout) {
+// `eyes` has where each watcher is just now, so a swimmer's own wedges sweep about.
+pub fn draw_wedges(pen: Pen, layout: Layout, eyes: [Vec]) {
   (shapes, walls) = (layout.shapes(), layout.stage().walls)
-  eyes = layout.watchers.map(fish => fish.post())
-  opacity = 0.55 / F64(layout.watchers.size).sqrt()
+  opacity = 0.55 / F64(eyes.size).sqrt()
   for i, eye in eyes {
     outline_hidden(pen, eye, walls)
     ink.fill(pen, "hsl({cast.fish(i).hue} 70% 10% / {opacity})")
@@ -43,8 +37,8 @@ pub fn draw_wedges(pen: Pen, layout: Layout) {
 
   // What's hidden from everyone is darkest, since that's where she has to be.
   pen.save()
-  for eye in eyes {
-    outline_hidden(pen, eye, walls)
+  for end in layout.watchers.flat_map(watcher => watcher.ends()) {
+    outline_hidden(pen, Vec.at(end), walls)
     pen.clip()
   }
 
@@ -57,22 +51,15 @@ pub fn draw_wedges(pen: Pen, layout: Layout) {
   }
 }
 
-pub fn black_out(pen: Pen, eye: Point, walls: [Segment]) {
+pub fn black_out(pen: Pen, eye: Vec, walls: [Segment]) {
   outline_hidden(pen, eye, walls)
   ink.fill(pen, "#03060f")
 }
 
 // A shape's wedge is bordered by the rays that have all of the shape on one side.
-fn draw_borders(pen: Pen, eye: Point, shape: Shape, color: Str) {
-  var first = shape.edges[0].from, last = shape.edges[0].from
-  for edge in shape.edges {
-    if side(eye, first, edge.from) < 0 { first = edge.from }
-    if side(eye, last, edge.from) > 0 { last = edge.from }
-  }
-
-  for corner in [first, last] {
-    ink.line(pen, Vec.at(corner), beyond(eye, corner), color, 1.0)
-  }
+fn draw_borders(pen: Pen, eye: Vec, shape: Shape, color: Str) {
+  (first, last) = eye.outermost(shape.edges.map(edge => Vec.at(edge.from)))
+  for corner in [first, last] { ink.line(pen, corner, beyond(eye, corner), color, 1.0) }
 }
 
 pub fn draw_sight_line(pen: Pen, eye: Vec, report: Report, lure: Vec, time: F64) {

@@ -1,4 +1,5 @@
 import test_tabs { TestColor }
+import ../rules/geometry { Point }
 import ../game/progress { charted }
 import ../game/scenes
 import ../player { hold, slab }

@@ -8,9 +8,9 @@ import ./ink { Pen }
 
 pub const alarm_color = "#ff5d6c"
 
-pub data Swimmer { eye: Vec, heading: F64, hue: Int, verdict: Verdict }
+pub data Figure { eye: Vec, heading: F64, hue: Int, verdict: Verdict }
 
-pub fn draw_fish(pen: Pen, fish: Swimmer, time: F64) {
+pub fn draw_fish(pen: Pen, fish: Figure, time: F64) {
   haste = if fish.verdict is :alarmed(_) { 11.0 } else { 4.0 }
   wag = (time * haste + F64(fish.hue)).sin()
   ink.glow(pen, fish.eye, 80.0, fish.hue, 0.25)
@@ -65,7 +65,7 @@ fn draw_face(pen: Pen, verdict: Verdict) {
 }
 
 // A thought bubble, which stays upright however the sea is turned.
-pub fn draw_thought(pen: Pen, fish: Swimmer, camera: Camera) {
+pub fn draw_thought(pen: Pen, fish: Figure, camera: Camera) {
   (sign, color) = match fish.verdict {
     :fooled => ("♥\u{FE0E}", "#ffd56b")
     :unaware => ("?", "#b4c8d8")

@@ -4,6 +4,7 @@ import ../rules/layout { Layout, sea_height, sea_width }
 import ../rules/moves { Thing, can_move, pose_of }
 import ../rules/shape { Shape }
 import ../rules/vec { Vec }
+import ./swim { Swim }
 
 pub type Target = thing(Thing) | handle(Thing) | watcher(Int)
 
@@ -56,14 +57,26 @@ fn kept_in_sea(at: Vec) -> Vec {
 }
 
 // `reach` is how far the pointer may miss by. Only the chosen thing has handles.
-pub fn target_at(layout: Layout, chosen: Thing?, pointer: Vec, reach: F64) -> Target? {
+pub fn target_at(
+  layout: Layout,
+  swims: [Swim],
+  chosen: Thing?,
+  pointer: Vec,
+  reach: F64,
+) -> Target? {
   var distances = List<(Target, F64)>()
   for thing in things(layout) {
     distances.push((:thing(thing), distance_to(layout, thing, pointer)))
   }
 
+  for i, fish in swims {
+    distances.push((:watcher(i), max(pointer.distance(fish.place()) - fish_radius, 0.0)))
+  }
+
+  // These come later, so that a fish wins over another's route that it's swimming across.
   for i, fish in layout.watchers {
-    distances.push((:watcher(i), max(pointer.distance(Vec.at(fish.post())) - fish_radius, 0.0)))
+    if not fish.swims() { continue }
+    distances.push((:watcher(i), max(pointer.distance_to_edge(fish.route()) - close_reach, 0.0)))
   }
 
   if chosen is some(thing) {

@@ -19,6 +19,20 @@ pub fn Vec.degrees(self) -> Int { @angle().to_degrees().round().to_int_clamped(-
 pub fn Vec.mix(self, other: Vec, share: F64) -> Vec { self + (other - self) * share }
 pub fn Vec.with_length(self, length: F64) -> Vec { Vec.toward(@angle()) * length }
 
+// `geometry.side`, between the grid's points.
+pub fn Vec.side(self, a: Vec, b: Vec) -> F64 { (b.x - a.x) * (@y - a.y) - (b.y - a.y) * (@x - a.x) }
+
+// The two points that the rest all lie between, as seen from here.
+pub fn Vec.outermost(self, points: [Vec]) -> (Vec, Vec) {
+  var first = points[0], last = points[0]
+  for point in points {
+    if point.side(self, first) < 0.0 { first = point }
+    if point.side(self, last) > 0.0 { last = point }
+  }
+
+  (first, last)
+}
+
 pub fn Vec.nearest_point(self) -> Point {
   Point(
     @x.round().to_int_clamped(-farthest, farthest),

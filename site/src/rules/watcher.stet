@@ -26,6 +26,10 @@ pub fn Watcher.post(self) -> Point { Point(@x, @y) }
 
 pub fn Watcher.route(self) -> Segment { Segment { from: @post(), to: @to else @post() } }
 
+pub fn Watcher.ends(self) -> List<Point> {
+  if @to is some(end) { [@post(), end] } else { [@post()] }
+}
+
 // Each step from one spot to the next goes a unit across or a unit down, never both, so no spot
 // that the route passes through is skipped.
 pub fn Watcher.steps(self) -> Size {

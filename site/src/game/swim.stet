@@ -1,0 +1,37 @@
+// Where a watcher is just now. No verdict depends on this.
+import math { pi, tau }
+import ../rules/geometry { Point }
+import ../rules/vec { Vec }
+import ../rules/watcher { Watcher }
+
+// In units a second, on average. A swimmer slows down to turn at each end.
+const speed = 55.0
+
+// `phase` goes once round a circle for each trip out and back.
+pub data Swim { watcher: Watcher, phase: F64 = 0.0 }
+
+pub fn setting_out(watchers: [Watcher]) -> List<Swim> { watchers.map(watcher => Swim { watcher }) }
+
+pub fn Swim.glide(edit self, seconds: F64) {
+  if not @watcher.swims() { return }
+  @phase = (@phase + pi * speed * seconds / @watcher.route().length()).floor_mod(tau)
+}
+
+// How far along its route it is, from 0 to 1.
+fn Swim.share(self) -> F64 { (1.0 - @phase.cos()) / 2.0 }
+
+pub fn Swim.place(self) -> Vec { Vec.along(@watcher.route(), @share()) }
+
+// The spot that it's passing, in steps from the start of its route.
+pub fn Swim.step(self) -> Int {
+  (@share() * F64(@watcher.steps())).round().to_int() else panic("a phase is always a number")
+}
+
+pub fn Swim.eye(self) -> Point { @watcher.eye_after(@step()) }
+
+// It faces the lure at rest, and more and more the way that it's going as it gathers speed.
+pub fn Swim.heading(self, lure: Vec) -> F64 {
+  route = @watcher.route()
+  pace = (Vec.at(route.to) - Vec.at(route.from)).with_length(3.0) * @phase.sin()
+  ((lure - @place()).with_length(1.0) + pace).angle()
+}
