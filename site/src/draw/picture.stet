@@ -16,9 +16,13 @@ import ./hunter
 import ./ink { Pen }
 import ./jaws
 import ./pieces
+import ./routes
 import ./seabed
 import ./shadows
 import ./watchers { Figure }
+
+// How faint the other watchers are, through the eyes of one.
+const out_of_focus = 0.35
 
 pub data Picture {
   layout: Layout,
@@ -45,6 +49,7 @@ pub fn draw(pen: Pen, picture: Picture, pixel_ratio: F64) {
   }
 
   shadows.draw_exposure(pen, picture.glimpses)
+  draw_routes(pen, picture)
   if picture.feast_seconds is some(seconds) {
     draw_feast(pen, picture, seconds)
   } else {
@@ -87,8 +92,22 @@ fn draw_scenery(pen: Pen, layout: Layout) {
   for piece in layout.pieces { pieces.draw_piece(pen, piece, lure) }
 }
 
+fn is_in_focus(picture: Picture, watcher: Int) -> Bool {
+  picture.viewer is none or picture.viewer == watcher
+}
+
+fn draw_routes(pen: Pen, picture: Picture) {
+  for i, watcher in picture.layout.watchers {
+    pen.global_alpha = if is_in_focus(picture, i) { 1.0 } else { out_of_focus }
+    routes.draw_route(pen, watcher, picture.survey.reports[i], cast.fish(i).hue)
+  }
+
+  pen.global_alpha = 1.0
+}
+
 fn draw_watchers(pen: Pen, picture: Picture) {
-  lure = Vec.at(picture.layout.her.lure())
+  stage = picture.layout.stage()
+  lure = Vec.at(stage.lure)
   for i, report in picture.survey.reports {
     eye = picture.swims[i].place()
     fish = Figure {
@@ -98,14 +117,14 @@ fn draw_watchers(pen: Pen, picture: Picture) {
       verdict: report.verdict,
     }
 
-    is_in_focus = picture.viewer is none or picture.viewer == i
-    pen.global_alpha = if is_in_focus { 1.0 } else { 0.35 }
-    if is_in_focus {
-      shadows.draw_sight_line(pen, eye, report, lure, picture.time)
+    pen.global_alpha = if is_in_focus(picture, i) { 1.0 } else { out_of_focus }
+    if is_in_focus(picture, i) {
+      shadows.draw_sight_line(pen, eye, report, stage, picture.time)
     }
 
     watchers.draw_fish(pen, fish, picture.time)
     watchers.draw_thought(pen, fish, picture.camera)
+    routes.draw_mark(pen, picture.layout.watchers[i], report)
   }
 
   pen.global_alpha = 1.0

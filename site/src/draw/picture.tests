@@ -121,14 +121,16 @@ test "each watcher's view is black just where something is in its way" {
   }
 }
 
-// Nobody has a sight line at the start of this scene, so all that's bright near a watcher is its
-// own.
+// At the start of this scene each watcher has only a faint line toward the lure, so all else that's
+// bright near it is its own.
 test "a watcher can be clicked wherever it's painted" {
   set_time_limit(3m)
   (frame, layout) = (Frame(open_scene(2)), scenes.all[2].start)
   for eye in posts(layout) {
     near = [36.0, 44.0, 52.0, 60.0].flat_map(radius => around(Vec.at(eye), radius, count: 48))
-    painted = near.filter(at => frame.brightness(at) > 330)
+    beside_line =
+      near.filter(at => distance_to_line(at, Vec.at(eye), Vec.at(layout.her.lure())) > 2.0)
+    painted = beside_line.filter(at => frame.brightness(at) > 330)
     expect painted.size > 5
     for at in painted {
       expect targets.target_at(layout, swim.setting_out(layout.watchers), none, at, 0.0)

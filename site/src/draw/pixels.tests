@@ -60,3 +60,7 @@ pub fn grid(spacing: Size) -> List<Vec> {
 
   points
 }
+
+pub fn is_red(pixel: TestColor) -> Bool { pixel.r > 230 and pixel.g < 150 and pixel.b > pixel.g }
+
+pub fn is_gold(pixel: TestColor) -> Bool { pixel.r > 170 and pixel.g > 150 and pixel.b < 140 }

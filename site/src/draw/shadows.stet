@@ -4,11 +4,12 @@ import ../game/cast
 import ../rules/geometry { Segment }
 import ../rules/layout { Layout }
 import ../rules/shape { Shape }
+import ../rules/sight
 import ../rules/survey { Report }
 import ../rules/vec { Vec }
-import ../rules/verdict { Glimpse }
+import ../rules/verdict { Glimpse, Stage }
 import ./ink { Pen }
-import ./watchers { alarm_color }
+import ./watchers { alarm_color, unaware_color }
 
 // A wedge this long leaves the sea, wherever it starts.
 const wedge_length = 4000.0
@@ -62,7 +63,8 @@ fn draw_borders(pen: Pen, eye: Vec, shape: Shape, color: Str) {
   for corner in [first, last] { ink.line(pen, corner, beyond(eye, corner), color, 1.0) }
 }
 
-pub fn draw_sight_line(pen: Pen, eye: Vec, report: Report, lure: Vec, time: F64) {
+pub fn draw_sight_line(pen: Pen, eye: Vec, report: Report, stage: Stage, time: F64) {
+  (marked, lure) = (Vec.at(report.eye), Vec.at(stage.lure))
   match report.verdict {
     :fooled => {
       pen.line_dash_offset = -18.0 * time
@@ -71,11 +73,15 @@ pub fn draw_sight_line(pen: Pen, eye: Vec, report: Report, lure: Vec, time: F64)
     }
     :alarmed(glimpse) => {
       spot = Vec.along(glimpse.spot.edge, glimpse.spot.at.to_float())
-      ink.line(pen, Vec.at(report.eye), spot, alarm_color, 2.0)
+      ink.line(pen, marked, spot, alarm_color, 2.0)
       ink.glow(pen, spot, 30.0, 355, 0.6)
       ink.ring(pen, spot, 7.0 + 1.5 * (time * 5.0).sin(), alarm_color, 2.0)
     }
-    :unaware => {}
+    :unaware => {
+      stop = marked.mix(lure, sight.share_in_view(report.eye, stage.lure, stage.walls))
+      ink.line(pen, marked, stop, "rgb(215 230 245 / 0.4)", 2.0)
+      ink.disc(pen, stop, 4.0, unaware_color)
+    }
   }
 }
 

@@ -1,16 +1,13 @@
-import test_tabs { TestColor }
+import test_tabs
 import ../rules/geometry { Point }
 import ../game/progress { charted }
 import ../game/scenes
 import ../player { hold, slab }
 import ../rules/moves { moved }
 import ../rules/plain { distance_to_any, distance_to_line, is_clear, is_hidden, is_inside }
-import ./pixels { Frame, around, grid, open_scene, posts }
+import ./pixels { Frame, around, grid, is_gold, is_red, open_scene, posts }
 
 with test_tabs
-
-fn is_red(pixel: TestColor) -> Bool { pixel.r > 230 and pixel.g < 150 and pixel.b > pixel.g }
-fn is_gold(pixel: TestColor) -> Bool { pixel.r > 170 and pixel.g > 150 and pixel.b < 140 }
 
 fn exposed_spot(glimpse: Glimpse) -> Vec {
   (edge, at) = (glimpse.spot.edge, glimpse.spot.at)
@@ -84,6 +81,34 @@ test "each fooled watcher has a golden line to the lure, and nobody else has" {
   layout = moved(start, :joint(2), :pull(Point(400, 260)))
   expect layout.survey().verdicts() is [:fooled, :fooled, :unaware]
   check_sight_lines(Frame(tab), layout)
+}
+
+// How much a line brightens the water at this point, going by the water on either side of it.
+pub fn line_strength(frame: Frame, at: Vec, direction: Vec) -> Int {
+  aside = Vec(-direction.y, direction.x).with_length(4.0)
+  frame.brightness(at) - max(frame.brightness(at - aside), frame.brightness(at + aside))
+}
+
+// The line runs as far as the first wall, by the plain model, and doesn't come out beyond the
+// piece.
+pub fn check_faint_line(frame: Frame, layout: Layout, eye: Point) {
+  (from, lure, walls) = (Vec.at(eye), Vec.at(layout.her.lure()), layout.stage().walls)
+  way = (lure - from).with_length(1.0)
+  var reach = 0.0
+  while is_clear(eye, from + way * (reach + 1.0), walls) { reach += 1.0 }
+  for far in [40.0, reach / 2.0, reach - 10.0] {
+    expect 40 < line_strength(frame, from + way * far, way) < 300
+  }
+
+  expect frame.brightness(from + way * reach) > 550
+  for far in [reach + 15.0, from.distance(lure) - 40.0] {
+    expect line_strength(frame, from + way * far, way) < 40
+  }
+}
+
+test "a watcher that can't see the light has a faint line toward it, as far as what's in the way" {
+  (frame, layout) = (Frame(open_scene(2)), scenes.all[2].start)
+  for eye in posts(layout) { check_faint_line(frame, layout, eye) }
 }
 
 test "her outline is red wherever someone can see it, and nowhere else" {

@@ -7,6 +7,8 @@ import ./camera { Camera }
 import ./ink { Pen }
 
 pub const alarm_color = "#ff5d6c"
+pub const fooled_color = "#ffd56b"
+pub const unaware_color = "#b4c8d8"
 
 pub data Figure { eye: Vec, heading: F64, hue: Int, verdict: Verdict }
 
@@ -67,8 +69,8 @@ fn draw_face(pen: Pen, verdict: Verdict) {
 // A thought bubble, which stays upright however the sea is turned.
 pub fn draw_thought(pen: Pen, fish: Figure, camera: Camera) {
   (sign, color) = match fish.verdict {
-    :fooled => ("♥\u{FE0E}", "#ffd56b")
-    :unaware => ("?", "#b4c8d8")
+    :fooled => ("♥\u{FE0E}", fooled_color)
+    :unaware => ("?", unaware_color)
     :alarmed(_) => ("!", alarm_color)
   }
 

@@ -103,6 +103,16 @@ pub fn can_see(eye: Point, point: Point, walls: [Segment]) -> Bool {
   not walls.any(wall => hides_point(wall, eye, point))
 }
 
+// How much of the way to a point the eye can see, from 0 to 1. This is only for drawing.
+pub fn share_in_view(eye: Point, point: Point, walls: [Segment]) -> F64 {
+  shares = walls.filter(wall => hides_point(wall, eye, point)).map(wall => {
+    before = side(wall.from, wall.to, eye)
+    F64(before) / F64(before - side(wall.from, wall.to, point))
+  })
+
+  shares.min() else 1.0
+}
+
 fn hides_point(wall: Segment, eye: Point, point: Point) -> Bool {
   claim result == blocks(wall, eye, spot_at(point))
 

@@ -38,3 +38,9 @@ test "a point is hidden behind a wall or in line with its end, and not before it
   expect not can_see(eye, Point(200, 0), walls) and not can_see(eye, Point(200, 20), walls)
   expect can_see(eye, Point(200, 21), walls) and can_see(eye, Point(99, 0), walls)
 }
+
+test "the view toward a point ends at the nearest wall that's in the way" {
+  walls = [line(150, -10, 150, 10), line(50, 10, 50, -10), line(20, 5, 20, 30)]
+  expect share_in_view(eye, Point(200, 0), walls) == 0.25
+  expect share_in_view(eye, Point(40, 0), walls) == 1.0
+}
