@@ -2,6 +2,7 @@
 import browser
 import ./draw/camera { Camera }
 import ./draw/picture { Picture }
+import ./draw/slits
 import ./game/targets { Target }
 import ./rules/vec { Vec }
 import ./session
@@ -17,6 +18,7 @@ var holder = 0
 var wheel_degrees = 0.0
 
 live is_dragging = session.attempt.drag is not none
+live fans = slits.fans(session.layout.watchers, session.layout.shapes())
 
 pub view Sea() {
   <canvas
@@ -96,6 +98,7 @@ fn picture_at(milliseconds: F64, is_calm: Bool) -> Picture {
     swims: session.swims,
     survey: session.survey,
     glimpses: session.glimpses,
+    fans: @fans,
     chosen: if session.is_won { none } else { session.chosen },
     hint: session.hint,
     viewer: session.viewer,

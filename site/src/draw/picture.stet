@@ -29,6 +29,7 @@ pub data Picture {
   swims: List<Swim>,
   survey: Survey,
   glimpses: List<Glimpse>,
+  fans: List<List<Vec>>,
   chosen: Thing?,
   hint: Layout?,
   viewer: Int?,         // The watcher whose eyes the player has borrowed.
@@ -41,7 +42,6 @@ pub data Picture {
 pub fn draw(pen: Pen, picture: Picture, pixel_ratio: F64) {
   pen.save()
   look_through(pen, picture.camera, pixel_ratio)
-  seabed.draw_sand(pen)
   if picture.viewer is some(viewer) {
     draw_through_eyes(pen, picture, viewer)
   } else {
@@ -64,7 +64,7 @@ pub fn draw(pen: Pen, picture: Picture, pixel_ratio: F64) {
 
 fn draw_from_above(pen: Pen, picture: Picture) {
   her = picture.layout.her
-  shadows.draw_wedges(pen, picture.layout, picture.swims.map(Swim.place))
+  shadows.draw_water(pen, picture.layout, picture.swims.map(Swim.place), picture.fans)
   draw_scenery(pen, picture.layout)
   hunter.draw_body(pen, her, picture.time)
   hunter.draw_rod(pen, her)
@@ -75,6 +75,7 @@ fn draw_from_above(pen: Pen, picture: Picture) {
 fn draw_through_eyes(pen: Pen, picture: Picture, viewer: Int) {
   (her, eye) = (picture.layout.her, picture.swims[viewer].eye())
   (walls, outline) = (picture.layout.stage().walls, her.shape().edges)
+  seabed.draw_sand(pen)
   ink.glow(pen, Vec.at(eye), 900.0, cast.fish(viewer).hue, 0.3)
   if sight.can_see(eye, her.lure(), walls + outline) {
     hunter.draw_lure(pen, Vec.at(her.lure()), picture.time)

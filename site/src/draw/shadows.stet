@@ -9,6 +9,7 @@ import ../rules/survey { Report }
 import ../rules/vec { Vec }
 import ../rules/verdict { Glimpse, Stage }
 import ./ink { Pen }
+import ./seabed
 import ./watchers { alarm_color, unaware_color }
 
 // A wedge this long leaves the sea, wherever it starts.
@@ -27,14 +28,12 @@ fn outline_hidden(pen: Pen, eye: Vec, walls: [Segment]) {
   }
 }
 
-// `eyes` has where each watcher is just now, so a swimmer's own wedges sweep about.
-pub fn draw_wedges(pen: Pen, layout: Layout, eyes: [Vec]) {
+// The sand and all of its shadows. `eyes` has where each watcher is just now, so a swimmer's own
+// wedges sweep about. `fans` has what the swimmers glimpse between their ends.
+pub fn draw_water(pen: Pen, layout: Layout, eyes: [Vec], fans: [List<Vec>]) {
   (shapes, walls) = (layout.shapes(), layout.stage().walls)
   opacity = 0.55 / F64(eyes.size).sqrt()
-  for i, eye in eyes {
-    outline_hidden(pen, eye, walls)
-    ink.fill(pen, "hsl({cast.fish(i).hue} 70% 10% / {opacity})")
-  }
+  draw_wedges(pen, eyes, walls, opacity)
 
   // What's hidden from everyone is darkest, since that's where she has to be.
   pen.save()
@@ -45,10 +44,29 @@ pub fn draw_wedges(pen: Pen, layout: Layout, eyes: [Vec]) {
 
   ink.wash(pen, "rgb(2 5 16 / 0.66)")
   pen.restore()
+
+  // A canvas can't clip to the outside of shapes that overlap, so these are painted afresh.
+  if not fans.is_empty() {
+    pen.save()
+    pen.begin_path()
+    for fan in fans { ink.add_polygon(pen, fan) }
+    pen.clip()
+    draw_wedges(pen, eyes, walls, opacity)
+    pen.restore()
+  }
+
   for i, eye in eyes {
     for shape in shapes {
       draw_borders(pen, eye, shape, "hsl({cast.fish(i).hue} 80% 70% / {opacity})")
     }
+  }
+}
+
+fn draw_wedges(pen: Pen, eyes: [Vec], walls: [Segment], opacity: F64) {
+  seabed.draw_sand(pen)
+  for i, eye in eyes {
+    outline_hidden(pen, eye, walls)
+    ink.fill(pen, "hsl({cast.fish(i).hue} 70% 10% / {opacity})")
   }
 }
 
