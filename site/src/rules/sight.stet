@@ -93,6 +93,45 @@ pub fn visible_parts(eye: Point, edge: Segment, walls: [Segment]) -> List<Gap> {
   gaps
 }
 
+pub spec fn is_all_hidden(eye: Point, edge: Segment, walls: [Segment]) -> Bool {
+  every at: Fraction {
+    if is_on_edge(at) { not is_in_view(eye, Spot { edge, at }, walls) }
+  }
+}
+
+pub fn hides_all_of(eye: Point, edge: Segment, walls: [Segment]) -> Bool {
+  claim result == is_all_hidden(eye, edge, walls)
+
+  walls.any(wall => hides_both_ends(wall, eye, edge)) or visible_parts(eye, edge, walls).is_empty()
+}
+
+fn hides_both_ends(wall: Segment, eye: Point, edge: Segment) -> Bool {
+  claim if result {
+    every at: Fraction {
+      if is_on_edge(at) { blocks(wall, eye, Spot { edge, at }) }
+    }
+  }
+
+  hides_point(wall, eye, edge.from) and hides_point(wall, eye, edge.to)
+}
+
+// A few of the walls that hide an edge between them, or none if any of it shows.
+pub fn cover_for(eye: Point, edge: Segment, walls: [Segment]) -> List<Segment>? {
+  claim (result is not none) == is_all_hidden(eye, edge, walls)
+  claim if result is some(cover) { every wall in cover { walls.has(wall) } }
+
+  if can_see(eye, edge.from, walls) or can_see(eye, edge.to, walls) { return none }
+  if walls.first_where(wall => hides_both_ends(wall, eye, edge)) is some(wall) { return [wall] }
+  var gaps = spans.all_lit(), cover = List<Segment>()
+  for wall in walls {
+    left = spans.darken(gaps, shadow(wall, eye, edge) else continue)
+    if left != gaps { cover.push(wall) }
+    gaps = left
+  }
+
+  if gaps.is_empty() { cover } else { none }
+}
+
 pub fn spot_at(point: Point) -> Spot {
   Spot { edge: Segment { from: point, to: point }, at: Fraction { top: 0, bottom: 1 } }
 }

@@ -1,5 +1,7 @@
 // What each watcher makes of a stage from its whole route, and when a scene is won.
+import ./cover { Covers }
 import ./geometry { Point }
+import ./sight { can_see }
 import ./verdict { Stage, Verdict, is_concealed, is_right, sees_only_the_light }
 import ./watcher { Watcher }
 
@@ -56,11 +58,20 @@ fn sights_from(eyes: [Point], stage: Stage) -> List<Sight> {
   claim result.size == eyes.size
   claim every i, eye in eyes { is_shown(result[i], eye, stage) }
 
-  eyes.map(eye => match verdict.judge(eye, stage) {
-    :fooled => Sight.only_light
-    :unaware => :no_light
-    :alarmed(_) => :her
-  })
+  var sights = List<Sight>(), covers = Covers(stage)
+  for eye in eyes {
+    sights.push(
+      if not covers.conceal(eye, stage) {
+        :her
+      } else if can_see(eye, stage.lure, stage.walls) {
+        :only_light
+      } else {
+        :no_light
+      }
+    )
+  }
+
+  sights
 }
 
 fn stretches_of(sights: [Sight]) -> List<Stretch> {

@@ -1,8 +1,10 @@
+import random
 import ../game/cast { remark }
 import ./angler { Angler }
 import ./layout { Layout }
-import ./scenery { Piece }
+import ./scenery { Kind, Piece }
 import ./shape { Pose }
+import ./vec { Vec }
 
 // She is as First Light starts. Pip's step 0 is at y = 270, and its step 200 at y = 470.
 pub fn passing(pieces: List<Piece>) -> Layout {
@@ -52,4 +54,32 @@ test "a swimmer that misses the light everywhere can't see it" {
   seen = passing([Piece(:reef, 600, 340, 90)]).survey()
   expect stretches_in(seen) == [(270, 470, :no_light)]
   expect seen.reports.map(remark) == ["can't see the light"]
+}
+
+// A heap of pieces lies between them, so that shadows join and part as the swimmer goes by.
+fn heaped(seed: Int) -> Layout {
+  var rng = random.new(seed)
+  var layout = passing(rng.sample(Kind.all, 4).map(kind => {
+    Piece(kind, rng.between(480, 720), rng.between(300, 520), rng.below(360))
+  }))
+
+  end = Vec(1000.0, 270.0) + Vec.toward(2.0 * rng.float()) * F64(rng.between(101, 200))
+  layout.watchers = [Watcher(1000, 270, to: end.nearest_point())]
+  layout
+}
+
+test "each stretch shows what a still watcher would see from each of its spots" (seed: Int) {
+  layout = heaped(seed)
+  (stage, eyes) = (layout.stage(), layout.watchers[0].eyes())
+  stretches = layout.survey().reports[0].stretches
+  sights = stretches.flat_map(it => List.filled(it.last - it.first + 1, it.sight))
+  expect sights == eyes.map(eye => match verdict.judge(eye, stage) {
+    :fooled => Sight.only_light
+    :unaware => :no_light
+    :alarmed(_) => :her
+  })
+}
+
+test "those routes often have several stretches" {
+  expect List.filled_by(60, heaped).count(it => it.survey().reports[0].stretches.size > 1) > 15
 }
