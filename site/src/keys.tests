@@ -94,13 +94,14 @@ fn saved_layout(tab: BrowserTab, number: u32) -> Layout {
   json.decode<Unfinished>(tab.stored(:local, "unfinished") else "\{}").resume(number).layout
 }
 
-// The rings of four watchers make a wall from the top of the sea to the bottom, east of x = 730.
+// The rings of four watchers make a wall from (664, 141) to (971, 630), which pens in the shard.
 test "the keyboard can bring out a piece that starts behind the watchers" {
-  tab = open_scene(1140)
-  press_times(tab, "n", 7)
+  tab = open_scene(3922)
+  press_times(tab, "n", 5)
   expect tab.has_text(css("footer"), "Shard chosen")
+  expect saved_layout(tab, 3922).pieces[0].pose.at.x == 945
   tab.press("ctrl+left")
-  expect saved_layout(tab, 1140).pieces[2].pose.at.x < 730
+  expect saved_layout(tab, 3922).pieces[0].pose.at.x < 664
 }
 
 // The layout after dragging a thing this way until it first comes out beyond something.

@@ -1,6 +1,7 @@
 // Saves as the page wrote them when it had twelve charted scenes and no swimmers.
 import test_tabs { BrowserTab, css, open_blank_tab }
 import ./draw/pixels { Frame, around }
+import ./game/progress { scene_numbered }
 import ./rules/vec { Vec }
 
 with test_tabs
@@ -59,4 +60,18 @@ test "an old save's wins stay with their scenes and depths, and none goes to a n
   tab.click("Dive into the endless trench")
   expect tab.texts(css("h2")) == ["The Trench, 1,300 m down"]
   expect has_lure_at(tab, Vec(722.0, 340.0))
+}
+
+// As she was left, her lure was at (757, 410).
+test "an old layout of a puzzle that has gained a swimmer is dropped, and the wins above it stay" {
+  set_time_limit(2m)
+  (tab, start) = (open_old_save(22), scene_numbered(22).start)
+  expect tab.texts(css("h2")) == ["The Trench, 2,100 m down"]
+    and start.watchers.any(it => it.swims())
+  expect has_lure_at(tab, Vec.at(start.her.lure())) and not has_lure_at(tab, Vec(757.0, 410.0))
+  tab.click("Scenes")
+  tab.click("1. First Light (won)")
+  tab.click("Scenes")
+  tab.click("Dive into the endless trench")
+  expect tab.texts(css("h2")) == ["The Trench, 2,100 m down"]
 }

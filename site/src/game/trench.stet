@@ -1,12 +1,12 @@
 // Endless scenes. Each is made backward: stand a piece beside her, post watchers where it hides
-// her, do the same with the next piece, and then scatter them all.
+// her, do the same with the next piece, set some watchers swimming, and then scatter the pieces.
 import random { Rng }
 import ../rules/angler { Angler }
 import ../rules/geometry { Point, Segment }
 import ../rules/layout { Layout, is_in_sea, sea_height, sea_width, shy_radius }
 import ../rules/moves { moved }
 import ../rules/scenery { Kind, Piece }
-import ../rules/shape { Pose, degrees }
+import ../rules/shape { Pose, Shape, degrees }
 import ../rules/sight
 import ../rules/vec { Vec }
 import ../rules/verdict { Stage }
@@ -14,6 +14,11 @@ import ../rules/watcher { Watcher }
 import ./scene { Answer, Scene }
 
 const watcher_spacing = 100.0
+const route_spacing = 70.0
+const route_tries = 600
+
+// Depth 1 is 1,100 m, so these are 2,000 m and 3,000 m.
+const depths_that_add_a_swimmer = [10, 20]
 
 // A long piece can hide her from two watchers at once.
 const long_kinds: List<Kind> = [:shard, :slab, :plank, :hull]
@@ -26,9 +31,10 @@ pub fn scene_at(depth: Int) -> Scene {
 
   var rng = random.new(depth)
   (pairs, singles) = (if depth < 5 { 2 } else { 3 }, 1 - depth % 2)
+  swimmers = depths_that_add_a_swimmer.count(from => depth >= from)
   loop {
     kinds = rng.sample(long_kinds, pairs) + rng.sample(short_kinds, singles)
-    solved = hideout(edit rng, kinds) else continue
+    solved = hideout(edit rng, kinds, swimmers) else continue
     scene = Scene {
       title: "The Trench, {(1000 + 100 * depth).with_commas()} m down",
       advice: "Nobody has charted these waters, but there is always a way to hide.",
@@ -51,7 +57,7 @@ pub fn is_fair(scene: Scene) -> Bool {
 }
 
 // The pieces stand on alternate sides of her, so that no one of them could do the whole job.
-fn hideout(edit rng: Rng, kinds: [Kind]) -> Layout? {
+fn hideout(edit rng: Rng, kinds: [Kind], swimmers: Int) -> Layout? {
   pose = Pose {
     at: somewhere(edit rng, 280),
     angle: degrees(180 * rng.below(2) + rng.between(-25, 25)),
@@ -60,6 +66,7 @@ fn hideout(edit rng: Rng, kinds: [Kind]) -> Layout? {
   her = Angler { pose, rod: [rng.between(250, 300), rng.between(240, 300), rng.between(230, 310)] }
   var layout = Layout { her, pieces: [], watchers: [] }
   for i, kind in kinds { layout = try with_cover(edit rng, layout, kind, 180 * i) }
+  for _ in 0..swimmers { layout = try with_swimmer(edit rng, layout) }
   for _ in 0..4 {
     coral = Piece {
       kind: :coral,
@@ -85,14 +92,65 @@ fn with_cover(edit rng: Rng, layout: Layout, kind: Kind, side: Int) -> Layout? {
     aside = Vec(-outward.y, outward.x) * F64(rng.between(55, 110))
     posts: List<Vec> = if long_kinds.has(kind) { [post + aside, post - aside] } else { [post] }
     eyes = posts.map(Vec.nearest_point)
-    if not eyes.all(eye => is_good_post(eye, layout) and is_well_covered(eye, outline, piece)) {
-      continue
-    }
-
+    if not eyes.all(eye => is_good_post(eye, layout)) { continue }
+    walls = piece.shape().edges
+    if not eyes.all(eye => is_well_covered(eye, outline, walls)) { continue }
     if with_added(layout, piece, eyes) is some(grown) { return grown }
   }
 
   none
+}
+
+// Gives a still watcher a route near its post. One that ran straight at her would be no harder to
+// fool, so the first to be tried are long and cross its view. Later ones are shorter and slant
+// more.
+fn with_swimmer(edit rng: Rng, layout: Layout) -> Layout? {
+  (stage, her) = (layout.stage(), layout.her.shape())
+  solids = layout.shapes() + [her]
+  for tries in 0..route_tries {
+    i = rng.below(layout.watchers.size)
+    if layout.watchers[i].swims() { continue }
+    (slant, longest) = (30 + 45 * tries / route_tries, 300 - 180 * tries / route_tries)
+    offset = Vec(F64(rng.between(-120, 120)), F64(rng.between(-120, 120)))
+    middle = Vec.at(layout.watchers[i].post()) + offset
+    heading = (middle - Vec.at(layout.her.pose.at)).degrees() + 90 + rng.between(-slant, slant)
+    half = Vec.toward(F64(heading).to_radians()) * F64(rng.between(105, longest)) / 2.0
+    (from, to) = ((middle - half).nearest_point(), (middle + half).nearest_point())
+    if not is_in_sea(from, 60) or not is_in_sea(to, 60) { continue }
+
+    swimmer = Watcher(from.x, from.y, to: to)
+    others = layout.watchers[..i] + layout.watchers[i + 1..]
+    is_good_route = others.all(other => are_apart(swimmer, other))
+      and sees_lure_well(swimmer, stage)
+      and ([to] + samples(swimmer)).all(eye => is_well_covered(eye, her.edges, stage.walls))
+      and solids.all(shape => is_well_clear(swimmer, shape))
+    if not is_good_route { continue }
+
+    var grown = copy layout
+    grown.watchers[i] = swimmer
+    return grown
+  }
+
+  none
+}
+
+// Enough of a watcher's spots to make a guess by, with both of its ends.
+fn samples(watcher: Watcher) -> List<Point> {
+  gaps = watcher.steps().ceil_div(30)
+  if gaps == 0 { return [watcher.post()] }
+  List.filled_by(gaps + 1, i => watcher.eye_after(watcher.steps() * i / gaps))
+}
+
+fn are_apart(swimmer: Watcher, other: Watcher) -> Bool {
+  samples(other).all(eye => Vec.at(eye).distance_to_edge(swimmer.route()) > route_spacing)
+}
+
+fn is_well_clear(watcher: Watcher, shape: Shape) -> Bool {
+  watcher.distance(shape) >= shy_radius + 15.0
+}
+
+fn sees_lure_well(watcher: Watcher, stage: Stage) -> Bool {
+  samples(watcher).all(eye => around(stage.lure).all(near => sight.can_see(eye, near, stage.walls)))
 }
 
 fn is_good_post(eye: Point, layout: Layout) -> Bool {
@@ -102,8 +160,7 @@ fn is_good_post(eye: Point, layout: Layout) -> Bool {
 
 // A quick guess that she's hidden from anywhere near this eye, so that the answer needn't be
 // matched to the pixel. It only looks at her corners, and `is_fair` has the last word.
-fn is_well_covered(eye: Point, outline: [Segment], piece: Piece) -> Bool {
-  walls = piece.shape().edges
+fn is_well_covered(eye: Point, outline: [Segment], walls: [Segment]) -> Bool {
   around(eye).all(near => not outline.any(edge => sight.can_see(near, edge.from, walls)))
 }
 
@@ -117,10 +174,9 @@ fn with_added(layout: Layout, piece: Piece, eyes: [Point]) -> Layout? {
   var grown = copy layout
   grown.pieces.push(piece)
   grown.watchers.extend(eyes.map(eye => Watcher(eye.x, eye.y)))
-  Stage { walls, lure, .. } = grown.stage()
-  for eye in grown.watchers.map(Watcher.post) {
-    if piece.shape().distance(eye) < shy_radius + 15.0 { return none }
-    if not around(lure).all(near => sight.can_see(eye, near, walls)) { return none }
+  (stage, shape) = (grown.stage(), piece.shape())
+  for watcher in grown.watchers {
+    if not sees_lure_well(watcher, stage) or not is_well_clear(watcher, shape) { return none }
   }
 
   if grown.is_legal() { grown } else { none }
