@@ -133,7 +133,7 @@ canvas.dragging { cursor: grabbing }
 dialog { border: 1px solid var(--rim); background: var(--panel) }
 dialog h2 { font-family: var(--font-heading); font-size: 1.4rem }
 
-.chart { width: min(52rem, 94vw); max-width: none }
+.chart { width: min(73rem, 94vw); max-width: none }
 .chart header { display: flex; align-items: baseline; justify-content: space-between }
 .chart ol { display: grid; grid-template-columns: repeat(auto-fill, minmax(min(11rem, 40%), 1fr)); gap: 0.6rem; padding: 0; list-style: none }
 .chart li { margin: 0 }

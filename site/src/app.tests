@@ -22,7 +22,7 @@ test "a win leads to the next scene, and is remembered once however often it's r
   tab.reload()
   expect tab.texts(css("h2")) == ["Broadside"]
   tab.click("Scenes")
-  expect tab.is_visible("1 of 13 won")
+  expect tab.is_visible("1 of 18 won")
   expect tab.texts(css("li:has(.tick)")) == ["1. First Light (won)"]
 }
 
@@ -51,7 +51,7 @@ test "a scene that's left with a piece held in a winning place isn't recorded as
   tab.reload()
   tab.pointer_up()
   tab.click("Scenes")
-  expect tab.is_visible("0 of 13 won")
+  expect tab.is_visible("0 of 18 won")
 }
 
 test "two tabs that play at once each record a win for their own scene, and lose neither" {
@@ -105,6 +105,16 @@ test "progress that can't be read starts the game afresh" {
   tab.store(:local, "progress", `{"current": -4}`)
   tab.reload()
   expect tab.texts(css("h2")) == ["First Light"]
+}
+
+test "thumbnails show the swimmers' routes" {
+  tab = open_game()
+  tab.click("Scenes")
+  expect List.filled_by(18, i => tab.count(css("li:nth-child({i + 1}) .thumbnail line")))
+    == List.filled(12, 0) + [1, 1, 1, 1, 2, 3]
+  route = css("li:nth-child(13) .thumbnail line")
+  expect ["x1", "y1", "x2", "y2"].map(name => tab.attribute(route, name) else "").join(" ")
+    == "1000 270 1000 470"
 }
 
 test "muting is remembered" {

@@ -51,7 +51,7 @@ test "an old save's wins stay with their scenes and depths, and none goes to a n
   tab = open_old_save(14)
   tab.click("Scenes")
   ticked = tab.texts(css("li:has(.tick)"))
-  expect tab.is_visible("12 of 13 won")
+  expect tab.is_visible("12 of 18 won")
   expect ticked.size == 12 and ticked.last() == "12. The Whole School (won)"
   tab.click("13. Passing By")
   tab.reload()

@@ -43,7 +43,7 @@ test "a layout that can't be read doesn't cost the player their wins" {
   tab.store(:local, "unfinished", `{"layouts": [[1, {}]]}`)
   tab.reload()
   tab.click("Scenes")
-  expect tab.is_visible("1 of 13 won")
+  expect tab.is_visible("1 of 18 won")
 }
 
 test "when storage is full the player is told, and can play on" {

@@ -7,6 +7,8 @@ import ./game/unfinished { Unfinished }
 import ./player {
   alarmed, before_her, before_pip, color, drag, fooled, hold, open_game, point, roster, slab,
 }
+import ./rules/geometry { Point }
+import ./rules/vec { Vec }
 
 with test_tabs
 
@@ -46,10 +48,10 @@ test "playing again puts the hints away, and the next feast starts from its begi
 }
 
 // Opens a scene with all but its first piece on their hints, and drags that one home.
-fn win(number: u32) -> BrowserTab {
+fn win(number: u32, from: Point) -> BrowserTab {
   var attempt = Play(number), saved = Unfinished()
   var layout = attempt.scene.solved()
-  (from, to) = (attempt.layout.pieces[0].pose.at, layout.pieces[0].pose.at)
+  to = layout.pieces[0].pose.at
   layout.pieces[0].pose.at = from
   attempt.restore(layout)
   expect attempt.layout == layout
@@ -59,14 +61,15 @@ fn win(number: u32) -> BrowserTab {
   tab.store(:local, "unfinished", json.encode(saved))
   tab.reload()
   wait(250ms)
-  drag(tab, (from.x, from.y), (to.x, to.y))
+  grip = layout.pieces[0].pose.place(Vec(0.0, 15.0))
+  drag(tab, (grip.x, grip.y), (grip.x + to.x - from.x, grip.y + to.y - from.y))
   wait(5s)
   tab
 }
 
 test "the twelfth scene leads to the thirteenth" {
   set_time_limit(2m)
-  tab = win(11)
+  tab = win(11, Point(350, 230))
   expect tab.count(css(".victory p")) == 1
   tab.click("Next scene")
   expect tab.texts(css("h2")) == ["Passing By"]
@@ -74,7 +77,7 @@ test "the twelfth scene leads to the thirteenth" {
 
 test "the last charted scene says so, and leads to the top of the trench" {
   set_time_limit(2m)
-  tab = win(charted[charted.size - 1])
+  tab = win(charted[17], Point(330, 300))
   expect tab.has_text(css(".victory"), "That was the last charted scene.")
   tab.click("Dive deeper")
   expect tab.texts(css("h2")) == ["The Trench, 1,100 m down"]

@@ -84,14 +84,14 @@ test "each fooled watcher has a golden line to the lure, and nobody else has" {
 }
 
 // How much a line brightens the water at this point, going by the water on either side of it.
-pub fn line_strength(frame: Frame, at: Vec, direction: Vec) -> Int {
+fn line_strength(frame: Frame, at: Vec, direction: Vec) -> Int {
   aside = Vec(-direction.y, direction.x).with_length(4.0)
   frame.brightness(at) - max(frame.brightness(at - aside), frame.brightness(at + aside))
 }
 
 // The line runs as far as the first wall, by the plain model, and doesn't come out beyond the
 // piece.
-pub fn check_faint_line(frame: Frame, layout: Layout, eye: Point) {
+fn check_faint_line(frame: Frame, layout: Layout, eye: Point) {
   (from, lure, walls) = (Vec.at(eye), Vec.at(layout.her.lure()), layout.stage().walls)
   way = (lure - from).with_length(1.0)
   var reach = 0.0
@@ -179,6 +179,37 @@ test "the darkest water is hidden from everyone, and no other water is" {
 
   expect from_all.size > 0 and from_some.size > 10
   expect from_all.all(darkest => (from_some + from_none).all(other => darkest < other))
+}
+
+// In these scenes some water is hidden from both ends of the route, and glimpsed in between.
+test "the darkest water is hidden from every spot of a route, and no other water is" {
+  set_time_limit(3m)
+  i = each(13, 14)
+  (frame, layout) = (Frame(open_scene(charted[i])), scenes.all[i].start)
+  (walls, swimmer) = (layout.stage().walls, layout.watchers[0])
+  var from_all = List<Int>(), from_ends = List<Int>()
+  for at in grid(30) {
+    if at.distance(Vec.at(layout.her.lure())) < 150.0 { continue }
+    if layout.shapes().any(shape => shape.distance(at.nearest_point()) < 6.0) { continue }
+    if layout.her.shape().distance(at.nearest_point()) < 30.0 { continue }
+    near = around(at, 5.0)
+    if not near.all(point => swimmer.ends().all(eye => is_hidden(eye, point, walls))) { continue }
+    match near.count(point => swimmer.eyes().all(eye => is_hidden(eye, point, walls))) {
+      4 => from_all.push(frame.water_brightness(at))
+      0 => from_ends.push(frame.water_brightness(at))
+      else => {}
+    }
+  }
+
+  expect from_all.size > 5 and (i == 13 or from_ends.size > 5)
+  expect from_all.all(darkest => darkest < 75) and from_ends.all(other => other > 85)
+}
+
+test "a swimmer that loses sight of the light has a faint line from a spot that does" {
+  (frame, layout) = (Frame(open_scene(charted[13])), scenes.all[13].start)
+  eye = layout.survey().reports[0].eye
+  expect is_hidden(eye, Vec.at(layout.her.lure()), layout.stage().walls)
+  check_faint_line(frame, layout, eye)
 }
 
 test "each watcher's own wedges darken the water" {

@@ -209,4 +209,87 @@ pub const all: List<Scene> = [
       poses: [Pose(540, 400, 90)],
     },
   },
+  Scene {
+    title: "Blink",
+    advice: "Both ends are fine, but the light blinks out as Pip passes the coral. Take the lure where that shadow never sweeps.",
+    start: Layout {
+      her: Angler { pose: Pose(220, 500, 0), rod: [280, 295, 330] },
+      pieces: [Piece(:slab, 370, 490, 80), Piece(:coral, 790, 370, 0)],
+      watchers: [Watcher(1070, 240, to: Point(1070, 500))],
+    },
+    answer: Answer {
+      her: Angler { pose: Pose(344, 195, 341), rod: [335, 341, 347] },
+      poses: [Pose(450, 217, 297)],
+    },
+  },
+  Scene {
+    title: "Mind the Gap",
+    advice: "A guard for each end leaves the middle wide open. Stagger the two pieces close to her, so that their shadows join with no chink.",
+    start: Layout {
+      her: Angler { pose: Pose(590, 600, 0), rod: [340, 350, 0] },
+      pieces: [
+        Piece(:boulder, 450, 270, 160), Piece(:jar, 722, 250, 20), Piece(:reef, 80, 330, 70),
+        Piece(:reef, 1120, 330, 110),
+      ],
+      watchers: [Watcher(400, 80, to: Point(790, 80))],
+    },
+    answer: Answer {
+      her: Angler { pose: Pose(1080, 548, 166), rod: [36, 59, 22] },
+      poses: [Pose(1005, 420, 117), Pose(971, 515, 126)],
+    },
+  },
+  Scene {
+    title: "Down the Lane",
+    advice: "One boulder can't cover all that water from the side. But a route seen end-on is no wider than a fish.",
+    start: Layout {
+      her: Angler { pose: Pose(850, 590, 180) },
+      pieces: [
+        Piece(:boulder, 300, 150, 20), Piece(:coral, 1130, 650, 40), Piece(:coral, 60, 60, 200),
+      ],
+      watchers: [Watcher(440, 440, to: Point(790, 270))],
+    },
+    answer: Answer {
+      her: Angler { pose: Pose(107, 591, 171), rod: [262, 231, 240] },
+      poses: [Pose(275, 520, 244)],
+    },
+  },
+  Scene {
+    title: "Both Banks",
+    advice: "A swimmer on each side, and one piece for each. Hold them close to her, and don't let either hide the light from the other fish.",
+    start: Layout {
+      her: Angler { pose: Pose(600, 380, 0) },
+      pieces: [
+        Piece(:plank, 420, 600, 10), Piece(:shard, 790, 130, 160), Piece(:reef, 560, 30, 0),
+        Piece(:reef, 680, 700, 180),
+      ],
+      watchers: [Watcher(110, 220, to: Point(150, 500)), Watcher(1100, 480, to: Point(1060, 220))],
+    },
+    answer: Answer {
+      her: Angler { pose: Pose(418, 532, 347), rod: [234, 314, 268] },
+      poses: [Pose(325, 474, 124), Pose(518, 504, 74)],
+    },
+  },
+  Scene {
+    title: "Rush Hour",
+    advice: "Three swim and three hold still. Wall off the routes first, and then stretch those same shadows over the rest.",
+    start: Layout {
+      her: Angler { pose: Pose(600, 400, 180) },
+      pieces: [
+        Piece(:hull, 400, 470, 40), Piece(:slab, 820, 480, 130), Piece(:plank, 820, 290, 150),
+        Piece(:anchor, 370, 270, 150), Piece(:coral, 20, 20, 0), Piece(:coral, 1185, 30, 70),
+      ],
+      watchers: [
+        Watcher(90, 240, to: Point(110, 480)),
+        Watcher(460, 70, to: Point(760, 70)),
+        Watcher(1110, 500, to: Point(1090, 260)),
+        Watcher(220, 650),
+        Watcher(1000, 90),
+        Watcher(1010, 650),
+      ],
+    },
+    answer: Answer {
+      her: Angler { pose: Pose(483, 569, 237), rod: [0, 3, 304] },
+      poses: [Pose(379, 553, 114), Pose(774, 637, 33), Pose(522, 477, 46), Pose(630, 563, 79)],
+    },
+  },
 ]
