@@ -18,7 +18,11 @@ var holder = 0
 var wheel_degrees = 0.0
 
 live is_dragging = session.attempt.drag is not none
-live fans = slits.fans(session.layout.watchers, session.layout.shapes())
+
+// These are kept apart, so that the fans aren't worked out again when only she has moved.
+live watchers = session.layout.watchers
+live shapes = session.layout.shapes()
+live fans = slits.fans(@watchers, @shapes)
 
 pub view Sea() {
   <canvas

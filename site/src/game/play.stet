@@ -61,7 +61,7 @@ pub fn Play.is_won(self) -> Bool {
   claim result
     == (@drag is none and every fish in @layout.watchers { is_fooled(fish, @layout.stage()) })
 
-  @drag is none and @layout.survey().is_won
+  @drag is none and survey.is_won(@layout.watchers, @layout.stage())
 }
 
 fn Play.is_idle(self) -> Bool { @drag is none and not @is_won() }

@@ -103,3 +103,11 @@ pub fn Survey.new(watchers: [Watcher], stage: Stage) -> Survey {
 }
 
 pub fn Survey.verdicts(self) -> List<Verdict> { @reports.map(it => it.verdict) }
+
+// Most layouts fail at the end of some route, which is far quicker to find than a whole survey.
+pub fn is_won(watchers: [Watcher], stage: Stage) -> Bool {
+  claim result == every fish in watchers { is_fooled(fish, stage) }
+
+  watchers.all(fish => sights_from(fish.ends(), stage).all(sight => sight is :only_light))
+    and Survey(watchers, stage).is_won
+}
