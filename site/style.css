@@ -87,15 +87,20 @@ canvas.dragging { cursor: grabbing }
 .roster .fooled { color: var(--lure) }
 .roster .alarmed { color: var(--alarm) }
 
-/* Only its button takes the pointer, so a watcher or a piece beneath it can still be reached. */
+/* Only its controls take the pointer, so a watcher or a piece beneath it can still be reached. */
 .banner {
   position: absolute;
   bottom: 0.6rem;
   left: 50%;
   translate: -50%;
   display: flex;
+  flex-wrap: wrap;
   align-items: center;
-  gap: 0.7rem;
+  justify-content: center;
+  gap: 0 0.7rem;
+  box-sizing: border-box;
+  width: max-content;
+  max-width: 96%;
   margin: 0;
   padding: 0.3rem 0.3rem 0.3rem 0.9rem;
   border-radius: 12px;
@@ -104,7 +109,10 @@ canvas.dragging { cursor: grabbing }
   pointer-events: none;
 }
 
-.banner button { pointer-events: auto }
+.banner.high { top: 0.6rem; bottom: auto }
+.banner button, .banner input { pointer-events: auto }
+.hold { display: flex; align-items: center }
+.hold input { width: 11rem; margin: 0 }
 
 .victory {
   position: absolute;

@@ -18,7 +18,11 @@ pub const commands: List<Command<Action>> = [
 var listener = shortcuts.Listener()
 
 pub fn press(event: KeyEvent) {
-  action = @listener.press(event, commands) else return nudge(event)
+  action = @listener.press(event, commands) else {
+    if not lead(event) { nudge(event) }
+    return
+  }
+
   match action {
     :choose_next => session.choose_next()
     :view_next => session.view_next()
@@ -35,6 +39,23 @@ table arrow(key: Str) -> Vec? {
   "ArrowUp"    => Vec(0.0, -1.0)
   "ArrowDown"  => Vec(0.0, 1.0)
   else         => none
+}
+
+// A and D hold the swimmer whose view is shown, and move it along its route. So do the arrows, if
+// there's no chosen thing for them to move. Returns whether it took the key.
+fn lead(event: KeyEvent) -> Bool {
+  fish = session.viewed_swimmer else return false
+  if event.alt or event.ctrl or event.meta { return false }
+  way = match event.key.lower_ascii() {
+    "a" => -1
+    "d" => 1
+    _ if session.chosen is not none => return false
+    else => fish.way_toward(sea.camera.direction(arrow(event.key) else return false))
+  }
+
+  session.hold_further(if event.shift { way } else { 10 * way })
+  event.prevent_default()
+  true
 }
 
 fn nudge(event: KeyEvent) {

@@ -1,14 +1,51 @@
 // The watchers in words: how many are fooled, and what each one sees.
+import icons { Icon }
 import ./game/cast
+import ./rules/layout { sea_height, sea_width }
+import ./rules/vec { Vec }
+import ./rules/watcher { Watcher }
+import ./sea
 import ./session
+import ./tools { IconButton }
 
 pub view ViewerBanner() {
   if session.viewer is some(i) {
-    <p class="banner">
+    <div class="banner" class.high={is_route_low(session.layout.watchers[i])}>
       <span>"Through {cast.fish(i).label}'s eyes"</span>
       <button class="small" on.click={session.toggle_viewer(i)}>"Show everything"</button>
-    </p>
+      if session.viewed_swimmer is some(fish) {
+        <Hold name={cast.fish(i).label} step={fish.step()} steps={fish.watcher.steps()}/>
+      }
+    </div>
   }
+}
+
+// The banner keeps out of the way of a route that's low on the screen.
+fn is_route_low(watcher: Watcher) -> Bool {
+  offset = Vec.along(watcher.route(), 0.5) - Vec(F64(sea_width), F64(sea_height)) / 2.0
+  watcher.swims() and (if sea.camera.is_sideways { offset.x } else { offset.y }) > 0.0
+}
+
+// A route has more spots than the slider has pixels, so the buttons go one at a time.
+view Hold(name: Str, step: Int, steps: Int) {
+  <span class="hold">
+    <IconButton label="One spot back" on.click={session.hold_further(-1)}>
+      <Icon name={icons.chevron_left}/>
+    </IconButton>
+    <input
+      type="range"
+      aria-label="Hold {name} on the route"
+      min="0"
+      max={steps}
+      value={step}
+      on.pointerdown={session.hold_further(0)}
+      on.input={session.hold_at(value)}
+      on.keydown={if event.key.starts_with("Arrow") { event.stop_propagation() }}
+    />
+    <IconButton label="One spot on" on.click={session.hold_further(1)}>
+      <Icon name={icons.chevron_right}/>
+    </IconButton>
+  </span>
 }
 
 pub view Roster() {

@@ -14,10 +14,13 @@ var hovered: Target? = none
 // The pointer that began the drag. Other fingers are ignored until it's lifted.
 var holder = 0
 
+// The swimmer that's being led along its route by that pointer.
+var led: Int? = none
+
 // A trackpad's wheel turns by less than a degree at a time, so the remainder is saved up.
 var wheel_degrees = 0.0
 
-live is_dragging = session.attempt.drag is not none
+live is_dragging = session.attempt.drag is not none or @led is not none
 
 // These are kept apart, so that the fans aren't worked out again when only she has moved.
 live watchers = session.layout.watchers
@@ -34,8 +37,8 @@ pub view Sea() {
     class.dragging={@is_dragging}
     on.pointerdown={press(event)}
     on.pointermove={follow(event)}
-    on.pointerup={if event.id == @holder { session.release() }}
-    on.pointercancel={if event.id == @holder { session.cancel() }}
+    on.pointerup={if event.id == @holder { release() }}
+    on.pointercancel={if event.id == @holder { cancel() }}
     on.wheel={turn_by_wheel(event)}
     on.mount={await animate(element)}
   ></canvas>
@@ -45,8 +48,18 @@ pub view Sea() {
 task drop_on_leaving {
   loop {
     await Window.wait_for(["blur"])
-    session.cancel()
+    cancel()
   }
+}
+
+fn release() {
+  @led = none
+  session.release()
+}
+
+fn cancel() {
+  @led = none
+  session.cancel()
 }
 
 fn place_of(event: PointerEvent) -> Vec { @camera.to_sea(Vec(event.x, event.y)) }
@@ -60,14 +73,26 @@ fn target_of(event: PointerEvent) -> Target? {
 fn press(event: PointerEvent) {
   if event.button != 0 or @is_dragging { return }
   @holder = event.id
-  session.press(target_of(event), place_of(event))
+  target = target_of(event)
+  if target is some(:watcher(i)) and session.viewer == i and session.viewed_swimmer is not none {
+    @led = i
+    lead_to(place_of(event))
+  } else {
+    session.press(target, place_of(event))
+  }
+}
+
+fn lead_to(pointer: Vec) {
+  if session.viewer == @led and session.viewed_swimmer is some(fish) {
+    session.hold_at(fish.step_nearest(pointer))
+  }
 }
 
 fn follow(event: PointerEvent) {
   if not @is_dragging {
     @hovered = target_of(event)
   } else if event.id == @holder {
-    session.drag_to(place_of(event))
+    if @led is none { session.drag_to(place_of(event)) } else { lead_to(place_of(event)) }
   }
 }
 

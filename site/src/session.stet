@@ -3,7 +3,7 @@ import storage
 import ./game/feast
 import ./game/play { Play }
 import ./game/progress { Progress }
-import ./game/swim
+import ./game/swim { Swim }
 import ./game/targets { Target }
 import ./game/unfinished { Unfinished }
 import ./rules/geometry { Point }
@@ -26,6 +26,9 @@ pub var chosen: Thing? = none
 
 // The watcher whose eyes the player has borrowed.
 pub var viewer: Int? = none
+
+// Whether the player is holding that watcher at one spot of its route.
+var is_holding = false
 pub var feast_seconds = 0.0
 pub var hints_shown = 0
 
@@ -44,6 +47,8 @@ live eyes: List<Point> = if @viewer is some(i) {
 }
 
 pub live glimpses = @eyes.flat_map(eye => verdict.glimpses(eye, @stage))
+
+pub live viewed_swimmer: Swim? = if @viewer is some(i) and @swims[i].watcher.swims() { @swims[i] } else { none }
 
 pub live is_won = @attempt.is_won()
 pub live hint = @scene.hinted(if @is_won { 0 } else { @hints_shown })
@@ -100,7 +105,26 @@ pub fn open(scene_number: u32) {
 // Once the scene is won, each swimmer leaves its route from wherever it had got to.
 pub fn let_swim(seconds: F64) {
   if @is_won { return }
-  for edit fish in @swims { fish.glide(seconds) }
+  for i in 0..@swims.size {
+    if not (@is_holding and @viewer == i) { @swims[i].glide(seconds) }
+  }
+}
+
+// Holds the swimmer whose view is shown, this many steps along its route.
+pub fn hold_at(step: Int) {
+  i = @viewer else return
+  if not @swims[i].watcher.swims() { return }
+  @swims[i].put_at(step)
+  @is_holding = true
+}
+
+pub fn hold_further(steps: Int) {
+  if @viewed_swimmer is some(fish) { hold_at(fish.step() + steps) }
+}
+
+fn see_as(watcher: Int?) {
+  @viewer = watcher
+  @is_holding = false
 }
 
 pub fn press(target: Target?, at: Vec) {
@@ -116,12 +140,12 @@ pub fn press(target: Target?, at: Vec) {
 }
 
 pub fn toggle_viewer(watcher: Int) {
-  @viewer = if @viewer == watcher { none } else { watcher }
+  see_as(if @viewer == watcher { none } else { watcher })
 }
 
 pub fn view_next() {
   next = (@viewer else -1) + 1
-  @viewer = if next < @layout.watchers.size and not @is_won { next } else { none }
+  see_as(if next < @layout.watchers.size and not @is_won { next } else { none })
 }
 
 pub fn choose_next() {
@@ -133,7 +157,7 @@ pub fn choose_next() {
 
 pub fn step_back() {
   @chosen = none
-  @viewer = none
+  see_as(none)
 }
 
 pub fn drag_to(at: Vec) { make_move(it => it.drag_to(at)) }

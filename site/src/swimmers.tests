@@ -1,8 +1,8 @@
 // The thirteenth scene is First Light with Pip swimming between (1000, 270) and (1000, 470).
 import test_tabs { BrowserTab, TestColor, css, wait }
-import ./draw/pixels { Frame, open_scene }
+import ./draw/pixels { Frame, around, is_red, open_scene }
 import ./game/progress { charted }
-import ./player { before_her, drag, fooled, roster, slab }
+import ./player { before_her, drag, fooled, roster, slab, to_pixels }
 import ./rules/vec { Vec }
 
 with test_tabs
@@ -86,4 +86,103 @@ test "after a win a swimmer drifts in from wherever it was" {
 
   wait(4s)
   expect tab.is_visible("Pip saw only the light.")
+}
+
+const slider = "Hold Pip on the route"
+
+// Pip's view, with the slab where the spots from 270 to 279 see her and those past 410 miss the
+// light.
+fn view_past_the_slab(is_calm: Bool = false) -> BrowserTab {
+  tab = open_passing_by(is_calm: is_calm)
+  drag(tab, slab, (660, 400))
+  tab.press("escape")
+  tab.press("w")
+  tab
+}
+
+fn held_depth(tab: BrowserTab) -> Int { 270 + (tab.value(slider).to_int() else panic("no step")) }
+
+test "a held swimmer shows the view from that spot, and keeps its verdict" {
+  set_time_limit(2m)
+  tab = view_past_the_slab()
+  for (depth, shows_lure, shows_her) in [
+    (350, true, false), (450, false, false), (270, true, true),
+  ] {
+    tab.type(slider, "{depth - 270}")
+    wait(1s)
+    frame = Frame(tab)
+    expect (depth_of_pip(tab) - depth).abs() < 4
+    expect (frame.brightness(Vec(453.0, 253.0)) > 600) == shows_lure
+    expect around(Vec(321.0, 346.0), 1.0).any(at => is_red(frame.color(at))) == shows_her
+    expect frame.water_brightness(Vec(320.0, 410.0)) < 30
+    expect roster(tab) == ["0 of 1 fooled", "Pip sees her spines!"]
+  }
+}
+
+test "a swimmer is held where it's dragged to, until the player leaves its view" {
+  set_time_limit(2m)
+  tab = view_past_the_slab()
+  drag(tab, (1000, 440), (960, 350))
+  wait(1s)
+  expect held_depth(tab) == 350 and tab.is_visible("Through Pip's eyes")
+  tab.click("Show everything")
+  tab.press("w")
+  wait(1s)
+  expect 400 < held_depth(tab) < 450
+}
+
+test "the keys and the buttons hold a swimmer at any spot, and leave nothing to undo" {
+  set_time_limit(2m)
+  tab = open_passing_by(is_calm: true)
+  tab.press("w")
+  for key in ["down", "down", "down", "shift+up", "left", "d", "d", "a", "shift+a"] {
+    tab.press(key)
+  }
+
+  expect held_depth(tab) == 308
+  for button in ["One spot on", "One spot on", "One spot back"] { tab.click(button) }
+  tab.set_reduced_motion(false)
+  wait(1s)
+  expect held_depth(tab) == 309
+  expect tab.is_disabled("Undo") and tab.stored(:local, "unfinished") is none
+}
+
+test "with a thing chosen, the arrows move that unless the slider has the focus" {
+  tab = open_passing_by(is_calm: true)
+  for key in ["n", "w", "d"] { tab.press(key) }
+  tab.press_in(slider, "right")
+  expect held_depth(tab) == 281 and tab.is_disabled("Undo")
+  tab.press_in("Show everything", "down")
+  expect held_depth(tab) == 281 and tab.is_enabled("Undo")
+  tab.press_in(slider, "escape")
+  expect not tab.is_visible("Through Pip's eyes")
+}
+
+test "on a phone a finger leads a swimmer, and a second finger is ignored" {
+  set_time_limit(2m)
+  tab = open_passing_by()
+  tab.resize(390, 800)
+  wait(250ms)
+  (from, to, her) = (to_pixels(tab, 1000, 460), to_pixels(tab, 1000, 330), to_pixels(tab, 330, 400))
+  tab.finger_down(css("canvas"), from.0, from.1)
+  tab.finger_up()
+  tab.finger_down(css("canvas"), from.0, from.1)
+  tab.finger_down(css("canvas"), her.0, her.1, finger: 2)
+  tab.finger_move(css("canvas"), to.0, to.1)
+  tab.finger_move(css("canvas"), 40.0, 40.0, finger: 2)
+  tab.finger_up(finger: 2)
+  tab.finger_up()
+  wait(1s)
+  expect held_depth(tab) == 330 and tab.is_disabled("Undo")
+}
+
+test "holding one swimmer leaves the others swimming" {
+  set_time_limit(2m)
+  tab = open_scene(charted[16])
+  tab.set_reduced_motion(false)
+  for key in ["w", "a"] { tab.press(key) }
+  wait(2s)
+  expect tab.value(slider) == "0"
+  tab.press("w")
+  expect tab.value("Hold Mabel on the route").to_int() is some(60..=140)
 }

@@ -17,6 +17,28 @@ pub fn Swim.glide(edit self, seconds: F64) {
   @phase = (@phase + pi * speed * seconds / @watcher.route().length()).floor_mod(tau)
 }
 
+// Puts it this many steps along its route, or at the nearer end. It keeps the way that it was
+// going.
+pub fn Swim.put_at(edit self, step: Int) {
+  require @watcher.swims()
+
+  share = (F64(step) / F64(@watcher.steps())).clamp(0.0, 1.0)
+  outward = (1.0 - 2.0 * share).acos()
+  @phase = if @phase <= pi { outward } else { tau - outward }
+}
+
+pub fn Swim.step_nearest(self, pointer: Vec) -> Int {
+  steps = List.filled_by(@watcher.steps() + 1, step => step)
+  steps.min_by(step => pointer.distance(Vec.at(@watcher.eye_after(step))))
+    else panic("every route has a spot")
+}
+
+// 1 if going in this direction takes it further along its route, -1 if back, and 0 if neither.
+pub fn Swim.way_toward(self, direction: Vec) -> Int {
+  run = Vec.at(@watcher.route().to) - Vec.at(@watcher.post())
+  (run.x * direction.x + run.y * direction.y).to_int_clamped(-1, 1)
+}
+
 // How far along its route it is, from 0 to 1.
 fn Swim.share(self) -> F64 { (1.0 - @phase.cos()) / 2.0 }
 

@@ -21,3 +21,16 @@ test "a still watcher stays at its post, facing the lure" {
   expect swim.place() == Vec(300.0, 100.0) and swim.eye() == Point(300, 100)
   expect (swim.heading(Vec(300.0, 500.0)) - pi / 2.0).abs() < 1e-9
 }
+
+test "a swimmer can be put at any spot, whichever way it's going, and no further than its ends" {
+  var swim = Swim { watcher: slanting, phase: each(1.0, 5.0) }
+  for step, eye in slanting.eyes() {
+    swim.put_at(swim.step_nearest(Vec.at(eye)))
+    expect swim.step() == step and swim.eye() == eye
+  }
+
+  swim.put_at(9999)
+  expect swim.eye() == Point(60, 420)
+  swim.put_at(-1)
+  expect swim.eye() == Point(300, 100)
+}
