@@ -63,12 +63,13 @@ canvas.dragging { cursor: grabbing }
 .tally { flex: none; margin: 0; text-align: center; line-height: 1.05; color: var(--dim) }
 .tally strong { display: block; font: 700 1.5rem/1 var(--font-heading); color: #eef6fb }
 .tally.won, .tally.won strong { color: var(--lure) }
-.roster ul { display: flex; gap: 0.35rem; margin: 0; padding: 0; list-style: none; overflow-x: auto }
-.roster li { flex: none }
+.roster ul { display: flex; flex: 1; gap: 0.35rem; margin: 0; padding: 0; list-style: none; overflow-x: auto }
+.roster li { flex: 0 1 8rem; min-width: 7.2rem }
+.roster li.swimmer { flex: 0 0 9rem }
 
 .roster button {
   display: block;
-  width: 8rem;
+  width: 100%;
   height: auto;
   padding: 0.3rem 0.55rem;
   border: 1px solid var(--rim);
@@ -100,7 +101,7 @@ canvas.dragging { cursor: grabbing }
   gap: 0 0.7rem;
   box-sizing: border-box;
   width: max-content;
-  max-width: 96%;
+  max-width: 94vw;
   margin: 0;
   padding: 0.3rem 0.3rem 0.3rem 0.9rem;
   border-radius: 12px;
@@ -112,6 +113,8 @@ canvas.dragging { cursor: grabbing }
 .banner.high { top: 0.6rem; bottom: auto }
 .banner button, .banner input { pointer-events: auto }
 .hold { display: flex; align-items: center }
+.hold.leftward { direction: rtl }
+.hold.leftward svg { transform: scaleX(-1) }
 .hold input { width: 11rem; margin: 0 }
 
 .victory {
@@ -166,7 +169,12 @@ dialog h2 { font-family: var(--font-heading); font-size: 1.4rem }
   .game > header p { font-size: 0.8rem }
   .game > footer { flex-wrap: wrap; justify-content: space-between; row-gap: 0.3rem }
   .roster { display: contents }
-  .roster ul { order: -1; width: 100% }
+
+  /* Every verdict shows at once. Each has room for two lines, so the rows never change height. */
+  .roster ul { order: -1; flex: 0 0 100%; display: grid; grid-template-columns: repeat(4, 1fr); gap: 0.25rem }
+  .roster li { min-width: 0; margin: 0 }
+  .roster button { display: flex; flex-direction: column; align-items: start; justify-content: start; gap: 0; height: 3.1rem; padding: 0.2rem 0.4rem; font-size: 0.72rem; line-height: 1.15; white-space: normal }
+  .roster li strong { font-size: 0.8rem }
   .tally strong { display: inline }
 }
 

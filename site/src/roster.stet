@@ -1,6 +1,7 @@
 // The watchers in words: how many are fooled, and what each one sees.
 import icons { Icon }
 import ./game/cast
+import ./game/swim { Swim }
 import ./rules/layout { sea_height, sea_width }
 import ./rules/vec { Vec }
 import ./rules/watcher { Watcher }
@@ -14,7 +15,7 @@ pub view ViewerBanner() {
       <span>"Through {cast.fish(i).label}'s eyes"</span>
       <button class="small" on.click={session.toggle_viewer(i)}>"Show everything"</button>
       if session.viewed_swimmer is some(fish) {
-        <Hold name={cast.fish(i).label} step={fish.step()} steps={fish.watcher.steps()}/>
+        <Hold name={cast.fish(i).label} fish={fish}/>
       }
     </div>
   }
@@ -27,8 +28,8 @@ fn is_route_low(watcher: Watcher) -> Bool {
 }
 
 // A route has more spots than the slider has pixels, so the buttons go one at a time.
-view Hold(name: Str, step: Int, steps: Int) {
-  <span class="hold">
+view Hold(name: Str, fish: Swim) {
+  <span class="hold" class.leftward={fish.way_toward(sea.camera.direction(Vec(1.0, 0.0))) < 0}>
     <IconButton label="One spot back" on.click={session.hold_further(-1)}>
       <Icon name={icons.chevron_left}/>
     </IconButton>
@@ -36,8 +37,8 @@ view Hold(name: Str, step: Int, steps: Int) {
       type="range"
       aria-label="Hold {name} on the route"
       min="0"
-      max={steps}
-      value={step}
+      max={fish.watcher.steps()}
+      value={fish.step()}
       on.pointerdown={session.hold_further(0)}
       on.input={session.hold_at(value)}
       on.keydown={if event.key.starts_with("Arrow") { event.stop_propagation() }}
@@ -57,7 +58,7 @@ pub view Roster() {
     <ul aria-label="Watchers">
       for i, report in session.survey.reports key i {
         fish = cast.fish(i)
-        <li>
+        <li class.swimmer={session.layout.watchers[i].swims()}>
           <button
             class.fooled={report.verdict is :fooled}
             class.alarmed={report.verdict is :alarmed(_)}

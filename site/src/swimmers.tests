@@ -186,3 +186,14 @@ test "holding one swimmer leaves the others swimming" {
   tab.press("w")
   expect tab.value("Hold Mabel on the route").to_int() is some(60..=140)
 }
+
+// On a phone the sea lies on its side, and Pip sets out toward the left.
+test "the slider runs the way that the route does on the screen" {
+  tab = open_passing_by(is_calm: true)
+  tab.resize(390, 800)
+  wait(250ms)
+  tab.press("w")
+  tab.press_in(slider, "left")
+  expect held_depth(tab) == 271
+  expect tab.bounding_box("One spot on").x < tab.bounding_box("One spot back").x
+}
