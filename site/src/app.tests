@@ -119,6 +119,12 @@ test "thumbnails show the swimmers' routes" {
     == "1000 270 1000 470"
 }
 
+test "the help explains swimmers" {
+  tab = open_game()
+  tab.click("How to play")
+  expect tab.has_text(css(".help"), "has to be fooled from every spot on its route")
+}
+
 test "muting is remembered" {
   tab = open_game()
   tab.click("Mute")

@@ -19,8 +19,14 @@ pub view Help(on.close) {
           <li><b>"Click a watcher"</b>" to see what it sees."</li>
         </ul>
         <p>
-          "The darkest water is hidden from everyone. A red line shows what gave her away. "
+          "The darkest water is hidden from everyone. A red line shows what gave her away, "
+          "and a faint one what hides the light. "
           "She and the pieces have to stay outside each watcher's dotted ring."
+        </p>
+        <p>
+          "A " <b>"swimmer"</b> " has to be fooled from every spot on its route, so timing never matters. "
+          "The route has red rungs where it sees her, dots where it misses the light, and a gold line "
+          "where it's fine. In its view, drag it or use the slider to hold it at any spot."
         </p>
       </div>
       <div class="stack">
@@ -29,6 +35,10 @@ pub view Help(on.close) {
           "The arrows move the chosen thing, and " <kbd>"Q"</kbd> " and " <kbd>"E"</kbd>
           " turn it. Hold " <kbd>"Shift"</kbd> " for small steps. With " <kbd>"Ctrl"</kbd> " or "
           <kbd>"⌘"</kbd> ", an arrow hops her or a piece over whatever is in the way."
+        </p>
+        <p>
+          "In a swimmer's view, " <kbd>"A"</kbd> " and " <kbd>"D"</kbd>
+          " hold it and move it along its route, as do the arrows when nothing is chosen."
         </p>
       </div>
     </div>
