@@ -24,7 +24,9 @@ pub view Help(on.close) {
           "She and the pieces have to stay outside each watcher's dotted ring."
         </p>
         <p>
-          "A " <b>"swimmer"</b> " has to be fooled from every spot on its route, so timing never matters. "
+          "A "
+          <b>"swimmer"</b>
+          " has to be fooled from every spot on its route, so timing never matters. "
           "The route has red rungs where it sees her, dots where it misses the light, and a gold line "
           "where it's fine. In its view, drag it or use the slider to hold it at any spot."
         </p>

@@ -38,17 +38,22 @@ pub live layout = @attempt.layout
 pub live survey = @layout.survey()
 live stage = @layout.stage()
 
-
-// The spots whose glimpses of her are marked. From above, a swimmer has its ends and its worst spot.
+// The spots whose glimpses of her are marked. From above, a swimmer has its ends and its worst
+// spot.
 live eyes: List<Point> = if @viewer is some(i) {
   [@swims[i].eye()]
 } else {
-  @layout.watchers.flat_map(Watcher.ends) + @survey.reports.filter(it => it.stretches.size > 1).map(it => it.eye)
+  @layout.watchers.flat_map(Watcher.ends)
+    + @survey.reports.filter(it => it.stretches.size > 1).map(it => it.eye)
 }
 
 pub live glimpses = @eyes.flat_map(eye => verdict.glimpses(eye, @stage))
 
-pub live viewed_swimmer: Swim? = if @viewer is some(i) and @swims[i].watcher.swims() { @swims[i] } else { none }
+pub live viewed_swimmer: Swim? = if @viewer is some(i) and @swims[i].watcher.swims() {
+  @swims[i]
+} else {
+  none
+}
 
 pub live is_won = @attempt.is_won()
 pub live hint = @scene.hinted(if @is_won { 0 } else { @hints_shown })
@@ -104,6 +109,9 @@ pub fn open(scene_number: u32) {
 
 // Once the scene is won, each swimmer leaves its route from wherever it had got to.
 pub fn let_swim(seconds: F64) {
+  // Every verdict, and the win, follows from the attempt, which only these two change.
+  claim make_move never called and open never called
+
   if @is_won { return }
   for i in 0..@swims.size {
     if not (@is_holding and @viewer == i) { @swims[i].glide(seconds) }
@@ -112,6 +120,8 @@ pub fn let_swim(seconds: F64) {
 
 // Holds the swimmer whose view is shown, this many steps along its route.
 pub fn hold_at(step: Int) {
+  claim make_move never called and open never called
+
   i = @viewer else return
   if not @swims[i].watcher.swims() { return }
   @swims[i].put_at(step)

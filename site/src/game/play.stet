@@ -50,7 +50,7 @@ pub fn Play.new(number: u32) -> Play {
 
   scene = scene_numbered(number)
   if not scene.start.is_legal() { panic("a scene has to start legally") }
-  if scene.start.survey().is_won { panic("a scene can't start out won") }
+  if scene.start.is_won() { panic("a scene can't start out won") }
   Play { number, scene, layout: scene.start }
 }
 
@@ -61,7 +61,7 @@ pub fn Play.is_won(self) -> Bool {
   claim result
     == (@drag is none and every fish in @layout.watchers { is_fooled(fish, @layout.stage()) })
 
-  @drag is none and survey.is_won(@layout.watchers, @layout.stage())
+  @drag is none and @layout.is_won()
 }
 
 fn Play.is_idle(self) -> Bool { @drag is none and not @is_won() }
@@ -72,10 +72,10 @@ pub fn Play.resting_layout(self) -> Layout { @drag?.before else @layout }
 // Takes up a saved layout. Another version of the page may have saved it, so it has to suit this
 // scene, and leave the winning to the player.
 pub fn Play.restore(edit self, saved: Layout) {
-  spec suits = is_allowed(saved, old @scene) and not saved.survey().is_won
+  spec suits = is_allowed(saved, old @scene) and not saved.is_won()
   claim @layout == if old @is_idle() and suits { saved } else { old @layout }
 
-  if @is_idle() and is_allowed(saved, @scene) and not saved.survey().is_won { @layout = saved }
+  if @is_idle() and is_allowed(saved, @scene) and not saved.is_won() { @layout = saved }
 }
 
 pub fn Play.grab(edit self, thing: Thing, grip: Grip, from: Vec) {

@@ -28,6 +28,9 @@ const short_kinds: List<Kind> = [:pebble, :boulder, :jar, :anchor]
 // further down.
 pub fn scene_at(depth: Int) -> Scene {
   claim is_fair(result)
+  spec meters = 1000 + 100 * depth
+  claim result.start.watchers.count(Watcher.swims)
+    >= if meters >= 3000 { 2 } else if meters >= 2000 { 1 } else { 0 }
 
   var rng = random.new(depth)
   (pairs, singles) = (if depth < 5 { 2 } else { 3 }, 1 - depth % 2)
@@ -57,7 +60,9 @@ pub fn is_fair(scene: Scene) -> Bool {
 }
 
 // The pieces stand on alternate sides of her, so that no one of them could do the whole job.
-fn hideout(edit rng: Rng, kinds: [Kind], swimmers: Int) -> Layout? {
+fn hideout(edit rng: Rng, kinds: [Kind], swimmers: Size) -> Layout? {
+  claim if result is some(hidden) { hidden.watchers.count(Watcher.swims) >= swimmers }
+
   pose = Pose {
     at: somewhere(edit rng, 280),
     angle: degrees(180 * rng.below(2) + rng.between(-25, 25)),
@@ -105,6 +110,10 @@ fn with_cover(edit rng: Rng, layout: Layout, kind: Kind, side: Int) -> Layout? {
 // fool, so the first to be tried are long and cross its view. Later ones are shorter and slant
 // more.
 fn with_swimmer(edit rng: Rng, layout: Layout) -> Layout? {
+  claim if result is some(grown) {
+    grown.watchers.count(Watcher.swims) == layout.watchers.count(Watcher.swims) + 1
+  }
+
   (stage, her) = (layout.stage(), layout.her.shape())
   solids = layout.shapes() + [her]
   for tries in 0..route_tries {
@@ -184,6 +193,8 @@ fn with_added(layout: Layout, piece: Piece, eyes: [Point]) -> Layout? {
 
 // Everything is moved as a player could move it, so the layout stays legal.
 fn scattered(edit rng: Rng, solved: Layout) -> Layout {
+  claim result.watchers == solved.watchers
+
   var layout = solved
   for i in 0..solved.pieces.size {
     layout = moved(layout, :piece(i), :pull(somewhere(edit rng, 110)))

@@ -27,7 +27,8 @@ pub fn Covers.conceal(edit self, eye: Point, stage: Stage) -> Bool {
 
   for i, skin in stage.body {
     if hides_all_of(eye, skin.edge, @of_edge[i]) { continue }
-    @of_edge[i] = sight.cover_for(eye, skin.edge, stage.walls) else return false
+    :hidden_by(walls) = sight.cover_for(eye, skin.edge, stage.walls) else return false
+    @of_edge[i] = walls
   }
 
   true

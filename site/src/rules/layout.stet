@@ -3,7 +3,7 @@ import ./angler { Angler, Joint }
 import ./geometry { Point, Segment }
 import ./scenery { Piece }
 import ./shape { Shape }
-import ./survey { Survey, is_true_report }
+import ./survey { Survey, is_fooled, is_true_report }
 import ./verdict { Stage }
 import ./watcher { Watcher }
 
@@ -39,6 +39,12 @@ pub fn Layout.survey(self) -> Survey {
   claim result.is_won == (result.fooled == @watchers.size)
 
   Survey(@watchers, @stage())
+}
+
+pub fn Layout.is_won(self) -> Bool {
+  claim result == every fish in @watchers { is_fooled(fish, @stage()) }
+
+  survey.is_won(@watchers, @stage())
 }
 
 // Whether a shape is in the sea, is clear of the others, and gives each watcher room.

@@ -1,5 +1,6 @@
 // What an eye can see of an edge, past any number of walls.
 import ./geometry { Point, Segment, side }
+import ./near_side/crossings
 import ./spans { Fraction, Gap, Span, is_in_shadow, is_lit, is_on_edge }
 
 // Any point of an edge, whether or not it's on the grid.
@@ -100,36 +101,77 @@ pub spec fn is_all_hidden(eye: Point, edge: Segment, walls: [Segment]) -> Bool {
 }
 
 pub fn hides_all_of(eye: Point, edge: Segment, walls: [Segment]) -> Bool {
-  claim result == is_all_hidden(eye, edge, walls)
+  claim if result { is_all_hidden(eye, edge, walls) }
 
   walls.any(wall => hides_both_ends(wall, eye, edge)) or visible_parts(eye, edge, walls).is_empty()
 }
 
 fn hides_both_ends(wall: Segment, eye: Point, edge: Segment) -> Bool {
-  claim if result {
-    every at: Fraction {
-      if is_on_edge(at) { blocks(wall, eye, Spot { edge, at }) }
-    }
+  claim every at: Fraction {
+    if result and is_on_edge(at) { blocks(wall, eye, Spot { edge, at }) }
+  } by {
+    a_wedge_is_convex(wall, eye, Spot { edge, at })
   }
 
   hides_point(wall, eye, edge.from) and hides_point(wall, eye, edge.to)
 }
 
-// A few of the walls that hide an edge between them, or none if any of it shows.
-pub fn cover_for(eye: Point, edge: Segment, walls: [Segment]) -> List<Segment>? {
-  claim (result is not none) == is_all_hidden(eye, edge, walls)
-  claim if result is some(cover) { every wall in cover { walls.has(wall) } }
+proof fn a_wedge_is_convex(wall: Segment, eye: Point, spot: Spot) {
+  require is_on_edge(spot.at)
+  claim if blocks(wall, eye, spot_at(spot.edge.from)) and blocks(wall, eye, spot_at(spot.edge.to)) {
+    blocks(wall, eye, spot)
+  }
 
-  if can_see(eye, edge.from, walls) or can_see(eye, edge.to, walls) { return none }
-  if walls.first_where(wall => hides_both_ends(wall, eye, edge)) is some(wall) { return [wall] }
-  var gaps = spans.all_lit(), cover = List<Segment>()
-  for wall in walls {
+  spec (first, second) = if side(wall.from, wall.to, eye) > 0 {
+    (wall.from, wall.to)
+  } else {
+    (wall.to, wall.from)
+  }
+
+  stays_beside(eye, first, spot)
+  stays_beside(second, eye, spot)
+  stays_beside(second, first, spot)
+}
+
+proof fn stays_beside(a: Point, b: Point, spot: Spot) {
+  require is_on_edge(spot.at)
+  claim if side_of_spot(a, b, spot_at(spot.edge.from)) >= 0
+      and side_of_spot(a, b, spot_at(spot.edge.to)) >= 0 {
+    side_of_spot(a, b, spot) >= 0
+  }
+
+  crossings.side_is_linear(a, b, spot)
+}
+
+// A few of the walls that hide an edge between them, or a point of it that shows.
+pub type Cover = hidden_by(List<Segment>) | shows_at(Fraction)
+
+pub fn cover_for(eye: Point, edge: Segment, walls: [Segment]) -> Cover {
+  claim match result {
+    :hidden_by(few) => is_all_hidden(eye, edge, walls) and every wall in few { walls.has(wall) }
+    :shows_at(at) => is_on_edge(at) and is_in_view(eye, Spot { edge, at }, walls)
+  }
+
+  if can_see(eye, edge.from, walls) { return :shows_at(spans.zero) }
+  if can_see(eye, edge.to, walls) { return :shows_at(spans.one) }
+  if walls.first_where(wall => hides_both_ends(wall, eye, edge)) is some(wall) {
+    return :hidden_by([wall])
+  }
+
+  var gaps = spans.all_lit(), few = List<Segment>()
+  for done, wall in walls {
+    invariant every at: Fraction {
+      if is_on_edge(at) {
+        is_lit(at, gaps) == is_in_view(eye, Spot { edge, at }, walls[..done])
+      }
+    }
+
     left = spans.darken(gaps, shadow(wall, eye, edge) else continue)
-    if left != gaps { cover.push(wall) }
+    if left != gaps { few.push(wall) }
     gaps = left
   }
 
-  if gaps.is_empty() { cover } else { none }
+  if gaps.first() is some(gap) { :shows_at(gap.middle()) } else { :hidden_by(few) }
 }
 
 pub fn spot_at(point: Point) -> Spot {

@@ -7,8 +7,8 @@ pub data Fraction { top: Int, bottom: Int } where bottom > 0
 // A shadow includes its two ends, and a gap between shadows doesn't.
 pub data Span { from: Fraction, to: Fraction }
 
-const zero = Fraction { top: 0, bottom: 1 }
-const one = Fraction { top: 1, bottom: 1 }
+pub const zero = Fraction { top: 0, bottom: 1 }
+pub const one = Fraction { top: 1, bottom: 1 }
 
 // This overhangs the edge, so that even as a gap it has both of the edge's corners in it.
 pub const whole = Span { from: Fraction { top: -1, bottom: 1 }, to: Fraction { top: 2, bottom: 1 } }

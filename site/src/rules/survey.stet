@@ -1,8 +1,9 @@
 // What each watcher makes of a stage from its whole route, and when a scene is won.
 import ./cover { Covers }
 import ./geometry { Point }
-import ./sight { can_see }
-import ./verdict { Stage, Verdict, is_concealed, is_right, sees_only_the_light }
+import ./near_side
+import ./sight { can_see, is_in_view, spot_at }
+import ./verdict { Stage, Verdict, is_concealed, is_right, outline_of, sees_only_the_light }
 import ./watcher { Watcher }
 
 // What one spot shows. A watcher goes by the gravest on its route.
@@ -33,11 +34,21 @@ spec fn is_shown(sight: Sight, eye: Point, stage: Stage) -> Bool {
   }
 }
 
+// Every spot is in a stretch, and shows what that stretch says.
+spec fn is_well_divided(stretches: [Stretch], eyes: [Point], stage: Stage) -> Bool {
+  every step, eye in eyes {
+    (any it in stretches { it.first <= step <= it.last }) and every it in stretches {
+      if it.first <= step <= it.last { is_shown(it.sight, eye, stage) }
+    }
+  }
+}
+
 pub spec fn is_true_report(report: Report, watcher: Watcher, stage: Stage) -> Bool {
   eyes = watcher.eyes()
   (report.verdict is :fooled) == is_fooled(watcher, stage)
     and (report.verdict is :alarmed(_)) == (any eye in eyes { not is_concealed(eye, stage) })
     and report.is_ever_fooled() == (any eye in eyes { sees_only_the_light(eye, stage) })
+    and is_well_divided(report.stretches, eyes, stage)
     and eyes.has(report.eye)
     and is_right(report.verdict, report.eye, stage)
 }
@@ -45,13 +56,25 @@ pub spec fn is_true_report(report: Report, watcher: Watcher, stage: Stage) -> Bo
 pub fn report(watcher: Watcher, stage: Stage) -> Report {
   claim is_true_report(result, watcher, stage)
 
+  // Nobody is fooled by a light that's behind her for any part of the way.
+  claim every eye in watcher.eyes() {
+    if result.verdict is :fooled { is_in_view(eye, spot_at(stage.lure), outline_of(stage)) }
+  } by {
+    near_side.what_is_in_front_shows(eye, stage.lure, outline_of(stage), stage.walls)
+  }
+
   eyes = watcher.eyes()
-  stretches = stretches_of(sights_from(eyes, stage))
+  sights = sights_from(eyes, stage)
+  stretches = stretches_of(sights)
   worst = stretches.max_by(it => (it.sight.gravity, it.last - it.first))
     else panic("every route has a spot")
 
-  eye = eyes[(worst.first + worst.last) / 2]
-  Report { verdict: verdict.judge(eye, stage), eye, stretches }
+  middle = (worst.first + worst.last) / 2
+  prove sights[middle] == worst.sight
+  prove every sight in sights { sight.gravity <= worst.sight.gravity }
+  prove every it in stretches { is_shown(it.sight, eyes[it.first], stage) }
+  prove is_well_divided(stretches, eyes, stage)
+  Report { verdict: verdict.judge(eyes[middle], stage), eye: eyes[middle], stretches }
 }
 
 fn sights_from(eyes: [Point], stage: Stage) -> List<Sight> {
@@ -75,8 +98,22 @@ fn sights_from(eyes: [Point], stage: Stage) -> List<Sight> {
 }
 
 fn stretches_of(sights: [Sight]) -> List<Stretch> {
+  claim every it in result { it.first <= it.last < sights.size }
+  claim every it in result {
+    every step in it.first..=it.last { sights[step] == it.sight }
+  }
+
+  claim every step in 0..sights.size {
+    any it in result { it.first <= step <= it.last }
+  }
+
   var stretches = List<Stretch>(), first = 0
   for last, sight in sights {
+    invariant first <= last and (last < sights.size or first == last)
+    invariant every step in 0..first {
+      any it in stretches { it.first <= step <= it.last }
+    }
+
     if sights.get(last + 1) == sight { continue }
     stretches.push(Stretch { first, last, sight })
     first = last + 1

@@ -1,6 +1,7 @@
 // Where a watcher looks from. One that holds still has a route with a single spot.
 import ./geometry { Coordinate, Point, Segment }
 import ./shape { Shape }
+import ./spans { Fraction, is_on_edge }
 import ./vec { Vec }
 
 pub const shortest_route = 100
@@ -27,6 +28,10 @@ pub fn Watcher.post(self) -> Point { Point(@x, @y) }
 pub fn Watcher.route(self) -> Segment { Segment { from: @post(), to: @to else @post() } }
 
 pub fn Watcher.ends(self) -> List<Point> {
+  claim every end in result { @eyes().has(end) }
+  claim result.has(@route().from) and result.has(@route().to)
+
+  prove @eyes()[0] == @route().from and @eyes()[@steps()] == @route().to
   if @to is some(end) { [@post(), end] } else { [@post()] }
 }
 
@@ -52,6 +57,59 @@ fn advanced(from: Coordinate, to: Coordinate, units: Int) -> Int {
 
 // Every spot on its route, to the nearest unit, from one end to the other.
 pub fn Watcher.eyes(self) -> List<Point> { List.filled_by(@steps() + 1, step => @eye_after(step)) }
+
+// The eye is that point of the route, to the nearest unit.
+spec fn rounds_to(route: Segment, at: Fraction, eye: Point) -> Bool {
+  is_rounded((route.to.x - route.from.x) * at.top, at.bottom, eye.x - route.from.x)
+    and is_rounded((route.to.y - route.from.y) * at.top, at.bottom, eye.y - route.from.y)
+}
+
+spec fn is_rounded(top: Int, bottom: Int, whole: Int) -> Bool {
+  -bottom <= 2 * (whole * bottom - top) <= bottom
+}
+
+// These two check `eyes` against the route itself. Nobody is judged from a spot that it never
+// visits.
+pub proof fn every_eye_is_on_the_route(watcher: Watcher, step: Size) {
+  require step <= watcher.steps()
+  claim rounds_to(
+    watcher.route(),
+    Fraction { top: step, bottom: max(watcher.steps(), 1) },
+    watcher.eyes()[step],
+  )
+}
+
+// And no glimpse is missed because its part of the route has no eye.
+pub proof fn every_point_has_an_eye(watcher: Watcher, at: Fraction) {
+  require is_on_edge(at)
+  claim any eye in watcher.eyes() { rounds_to(watcher.route(), at, eye) }
+
+  spec route = watcher.route()
+  spec (wide, deep) = ((route.to.x - route.from.x).abs(), (route.to.y - route.from.y).abs())
+  spec across = (2 * wide * at.top + at.bottom) / (2 * at.bottom)
+  spec down = (2 * deep * at.top + at.bottom) / (2 * at.bottom)
+  prove 0 <= across <= wide and 0 <= down <= deep
+  if watcher.steps() > 0 { rounded_steps_agree(wide, deep, across, down, at) }
+
+  spec eye = watcher.eye_after(across + down)
+  prove eye.x == advanced(route.from.x, route.to.x, across)
+  prove eye.y == advanced(route.from.y, route.to.y, down)
+  prove rounds_to(route, at, eye)
+  prove rounds_to(route, at, watcher.eyes()[across + down])
+}
+
+proof fn rounded_steps_agree(wide: Int, deep: Int, across: Int, down: Int, at: Fraction) {
+  require wide >= 0 and deep >= 0 and wide + deep > 0 and across >= 0 and down >= 0
+  require -at.bottom < 2 * (across * at.bottom - wide * at.top) <= at.bottom
+  require -at.bottom < 2 * (down * at.bottom - deep * at.top) <= at.bottom
+  claim (2 * (across + down) * wide + wide + deep) / (2 * (wide + deep)) == across
+
+  spec stray = across * deep - down * wide
+  spec (x_error, y_error) = (across * at.bottom - wide * at.top, down * at.bottom - deep * at.top)
+  prove stray * at.bottom == x_error * deep - y_error * wide
+  prove -(wide + deep) * at.bottom < 2 * stray * at.bottom <= (wide + deep) * at.bottom
+  prove -(wide + deep) < 2 * stray <= wide + deep
+}
 
 // How near a shape comes to any part of the route.
 pub fn Watcher.distance(self, shape: Shape) -> F64 {
