@@ -1,6 +1,5 @@
 // What an eye can see of an edge, past any number of walls.
 import ./geometry { Point, Segment, side }
-import ./near_side/crossings
 import ./spans { Fraction, Gap, Span, is_in_shadow, is_lit, is_on_edge }
 
 // Any point of an edge, whether or not it's on the grid.
@@ -128,6 +127,7 @@ proof fn a_wedge_is_convex(wall: Segment, eye: Point, spot: Spot) {
     (wall.to, wall.from)
   }
 
+  // A wedge has three borders, and the spot is within each if both ends of its edge are.
   stays_beside(eye, first, spot)
   stays_beside(second, eye, spot)
   stays_beside(second, first, spot)
@@ -139,8 +139,6 @@ proof fn stays_beside(a: Point, b: Point, spot: Spot) {
       and side_of_spot(a, b, spot_at(spot.edge.to)) >= 0 {
     side_of_spot(a, b, spot) >= 0
   }
-
-  crossings.side_is_linear(a, b, spot)
 }
 
 // A few of the walls that hide an edge between them, or a point of it that shows.

@@ -95,7 +95,7 @@ pub proof fn every_point_has_an_eye(watcher: Watcher, at: Fraction) {
   prove eye.x == advanced(route.from.x, route.to.x, across)
   prove eye.y == advanced(route.from.y, route.to.y, down)
   prove rounds_to(route, at, eye)
-  prove rounds_to(route, at, watcher.eyes()[across + down])
+  prove watcher.eyes()[across + down] == eye  // So this is the eye that the claim asks for.
 }
 
 proof fn rounded_steps_agree(wide: Int, deep: Int, across: Int, down: Int, at: Fraction) {
@@ -103,12 +103,6 @@ proof fn rounded_steps_agree(wide: Int, deep: Int, across: Int, down: Int, at: F
   require -at.bottom < 2 * (across * at.bottom - wide * at.top) <= at.bottom
   require -at.bottom < 2 * (down * at.bottom - deep * at.top) <= at.bottom
   claim (2 * (across + down) * wide + wide + deep) / (2 * (wide + deep)) == across
-
-  spec stray = across * deep - down * wide
-  spec (x_error, y_error) = (across * at.bottom - wide * at.top, down * at.bottom - deep * at.top)
-  prove stray * at.bottom == x_error * deep - y_error * wide
-  prove -(wide + deep) * at.bottom < 2 * stray * at.bottom <= (wide + deep) * at.bottom
-  prove -(wide + deep) < 2 * stray <= wide + deep
 }
 
 // How near a shape comes to any part of the route.
