@@ -43,8 +43,8 @@ live stage = @layout.stage()
 live eyes: List<Point> = if @viewer is some(i) {
   [@swims[i].eye()]
 } else {
-  @layout.watchers.flat_map(Watcher.ends)
-    + @survey.reports.filter(it => it.stretches.size > 1).map(it => it.eye)
+  ends = @layout.watchers.flat_map(Watcher.ends)
+  ends + @survey.reports.map(it => it.eye).filter(eye => not ends.has(eye))
 }
 
 pub live glimpses = @eyes.flat_map(eye => verdict.glimpses(eye, @stage))

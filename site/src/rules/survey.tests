@@ -2,8 +2,10 @@ import random
 import ../game/cast { remark }
 import ./angler { Angler }
 import ./layout { Layout }
+import ./plain
 import ./scenery { Kind, Piece }
 import ./shape { Pose }
+import ./sight
 import ./vec { Vec }
 
 // She is as First Light starts. Pip's step 0 is at y = 270, and its step 200 at y = 470.
@@ -48,6 +50,13 @@ test "a swimmer that misses the light between its ends loses sight of it" {
     == [(270, 342, :only_light), (343, 411, :no_light), (412, 470, :only_light)]
   expect seen.reports.map(remark) == ["loses sight of the light"] and seen.fooled == 0
   expect seen.reports[0].eye == Point(1000, 377)
+}
+
+test "that swimmer's view toward the lure stops at the near side of the pebble" {
+  layout = passing([good_slab, Piece(:pebble, 800, 330, 0)])
+  (eye, stage) = (layout.survey().reports[0].eye, layout.stage())
+  stop = Vec.at(eye).mix(Vec.at(stage.lure), sight.share_in_view(eye, stage.lure, stage.walls))
+  expect stop.x > 830.0 and plain.distance_to_any(stop, layout.pieces[1].shape().edges) < 1e-6
 }
 
 test "a swimmer that misses the light everywhere can't see it" {
