@@ -2,18 +2,23 @@
 
 A puzzle of sight lines, on a canvas. An anglerfish has a splendid lure and an alarming face. Arrange
 the seabed so that every little fish sees the one and none of the other, and they'll all drift in
-together. There are twelve scenes, and below them an endless trench of generated ones.
+together. There are eighteen scenes, and below them an endless trench of generated ones.
 
 - **Drag** her, the rocks and the wreckage. Purple coral stays put.
 - **Turn** the thing you last touched by its round handles, or with the wheel.
 - **Bend** the rod by its lure or its joints.
 - **Hop** a thing over an obstacle by dragging it across, or with Ctrl or ⌘ and an arrow.
 - **Click a watcher** to see what it sees.
+- **Hold a swimmer** while you see as it does: drag it along its route, use the slider, or press A or D.
+  It swims on when you leave its view. With reduced motion, swimmers rest until they're moved.
 - **Hint** outlines one way to win, a thing at a time.
 
-The darkest water is hidden from everyone, and a red line shows what gave her away. It also plays by
-touch or by keyboard, and the help lists the keys. The browser remembers which scenes are won, and
-how each half-finished one was left, though not its steps to undo.
+The darkest water is hidden from everyone, from every spot of every route. A red line shows what gave
+her away, and a watcher that sees none of her but misses the light has a faint line to what blocks it.
+A route has red rungs where it sees her, dots where it misses the light, and gold where it's fine.
+
+It also plays by touch or by keyboard, and the help lists the keys. The browser remembers which scenes
+are won, and how each half-finished one was left, though not its steps to undo.
 
 It's written in Stet, whose pages are experimental. It has only been tried in Chromium.
 
@@ -31,7 +36,8 @@ A watcher holds still, or is a *swimmer*, which glides to and fro along a straig
 units. A swimmer is judged from all of its *spots* at once: every point of its route, ends included,
 rounded to whole units. Waiting, or holding a swimmer, never changes a verdict or a win.
 
-- It's alarmed if any spot shows any part of her. Its red line starts from such a spot.
+- It's alarmed if any spot shows any part of her. Its red line starts from the middle of the longest
+  stretch that does, which is ringed.
 - Otherwise it's fooled if every spot has the lure in clear view.
 - Otherwise it "loses sight of the light", or "can't see the light" if no spot does.
 
@@ -46,19 +52,25 @@ And in detail:
   but never lies on a route.
 - From 2,000 m down each trench scene has a swimmer, and from 3,000 m two.
 - Saved progress stays with the same scenes and depths. A half-finished layout is dropped only if its
-  puzzle has changed, as those from 2,000 m down did when swimmers were added.
+  puzzle has changed, as those from 2,000 m down did when swimmers were added. A scene's saved number
+  never changes, so scenes 13 to 18 are saved as 4,000,000,000 and up, and the trench still starts at 12.
 
 ## What's proved
 
 **The verdicts,** for any outline, walls, lure and eyes. Sight is worked out in whole numbers and exact
 fractions, with no sampling, so a gap far thinner than a pixel still gives her away.
 
-- A watcher is fooled exactly when the scenery leaves the lure in view and hides every point of her
-  outline. She's then never in the way of the lure herself.
-- It's alarmed exactly when some point of her outline isn't hidden. The alarm's line then ends on an
-  edge that's labeled with the part that it names, and no scenery blocks it.
+- A watcher is fooled exactly when, from every one of its spots, the scenery leaves the lure in view
+  and hides every point of her outline. She's then never in the way of the lure herself.
+- It's alarmed exactly when some point of her outline isn't hidden from some spot. The alarm's line
+  then starts from one of its spots, ends on an edge that's labeled with the part that it names, and
+  no scenery blocks it.
 - No other part of her blocks that line either, provided that her outline passes `is_simple`: it has no
   loose ends, and never crosses itself. That it does pass is only tested, at all 360 angles.
+- A route's stretches take in all of its spots, and each says truly what its spots see. Whether any
+  spot is fine, which tells "loses sight" from "can't see", is right too.
+- Both ends of a route are spots. Every point of the route is within half a unit of a spot, across and
+  down, and every spot is that near to a point of the route.
 - The count is the number of fooled watchers. A scene is won exactly when that's all of them and
   nothing is being dragged.
 - "Blocked" means that the line from the eye touches a wall, unless that wall is exactly edge-on.
@@ -69,11 +81,15 @@ at where a corner or the lure lies, which is worked out in floats.
 
 **Play,** over any run of drags, cancels, nudges, hops, undos, redos and starts over.
 
-- The puzzle stays the same: no watcher or coral moves, and no piece is added, removed or swapped.
+- The puzzle stays the same: no post, route or coral moves, and no piece is added, removed or swapped.
 - The layout stays legal. That rests on the checks below, and deciding what's legal is only tested.
 - Pulling or turning one thing moves nothing else, apart from the rod.
 - A canceled drag puts everything back.
 - A won attempt never changes. Playing again, or choosing a scene, begins a new one.
+- The functions that swim and hold a swimmer never make a move or open a scene. Verdicts are worked out
+  from the layout alone, which has no time in it and no place for a swimming fish.
+
+**The trench** has a swimmer in every scene from 2,000 m, and at least two from 3,000 m.
 
 **What's saved.**
 
@@ -91,33 +107,42 @@ The proofs say nothing about a call that panics or never ends, or about what's d
 
 - A scene starts legally and unwon, and a move that would leave an illegal layout is refused.
 - A saved layout is ignored unless it's legal, unwon and of this puzzle.
+- A route is 100 to 400 units long.
 - A step that undo or redo brings back belongs to this scene. No claim can look inside extra/undo.
 - A trench scene is only offered if its answer wins and nobody starts out fooled.
 
 ## What's only tested
 
 - Turning positions and angles into corners, and that each edge of her is labeled with the right part.
-- Deciding what's legal. That, and the verdicts on real scenes, are compared with a plain
-  floating-point model.
+- Deciding what's legal, which includes the distance from a route, and coral on one. That, and the
+  verdicts on real scenes, are compared with a plain floating-point model.
 - That things go where they're moved, since the claims would allow every move to be refused. The lure
   follows a pull of one unit, and a hop by key lands where a drag would.
 - That undo, redo, a reload and a change of scene bring back the right layout. Random runs are compared
   with a plain list of layouts.
-- That following the hints wins each of the twelve scenes and the first twelve of the trench, and that
-  the search for a trench scene ends, for the first thirty.
-- The drawing, by reading pixels back: every watcher's line at the start of all twelve scenes, and in
-  a few scenes, the red marks on her, each watcher's wedges and view, the darkest water, the watchers
-  drifting in together, and that she and each kind of piece fill their outlines to within about three
-  pixels.
-- The rest of the page: dragging, keys, the words that it shows, and that a win does get saved, even
-  with two tabs open. Nothing checks how it sounds, or how her jaws and the bones look.
+- That following the hints wins each of the eighteen scenes, and the trench down to 4,900 m, where a
+  piece may have to be put aside first. That the search for a trench scene ends, for those depths.
+- That saves from before the swimmers open at the same scenes and depths, and that the puzzles above
+  2,000 m haven't changed.
+- That a swimmer passes each of its spots, and can be held at any of them.
+- The drawing, by reading pixels back: every red line at the start of all eighteen scenes, and in a few
+  scenes, the red marks on her, the faint lines, the routes, each watcher's wedges and view, the darkest
+  water, the watchers drifting in together, and that she and each kind of piece fill their outlines to
+  within about three pixels. Seen from above, a swimmer's red marks on her are just those from its two
+  ends and its ringed spot.
+- The water that a swimmer glimpses between its ends, which is compared with looking from every spot.
+- The rest of the page: dragging, keys, the words that it shows, that they fit a phone, and that a win
+  does get saved, even with two tabs open. Nothing checks how it sounds, or how her jaws and the bones
+  look. Its speed was only measured by hand.
 
 ## The code
 
-In site/src, rules/ has the geometry and the verdicts: read spans, sight and verdict, in that order.
-near_side is all proof, of why her own body never spoils a sight line. game/ has the scenes and the
-course of a game, and draw/ paints the canvas. None of those has a var or a view. session.stet holds
-the state, and the files beside it are the views and handlers.
+In site/src, rules/ has the geometry and the verdicts: read spans, sight, verdict, watcher and survey,
+in that order. cover makes a route's hundreds of spots quick to judge. near_side is all proof, of why
+her own body never spoils a sight line. game/ has the scenes and the course of a game, and draw/
+paints the canvas. None of those has a var or a view. session.stet holds the state, and the files
+beside it are the views and handlers.
 
 It uses Stet's look, icons, dialog, tooltips, shortcuts and undo. It leaves extra/gestures and
 extra/zoomable, which pan and zoom a whole picture, since here the pointer moves one piece at a time.
+A swimmer's slider is the browser's own.
