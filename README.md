@@ -11,7 +11,7 @@ together. There are eighteen scenes, and below them an endless trench of generat
 - **Click a watcher** to see what it sees.
 - **Hold a swimmer** while you see as it does: drag it along its route, use the slider, or press A or D.
   It swims on when you leave its view. With reduced motion, swimmers rest until they're moved.
-- **Hint** outlines one way to win, a thing at a time.
+- **Hint** outlines one way to win, a thing at a time. Let go of a thing near its outline, and it snaps on.
 
 The darkest water is hidden from everyone, from every spot of every route. A red line shows what gave
 her away, and a watcher that sees none of her but misses the light has a faint line to what blocks it.
@@ -54,6 +54,20 @@ And in detail:
 - Saved progress stays with the same scenes and depths. A half-finished layout is dropped only if its
   puzzle has changed, as those from 2,000 m down did when swimmers were added. A scene's saved number
   never changes, so scenes 13 to 18 are saved as 4,000,000,000 and up, and the trench still starts at 12.
+
+Snapping onto a hint:
+
+- A thing that's let go either lands exactly on its own showing outline, or stays exactly where it was
+  let go. With no hint showing, nothing snaps.
+- She or a piece snaps from at most 15 units and 10 degrees away. The rod snaps separately, once she's
+  exactly on her outline, when the lure or a joint is let go with the lure at most 15 units from its own.
+- Only letting go of a drag snaps. Keys, the wheel and showing a hint never do, and nor does a click, or
+  a drag that ends with everything as it began.
+- A drag and its snap are one step to undo. The snapped layout is the one that's saved, and it can win.
+- An outline is solid while its thing lies exactly on it, and otherwise dashed. The rod has its own.
+- A snap never makes a layout illegal. If something else lies on the outline, the thing stays put.
+- When she or a piece snaps, the rod keeps the bend that it had before the drag, or failing that, the
+  one that it was let go with. If both would touch the scenery, it gives way, as it does in any move.
 
 ## What's proved
 
