@@ -77,7 +77,7 @@ pub fn far_side(layout: Layout, thing: Thing, direction: Vec) -> Point? {
 }
 
 // Swings each link in turn by the least angle that frees it.
-fn with_rod_freed(her: Angler, scenery: [Shape]) -> Angler {
+pub fn with_rod_freed(her: Angler, scenery: [Shape]) -> Angler {
   var bent = her
   for joint in 0..=angler.lure_joint {
     for attempt in 0..180 {
