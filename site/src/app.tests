@@ -125,6 +125,12 @@ test "the help explains swimmers" {
   expect tab.has_text(css(".help"), "has to be fooled from every spot on its route")
 }
 
+test "the help explains snapping" {
+  tab = open_game()
+  tab.click("How to play")
+  expect tab.has_text(css(".help"), "near its hint, and it snaps onto the outline")
+}
+
 test "muting is remembered" {
   tab = open_game()
   tab.click("Mute")

@@ -17,6 +17,10 @@ pub view Help(on.close) {
           </li>
           <li><b>"Bend"</b>" the rod by its lure or its joints."</li>
           <li><b>"Click a watcher"</b>" to see what it sees."</li>
+          <li>
+            <b>"Let go"</b>
+            " of a thing near its hint, and it snaps onto the outline if there's room."
+          </li>
         </ul>
         <p>
           "The darkest water is hidden from everyone. A red line shows what gave her away, "

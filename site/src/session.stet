@@ -171,7 +171,12 @@ pub fn step_back() {
 }
 
 pub fn drag_to(at: Vec) { make_move(it => it.drag_to(at)) }
-pub fn release() { make_move(it => it.release()) }
+
+pub fn release() {
+  shown = @hints_shown
+  make_move(it => it.release(hints_shown: shown))
+}
+
 pub fn cancel() { make_move(it => it.cancel()) }
 
 pub fn turn(thing: Thing, angle: Int) { make_move(it => it.turn(thing, angle)) }

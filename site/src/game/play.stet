@@ -3,6 +3,7 @@ import extra/undo
 import ../rules/layout { Layout }
 import ../rules/moves { Move, Thing, is_same_puzzle, moved, pose_of }
 import ../rules/shape { degrees }
+import ../rules/snap { snapped }
 import ../rules/survey { is_fooled }
 import ../rules/vec { Vec }
 import ./progress { number_after, scene_numbered }
@@ -98,8 +99,14 @@ fn Drag.move_to(self, pointer: Vec) -> Move {
   }
 }
 
-pub fn Play.release(edit self) {
-  if @drag.take() is some(drag) { @remember(drag.before) }
+// The snap is part of the drag, so they're undone together. A click that moves nothing never snaps.
+pub fn Play.release(edit self, hints_shown: Int = 0) {
+  drag = @drag.take() else return
+  if @layout != drag.before and @scene.hinted(hints_shown) is some(hint) {
+    @layout = snapped(@layout, drag.thing, hint, drag.before.her.rod)
+  }
+
+  @remember(drag.before)
 }
 
 // Puts back whatever was being dragged.

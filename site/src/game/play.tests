@@ -182,3 +182,47 @@ test "a nudge that follows any other action is undone as the model says" {
 
   check_run([nudge] + between + [nudge, :undo, :undo, :redo])
 }
+
+fn hold_at(edit play: Play, thing: Thing, x: F64, y: F64) {
+  play.grab(thing, :pulling, Vec.at(pose_of(play.layout, thing).at))
+  play.drag_to(Vec(x, y))
+}
+
+test "in Dropped Anchor, the anchor only snaps once it's let go" {
+  var play = Play(5)
+  hold_at(edit play, :piece(0), 920.0, 541.0)
+  expect play.layout.pieces[0].pose == Pose(920, 541, 330)
+  play.release(hints_shown: 2)
+  expect play.layout.pieces[0].pose == Pose(911, 529, 324)
+}
+
+test "a drag that snaps back to where it began leaves no step to undo" {
+  var play = Play(0)
+  hold_at(edit play, :her, 335.0, 405.0)
+  play.release(hints_shown: 1)
+  expect play.layout == start and not play.can_undo()
+}
+
+// She starts on her outline in the first scene, and so does her rod.
+test "a drag of any joint snaps the whole rod, but a click on one doesn't" {
+  var play = Play(0)
+  joint = Thing.joint(each(0, 1, 2))
+  play.turn(:joint(2), 5)
+  (bent, at) = (play.layout, Vec.at(pose_of(play.layout, joint).at))
+  hold_at(edit play, joint, at.x, at.y)
+  play.release(hints_shown: 1)
+  expect play.layout == bent and bent != start
+  hold_at(edit play, joint, at.x - 3.0, at.y - 3.0)
+  play.release(hints_shown: 1)
+  expect play.layout == start
+}
+
+test "in Lean Times, the hull fools three while it's held, and wins by snapping" {
+  var play = Play(7)
+  play.restore(Layout { ..play.layout, her: play.scene.answer.her })
+  play.turn(:piece(0), -3)
+  hold_at(edit play, :piece(0), 590.0, 397.0)
+  expect play.layout.pieces[0].pose == Pose(590, 397, 357) and play.layout.survey().fooled == 3
+  play.release(hints_shown: 2)
+  expect play.layout.pieces[0].pose == Pose(586, 385, 5) and play.is_won()
+}

@@ -12,7 +12,7 @@ const snap_angle = 10
 // changes nothing. `resting_rod` is how the rod was bent before the drag.
 pub fn snapped(layout: Layout, thing: Thing, hint: Layout, resting_rod: [Degrees; 3]) -> Layout {
   if not can_move(layout, thing) or not is_in_reach(layout, thing, hint) { return layout }
-  var proposed = layout
+  var proposed = copy layout
   match thing {
     :her => proposed.her.pose = hint.her.pose
     :piece(i) => proposed.pieces[i].pose = hint.pieces[i].pose
