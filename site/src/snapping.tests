@@ -1,11 +1,12 @@
 // Snapping onto a hint, played on the page. Where things lie is read from what the page has saved.
 import json
 import test_tabs { BrowserTab, css, wait }
-import ./draw/pixels { open_scene }
+import ./draw/pixels { Frame, is_red, open_scene }
+import ./game/scenes
 import ./game/targets
 import ./game/unfinished { Unfinished }
 import ./player { click_at, drag, hold, roster, to_pixels }
-import ./rules/geometry { Point }
+import ./rules/geometry { Point, Segment }
 import ./rules/layout { Layout }
 import ./rules/moves { Thing, pose_of }
 import ./rules/shape { Degrees, Pose }
@@ -168,4 +169,60 @@ test "a snap can win the scene" {
   wait(5s)
   tab.click("Scenes")
   expect tab.texts(css("li:has(.tick)")) == ["8. Lean Times (won)"]
+}
+
+type Stroke = solid | dashed | missing
+
+// Reads the pixels along the middle of an edge. Only a hint's green, or chalk, is this bright.
+fn stroke_along(frame: Frame, edge: Segment) -> Stroke {
+  match List
+      .filled_by(24, i => Vec.along(edge, F64(i + 8) / 40.0))
+      .count(at => frame.color(at).g > 200) {
+    24 => :solid
+    0 => :missing
+    else => :dashed
+  }
+}
+
+// Her brow, the first link of her rod, and the longest edge of the first piece, as they're
+// outlined.
+fn strokes(tab: BrowserTab, number: Int) -> List<Stroke> {
+  (frame, answer) = (Frame(tab), scenes.all[number].solved())
+  rod = answer.her.rod_points()
+  longest = answer.pieces[0].shape().edges.max_by(Segment.length) else panic("it has no edges")
+  [answer.her.shape().edges[30], Segment { from: rod[0], to: rod[1] }, longest].map(
+    edge => stroke_along(frame, edge)
+  )
+}
+
+test "the anchor's outline is solid just while the anchor lies exactly on it" {
+  set_time_limit(2m)
+  tab = open_with_hints(dropped_anchor, 2)
+  hold(tab, (600, 610), (920, 541))
+  expect strokes(tab, dropped_anchor) == [:dashed, :dashed, :dashed]
+  tab.pointer_up()
+  expect strokes(tab, dropped_anchor) == [:dashed, :dashed, :solid]
+  tab.press("shift+right")
+  expect strokes(tab, dropped_anchor) == [:dashed, :dashed, :dashed]
+  tab.press("shift+left")
+  expect strokes(tab, dropped_anchor) == [:dashed, :dashed, :solid]
+  tab.click("Next hint")
+  tab.click("Hide hints")
+  expect strokes(tab, dropped_anchor)[..2] == [:missing, :missing]
+}
+
+test "the rod's outline goes solid separately from hers, and only where it's outlined" {
+  set_time_limit(2m)
+  tab = with_her_on_her_outline()
+  expect strokes(tab, lean_times) == [:solid, :dashed, :dashed]
+  expect drag_lure(tab, 562, 115) == outlined_rod
+  expect strokes(tab, lean_times) == [:solid, :solid, :dashed]
+  drag(tab, (583, 318), (603, 318))
+  expect strokes(tab, lean_times) == [:dashed, :dashed, :dashed]
+}
+
+test "her solid outline doesn't hide the red marks of what's exposed" {
+  tab = with_her_on_her_outline()
+  (frame, belly) = (Frame(tab), saved_layout(tab).her.shape().edges[7])
+  expect frame.shows(Vec.along(belly, 0.5), is_red)
 }

@@ -104,9 +104,13 @@ pub fn draw_rod(pen: Pen, her: Angler) {
 pub fn draw_ghost(pen: Pen, her: Angler, color: Str) {
   ink.outline(pen, her.shape())
   ink.stroke(pen, color, 1.5, dash: 3.0)
+  draw_ghost_rod(pen, her, color, 1.5, 3.0)
+}
+
+pub fn draw_ghost_rod(pen: Pen, her: Angler, color: Str, width: F64, dash: F64) {
   points = her.rod_points().map(Vec.at)
   for i in 1..points.size {
-    ink.line(pen, points[i - 1], points[i], color, 1.5, dash: 3.0)
+    ink.line(pen, points[i - 1], points[i], color, width, dash: dash)
     ink.ring(pen, points[i], if i == points.size - 1 { 9.0 } else { 4.0 }, color, 1.5)
   }
 }

@@ -7,6 +7,7 @@ import ../game/swim { Swim }
 import ../rules/layout { Layout, sea_height }
 import ../rules/moves { Thing }
 import ../rules/sight
+import ../rules/snap { is_on_outline }
 import ../rules/survey { Survey }
 import ../rules/vec { Vec }
 import ../rules/verdict { Glimpse }
@@ -56,8 +57,17 @@ pub fn draw(pen: Pen, picture: Picture, pixel_ratio: F64) {
     draw_watchers(pen, picture)
   }
 
-  if picture.hint is some(hint) { handles.draw_hint(pen, hint) }
-  if picture.chosen is some(thing) { handles.draw_chosen(pen, picture.layout, thing) }
+  if picture.hint is some(hint) {
+    handles.draw_hint(pen, hint, picture.layout)
+
+    // Her solid outline would hide the red marks of what's exposed.
+    if is_on_outline(picture.layout, :her, hint) { shadows.draw_exposure(pen, picture.glimpses) }
+  }
+
+  if picture.chosen is some(thing) {
+    handles.draw_chosen(pen, picture.layout, thing, picture.hint)
+  }
+
   seabed.draw_snow(pen, picture.time)
   pen.restore()
 }

@@ -31,7 +31,16 @@ pub fn snapped(layout: Layout, thing: Thing, hint: Layout, resting_rod: [Degrees
   layout
 }
 
-fn is_in_reach(layout: Layout, thing: Thing, hint: Layout) -> Bool {
+// Whether the thing lies exactly on its own outline. Any joint stands for the whole rod.
+pub fn is_on_outline(layout: Layout, thing: Thing, hint: Layout) -> Bool {
+  match thing {
+    :her => layout.her.pose == hint.her.pose
+    :joint(_) => layout.her.rod_points() == hint.her.rod_points()
+    :piece(i) => i < hint.pieces.size and layout.pieces[i].pose == hint.pieces[i].pose
+  }
+}
+
+pub fn is_in_reach(layout: Layout, thing: Thing, hint: Layout) -> Bool {
   match thing {
     :her => is_lined_up(layout.her.pose, hint.her.pose)
     :joint(_) => layout.her.pose == hint.her.pose and is_near(layout.her.lure(), hint.her.lure())
