@@ -2,10 +2,12 @@
 import random
 import ../rules/geometry { Point }
 import ../rules/layout { Layout }
-import ../rules/moves { moved, pose_of }
+import ../rules/moves { Thing, moved, pose_of }
 import ../rules/plain { is_clear, is_hidden }
 import ../rules/shape { Degrees }
+import ../rules/snap { is_on_outline }
 import ../rules/vec { Vec }
+import ./play { Grip, Play }
 import ./progress { charted, scene_numbered }
 import ./scene { Scene }
 import ./targets
@@ -100,4 +102,45 @@ fn can_be_won(number: u32) -> Bool {
 
 test "the hints win each trench scene from 2,000 m to 4,900 m" {
   expect can_be_won(u32(each(21..51)))
+}
+
+fn let_go(edit play: Play, thing: Thing, grip: Grip, from: Vec, to: Vec) {
+  center = Vec.at(pose_of(play.layout, thing).at)
+  play.grab(thing, grip, center + from)
+  play.drag_to(center + to)
+  play.release(hints_shown: play.scene.hint_count())
+}
+
+fn drag_to(edit play: Play, thing: Thing, to: Vec) {
+  let_go(edit play, thing, :pulling, Vec(0.0, 0.0), to - Vec.at(pose_of(play.layout, thing).at))
+}
+
+// Takes a thing aside, where it may have room to turn, and then to within 5 units and 3 degrees of
+// its outline, but never exactly onto it.
+fn copy_by_eye(edit play: Play, thing: Thing, edit rng: random.Rng) {
+  goal = pose_of(play.scene.solved(), thing)
+  if thing is not :joint(_) {
+    drag_to(edit play, thing, Vec.at(Point(rng.between(100, 1100), rng.between(100, 620))))
+    from = Vec.toward(pose_of(play.layout, thing).radians())
+    to = Vec.toward(F64(goal.angle + rng.between(-3, 3)).to_radians())
+    let_go(edit play, thing, :turning, from, to)
+  }
+
+  slip = Vec.toward(F64(rng.below(360)).to_radians()) * F64(rng.between(1, 5))
+  drag_to(edit play, thing, Vec.at(goal.at) + slip)
+}
+
+// A thing may have to wait for another to leave its outline, so this goes round several times.
+test "copying the hints by eye wins each charted scene" {
+  set_time_limit(2m)
+  var play = Play(charted[each(0..charted.size)]), rng = random.new(each(0..5))
+  for _ in 0..10 {
+    for thing in targets.things(play.layout).reversed() {
+      if not is_on_outline(play.layout, thing, play.scene.solved()) {
+        copy_by_eye(edit play, thing, edit rng)
+      }
+    }
+  }
+
+  expect play.is_won()
 }
