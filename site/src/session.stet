@@ -188,6 +188,8 @@ pub fn redo() { make_move(it => it.redo()) }
 
 // After the last hint, this puts them all away.
 pub fn next_hint() {
+  claim make_move never called and open never called
+
   @hints_shown = (@hints_shown + 1) % (@scene.hint_count() + 1)
 }
 

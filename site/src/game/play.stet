@@ -84,6 +84,8 @@ pub fn Play.grab(edit self, thing: Thing, grip: Grip, from: Vec) {
 }
 
 pub fn Play.drag_to(edit self, pointer: Vec) {
+  claim snapped never called
+
   drag = @drag else return
   resting_rod = if drag.thing is :joint(_) { none } else { some(drag.before.her.rod) }
   @layout = moved(@layout, drag.thing, drag.move_to(pointer), resting_rod: resting_rod)
@@ -101,6 +103,22 @@ fn Drag.move_to(self, pointer: Vec) -> Move {
 
 // The snap is part of the drag, so they're undone together. A click that moves nothing never snaps.
 pub fn Play.release(edit self, hints_shown: Int = 0) {
+  claim @drag is none
+  claim @layout
+    == if old @drag is some(held)
+        and old @layout != held.before
+        and @scene.hinted(hints_shown) is some(outlines) {
+          snapped(old @layout, held.thing, outlines, held.before.her.rod)
+        } else {
+          old @layout
+        }
+
+  // Whatever moves lands on its part of the answer, and only once the hints have given that away.
+  claim @layout == old @layout
+    or (old @drag is some(held)
+      and hints_shown >= (if held.thing is :piece(i) { i + 2 } else { 1 })
+      and snap.has_landed(@layout, held.thing, @scene.solved()))
+
   drag = @drag.take() else return
   if @layout != drag.before and @scene.hinted(hints_shown) is some(hint) {
     @layout = snapped(@layout, drag.thing, hint, drag.before.her.rod)
@@ -132,6 +150,8 @@ pub fn Play.turn(edit self, thing: Thing, angle: Int) {
 
 // A run of nudges to one thing is a single step to undo.
 fn Play.nudge(edit self, thing: Thing, move: Move) {
+  claim snapped never called
+
   if not @is_idle() { return }
   before = @layout
   @layout = moved(before, thing, move)
