@@ -65,6 +65,7 @@ Snapping onto a hint:
   a drag that ends with everything as it began.
 - A drag and its snap are one step to undo. The snapped layout is the one that's saved, and it can win.
 - An outline is solid while its thing lies exactly on it, and otherwise dashed. The rod has its own.
+  Red marks show over her solid outline, and a chosen piece loses its white edge near its own.
 - A snap never makes a layout illegal. If something else lies on the outline, the thing stays put.
 - When she or a piece snaps, the rod keeps the bend that it had before the drag, or failing that, the
   one that it was let go with. If both would touch the scenery, it gives way, as it does in any move.
@@ -93,7 +94,7 @@ fractions, with no sampling, so a gap far thinner than a pixel still gives her a
 each of the layout's watchers. Each outline joins all of its corners in a closed loop. The proof stops
 at where a corner or the lure lies, which is worked out in floats.
 
-**Play,** over any run of drags, cancels, nudges, hops, undos, redos and starts over.
+**Play,** over any run of drags, snaps, cancels, nudges, hops, undos, redos and starts over.
 
 - The puzzle stays the same: no post, route or coral moves, and no piece is added, removed or swapped.
 - The layout stays legal. That rests on the checks below, and deciding what's legal is only tested.
@@ -102,6 +103,17 @@ at where a corner or the lure lies, which is worked out in floats.
 - A won attempt never changes. Playing again, or choosing a scene, begins a new one.
 - The functions that swim and hold a swimmer never make a move or open a scene. Verdicts are worked out
   from the layout alone, which has no time in it and no place for a swimming fish.
+
+**Snapping,** given how many hints are showing. That the page passes the right number is only tested.
+
+- Letting go either changes nothing, or puts the dragged thing exactly on its own part of the answer,
+  which those hints must have given away. Nothing else moves, apart from the rod.
+- Nothing snaps from beyond 15 units or 10 degrees, or after a drag that changed nothing. The rod only
+  snaps while she's exactly on her outline.
+- From within those limits the rod snaps whenever that's legal. So does she or a piece, whenever that's
+  legal with the rod as it was before the drag, or else as it was let go, and the rod then has that bend.
+- The functions that carry on a drag and make a step by key or wheel never snap, and the one that shows
+  a hint never makes a move.
 
 **The trench** has a swimmer in every scene from 2,000 m, and at least two from 3,000 m.
 
@@ -136,14 +148,17 @@ The proofs say nothing about a call that panics or never ends, or about what's d
   with a plain list of layouts.
 - That following the hints wins each of the eighteen scenes, and the trench down to 4,900 m, where a
   piece may have to be put aside first. That the search for a trench scene ends, for those depths.
+- That a rod in the way of a snap gives way, and that a drag and its snap are undone and saved as one.
+  That copying the hints to within 5 units and 3 degrees wins each of the eighteen scenes, where a thing
+  may have to wait for another to leave its outline, and the rod may have to be led by its joints.
 - That saves from before the swimmers open at the same scenes and depths, and that the puzzles above
   2,000 m haven't changed.
 - That a swimmer passes each of its spots, and can be held at any of them.
 - The drawing, by reading pixels back: every red line at the start of all eighteen scenes, and in a few
   scenes, the red marks on her, the faint lines, the routes, each watcher's wedges and view, the darkest
-  water, the watchers drifting in together, and that she and each kind of piece fill their outlines to
-  within about three pixels. Seen from above, a swimmer's red marks on her are just those from its two
-  ends and its ringed spot.
+  water, the watchers drifting in together, which hints are solid, and that she and each kind of piece
+  fill their outlines to within about three pixels. Seen from above, a swimmer's red marks on her are
+  just those from its two ends and its ringed spot.
 - The water that a swimmer glimpses between its ends, which is compared with looking from every spot.
 - The rest of the page: dragging, keys, the words that it shows, that they fit a phone, and that a win
   does get saved, even with two tabs open. Nothing checks how it sounds, or how her jaws and the bones
@@ -153,9 +168,9 @@ The proofs say nothing about a call that panics or never ends, or about what's d
 
 In site/src, rules/ has the geometry and the verdicts: read spans, sight, verdict, watcher and survey,
 in that order. cover makes a route's hundreds of spots quick to judge. near_side is all proof, of why
-her own body never spoils a sight line. game/ has the scenes and the course of a game, and draw/
-paints the canvas. None of those has a var or a view. session.stet holds the state, and the files
-beside it are the views and handlers.
+her own body never spoils a sight line. moves and snap say where a thing ends up. game/ has the
+scenes and the course of a game, and draw/ paints the canvas. None of those has a var or a view.
+session.stet holds the state, and the files beside it are the views and handlers.
 
 It uses Stet's look, icons, dialog, tooltips, shortcuts and undo. It leaves extra/gestures and
 extra/zoomable, which pan and zoom a whole picture, since here the pointer moves one piece at a time.
