@@ -19,6 +19,12 @@ pub fn Scene.hint_count(self) -> Int { 1 + @answer.poses.size }
 
 // As much of the answer as this many hints give away.
 pub fn Scene.hinted(self, count: Int) -> Layout? {
+  claim (result is none) == (count <= 0)
+  claim if result is some(hint) {
+    hint.her == @solved().her
+      and hint.pieces == @solved().pieces[..min(count - 1, @solved().pieces.size)]
+  }
+
   if count <= 0 { return none }
   var layout = @solved()
   layout.pieces.truncate(count - 1)
