@@ -80,50 +80,57 @@ fractions, with no sampling, so a gap far thinner than a pixel still gives her a
 - It's alarmed exactly when some point of her outline isn't hidden from some spot. The alarm's line
   then starts from one of its spots, ends on an edge that's labeled with the part that it names, and
   no scenery blocks it.
-- No other part of her blocks that line either, provided that her outline passes `is_simple`: it has no
-  loose ends, and never crosses itself. That it does pass is only tested, at all 360 angles.
-- A route's stretches take in all of its spots, and each says truly what its spots see. Whether any
-  spot is fine, which tells "loses sight" from "can't see", is right too.
+- No other part of her blocks that line either, provided that her outline has no loose ends and never
+  crosses itself. Her outline is only tested for that, at all 360 angles.
+- Every spot of a route is rightly marked as seeing her, missing the light, or fine. Whether any spot
+  is fine is right too, which is what tells "loses sight of the light" from "can't see the light".
 - Both ends of a route are spots. Every point of the route is within half a unit of a spot, across and
   down, and every spot is that near to a point of the route.
 - The count is the number of fooled watchers. A scene is won exactly when that's all of them and
   nothing is being dragged.
 - "Blocked" means that the line from the eye touches a wall, unless that wall is exactly edge-on.
 
-**What's judged** is every edge of every piece and no other wall, all of her outline, and her lure, from
-each of the layout's watchers. Each outline joins all of its corners in a closed loop. The proof stops
-at where a corner or the lure lies, which is worked out in floats.
+**Nothing is left out of a verdict.** Every watcher is judged, on her lure and her whole outline. Every
+edge of every piece blocks the view, and nothing else does. Each outline is a closed loop through all of
+its corners. Working out where a corner or the lure lies is only tested.
 
 **Play,** over any run of drags, snaps, cancels, nudges, hops, undos, redos and starts over.
 
 - The puzzle stays the same: no post, route or coral moves, and no piece is added, removed or swapped.
-- The layout stays legal. That rests on the checks below, and deciding what's legal is only tested.
-- Pulling or turning one thing moves nothing else, apart from the rod.
+- The layout stays legal, because each move is checked. Deciding what's legal is only tested.
 - A canceled drag puts everything back.
-- A won attempt never changes. Playing again, or choosing a scene, begins a new one.
-- The functions that swim and hold a swimmer never make a move or open a scene. Verdicts are worked out
-  from the layout alone, which has no time in it and no place for a swimming fish.
+- Once a scene is won, nothing in it can be moved until it's begun again.
+- A verdict depends on the layout alone, and not on the time or on where a swimmer has got to.
 
-**Snapping,** given how many hints are showing. That the page passes the right number is only tested.
+**A single move,** whether a pull or a turn, moves nothing else apart from the rod. That a drag or a key
+asks for the right move, from the right layout, is only tested.
 
-- Letting go either changes nothing, or puts the dragged thing exactly on its own part of the answer,
-  which those hints must have given away. Nothing else moves, apart from the rod.
+**Snapping,** when a drag is let go. That the page knows which hints are showing is only tested.
+
+- Letting go either changes nothing, or puts the dragged thing exactly on its own showing outline.
+  Nothing else moves, apart from the rod.
 - Nothing snaps from beyond 15 units or 10 degrees, or after a drag that changed nothing. The rod only
   snaps while she's exactly on her outline.
-- From within those limits the rod snaps whenever that's legal. So does she or a piece, whenever that's
-  legal with the rod as it was before the drag, or else as it was let go, and the rod then has that bend.
-- The functions that carry on a drag and make a step by key or wheel never snap, and the one that shows
-  a hint never makes a move.
+- Within those limits, the rod snaps whenever that's legal.
+- She or a piece does too, whenever that's legal without the rod giving way. The rod keeps its bend from
+  before the drag if that fits, and otherwise the bend that it was let go with.
+
+**Stray snaps and moves** are only partly ruled out. The code that moves a thing by pointer, key or wheel
+never calls the code that snaps. The code that shows a hint, or swims or holds a swimmer, never calls the
+code that makes a move or opens a scene. That the page doesn't snap or move things in some other way is
+only tested.
 
 **The trench** has a swimmer in every scene from 2,000 m, and at least two from 3,000 m.
 
 **What's saved.**
 
-- Recording an attempt adds its own scene to those won if it was won, and changes no others. Wins that
-  are read from the browser's storage are taken on trust.
-- Recording a layout keeps how things lay when the player last let go, or forgets it once it's won, and
-  changes no other scene's. Resuming accepts any unwon layout that play could have left, and never
-  begins with a win. That the page does record every move is only tested.
+- Saving a win marks that scene as won, only if it really was, and changes no other scene's mark. Wins
+  that are read from the browser's storage are taken on trust.
+- Saving a layout keeps how things lay when the player last let go, or forgets it once the scene is won.
+  It changes no other scene's layout.
+- Coming back to a scene accepts any unwon layout that play could have left, and never begins with a win.
+- That the page does save every move and win, and reads them back, is only tested. Each scene has one
+  saved layout, so of two tabs on the same scene, the last to move replaces the other's.
 - The compiler checks that the page saves only through the four one-line functions that record a win,
   a layout, the current scene and muting.
 
