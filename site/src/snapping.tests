@@ -171,6 +171,19 @@ test "a snap can win the scene" {
   expect tab.texts(css("li:has(.tick)")) == ["8. Lean Times (won)"]
 }
 
+test "a drag that wins beside its outline still wins once it's let go, and the win is saved" {
+  tab = open_scene(0)
+  drag(tab, (330, 400), (330, 460))
+  for label in ["Hint", "Next hint"] { tab.click(label) }
+  hold(tab, (660, 580), (540, 414))
+  expect roster(tab)[0] == "1 of 1 fooled"
+  tab.pointer_up()
+  expect roster(tab)[0] == "1 of 1 fooled"
+  tab.reload()
+  tab.click("Scenes")
+  expect tab.texts(css("li:has(.tick)")) == ["1. First Light (won)"]
+}
+
 type Stroke = solid | dashed | missing
 
 // Reads the pixels along the middle of an edge. Only a hint's green, or chalk, is this bright.

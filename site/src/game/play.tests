@@ -1,4 +1,5 @@
 import ../rules/shape { Pose }
+import ./progress { charted }
 import ./scenes
 
 const slab = Thing.piece(0)
@@ -225,4 +226,38 @@ test "in Lean Times, the hull fools three while it's held, and wins by snapping"
   expect play.layout.pieces[0].pose == Pose(590, 397, 357) and play.layout.survey().fooled == 3
   play.release(hints_shown: 2)
   expect play.layout.pieces[0].pose == Pose(586, 385, 5) and play.is_won()
+}
+
+test "in First Light, a slab that wins near its outline stays there, and one that doesn't snaps" {
+  (y, lands_at, is_won) = each((414.0, 414, true), (390.0, 400, false))
+  var play = Play(0)
+  hold_at(edit play, :her, 330.0, 460.0)
+  play.release()
+  hold_at(edit play, slab, 540.0, y)
+  expect play.layout.survey().is_won == is_won
+  play.release(hints_shown: 2)
+  expect pose_of(play.layout, slab) == Pose(540, lands_at, 90) and play.is_won() == is_won
+}
+
+test "a slab that wins stays there, even though its outline would have won too" {
+  var play = holding_the_slab_at(545.0, 405.0)
+  play.release(hints_shown: 2)
+  expect pose_of(play.layout, slab) == Pose(545, 405, 90) and play.is_won()
+}
+
+test "in Down the Lane, a boulder that wins near its outline stays there" {
+  (boulder, lure) = (Thing.piece(0), Thing.joint(2))
+  var play = Play(charted[15])
+  play.turn(:her, -10)
+  hold_at(edit play, :her, 93.0, 573.0)
+  play.release()
+  expect play.layout.her.pose == Pose(93, 573, 170)
+  play.grab(lure, :pulling, Vec(12.0, 494.0))
+  play.drag_to(Vec(94.0, 400.0))
+  play.release()
+  play.turn(boulder, 225)
+  hold_at(edit play, boulder, 262.0, 513.0)
+  expect play.layout.survey().is_won
+  play.release(hints_shown: 2)
+  expect pose_of(play.layout, boulder) == Pose(262, 513, 245) and play.is_won()
 }
