@@ -36,6 +36,13 @@ pub type Play {
     if @drag is some(drag) { drag.before == old (@drag?.before else @layout) }
   }
 
+  // However a drag that fools every watcher ends, it wins just as it lies, or is canceled.
+  claim every pub method {
+    if old @layout.is_won() and @drag is none {
+      @layout == old @layout or @layout == old @resting_layout()
+    }
+  }
+
   // Nothing that the player does can change a scene that's been won.
   claim every pub method {
     if old @is_won() { identical(self, old self) }
@@ -112,6 +119,9 @@ pub fn Play.release(edit self, hints_shown: Int = 0) {
         } else {
           old @layout
         }
+
+  // Nobody who has fooled every watcher loses that by letting go.
+  claim if old @layout.is_won() { @is_won() and @layout == old @layout }
 
   // Whatever moves lands on its part of the answer, and only once the hints have given that away.
   claim @layout == old @layout
