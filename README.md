@@ -59,6 +59,7 @@ Snapping onto a hint:
 
 - A thing that's let go either lands exactly on its own showing outline, or stays exactly where it was
   let go. With no hint showing, nothing snaps.
+- A drag that wins where it's let go stays exactly there and wins, whether it's of her, a piece or the rod.
 - She or a piece snaps from at most 15 units and 10 degrees away. The rod snaps separately, once she's
   exactly on her outline, when the lure or a joint is let go with the lure at most 15 units from its own.
 - Only letting go of a drag snaps. Keys, the wheel and showing a hint never do, and nor does a click, or
@@ -111,7 +112,8 @@ asks for the right move, from the right layout, is only tested.
   Nothing else moves, apart from the rod.
 - Nothing snaps from beyond 15 units or 10 degrees, or after a drag that changed nothing. The rod only
   snaps while she's exactly on her outline.
-- Within those limits, the rod snaps whenever that's legal.
+- If every watcher is fooled while a thing is held, letting go moves nothing and wins the scene.
+- Otherwise, within those limits, the rod snaps whenever that's legal.
 - She or a piece does too, whenever that's legal without the rod giving way. The rod keeps its bend from
   before the drag if that fits, and otherwise the bend that it was let go with.
 

@@ -108,12 +108,14 @@ fn Drag.move_to(self, pointer: Vec) -> Move {
   }
 }
 
-// The snap is part of the drag, so they're undone together. A click that moves nothing never snaps.
+// The snap is part of the drag, so they're undone together. A click that moves nothing never snaps,
+// and nor does a drag that already wins.
 pub fn Play.release(edit self, hints_shown: Int = 0) {
   claim @drag is none
   claim @layout
     == if old @drag is some(held)
         and old @layout != held.before
+        and not old @layout.is_won()
         and @scene.hinted(hints_shown) is some(outlines) {
           snapped(old @layout, held.thing, outlines, held.before.her.rod)
         } else {
@@ -130,7 +132,7 @@ pub fn Play.release(edit self, hints_shown: Int = 0) {
       and snap.has_landed(@layout, held.thing, @scene.solved()))
 
   drag = @drag.take() else return
-  if @layout != drag.before and @scene.hinted(hints_shown) is some(hint) {
+  if @layout != drag.before and @scene.hinted(hints_shown) is some(hint) and not @layout.is_won() {
     @layout = snapped(@layout, drag.thing, hint, drag.before.her.rod)
   }
 
