@@ -49,6 +49,22 @@ pub fn drag(tab: BrowserTab, from: (Int, Int), to: (Int, Int)) {
 
 pub fn click_at(tab: BrowserTab, at: (Int, Int)) { drag(tab, at, at) }
 
+pub fn touch(tab: BrowserTab, at: (Int, Int)) {
+  (left, top) = to_pixels(tab, at.0, at.1)
+  tab.finger_down(css("canvas"), left, top)
+}
+
+pub fn tap_at(tab: BrowserTab, at: (Int, Int)) {
+  touch(tab, at)
+  tab.finger_up()
+}
+
+// The sea is fitted to the window on the next frame.
+pub fn resize(tab: BrowserTab, size: (Int, Int)) {
+  tab.resize(size.0, size.1)
+  wait(250ms)
+}
+
 // Places in the first scene: where the slab starts, where it hides just her, and where it hides
 // all.
 pub const slab = (660, 580)

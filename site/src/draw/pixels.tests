@@ -6,8 +6,9 @@ import ../rules/layout { Layout }
 import ../rules/vec { Vec }
 
 // With less motion, nothing drifts or pulses between one reading and the next.
-pub fn open_scene(number: Int) -> BrowserTab {
+pub fn open_scene(number: Int, has_touch_screen: Bool = false) -> BrowserTab {
   tab = open_blank_tab()
+  if has_touch_screen { tab.add_touch_screen() }
   tab.set_frame_rate(5)
   tab.set_reduced_motion(true)
   tab.store(:local, "progress", "\{\"current\": {number}}")
