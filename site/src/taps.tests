@@ -1,8 +1,9 @@
 // Tapping a watcher on a touch screen.
 import test_tabs { css }
 import ./draw/pixels { open_scene }
-import ./game/progress { charted }
-import ./player { resize, tap_at }
+import ./game/cast
+import ./game/progress { charted, scene_numbered }
+import ./player { click_at, resize, tap_at }
 
 with test_tabs
 
@@ -22,4 +23,46 @@ test "a tap opens a watcher's view, and a second tap or Show everything closes i
     if is_closed_by_button { tab.tap("Show everything") } else { tap_at(tab, eye) }
     expect tab.count(css(".banner")) == 0
   }
+}
+
+test "a tap on any watcher does just what a click does" {
+  set_time_limit(3m)
+  number = charted[each(0..charted.size)]
+  tab = open_scene(number, has_touch_screen: true)
+  for size in [(390, 844), (360, 640), (844, 390)] {
+    resize(tab, size)
+    for i, fish in scene_numbered(number).start.watchers {
+      click_at(tab, (fish.x, fish.y))
+      expect tab.is_visible("Through {cast.fish(i).label}'s eyes")
+      clicked = tab.screen()
+      tab.press("escape")
+      tap_at(tab, (fish.x, fish.y))
+      expect tab.screen() == clicked
+      tab.press("escape")
+    }
+  }
+}
+
+// The key brings up the banner, so this doesn't depend on where the banner goes for each watcher.
+test "a tap on the sea presses no control that has come under the finger" {
+  tab = open_scene(charted[12], has_touch_screen: true)
+  tab.press("w")
+  (sea, shown) = (tab.bounding_box(css("canvas")), tab.screen())
+  controls = tab.bounding_boxes(css(".banner button, .banner input"))
+  for box in controls {
+    tab.press("escape")
+    (x, y) = (box.x + box.width / 2.0, box.y + box.height / 2.0)
+    tab.finger_down(css("canvas"), x - sea.x, y - sea.y)
+    tab.press("w")
+    tab.finger_up()
+    expect tab.screen() == shown
+  }
+}
+
+test "a tap on a watcher takes the focus from a button, as a click does" {
+  tab = open_scene(0, has_touch_screen: true)
+  tab.focus("Hint")
+  expect tab.is_focused("Hint")
+  if each(true, false) { tap_at(tab, (1000, 370)) } else { click_at(tab, (1000, 370)) }
+  expect not tab.is_focused("Hint")
 }
