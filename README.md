@@ -8,7 +8,7 @@ together. There are eighteen scenes, and below them an endless trench of generat
 - **Turn** the thing you last touched by its round handles, or with the wheel.
 - **Bend** the rod by its lure or its joints.
 - **Hop** a thing over an obstacle by dragging it across, or with Ctrl or ⌘ and an arrow.
-- **Click a watcher** to see what it sees.
+- **Click a watcher** to see what it sees. A tap does just the same.
 - **Hold a swimmer** while you see as it does: drag it along its route, use the slider, or press A or D.
   It swims on when you leave its view. With reduced motion, swimmers rest until they're moved.
 - **Hint** outlines one way to win, a thing at a time. Let go of a thing near its outline, and it snaps on.

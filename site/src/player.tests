@@ -49,13 +49,10 @@ pub fn drag(tab: BrowserTab, from: (Int, Int), to: (Int, Int)) {
 
 pub fn click_at(tab: BrowserTab, at: (Int, Int)) { drag(tab, at, at) }
 
-pub fn touch(tab: BrowserTab, at: (Int, Int)) {
-  (left, top) = to_pixels(tab, at.0, at.1)
-  tab.finger_down(css("canvas"), left, top)
-}
-
+// The finger lands on whatever is at that place, even if it lies over the sea.
 pub fn tap_at(tab: BrowserTab, at: (Int, Int)) {
-  touch(tab, at)
+  (sea, (left, top)) = (tab.bounding_box(css("canvas")), to_pixels(tab, at.0, at.1))
+  tab.finger_down(css("body"), sea.x + left, sea.y + top)
   tab.finger_up()
 }
 

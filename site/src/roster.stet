@@ -13,7 +13,9 @@ pub view ViewerBanner() {
   if session.viewer is some(i) {
     <div class="banner" class.high={is_route_low(session.layout.watchers[i])}>
       <span>"Through {cast.fish(i).label}'s eyes"</span>
-      <button class="small" on.click={session.toggle_viewer(i)}>"Show everything"</button>
+      <button class="small" data-allow-double-press="" on.click={session.toggle_viewer(i)}>
+        "Show everything"
+      </button>
       if session.viewed_swimmer is some(fish) {
         <Hold name={cast.fish(i).label} fish={fish}/>
       }

@@ -6,6 +6,7 @@ import ./draw/slits
 import ./game/targets { Target }
 import ./rules/vec { Vec }
 import ./session
+import ./taps
 
 pub var camera = Camera {}
 
@@ -40,7 +41,10 @@ pub view Sea() {
     on.pointerup={if event.id == @holder { release() }}
     on.pointercancel={if event.id == @holder { cancel() }}
     on.wheel={turn_by_wheel(event)}
-    on.mount={await animate(element)}
+    on.mount={
+      taps.keep_on(element)
+      await animate(element)
+    }
   ></canvas>
 }
 

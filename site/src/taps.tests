@@ -50,13 +50,24 @@ test "a tap on the sea presses no control that has come under the finger" {
   (sea, shown) = (tab.bounding_box(css("canvas")), tab.screen())
   controls = tab.bounding_boxes(css(".banner button, .banner input"))
   for box in controls {
-    tab.press("escape")
+    tab.press("w")
+    tab.focus("Hint")
     (x, y) = (box.x + box.width / 2.0, box.y + box.height / 2.0)
     tab.finger_down(css("canvas"), x - sea.x, y - sea.y)
     tab.press("w")
     tab.finger_up()
-    expect tab.screen() == shown
+    expect tab.screen() == shown and not tab.is_focused("Hint")
   }
+}
+
+// Pressing open water leaves a watcher's view, where the button would hold the swimmer.
+test "a tap on the sea isn't taken for one on a button that's beside it" {
+  tab = open_scene(charted[12], has_touch_screen: true)
+  tab.press("w")
+  (sea, button) = (tab.bounding_box(css("canvas")), tab.bounding_box("One spot on"))
+  tab.finger_down(css("canvas"), button.x + button.width + 3.0 - sea.x, button.y + 20.0 - sea.y)
+  tab.finger_up()
+  expect tab.count(css(".banner")) == 0
 }
 
 test "a tap on a watcher takes the focus from a button, as a click does" {
@@ -65,4 +76,11 @@ test "a tap on a watcher takes the focus from a button, as a click does" {
   expect tab.is_focused("Hint")
   if each(true, false) { tap_at(tab, (1000, 370)) } else { click_at(tab, (1000, 370)) }
   expect not tab.is_focused("Hint")
+}
+
+test "a key still presses a button after a tap on the sea" {
+  tab = open_scene(0, has_touch_screen: true)
+  tap_at(tab, (1000, 370))
+  tab.press_in("Show everything", "enter")
+  expect tab.count(css(".banner")) == 0
 }
