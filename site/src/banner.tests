@@ -4,6 +4,7 @@ import ./draw/pixels { open_scene }
 import ./game/cast
 import ./game/progress { charted, scene_numbered }
 import ./player { resize, to_pixels }
+import ./rules/geometry { Point }
 import ./rules/watcher { Watcher }
 
 with test_tabs
@@ -38,4 +39,42 @@ test "the banner is clear of watchers that are low on a phone's screen" {
   expect tab.is_visible("Through {cast.fish(i).label}'s eyes")
   fish = box_of(tab, scene_numbered(number).start.watchers[i])
   expect not tab.bounding_box(css(".banner")).overlaps(fish)
+}
+
+const sizes = [(390, 844), (360, 640), (844, 390), (1280, 800)]
+
+// The trench's scenes have from four to seven watchers, and up to two swimmers.
+const numbers: List<u32> = charted + [12, 13, 21, 22, 31, 32]
+
+// A touch screen has larger buttons, and so a larger banner and a smaller sea.
+test "the banner is clear of each watcher that it names, and of all of its route" {
+  set_time_limit(3m)
+  number = numbers[each(0..numbers.size)]
+  tab = open_scene(number, has_touch_screen: each(false, true))
+  for size in sizes {
+    resize(tab, size)
+    for fish in scene_numbered(number).start.watchers {
+      tab.press("w")
+      expect not tab.bounding_box(css(".banner")).overlaps(box_of(tab, fish))
+    }
+
+    tab.press("w")
+  }
+}
+
+// The trench's routes are up to 300 units long, give or take the rounding of their ends.
+test "the banner would be clear of the trench's longest route, across the middle of the sea" {
+  set_time_limit(3m)
+  number = u32(each(31, 32))
+  tab = open_scene(number, has_touch_screen: each(false, true))
+  routes = [Watcher(449, 360, to: Point(751, 360)), Watcher(600, 209, to: Point(600, 511))]
+  for size in sizes {
+    resize(tab, size)
+    for _ in scene_numbered(number).start.watchers {
+      tab.press("w")
+      expect not routes.any(it => tab.bounding_box(css(".banner")).overlaps(box_of(tab, it)))
+    }
+
+    tab.press("w")
+  }
 }
