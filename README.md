@@ -15,6 +15,7 @@ together. There are eighteen scenes, and below them an endless trench of generat
 
 The darkest water is hidden from everyone, from every spot of every route. A red line shows what gave
 her away, and a watcher that sees none of her but misses the light has a faint line to what blocks it.
+In a watcher's view, the banner goes at the top or the bottom, whichever is further from that watcher.
 A route has red rungs where it sees her, dots where it misses the light, and gold where it's fine.
 
 It also plays by touch or by keyboard, and the help lists the keys. The browser remembers which scenes

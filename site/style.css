@@ -36,7 +36,7 @@ h1 em { display: block; font-size: 1.8rem; color: var(--lure); text-shadow: 0 0 
 .game > header p { margin: 0; color: var(--dim); line-height: 1.3 }
 
 /* The glass is the largest box of the sea's shape that fits in the tank. */
-.tank { container-type: size; display: grid; place-items: center }
+.tank { position: relative; container-type: size; display: grid; place-items: center }
 .glass { position: relative; width: min(100cqw, 100cqh * 5 / 3); aspect-ratio: 5 / 3 }
 
 @container (orientation: portrait) {
@@ -88,10 +88,12 @@ canvas.dragging { cursor: grabbing }
 .roster .fooled { color: var(--lure) }
 .roster .alarmed { color: var(--alarm) }
 
-/* Only its controls take the pointer, so a watcher or a piece beneath it can still be reached. */
+/* It lies at one end of the tank, so as to use any room that the sea leaves there. Only its controls
+   take the pointer, so a watcher or a piece beneath it can still be reached. */
 .banner {
+  --inset: 0.6rem;
   position: absolute;
-  bottom: 0.6rem;
+  bottom: var(--inset);
   left: 50%;
   translate: -50%;
   display: flex;
@@ -110,7 +112,7 @@ canvas.dragging { cursor: grabbing }
   pointer-events: none;
 }
 
-.banner.high { top: 0.6rem; bottom: auto }
+.banner.high { top: var(--inset); bottom: auto }
 .banner button, .banner input { pointer-events: auto }
 .hold { display: flex; align-items: center }
 .hold.leftward { direction: rtl }
@@ -183,4 +185,5 @@ dialog h2 { font-family: var(--font-heading); font-size: 1.4rem }
   h1 em { font-size: 1.2rem }
   .game > header h2 { font-size: 0.95rem }
   .game > header p { font-size: 0.75rem }
+  .banner { --inset: 0px }
 }

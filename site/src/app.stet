@@ -45,9 +45,9 @@ view Page() {
     <div class="tank">
       <div class="glass">
         <Sea/>
-        <ViewerBanner/>
         if session.is_feast_over { <Victory/> }
       </div>
+      <ViewerBanner/>
     </div>
     <footer><Roster/><Tools/></footer>
     if @shows_chart { <Chart on.close={@shows_chart = false}/> }

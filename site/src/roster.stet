@@ -11,7 +11,7 @@ import ./tools { IconButton }
 
 pub view ViewerBanner() {
   if session.viewer is some(i) {
-    <div class="banner" class.high={is_route_low(session.layout.watchers[i])}>
+    <div class="banner" class.high={is_low(session.layout.watchers[i])}>
       <span>"Through {cast.fish(i).label}'s eyes"</span>
       <button class="small" data-allow-double-press="" on.click={session.toggle_viewer(i)}>
         "Show everything"
@@ -23,10 +23,10 @@ pub view ViewerBanner() {
   }
 }
 
-// The banner keeps out of the way of a route that's low on the screen.
-fn is_route_low(watcher: Watcher) -> Bool {
+// The banner goes at whichever end of the screen is further from the watcher's route.
+fn is_low(watcher: Watcher) -> Bool {
   offset = Vec.along(watcher.route(), 0.5) - Vec(F64(sea_width), F64(sea_height)) / 2.0
-  watcher.swims() and (if sea.camera.is_sideways { offset.x } else { offset.y }) > 0.0
+  (if sea.camera.is_sideways { offset.x } else { offset.y }) > 0.0
 }
 
 // A route has more spots than the slider has pixels, so the buttons go one at a time.
