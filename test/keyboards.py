@@ -93,6 +93,47 @@ def test_russian_and_french(tab):
     expect(tab.press("q", "a")["angle"], 359, "the French q")
 
 
+PLACES = "qweadn"
+
+# What the keys in those places type, without Shift and then with it, and the US keys that they should
+# act as. X does nothing in the game.
+KEYBOARDS = {
+    "Russian": ("йцуфвт ЙЦУФВТ", "qweadn QWEADN"),
+    "Russian with Caps Lock": ("ЙЦУФВТ йцуфвт", "qweadn QWEADN"),
+    "Greek": (";ςεαδν :΅ΕΑΔΝ", "xweadn XXEADN"),
+    "Hebrew": ("/'קשגמ QWEADN", "xxeadn QWEADN"),
+    "Arabic": ("ضصثشيى \u064e\u064b\u064f\u0650]آ", "qweadn QWEAXN"),
+    "Hindi": ("\u094c\u0948\u093e\u094b\u094dल औऐआओअळ", "qweadn QWEADN"),
+    "Thai": ('ๆไำฟก\u0e37 ๐"ฎฤฏ\u0e4c', "qweadn XXEADN"),
+    "French": ("azeqdn AZEQDN", "azeqdn AZEQDN"),
+    "Dvorak": ("',.aeb \"<>AEB", "xxxaeb XXXAEB"),
+    "Turkish F": ("fgğuez FGĞUEZ", "fgxuez FGXUEZ"),
+}
+
+
+def play_every_key(tab, press):
+    """Starts with her chosen and a swimmer held partway along its route, so that each key shows."""
+    tab.open_scene(4_000_000_000)
+    for letter in "nwddd":
+        tab.press(letter, letter)
+    return [(place, shift, press(place, shift)) for shift in [True, False] for place in "qeadnw"]
+
+
+def test_keyboard(tab, name, types, acts_as):
+    def letter(row, place, shift):
+        return row.split()[shift][PLACES.index(place)]
+
+    def press_here(place, shift):
+        return tab.press(letter(types, place, shift), place, shift)
+
+    def press_on_us(place, shift):
+        typed = letter(acts_as, place, shift)
+        return tab.press(typed, typed, shift)
+
+    for found, wanted in zip(play_every_key(tab, press_here), play_every_key(tab, press_on_us)):
+        expect(found, wanted, name)
+
+
 def main():
     files = functools.partial(QuietFiles, directory=os.environ["SITE"])
     server = http.server.ThreadingHTTPServer(("127.0.0.1", 0), files)
@@ -100,6 +141,8 @@ def main():
     with tempfile.TemporaryDirectory(ignore_cleanup_errors=True) as profile:
         tab = Tab(f"http://127.0.0.1:{server.server_port}/", profile)
         try:
+            for name, (types, acts_as) in KEYBOARDS.items():
+                test_keyboard(tab, name, types, acts_as)
             test_russian_and_french(tab)
         finally:
             tab.close()
