@@ -18,14 +18,18 @@ her away, and a watcher that sees none of her but misses the light has a faint l
 In a watcher's view, the banner goes at the top or the bottom, whichever is further from that watcher.
 A route has red rungs where it sees her, dots where it misses the light, and gold where it's fine.
 
-It also plays by touch or by keyboard, and the help lists the keys. The browser remembers which scenes
-are won, and how each half-finished one was left, though not its steps to undo.
+It also plays by touch or by keyboard, and the help lists the keys. A key that types a Latin letter goes
+by that letter, wherever it is. One that types a letter or a vowel sign of another script acts as the key
+in its place on a US keyboard, with or without Shift.
+
+The browser remembers which scenes are won, and how each half-finished one was left, though not its
+steps to undo.
 
 It's written in Stet, whose pages are experimental. It has only been tried in Chromium.
 
     stet run --watch                  # serves the page
     stet prove --thorough
-    stet test --thorough --scripts    # needs Chromium
+    stet test --thorough --scripts    # needs Chromium and Python
 
 ## The rules
 

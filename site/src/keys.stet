@@ -1,4 +1,5 @@
 // The whole game can be played from the keyboard.
+import unicode
 import widgets/shortcuts { Command }
 import ./rules/vec { Vec }
 import ./sea
@@ -17,7 +18,8 @@ pub const commands: List<Command<Action>> = [
 
 var listener = shortcuts.Listener()
 
-pub fn press(event: KeyEvent) {
+pub fn press(pressed: KeyEvent) {
+  event = KeyEvent { ..pressed, key: in_latin(pressed.key, pressed.code) }
   action = @listener.press(event, commands) else {
     if not lead(event) { nudge(event) }
     return
@@ -31,6 +33,29 @@ pub fn press(event: KeyEvent) {
     :redo => session.redo()
     :start_over => session.start_over()
   }
+}
+
+// A key that types a letter of another script stands for the one in its place on a US keyboard.
+// Hindi and Thai keyboards have vowels there that Unicode calls marks, so those count too.
+fn in_latin(key: Str, code: Str) -> Text {
+  place = code.strip_prefix("Key") else return key
+  for typed in key.chars {
+    is_letter = unicode.is_letter(typed) or unicode.mark_category(typed) is not none
+    if is_letter and unicode.script(typed) != :latin { return place.lower_ascii() }
+  }
+
+  key
+}
+
+test in_latin {
+  "т", "KeyN"              => "n"
+  "Й", "KeyQ"              => "q"
+  "a", "KeyQ"              => "a"
+  "é", "KeyW"              => "é"
+  ",", "KeyW"              => ","
+  "Dead", "KeyE"           => "Dead"
+  "х", "BracketLeft"       => "х"
+  "ArrowLeft", "ArrowLeft" => "ArrowLeft"
 }
 
 table arrow(key: Str) -> Vec? {
