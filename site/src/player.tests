@@ -1,5 +1,11 @@
 // What the page tests share. Their positions are all in the sea's own units.
+import json
 import test_tabs { BrowserTab, TestColor, css, open_blank_tab, wait }
+import ./draw/pixels { open_scene }
+import ./game/play { Play }
+import ./game/unfinished { Unfinished }
+import ./rules/geometry { Point }
+import ./rules/vec { Vec }
 
 pub fn open_game() -> BrowserTab {
   tab = open_blank_tab()
@@ -60,6 +66,26 @@ pub fn tap_at(tab: BrowserTab, at: (Int, Int)) {
 pub fn resize(tab: BrowserTab, size: (Int, Int)) {
   tab.resize(size.0, size.1)
   wait(250ms)
+}
+
+// Opens a scene with all but its first piece on their hints, and drags that one home.
+pub fn win(number: u32, from: Point) -> BrowserTab {
+  var attempt = Play(number), saved = Unfinished()
+  var layout = attempt.scene.solved()
+  to = layout.pieces[0].pose.at
+  layout.pieces[0].pose.at = from
+  attempt.restore(layout)
+  expect attempt.layout == layout
+  saved.record(attempt)
+
+  tab = open_scene(number)
+  tab.store(:local, "unfinished", json.encode(saved))
+  tab.reload()
+  wait(250ms)
+  grip = layout.pieces[0].pose.place(Vec(0.0, 15.0))
+  drag(tab, (grip.x, grip.y), (grip.x + to.x - from.x, grip.y + to.y - from.y))
+  wait(5s)
+  tab
 }
 
 // Places in the first scene: where the slab starts, where it hides just her, and where it hides

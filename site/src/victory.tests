@@ -1,14 +1,9 @@
-import json
-import test_tabs { BrowserTab, css, wait }
-import ./draw/pixels { open_scene }
-import ./game/play { Play }
+import test_tabs { css, wait }
 import ./game/progress { charted }
-import ./game/unfinished { Unfinished }
 import ./player {
-  alarmed, before_her, before_pip, color, drag, fooled, hold, open_game, point, roster, slab,
+  alarmed, before_her, before_pip, color, drag, fooled, hold, open_game, point, roster, slab, win,
 }
 import ./rules/geometry { Point }
-import ./rules/vec { Vec }
 
 with test_tabs
 
@@ -45,26 +40,6 @@ test "playing again puts the hints away, and the next feast starts from its begi
   tab.click("Play again")
   expect tab.is_enabled("Hint")
   always(() => tab.count(css(".victory")) == 0, () => drag(tab, slab, before_her))
-}
-
-// Opens a scene with all but its first piece on their hints, and drags that one home.
-fn win(number: u32, from: Point) -> BrowserTab {
-  var attempt = Play(number), saved = Unfinished()
-  var layout = attempt.scene.solved()
-  to = layout.pieces[0].pose.at
-  layout.pieces[0].pose.at = from
-  attempt.restore(layout)
-  expect attempt.layout == layout
-  saved.record(attempt)
-
-  tab = open_scene(number)
-  tab.store(:local, "unfinished", json.encode(saved))
-  tab.reload()
-  wait(250ms)
-  grip = layout.pieces[0].pose.place(Vec(0.0, 15.0))
-  drag(tab, (grip.x, grip.y), (grip.x + to.x - from.x, grip.y + to.y - from.y))
-  wait(5s)
-  tab
 }
 
 test "the twelfth scene leads to the thirteenth" {

@@ -2,7 +2,8 @@
 import test_tabs { BoundingBox, BrowserTab, css }
 import ./draw/pixels { open_scene }
 import ./game/progress { charted }
-import ./player { resize }
+import ./player { resize, win }
+import ./rules/geometry { Point }
 
 with test_tabs
 
@@ -32,4 +33,82 @@ test "Four Corners can be read and played at 320 by 256" {
   check_readable(tab, (320, 256))
   tab.click("Hint")
   expect tab.is_visible("Next hint")
+}
+
+// These lie on both sides of each size at which the layout changes.
+const widths = [320, 390, 480, 559, 560, 703, 704, 1280]
+const heights = [256, 320, 479, 480, 800]
+
+// Mind the Gap has the longest advice, and Rush Hour has wide verdicts and many of them.
+test "the advice, each verdict and the whole sea can be seen in any window" {
+  set_time_limit(3m)
+  tab = open_scene(each(charted[14], charted[17]), has_touch_screen: each(false, true))
+  for width in widths {
+    for height in heights {
+      resize(tab, (width, height))
+      check_readable(tab, (width, height))
+    }
+  }
+}
+
+// Hovering scrolls to a control, and fails if it's covered.
+fn check_reachable(tab: BrowserTab, size: (Int, Int), targets: [Text]) {
+  for target in targets {
+    tab.hover(target)
+    box = tab.bounding_box(target)
+    expect fits(box, size) and 0.0 <= box.y + 1.0 and box.y + box.height - 1.0 <= F64(size.1)
+  }
+}
+
+const tools: List<Text> = ["Scenes", "Mute", "How to play", "Undo", "Redo", "Start over", "Hint"]
+
+fn verdicts(count: Size) -> List<Text> {
+  List.filled_by(count, i => css(".roster li:nth-child({i + 1}) button"))
+}
+
+test "every button can be reached in a small window" {
+  set_time_limit(3m)
+  size = each((320, 256), (320, 320), (559, 256))
+  tab = open_scene(charted[17], has_touch_screen: each(false, true))
+  resize(tab, size)
+  tab.press("w")
+  check_reachable(tab, size, tools + verdicts(6))
+  check_reachable(tab, size, ["Show everything", "One spot back", "One spot on"])
+  tab.click("How to play")
+  check_reachable(tab, size, ["Back to the hunt"])
+  tab.click("Back to the hunt")
+  tab.click("Scenes")
+  check_reachable(tab, size, ["1. First Light", "Close", "Dive into the endless trench"])
+}
+
+// The last scene's card is the tallest.
+test "the card for a win covers no advice, verdict or button in a small window" {
+  set_time_limit(3m)
+  tab = win(charted[17], Point(330, 300))
+  for size in [(320, 256), (320, 320), (320, 520), (559, 256), (560, 256)] {
+    resize(tab, size)
+    card = tab.bounding_box(css(".victory"))
+    expect not tab.bounding_boxes(css("hgroup p, .roster ul, .tools")).any(it => it.overlaps(card))
+    check_reachable(tab, size, ["Play again", "Dive deeper"])
+  }
+}
+
+test "phones and larger windows keep the size of their sea" {
+  set_time_limit(3m)
+  has_touch_screen = each(false, true)
+  tab = open_scene(charted[17], has_touch_screen: has_touch_screen)
+  for (size, by_mouse, by_touch) in [
+    ((320, 568), 304, 304),
+    ((360, 640), 380, 344),
+    ((390, 844), 584, 562),
+    ((568, 320), 346, 346),
+    ((640, 360), 415, 389),
+    ((844, 390), 465, 465),
+    ((768, 1024), 876, 850),
+    ((1280, 800), 1114, 1113),
+  ] {
+    resize(tab, size)
+    sea = tab.bounding_box(css("canvas"))
+    expect max(sea.width, sea.height) >= F64(if has_touch_screen { by_touch } else { by_mouse })
+  }
 }
