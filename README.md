@@ -22,6 +22,9 @@ It also plays by touch or by keyboard, and the help lists the keys. A key that t
 by that letter, wherever it is. One that types a letter or a vowel sign of another script acts as the key
 in its place on a US keyboard, with or without Shift.
 
+In any window of at least 320 by 256, the advice and each verdict can be read whole, every button can be
+reached, and the whole sea can be in view at once. A small window scrolls to them.
+
 The browser remembers which scenes are won, and how each half-finished one was left, though not its
 steps to undo.
 

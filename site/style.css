@@ -126,6 +126,8 @@ canvas.dragging { cursor: grabbing }
   translate: -50%;
   box-sizing: border-box;
   width: min(26rem, 94%);
+  max-height: calc(44% + 50cqh); /* As far as the other end of the tank. */
+  overflow-y: auto;
   padding: 1.1rem;
   border: 1px solid #ffd56b60;
   border-radius: 16px;
@@ -161,7 +163,7 @@ dialog h2 { font-family: var(--font-heading); font-size: 1.4rem }
 .help h2 { outline: none }
 .help b { color: var(--lure) }
 
-@media (width < 44rem) and (orientation: portrait) {
+@media (width < 44rem) and (orientation: portrait), (width < 35rem) {
   .game { gap: 0.4rem; padding: 0.5rem }
   .game > header { flex-wrap: wrap; justify-content: space-between; column-gap: 0 }
   h1 { font-size: 0.8rem }
@@ -175,12 +177,19 @@ dialog h2 { font-family: var(--font-heading); font-size: 1.4rem }
   /* Every verdict shows at once. Each has room for two lines, so the rows never change height. */
   .roster ul { order: -1; flex: 0 0 100%; display: grid; grid-template-columns: repeat(4, 1fr); gap: 0.25rem }
   .roster li { min-width: 0; margin: 0 }
-  .roster button { display: flex; flex-direction: column; align-items: start; justify-content: start; gap: 0; height: 3.1rem; padding: 0.2rem 0.4rem; font-size: 0.72rem; line-height: 1.15; white-space: normal }
+  .roster button { display: flex; flex-direction: column; align-items: start; justify-content: start; gap: 0; height: 3.1rem; padding: 0.2rem 0.25rem; font-size: 0.72rem; line-height: 1.15; white-space: normal }
   .roster li strong { font-size: 0.8rem }
   .tally strong { display: inline }
 }
 
-@media (height < 30rem) {
+/* A window that's zoomed in has no room for everything at once, so it scrolls. The sea takes a drag
+   and the wheel, so it leaves some of the window free to scroll by. */
+@media (width < 35rem) and (orientation: landscape) {
+  .game { grid-template-rows: auto min(100dvh - 3rem, 60vw) auto; height: auto }
+  .tank { margin-inline: -0.5rem }
+}
+
+@media (height < 30rem), (width < 40rem) and (orientation: landscape) {
   .game { gap: 0.25rem; padding: 0.25rem 0.6rem }
   h1 em { font-size: 1.2rem }
   .game > header h2 { font-size: 0.95rem }

@@ -36,7 +36,7 @@ test "Four Corners can be read and played at 320 by 256" {
 }
 
 // These lie on both sides of each size at which the layout changes.
-const widths = [320, 390, 480, 559, 560, 703, 704, 1280]
+const widths = [320, 390, 480, 559, 560, 639, 640, 703, 704, 1280]
 const heights = [256, 320, 479, 480, 800]
 
 // Mind the Gap has the longest advice, and Rush Hour has wide verdicts and many of them.
