@@ -25,8 +25,9 @@ in its place on a US keyboard, with or without Shift.
 In any window of at least 320 by 256, the advice and each verdict can be read whole, every button can be
 reached, and the whole sea can be in view at once. A small window scrolls to them.
 
-The browser remembers which scenes are won, and how each half-finished one was left, though not its
-steps to undo.
+The browser remembers which scenes are won, and how each half-finished one was left. A reload forgets
+the steps to undo, so a start over can't be undone after one. Of two tabs on one scene, the last to move
+replaces the other's layout.
 
 It's written in Stet, whose pages are experimental. It has only been tried in Chromium.
 
@@ -54,6 +55,7 @@ And in detail:
 - The rod is too thin to be seen, and the lure is the point at the center of its bulb. Watchers look
   in every direction, and don't block each other. A line that grazes a rock is blocked.
 - A drag doesn't win until it's let go, but each step by key or wheel counts at once.
+- A thing that's turned against something may push itself off. Turning back doesn't return it, but undo does.
 - A layout is *legal* when she and the pieces that move are in the sea, overlap nothing, and keep a
   ring's distance from each watcher's whole route. The rod can't touch the scenery. It may cross her
   and the rings, but its joints stay outside her and in the sea. Coral may overlap and leave the sea,
@@ -75,7 +77,8 @@ Snapping onto a hint:
 - A drag and its snap are one step to undo. The snapped layout is the one that's saved, and it can win.
 - An outline is solid while its thing lies exactly on it, and otherwise dashed. The rod has its own.
   Red marks show over her solid outline, and a chosen piece loses its white edge near its own.
-- A snap never makes a layout illegal. If something else lies on the outline, the thing stays put.
+- A snap never makes a layout illegal. If something else lies on the outline, the thing stays put, and
+  the page doesn't say why.
 - When she or a piece snaps, the rod keeps the bend that it had before the drag, or failing that, the
   one that it was let go with. If both would touch the scenery, it gives way, as it does in any move.
 
