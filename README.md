@@ -11,7 +11,8 @@ together. There are eighteen scenes, and below them an endless trench of generat
 - **Click a watcher** to see what it sees. A tap does just the same.
 - **Hold a swimmer** while you see as it does: drag it along its route, use the slider, or press A or D.
   It swims on when you leave its view. With reduced motion, swimmers rest until they're moved.
-- **Hint** outlines one way to win, a thing at a time. Let go of a thing near its outline, and it snaps on.
+- **Hint** outlines one way to win, a thing at a time. Let go of a thing near its outline, and it snaps on,
+  unless it already wins.
 
 The darkest water is hidden from everyone, from every spot of every route. A red line shows what gave
 her away, and a watcher that sees none of her but misses the light has a faint line to what blocks it.
@@ -34,6 +35,12 @@ It's written in Stet, whose pages are experimental. It has only been tried in Ch
     stet run --watch                  # serves the page
     stet prove --thorough
     stet test --thorough --scripts    # needs Chromium and Python
+
+## An open question
+
+Should a key that types punctuation on a keyboard of another script act as its US key too? Today only
+letters do. So Q does nothing on a Greek keyboard, and on a Hebrew one W does nothing, and Q needs Shift.
+One press can't tell those from Dvorak's punctuation in the same places, which shouldn't turn anything.
 
 ## The rules
 
@@ -180,6 +187,13 @@ The proofs say nothing about a call that panics or never ends, or about what's d
   fill their outlines to within about three pixels. Seen from above, a swimmer's red marks on her are
   just those from its two ends and its ringed spot.
 - The water that a swimmer glimpses between its ends, which is compared with looking from every spot.
+- That a tap on each charted watcher does what a click does, on three phones, in Chromium's emulation.
+- That the banner is clear of the watcher that it names, and of all of its route, at 390 by 844, 360 by
+  640, 844 by 390 and 1,280 by 800. That's tried in each charted scene and six of the trench, and against
+  the trench's longest route. In a smaller window, a swimmer's banner may cover part of its route.
+- The letter keys on ten keyboards, by test/keyboards.py, since a page test has only a US one.
+- That the advice, the verdicts and the sea fit fifty sizes of window, and that the buttons can be
+  reached in the smallest. That no verdict is too tall for its box was only checked by hand.
 - The rest of the page: dragging, keys, the words that it shows, that they fit a phone, and that a win
   does get saved, even with two tabs open. Nothing checks how it sounds, or how her jaws and the bones
   look. Its speed was only measured by hand.
