@@ -36,11 +36,10 @@ It's written in Stet, whose pages are experimental. It has only been tried in Ch
     stet prove --thorough
     stet test --thorough --scripts    # needs Chromium and Python
 
-## An open question
+## Limits
 
-Should a key that types punctuation on a keyboard of another script act as its US key too? Today only
-letters do. So Q does nothing on a Greek keyboard, and on a Hebrew one W does nothing, and Q needs Shift.
-One press can't tell those from Dvorak's punctuation in the same places, which shouldn't turn anything.
+A key that types punctuation does nothing, on any keyboard. So the key in Q's place does nothing on a
+Greek keyboard, and on a Hebrew one the keys in the places of Q and W do nothing without Shift.
 
 ## The rules
 
