@@ -6,10 +6,12 @@ import ./game/progress { scene_numbered }
 import ./game/targets
 import ./game/unfinished { Unfinished }
 import ./player {
-  alarmed, before_her, before_pip, color, drag, fooled, hold, open_game, roster, slab, unaware,
+  alarmed, before_her, before_pip, click_at, color, drag, fooled, hold, open_game, roster, slab,
+  unaware,
 }
 import ./rules/layout { Layout }
 import ./rules/moves { Thing, moved, pose_of }
+import ./rules/shape { Pose }
 
 with test_tabs
 
@@ -90,7 +92,7 @@ test "the arrows follow the screen when the sea is on its side" {
   expect color(tab, 600, 470).r > 60 and color(tab, 660, 540).r < 50
 }
 
-fn saved_layout(tab: BrowserTab, number: u32) -> Layout {
+pub fn saved_layout(tab: BrowserTab, number: u32) -> Layout {
   json.decode<Unfinished>(tab.stored(:local, "unfinished") else "\{}").resume(number).layout
 }
 
@@ -140,4 +142,37 @@ test "the keys hop a thing over whatever a drag would, and otherwise leave it be
   }
 
   expect hops > 0
+}
+
+test "N goes round her, the rod from its lure inward, and the pieces" {
+  tab = open_game()
+  for name in ["Anglerfish", "Lure", "Rod joint 2", "Rod joint 1", "Slab", "Anglerfish"] {
+    tab.press("n")
+    expect tab.texts(css("footer .sr-only")) == ["{name} chosen"]
+  }
+}
+
+test "Backspace starts over, and Undo takes that back, and a reload keeps the layout alone" {
+  tab = open_game()
+  drag(tab, slab, before_pip)
+  expect roster(tab) == unaware
+  tab.press("backspace")
+  expect roster(tab) == alarmed
+  tab.click("Undo")
+  expect saved_layout(tab, 0).pieces[0].pose == Pose(800, 370, 90)
+  tab.reload()
+  expect saved_layout(tab, 0).pieces[0].pose == Pose(800, 370, 90)
+  expect roster(tab) == unaware and tab.is_disabled("Undo")
+}
+
+test "Alt with an arrow does nothing, and nor does Ctrl with E" {
+  tab = open_game()
+  click_at(tab, slab)
+  for key in ["alt+left", "ctrl+e"] {
+    tab.press(key)
+    expect saved_layout(tab, 0).pieces[0].pose == Pose(660, 580, 90)
+  }
+
+  tab.press("e")
+  expect saved_layout(tab, 0).pieces[0].pose == Pose(660, 580, 95)
 }

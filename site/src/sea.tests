@@ -1,4 +1,5 @@
 import test_tabs { css, wait }
+import ./keys { saved_layout }
 import ./player {
   alarmed, before_her, before_pip, brightness, click_at, color, drag, fooled, hold, open_game,
   point, roster, slab, to_pixels, unaware,
@@ -58,6 +59,15 @@ test "a handle turns the chosen piece, and so does the wheel" {
   expect color(tab, 725, 580).r > 60 and color(tab, 660, 510).r < 40
 }
 
+test "small scrolls of the wheel add up, and a large one turns by only 5 degrees" {
+  tab = open_game()
+  click_at(tab, slab)
+  for (pixels, angle) in [(5.0, 90), (5.0, 90), (5.0, 90), (5.0, 91), (400.0, 96)] {
+    tab.scroll_by(css("canvas"), 0.0, pixels)
+    expect saved_layout(tab, 0).pieces[0].pose.angle == angle
+  }
+}
+
 test "on a phone, a second finger is ignored and an interrupted drag is put back" {
   tab = open_game()
   tab.resize(390, 800)
@@ -114,6 +124,16 @@ test "hints outline an answer a thing at a time, and can be put away" {
   expect color(tab, 540, 440).g > plain + 15 and roster(tab) == alarmed
   tab.click("Hide hints")
   expect color(tab, 540, 440).g < plain + 5
+}
+
+test "a scene where no piece moves has just one hint" {
+  tab = open_game()
+  tab.click("Scenes")
+  tab.click("3. Round the Corner")
+  for label in ["Hide hints", "Hint"] {
+    tab.click(css(".hint"))
+    expect tab.texts(css(".hint")) == [label]
+  }
 }
 
 // The plank lies end-on, from x = 462 to 658. It hides (150, 505) from Pip, and (150, 330) from

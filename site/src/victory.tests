@@ -42,6 +42,18 @@ test "playing again puts the hints away, and the next feast starts from its begi
   always(() => tab.count(css(".victory")) == 0, () => drag(tab, slab, before_her))
 }
 
+test "starting over in a feast begins the scene afresh, and keeps the win" {
+  tab = open_game()
+  drag(tab, slab, before_her)
+  expect roster(tab) == fooled
+  wait(1s)
+  tab.click("Start over")
+  expect roster(tab) == alarmed and tab.is_disabled("Undo")
+  always(() => tab.count(css(".victory")) == 0, () => wait(5s))
+  tab.click("Scenes")
+  expect tab.texts(css("li:has(.tick)")) == ["1. First Light (won)"]
+}
+
 test "the twelfth scene leads to the thirteenth" {
   set_time_limit(2m)
   tab = win(11, Point(350, 230))
