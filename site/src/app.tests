@@ -1,7 +1,6 @@
 import test_tabs { css, wait }
-import ./draw/pixels { open_scene }
 import ./game/progress { charted }
-import ./player { before_her, drag, fooled, hold, open_game, roster, slab }
+import ./player { before_her, drag, fooled, hold, open_calm_scene, open_game, roster, slab }
 
 with test_tabs
 
@@ -152,7 +151,7 @@ test "the fullest scene fits a phone, either way up" {
 
 test "a phone shows every verdict without scrolling, and the sea doesn't move when they change" {
   set_time_limit(3m)
-  tab = open_scene(each(11, 33, charted[13]))
+  tab = open_calm_scene(each(11, 33, charted[13]))
   for (width, height) in [(1280, 800), (360, 640), (390, 664), (390, 844)] {
     tab.resize(width, height)
     wait(250ms)

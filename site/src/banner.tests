@@ -1,9 +1,8 @@
 // Where the banner lies in a watcher's view.
 import test_tabs { BoundingBox, BrowserTab, css }
-import ./draw/pixels { open_scene }
 import ./game/cast
 import ./game/progress { charted, scene_numbered }
-import ./player { resize, to_pixels }
+import ./player { open_calm_scene, resize, to_pixels }
 import ./rules/geometry { Point }
 import ./rules/watcher { Watcher }
 
@@ -33,7 +32,7 @@ test "the banner is clear of watchers that are low on a phone's screen" {
     (charted[10], 2, (844, 390)),
   )
 
-  tab = open_scene(number, has_touch_screen: each(false, true))
+  tab = open_calm_scene(number, has_touch_screen: each(false, true))
   resize(tab, size)
   for _ in 0..=i { tab.press("w") }
   expect tab.is_visible("Through {cast.fish(i).label}'s eyes")
@@ -50,7 +49,7 @@ const numbers: List<u32> = charted + [12, 13, 21, 22, 31, 32]
 test "the banner is clear of each watcher that it names, and of all of its route" {
   set_time_limit(3m)
   number = numbers[each(0..numbers.size)]
-  tab = open_scene(number, has_touch_screen: each(false, true))
+  tab = open_calm_scene(number, has_touch_screen: each(false, true))
   for size in sizes {
     resize(tab, size)
     for fish in scene_numbered(number).start.watchers {
@@ -66,7 +65,7 @@ test "the banner is clear of each watcher that it names, and of all of its route
 test "the banner would be clear of the trench's longest route, across the middle of the sea" {
   set_time_limit(3m)
   number = u32(each(31, 32))
-  tab = open_scene(number, has_touch_screen: each(false, true))
+  tab = open_calm_scene(number, has_touch_screen: each(false, true))
   routes = [Watcher(449, 360, to: Point(751, 360)), Watcher(600, 209, to: Point(600, 511))]
   for size in sizes {
     resize(tab, size)

@@ -1,13 +1,10 @@
-import json
 import random
 import test_tabs { BrowserTab, css, wait }
-import ./draw/pixels { open_scene }
 import ./game/progress { scene_numbered }
 import ./game/targets
-import ./game/unfinished { Unfinished }
 import ./player {
-  alarmed, before_her, before_pip, click_at, color, drag, fooled, hold, open_game, roster, slab,
-  unaware,
+  alarmed, before_her, before_pip, click_at, color, drag, fooled, hold, open_calm_scene, open_game,
+  roster, saved_layout, slab, unaware,
 }
 import ./rules/layout { Layout }
 import ./rules/moves { Thing, moved, pose_of }
@@ -92,13 +89,9 @@ test "the arrows follow the screen when the sea is on its side" {
   expect color(tab, 600, 470).r > 60 and color(tab, 660, 540).r < 50
 }
 
-pub fn saved_layout(tab: BrowserTab, number: u32) -> Layout {
-  json.decode<Unfinished>(tab.stored(:local, "unfinished") else "\{}").resume(number).layout
-}
-
 // The rings of four watchers make a wall from (664, 141) to (971, 630), which pens in the shard.
 test "the keyboard can bring out a piece that starts behind the watchers" {
-  tab = open_scene(3922)
+  tab = open_calm_scene(3922)
   press_times(tab, "n", 5)
   expect tab.has_text(css("footer"), "Shard chosen")
   expect saved_layout(tab, 3922).pieces[0].pose.at.x == 945
@@ -127,7 +120,7 @@ test "the keys hop a thing over whatever a drag would, and otherwise leave it be
   set_time_limit(3m)
   number = u32(each(6, 10, 20))
   var rng = random.new(number), layout = scene_numbered(number).start, hops = 0
-  tab = open_scene(number)
+  tab = open_calm_scene(number)
   for thing in targets.things(layout) {
     tab.press("n")
     if thing is :joint(_) { continue }

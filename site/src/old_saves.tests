@@ -1,7 +1,8 @@
 // Saves as the page wrote them when it had twelve charted scenes and no swimmers.
-import test_tabs { BrowserTab, css, open_blank_tab }
+import test_tabs { BrowserTab, css }
 import ./draw/pixels { Frame, around }
 import ./game/progress { scene_numbered }
+import ./player { open_game }
 import ./rules/vec { Vec }
 
 with test_tabs
@@ -26,13 +27,8 @@ const old_layouts = concat([
 // Every scene before the current one has been won.
 fn open_old_save(current: Size) -> BrowserTab {
   won = List.filled_by(current, number => "{number}").join(",")
-  tab = open_blank_tab()
-  tab.set_frame_rate(5)
-  tab.set_reduced_motion(true)
-  tab.store(:local, "progress", "\{\"current\":{current},\"won\":[{won}]}")
-  tab.store(:local, "unfinished", old_layouts)
-  tab.visit("/")
-  tab
+  progress = "\{\"current\":{current},\"won\":[{won}]}"
+  open_game(saves: [("progress", progress), ("unfinished", old_layouts)], is_calm: true)
 }
 
 fn has_lure_at(tab: BrowserTab, lure: Vec) -> Bool {

@@ -1,18 +1,38 @@
 // What the page tests share. Their positions are all in the sea's own units.
 import json
 import test_tabs { BrowserTab, TestColor, css, open_blank_tab, wait }
-import ./draw/pixels { open_scene }
 import ./game/play { Play }
 import ./game/unfinished { Unfinished }
 import ./rules/geometry { Point }
+import ./rules/layout { Layout }
 import ./rules/vec { Vec }
 
-pub fn open_game() -> BrowserTab {
+// Every page test opens its tab here. `saves` go in the browser's storage first, each with its key.
+// In a calm tab the player has asked for less motion, so nothing swims, drifts or pulses.
+pub fn open_game(
+  saves: List<(Text, Text)> = [],
+  is_calm: Bool = false,
+  has_touch_screen: Bool = false,
+) -> BrowserTab {
   tab = open_blank_tab()
+  if has_touch_screen { tab.add_touch_screen() }
+  if is_calm { tab.set_reduced_motion(true) }
   tab.set_frame_rate(5)
+  for (key, text) in saves { tab.store(:local, key, text) }
   tab.visit("/")
   wait(250ms)
   tab
+}
+
+pub fn open_calm_scene(number: Int, has_touch_screen: Bool = false) -> BrowserTab {
+  open_game(saves: [progress_at(number)], is_calm: true, has_touch_screen: has_touch_screen)
+}
+
+fn progress_at(number: Int) -> (Text, Text) { ("progress", "\{\"current\": {number}}") }
+
+// How the scene would lie after a reload.
+pub fn saved_layout(tab: BrowserTab, number: u32) -> Layout {
+  json.decode<Unfinished>(tab.stored(:local, "unfinished") else "\{}").resume(number).layout
 }
 
 pub fn to_pixels(tab: BrowserTab, x: Int, y: Int) -> (F64, F64) {
@@ -78,10 +98,7 @@ pub fn win(number: u32, from: Point) -> BrowserTab {
   expect attempt.layout == layout
   saved.record(attempt)
 
-  tab = open_scene(number)
-  tab.store(:local, "unfinished", json.encode(saved))
-  tab.reload()
-  wait(250ms)
+  tab = open_game(saves: [progress_at(number), ("unfinished", json.encode(saved))], is_calm: true)
   grip = layout.pieces[0].pose.place(Vec(0.0, 15.0))
   drag(tab, (grip.x, grip.y), (grip.x + to.x - from.x, grip.y + to.y - from.y))
   wait(5s)

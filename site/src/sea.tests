@@ -1,8 +1,7 @@
 import test_tabs { css, wait }
-import ./keys { saved_layout }
 import ./player {
   alarmed, before_her, before_pip, brightness, click_at, color, drag, fooled, hold, open_game,
-  point, roster, slab, to_pixels, unaware,
+  point, roster, saved_layout, slab, to_pixels, unaware,
 }
 
 with test_tabs

@@ -1,11 +1,9 @@
 // Snapping onto a hint, played on the page. Where things lie is read from what the page has saved.
-import json
 import test_tabs { BrowserTab, css, wait }
-import ./draw/pixels { Frame, is_red, open_scene }
+import ./draw/pixels { Frame, is_red }
 import ./game/scenes
 import ./game/targets
-import ./game/unfinished { Unfinished }
-import ./player { click_at, drag, hold, roster, to_pixels }
+import ./player { click_at, drag, hold, open_calm_scene, roster, saved_layout, to_pixels }
 import ./rules/geometry { Point, Segment }
 import ./rules/layout { Layout }
 import ./rules/moves { Thing, pose_of }
@@ -18,7 +16,7 @@ const dropped_anchor = 5
 const lean_times = 7
 
 fn open_with_hints(number: Int, hints: Int) -> BrowserTab {
-  tab = open_scene(number)
+  tab = open_calm_scene(number)
   for shown in 0..hints {
     tab.click(if shown == 0 { "Hint" } else { "Next hint" })
   }
@@ -26,17 +24,11 @@ fn open_with_hints(number: Int, hints: Int) -> BrowserTab {
   tab
 }
 
-fn saved_layout(tab: BrowserTab) -> Layout {
-  text = tab.stored(:local, "unfinished") else panic("nothing has been saved")
-  number = if tab.is_visible("Lean Times") { lean_times } else { dropped_anchor }
-  json.decode<Unfinished>(text).resume(u32(number)).layout
-}
-
-fn anchor(tab: BrowserTab) -> Pose { saved_layout(tab).pieces[0].pose }
+fn anchor(tab: BrowserTab) -> Pose { saved_layout(tab, dropped_anchor).pieces[0].pose }
 
 // Swings the chosen thing's front handle round to this angle.
-fn turn_to(tab: BrowserTab, thing: Thing, angle: Degrees) {
-  layout = saved_layout(tab)
+fn turn_to(tab: BrowserTab, number: u32, thing: Thing, angle: Degrees) {
+  layout = saved_layout(tab, number)
   handle = targets.handles(layout, thing)[0].nearest_point()
   end = Pose { ..pose_of(layout, thing), angle }.place(Vec(130.0, 0.0))
   drag(tab, (handle.x, handle.y), (end.x, end.y))
@@ -112,12 +104,12 @@ test "she snaps once she's turned to within 10 degrees, and her rod keeps its be
   set_time_limit(2m)
   tab = open_with_hints(dropped_anchor, 1)
   drag(tab, (380, 380), (572, 317))
-  before = saved_layout(tab).her
+  before = saved_layout(tab, dropped_anchor).her
   expect before.pose == Pose(572, 317, 0)
-  turn_to(tab, :her, 357)
-  expect saved_layout(tab).her.pose == Pose(572, 317, 357)
-  turn_to(tab, :her, 356)
-  her = saved_layout(tab).her
+  turn_to(tab, dropped_anchor, :her, 357)
+  expect saved_layout(tab, dropped_anchor).her.pose == Pose(572, 317, 357)
+  turn_to(tab, dropped_anchor, :her, 356)
+  her = saved_layout(tab, dropped_anchor).her
   expect her.pose == Pose(569, 313, 346) and her.rod == before.rod and her.lure() == Point(691, 197)
 }
 
@@ -125,15 +117,15 @@ test "she snaps once she's turned to within 10 degrees, and her rod keeps its be
 fn with_her_on_her_outline() -> BrowserTab {
   tab = open_with_hints(lean_times, 2)
   drag(tab, (600, 390), (585, 320))
-  turn_to(tab, :her, 197)
-  expect saved_layout(tab).her.pose == Pose(583, 318, 200)
+  turn_to(tab, lean_times, :her, 197)
+  expect saved_layout(tab, lean_times).her.pose == Pose(583, 318, 200)
   tab
 }
 
 fn drag_lure(tab: BrowserTab, x: Int, y: Int) -> List<Point> {
-  lure = saved_layout(tab).her.lure()
+  lure = saved_layout(tab, lean_times).her.lure()
   drag(tab, (lure.x, lure.y), (x, y))
-  saved_layout(tab).her.rod_points()[1..]
+  saved_layout(tab, lean_times).her.rod_points()[1..]
 }
 
 const outlined_rod: List<Point> = [Point(559, 215), Point(559, 161), Point(556, 107)]
@@ -149,7 +141,7 @@ test "the rod doesn't snap unless she's exactly on her outline" {
   set_time_limit(2m)
   tab = with_her_on_her_outline()
   drag(tab, (583, 318), (603, 318))
-  expect saved_layout(tab).her.pose == Pose(603, 318, 200)
+  expect saved_layout(tab, lean_times).her.pose == Pose(603, 318, 200)
   expect drag_lure(tab, 562, 115)[2] == Point(562, 115)
 }
 
@@ -160,8 +152,8 @@ test "a snap can win the scene" {
 
   // The hull is hollow, so it's picked up 20 below its center.
   click_at(tab, (600, 640))
-  turn_to(tab, :piece(0), 357)
-  expect saved_layout(tab).pieces[0].pose == Pose(600, 620, 357)
+  turn_to(tab, lean_times, :piece(0), 357)
+  expect saved_layout(tab, lean_times).pieces[0].pose == Pose(600, 620, 357)
   hold(tab, (600, 640), (590, 417))
   expect roster(tab)[0] == "3 of 4 fooled"
   tab.pointer_up()
@@ -172,7 +164,7 @@ test "a snap can win the scene" {
 }
 
 test "a drag that wins beside its outline still wins once it's let go, and the win is saved" {
-  tab = open_scene(0)
+  tab = open_calm_scene(0)
   drag(tab, (330, 400), (330, 460))
   for label in ["Hint", "Next hint"] { tab.click(label) }
   hold(tab, (660, 580), (540, 414))
@@ -236,6 +228,6 @@ test "the rod's outline goes solid separately from hers, and only where it's out
 
 test "her solid outline doesn't hide the red marks of what's exposed" {
   tab = with_her_on_her_outline()
-  (frame, belly) = (Frame(tab), saved_layout(tab).her.shape().edges[7])
+  (frame, belly) = (Frame(tab), saved_layout(tab, lean_times).her.shape().edges[7])
   expect frame.shows(Vec.along(belly, 0.5), is_red)
 }

@@ -1,9 +1,8 @@
 // Tapping a watcher on a touch screen.
 import test_tabs { css }
-import ./draw/pixels { open_scene }
 import ./game/cast
 import ./game/progress { charted, scene_numbered }
-import ./player { click_at, resize, tap_at }
+import ./player { click_at, open_calm_scene, resize, tap_at }
 
 with test_tabs
 
@@ -15,7 +14,7 @@ test "a tap opens a watcher's view, and a second tap or Show everything closes i
     (17, "Nell", (1010, 650), (360, 640)),
   )
 
-  tab = open_scene(charted[scene], has_touch_screen: true)
+  tab = open_calm_scene(charted[scene], has_touch_screen: true)
   resize(tab, size)
   for is_closed_by_button in [false, true] {
     tap_at(tab, eye)
@@ -28,7 +27,7 @@ test "a tap opens a watcher's view, and a second tap or Show everything closes i
 test "a tap on any watcher does just what a click does" {
   set_time_limit(3m)
   number = charted[each(0..charted.size)]
-  tab = open_scene(number, has_touch_screen: true)
+  tab = open_calm_scene(number, has_touch_screen: true)
   for size in [(390, 844), (360, 640), (844, 390)] {
     resize(tab, size)
     for i, fish in scene_numbered(number).start.watchers {
@@ -45,7 +44,7 @@ test "a tap on any watcher does just what a click does" {
 
 // The key brings up the banner, so this doesn't depend on where the banner goes for each watcher.
 test "a tap on the sea presses no control that has come under the finger" {
-  tab = open_scene(charted[12], has_touch_screen: true)
+  tab = open_calm_scene(charted[12], has_touch_screen: true)
   tab.press("w")
   (sea, shown) = (tab.bounding_box(css("canvas")), tab.screen())
   controls = tab.bounding_boxes(css(".banner button, .banner input"))
@@ -62,7 +61,7 @@ test "a tap on the sea presses no control that has come under the finger" {
 
 // Pressing open water leaves a watcher's view, where the button would hold the swimmer.
 test "a tap on the sea isn't taken for one on a button that's beside it" {
-  tab = open_scene(charted[12], has_touch_screen: true)
+  tab = open_calm_scene(charted[12], has_touch_screen: true)
   tab.press("w")
   (sea, button) = (tab.bounding_box(css("canvas")), tab.bounding_box("One spot on"))
   tab.finger_down(css("canvas"), button.x + button.width + 3.0 - sea.x, button.y + 20.0 - sea.y)
@@ -71,7 +70,7 @@ test "a tap on the sea isn't taken for one on a button that's beside it" {
 }
 
 test "a tap on a watcher takes the focus from a button, as a click does" {
-  tab = open_scene(0, has_touch_screen: true)
+  tab = open_calm_scene(0, has_touch_screen: true)
   tab.focus("Hint")
   expect tab.is_focused("Hint")
   if each(true, false) { tap_at(tab, (1000, 370)) } else { click_at(tab, (1000, 370)) }
@@ -79,7 +78,7 @@ test "a tap on a watcher takes the focus from a button, as a click does" {
 }
 
 test "a key still presses a button after a tap on the sea" {
-  tab = open_scene(0, has_touch_screen: true)
+  tab = open_calm_scene(0, has_touch_screen: true)
   tap_at(tab, (1000, 370))
   tab.press_in("Show everything", "enter")
   expect tab.count(css(".banner")) == 0

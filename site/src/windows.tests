@@ -1,8 +1,7 @@
 // The page in windows of every size, down to one that's zoomed to 400%.
 import test_tabs { BoundingBox, BrowserTab, css }
-import ./draw/pixels { open_scene }
 import ./game/progress { charted }
-import ./player { resize, win }
+import ./player { open_calm_scene, resize, win }
 import ./rules/geometry { Point }
 
 with test_tabs
@@ -28,7 +27,7 @@ fn check_readable(tab: BrowserTab, size: (Int, Int)) {
 }
 
 test "Four Corners can be read and played at 320 by 256" {
-  tab = open_scene(charted[8])
+  tab = open_calm_scene(charted[8])
   resize(tab, (320, 256))
   check_readable(tab, (320, 256))
   tab.click("Hint")
@@ -42,7 +41,7 @@ const heights = [256, 320, 479, 480, 800]
 // Mind the Gap has the longest advice, and Rush Hour has wide verdicts and many of them.
 test "the advice, each verdict and the whole sea can be seen in any window" {
   set_time_limit(3m)
-  tab = open_scene(each(charted[14], charted[17]), has_touch_screen: each(false, true))
+  tab = open_calm_scene(each(charted[14], charted[17]), has_touch_screen: each(false, true))
   for width in widths {
     for height in heights {
       resize(tab, (width, height))
@@ -69,7 +68,7 @@ fn verdicts(count: Size) -> List<Text> {
 test "every button can be reached in a small window" {
   set_time_limit(3m)
   size = each((320, 256), (320, 320), (559, 256))
-  tab = open_scene(charted[17], has_touch_screen: each(false, true))
+  tab = open_calm_scene(charted[17], has_touch_screen: each(false, true))
   resize(tab, size)
   tab.press("w")
   check_reachable(tab, size, tools + verdicts(6))
@@ -96,7 +95,7 @@ test "the card for a win covers no advice, verdict or button in a small window" 
 test "phones and larger windows keep the size of their sea" {
   set_time_limit(3m)
   has_touch_screen = each(false, true)
-  tab = open_scene(charted[17], has_touch_screen: has_touch_screen)
+  tab = open_calm_scene(charted[17], has_touch_screen: has_touch_screen)
   for (size, by_mouse, by_touch) in [
     ((320, 568), 304, 304),
     ((360, 640), 380, 344),

@@ -6,9 +6,9 @@ import ../game/targets
 import ../rules/geometry { Point, Segment }
 import ../rules/plain { distance_to_any, distance_to_line, is_hidden, is_inside }
 import ../rules/scenery { Kind }
-import ../player
+import ../player { open_calm_scene }
 import ../rules/verdict { Verdict }
-import ./pixels { Frame, around, grid, is_on_canvas, open_scene, posts }
+import ./pixels { Frame, around, grid, is_on_canvas, posts }
 
 with test_tabs
 
@@ -81,12 +81,12 @@ expect Kind.all.all(
 test "she and each kind of piece fill the outlines that are judged, and go no further" {
   set_time_limit(3m)
   number = showcase[each(0..showcase.size)]
-  check_outlines(through_the_eyes_of(open_scene(number), 0), scenes.all[number].start)
+  check_outlines(through_the_eyes_of(open_calm_scene(number), 0), scenes.all[number].start)
 }
 
 test "her face and her paint turn with her outline" {
   set_time_limit(3m)
-  tab = open_scene(0)
+  tab = open_calm_scene(0)
   var play = Play(0)
 
   // She's at (330, 400), and her front handle at (443, 400).
@@ -106,7 +106,7 @@ test "her face and her paint turn with her outline" {
 
 test "each watcher's view is black just where something is in its way" {
   set_time_limit(3m)
-  (tab, layout) = (open_scene(6), scenes.all[6].start)
+  (tab, layout) = (open_calm_scene(6), scenes.all[6].start)
   outlines = layout.pieces.map(piece => piece.shape().edges) + [layout.her.shape().edges]
   (solid, lure) = (outlines.flat_map(edges => edges), Vec.at(layout.her.lure()))
   for i, verdict in layout.survey().verdicts() {
@@ -125,7 +125,7 @@ test "each watcher's view is black just where something is in its way" {
 // bright near it is its own.
 test "a watcher can be clicked wherever it's painted" {
   set_time_limit(3m)
-  (frame, layout) = (Frame(open_scene(2)), scenes.all[2].start)
+  (frame, layout) = (Frame(open_calm_scene(2)), scenes.all[2].start)
   for eye in posts(layout) {
     near = [36.0, 44.0, 52.0, 60.0].flat_map(radius => around(Vec.at(eye), radius, count: 48))
     beside_line =
@@ -153,7 +153,7 @@ fn share_swum(frame: Frame, post: Vec, lure: Vec) -> F64? {
 
 test "after a win all the watchers drift in together, each down its own sight line" {
   set_time_limit(3m)
-  (tab, start) = (open_scene(2), scenes.all[2].start)
+  (tab, start) = (open_calm_scene(2), scenes.all[2].start)
   lure = Vec(400.0, 220.0)
   player.drag(tab, (start.her.lure().x, start.her.lure().y), (400, 220))
   for (pause, least, most) in [(750ms, 0.1, 0.4), (450ms, 0.55, 0.9)] {

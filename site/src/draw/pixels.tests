@@ -1,21 +1,9 @@
 // What the tests of the drawing share. They read the canvas back, and compare it with a plain
 // model.
-import test_tabs { BrowserTab, TestColor, css, open_blank_tab, wait }
+import test_tabs { BrowserTab, TestColor, css, wait }
 import ../rules/geometry { Point }
 import ../rules/layout { Layout }
 import ../rules/vec { Vec }
-
-// With less motion, nothing drifts or pulses between one reading and the next.
-pub fn open_scene(number: Int, has_touch_screen: Bool = false) -> BrowserTab {
-  tab = open_blank_tab()
-  if has_touch_screen { tab.add_touch_screen() }
-  tab.set_frame_rate(5)
-  tab.set_reduced_motion(true)
-  tab.store(:local, "progress", "\{\"current\": {number}}")
-  tab.visit("/")
-  wait(250ms)
-  tab
-}
 
 // With less motion, this is where every watcher rests, even a swimmer.
 pub fn posts(layout: Layout) -> List<Point> { layout.watchers.map(fish => fish.post()) }

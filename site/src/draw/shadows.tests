@@ -2,10 +2,10 @@ import test_tabs
 import ../rules/geometry { Point }
 import ../game/progress { charted }
 import ../game/scenes
-import ../player { hold, slab }
+import ../player { hold, open_calm_scene, slab }
 import ../rules/moves { moved }
 import ../rules/plain { distance_to_any, distance_to_line, is_clear, is_hidden, is_inside }
-import ./pixels { Frame, around, grid, is_gold, is_red, open_scene, posts }
+import ./pixels { Frame, around, grid, is_gold, is_red, posts }
 
 with test_tabs
 
@@ -38,19 +38,19 @@ fn check_sight_lines(frame: Frame, layout: Layout) {
 test "in every scene, each alarmed watcher has a red line to the spot that it sees" {
   set_time_limit(3m)
   i = each(0..scenes.all.size)
-  check_sight_lines(Frame(open_scene(charted[i])), scenes.all[i].start)
+  check_sight_lines(Frame(open_calm_scene(charted[i])), scenes.all[i].start)
 }
 
 test "the sight lines are in their places on screens of other sizes and densities" {
   set_time_limit(2m)
   (width, height, ratio) = each((1024, 768, 2.0), (1536, 864, 1.25), (1180, 820, 3.0))
-  tab = open_scene(3)
+  tab = open_calm_scene(3)
   tab.resize(width, height, pixel_ratio: ratio)
   check_sight_lines(Frame(tab), scenes.all[3].start)
 }
 
 test "when only the tip of an edge shows, the red line goes there and not through the rock" {
-  tab = open_scene(0)
+  tab = open_calm_scene(0)
   hold(tab, slab, (540, 442))
   layout = moved(scenes.all[0].start, :piece(0), :pull(Point(540, 442)))
   [:alarmed(glimpse)] = layout.survey().verdicts() else panic("Pip isn't alarmed")
@@ -63,7 +63,7 @@ test "when only the tip of an edge shows, the red line goes there and not throug
 }
 
 test "through a watcher's eyes, its own red line shows and the other's doesn't" {
-  (tab, layout) = (open_scene(1), scenes.all[1].start)
+  (tab, layout) = (open_calm_scene(1), scenes.all[1].start)
   for viewer in 0..2 {
     tab.press("w")
     frame = Frame(tab)
@@ -76,7 +76,7 @@ test "through a watcher's eyes, its own red line shows and the other's doesn't" 
 }
 
 test "each fooled watcher has a golden line to the lure, and nobody else has" {
-  (tab, start) = (open_scene(2), scenes.all[2].start)
+  (tab, start) = (open_calm_scene(2), scenes.all[2].start)
   hold(tab, (start.her.lure().x, start.her.lure().y), (400, 260))
   layout = moved(start, :joint(2), :pull(Point(400, 260)))
   expect layout.survey().verdicts() is [:fooled, :fooled, :unaware]
@@ -107,14 +107,14 @@ fn check_faint_line(frame: Frame, layout: Layout, eye: Point) {
 }
 
 test "a watcher that can't see the light has a faint line toward it, as far as what's in the way" {
-  (frame, layout) = (Frame(open_scene(2)), scenes.all[2].start)
+  (frame, layout) = (Frame(open_calm_scene(2)), scenes.all[2].start)
   for eye in posts(layout) { check_faint_line(frame, layout, eye) }
 }
 
 test "her outline is red wherever someone can see it, and nowhere else" {
   set_time_limit(2m)
   number = each(1, 5, 6)
-  (frame, layout) = (Frame(open_scene(number)), scenes.all[number].start)
+  (frame, layout) = (Frame(open_calm_scene(number)), scenes.all[number].start)
   outline = layout.her.shape().edges
   solid = layout.pieces.flat_map(piece => piece.shape().edges) + outline
   rings = layout.survey().verdicts().filter_map(verdict => {
@@ -162,7 +162,7 @@ fn in_open_water(layout: Layout, points: [Vec]) -> List<Vec> {
 test "the darkest water is hidden from everyone, and no other water is" {
   set_time_limit(2m)
   number = each(2, 6)
-  (frame, layout) = (Frame(open_scene(number)), scenes.all[number].start)
+  (frame, layout) = (Frame(open_calm_scene(number)), scenes.all[number].start)
   var from_all = List<Int>(), from_some = List<Int>(), from_none = List<Int>()
   for at in in_open_water(layout, grid(40)) {
     hidden = hidden_from(layout, at) else continue
@@ -185,7 +185,7 @@ test "the darkest water is hidden from everyone, and no other water is" {
 test "the darkest water is hidden from every spot of a route, and no other water is" {
   set_time_limit(3m)
   i = each(13, 14)
-  (frame, layout) = (Frame(open_scene(charted[i])), scenes.all[i].start)
+  (frame, layout) = (Frame(open_calm_scene(charted[i])), scenes.all[i].start)
   (walls, swimmer) = (layout.stage().walls, layout.watchers[0])
   var from_all = List<Int>(), from_ends = List<Int>()
   for at in grid(30) {
@@ -206,7 +206,7 @@ test "the darkest water is hidden from every spot of a route, and no other water
 }
 
 test "a swimmer that loses sight of the light has a faint line from a spot that does" {
-  (frame, layout) = (Frame(open_scene(charted[13])), scenes.all[13].start)
+  (frame, layout) = (Frame(open_calm_scene(charted[13])), scenes.all[13].start)
   eye = layout.survey().reports[0].eye
   expect is_hidden(eye, Vec.at(layout.her.lure()), layout.stage().walls)
   check_faint_line(frame, layout, eye)
@@ -214,7 +214,7 @@ test "a swimmer that loses sight of the light has a faint line from a spot that 
 
 test "each watcher's own wedges darken the water" {
   set_time_limit(2m)
-  (frame, layout) = (Frame(open_scene(2)), scenes.all[2].start)
+  (frame, layout) = (Frame(open_calm_scene(2)), scenes.all[2].start)
   var drops = layout.watchers.map(_ => List<Int>())
   for at in in_open_water(layout, grid(6)) {
     below = at + Vec(0.0, 14.0)
