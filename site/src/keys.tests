@@ -1,10 +1,11 @@
 import random
 import test_tabs { BrowserTab, css, wait }
+import ./draw/pixels { Frame }
 import ./game/progress { scene_numbered }
 import ./game/targets
 import ./player {
-  alarmed, before_her, before_pip, click_at, color, drag, fooled, hold, open_calm_scene, open_game,
-  roster, saved_layout, slab, unaware,
+  alarmed, before_her, before_pip, click_at, drag, fooled, hold, open_calm_scene, open_game, roster,
+  saved_layout, slab, unaware,
 }
 import ./rules/layout { Layout }
 import ./rules/moves { Thing, moved, pose_of }
@@ -86,7 +87,8 @@ test "the arrows follow the screen when the sea is on its side" {
   press_times(tab, "n", 5)
   press_times(tab, "up", 6)
   press_times(tab, "right", 4)
-  expect color(tab, 600, 470).r > 60 and color(tab, 660, 540).r < 50
+  frame = Frame(tab)
+  expect frame.color(Vec(600.0, 470.0)).r > 60 and frame.color(Vec(660.0, 540.0)).r < 50
 }
 
 // The rings of four watchers make a wall from (664, 141) to (971, 630), which pens in the shard.

@@ -1,6 +1,6 @@
 // Saves as the page wrote them when it had twelve charted scenes and no swimmers.
 import test_tabs { BrowserTab, css }
-import ./draw/pixels { Frame, around }
+import ./draw/pixels { Frame }
 import ./game/progress { scene_numbered }
 import ./player { open_game }
 import ./rules/vec { Vec }
@@ -31,16 +31,12 @@ fn open_old_save(current: Size) -> BrowserTab {
   open_game(saves: [("progress", progress), ("unfinished", old_layouts)], is_calm: true)
 }
 
-fn has_lure_at(tab: BrowserTab, lure: Vec) -> Bool {
-  frame = Frame(tab)
-  around(lure, 4.0).count(on_bulb => frame.brightness(on_bulb) > 700) >= 2
-}
-
 // As she was left, her lure is at (722, 340). It starts at (752, 320).
 test "an old save opens at the same depth, laid out as it was left" {
   tab = open_old_save(14)
   expect tab.texts(css("h2")) == ["The Trench, 1,300 m down"]
-  expect has_lure_at(tab, Vec(722.0, 340.0)) and not has_lure_at(tab, Vec(752.0, 320.0))
+  frame = Frame(tab)
+  expect frame.has_lure_at(Vec(722.0, 340.0)) and not frame.has_lure_at(Vec(752.0, 320.0))
 }
 
 test "an old save's wins stay with their scenes and depths, and none goes to a new scene" {
@@ -55,7 +51,7 @@ test "an old save's wins stay with their scenes and depths, and none goes to a n
   tab.click("Scenes")
   tab.click("Dive into the endless trench")
   expect tab.texts(css("h2")) == ["The Trench, 1,300 m down"]
-  expect has_lure_at(tab, Vec(722.0, 340.0))
+  expect Frame(tab).has_lure_at(Vec(722.0, 340.0))
 }
 
 // As she was left, her lure was at (757, 410).
@@ -64,7 +60,8 @@ test "an old layout of a puzzle that has gained a swimmer is dropped, and the wi
   (tab, start) = (open_old_save(22), scene_numbered(22).start)
   expect tab.texts(css("h2")) == ["The Trench, 2,100 m down"]
     and start.watchers.any(it => it.swims())
-  expect has_lure_at(tab, Vec.at(start.her.lure())) and not has_lure_at(tab, Vec(757.0, 410.0))
+  frame = Frame(tab)
+  expect frame.has_lure_at(Vec.at(start.her.lure())) and not frame.has_lure_at(Vec(757.0, 410.0))
   tab.click("Scenes")
   tab.click("1. First Light (won)")
   tab.click("Scenes")

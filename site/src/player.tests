@@ -1,6 +1,6 @@
 // What the page tests share. Their positions are all in the sea's own units.
 import json
-import test_tabs { BrowserTab, TestColor, css, open_blank_tab, wait }
+import test_tabs { BoundingBox, BrowserTab, css, open_blank_tab, wait }
 import ./game/play { Play }
 import ./game/unfinished { Unfinished }
 import ./rules/geometry { Point }
@@ -35,24 +35,17 @@ pub fn saved_layout(tab: BrowserTab, number: u32) -> Layout {
   json.decode<Unfinished>(tab.stored(:local, "unfinished") else "\{}").resume(number).layout
 }
 
-pub fn to_pixels(tab: BrowserTab, x: Int, y: Int) -> (F64, F64) {
-  box = tab.bounding_box(css("canvas"))
-  if box.height > box.width {
-    (F64(720 - y) * box.width / 720.0, F64(x) * box.height / 1200.0)
+// Where a place in the sea is on a canvas of this size. A tall one shows the sea on its side.
+pub fn on_canvas(canvas: BoundingBox, at: Vec) -> (F64, F64) {
+  if canvas.height > canvas.width {
+    ((720.0 - at.y) * canvas.width / 720.0, at.x * canvas.height / 1200.0)
   } else {
-    (F64(x) * box.width / 1200.0, F64(y) * box.height / 720.0)
+    (at.x * canvas.width / 1200.0, at.y * canvas.height / 720.0)
   }
 }
 
-pub fn color(tab: BrowserTab, x: Int, y: Int) -> TestColor {
-  wait(250ms)
-  (left, top) = to_pixels(tab, x, y)
-  tab.color_at(css("canvas"), left, top)
-}
-
-pub fn brightness(tab: BrowserTab, x: Int, y: Int) -> Int {
-  pixel = color(tab, x, y)
-  pixel.r + pixel.g + pixel.b
+pub fn to_pixels(tab: BrowserTab, x: Int, y: Int) -> (F64, F64) {
+  on_canvas(tab.bounding_box(css("canvas")), Vec(F64(x), F64(y)))
 }
 
 pub fn roster(tab: BrowserTab) -> List<Text> { tab.texts(css(".tally, .roster li")) }

@@ -1,7 +1,8 @@
 import test_tabs { css, wait }
+import ./draw/pixels { Frame }
 import ./player {
-  alarmed, before_her, before_pip, brightness, click_at, color, drag, fooled, hold, open_game,
-  point, roster, saved_layout, slab, to_pixels, unaware,
+  alarmed, before_her, before_pip, click_at, drag, fooled, hold, open_game, point, roster,
+  saved_layout, slab, to_pixels, unaware,
 }
 
 with test_tabs
@@ -9,15 +10,17 @@ with test_tabs
 // Pip is at (1000, 370), and the slab's outermost corners are (662, 492) and (679, 656). So at x =
 // 620 its wedge runs from y = 507 to y = 709.
 test "a wedge is drawn just where the slab blocks the view" {
-  tab = open_game()
-  for y in [513, 600, 703] { expect brightness(tab, 620, y) < 90 }
-  for (x, y) in [(620, 500), (620, 715), (720, 560)] { expect brightness(tab, x, y) > 150 }
+  frame = Frame(open_game())
+  for y in [513.0, 600.0, 703.0] { expect frame.brightness(Vec(620.0, y)) < 90 }
+  for at in [Vec(620.0, 500.0), Vec(620.0, 715.0), Vec(720.0, 560.0)] {
+    expect frame.brightness(at) > 150
+  }
 }
 
 // The middle of her longest row of teeth is at (394, 388), so halfway to Pip is (697, 379).
 test "an alarm's red line runs from the watcher to what it saw" {
-  tab = open_game()
-  expect color(tab, 697, 379).r > 180 and color(tab, 697, 385).r < 100
+  frame = Frame(open_game())
+  expect frame.color(Vec(697.0, 379.0)).r > 180 and frame.color(Vec(697.0, 385.0)).r < 100
 }
 
 test "the verdict follows a piece while it's dragged" {
@@ -48,14 +51,15 @@ test "a handle turns the chosen piece, and so does the wheel" {
   set_time_limit(2m)
   tab = open_game()
   click_at(tab, slab)
-  expect color(tab, 725, 580).r < 40
+  expect Frame(tab).color(Vec(725.0, 580.0)).r < 40
   if each(true, false) {
     drag(tab, (660, 466), (800, 580))
   } else {
     for _ in 0..18 { tab.scroll_by(css("canvas"), 0.0, 100.0) }
   }
 
-  expect color(tab, 725, 580).r > 60 and color(tab, 660, 510).r < 40
+  frame = Frame(tab)
+  expect frame.color(Vec(725.0, 580.0)).r > 60 and frame.color(Vec(660.0, 510.0)).r < 40
 }
 
 test "small scrolls of the wheel add up, and a large one turns by only 5 degrees" {
@@ -89,14 +93,15 @@ test "clicking a watcher shows only the part of her that it can see" {
   drag(tab, slab, (540, 330))
   click_at(tab, (1000, 370))
   expect tab.is_visible("Through Pip's eyes")
-  expect brightness(tab, 350, 432) < 30 and brightness(tab, 350, 442) > 120
+  frame = Frame(tab)
+  expect frame.brightness(Vec(350.0, 432.0)) < 30 and frame.brightness(Vec(350.0, 442.0)) > 120
   match each(0..3) {
     0 => click_at(tab, (1000, 370))
     1 => tab.click("Show everything")
     else => tab.click(css(".roster button"))
   }
 
-  expect not tab.is_visible("Through Pip's eyes") and brightness(tab, 350, 432) > 120
+  expect not tab.is_visible("Through Pip's eyes") and Frame(tab).brightness(Vec(350.0, 432.0)) > 120
 }
 
 test "clicking a watcher's tail shows its view too" {
@@ -109,20 +114,21 @@ test "clicking a watcher's tail shows its view too" {
 test "through a watcher's eyes the lure shines only if it's in view" {
   tab = open_game()
   tab.click(css(".roster button"))
-  expect brightness(tab, 452, 252) > 600
+  expect Frame(tab).brightness(Vec(452.0, 252.0)) > 600
   drag(tab, slab, before_pip)
-  expect brightness(tab, 453, 253) < 30
+  expect Frame(tab).brightness(Vec(453.0, 253.0)) < 30
 }
 
 test "hints outline an answer a thing at a time, and can be put away" {
   tab = open_game()
-  plain = color(tab, 540, 440).g
+  in_outline = Vec(540.0, 440.0)
+  plain = Frame(tab).color(in_outline).g
   tab.click("Hint")
-  expect color(tab, 540, 440).g < plain + 5
+  expect Frame(tab).color(in_outline).g < plain + 5
   tab.click("Next hint")
-  expect color(tab, 540, 440).g > plain + 15 and roster(tab) == alarmed
+  expect Frame(tab).color(in_outline).g > plain + 15 and roster(tab) == alarmed
   tab.click("Hide hints")
-  expect color(tab, 540, 440).g < plain + 5
+  expect Frame(tab).color(in_outline).g < plain + 5
 }
 
 test "a scene where no piece moves has just one hint" {
@@ -141,8 +147,10 @@ test "each watcher has its own view" {
   tab = open_game()
   tab.click("Scenes")
   tab.click("2. Broadside")
-  click_at(tab, (1020, 270))
-  expect brightness(tab, 150, 505) < 30 and brightness(tab, 150, 330) > 120
-  click_at(tab, (1040, 480))
-  expect brightness(tab, 150, 505) > 120 and brightness(tab, 150, 330) < 30
+  (low, high) = (Vec(150.0, 505.0), Vec(150.0, 330.0))
+  for (eye, hidden, seen) in [((1020, 270), low, high), ((1040, 480), high, low)] {
+    click_at(tab, eye)
+    frame = Frame(tab)
+    expect frame.brightness(hidden) < 30 and frame.brightness(seen) > 120
+  }
 }

@@ -1,6 +1,6 @@
 import random
 import test_tabs { BrowserTab }
-import ./draw/pixels { Frame, around }
+import ./draw/pixels { Frame }
 import ./game/cast
 import ./game/scenes
 import ./player { before_pip, drag, open_calm_scene, open_game, roster, slab, unaware }
@@ -53,10 +53,8 @@ test "when storage is full the player is told, and can play on" {
   expect roster(tab) == unaware and tab.screen().contains("couldn't be saved")
 }
 
-// The lure's bulb is so small and bright that it shows where she is to within a few units.
 fn check_shows(tab: BrowserTab, expected: Layout) {
-  (frame, lure) = (Frame(tab), Vec.at(expected.her.lure()))
-  expect around(lure, 4.0).count(on_bulb => frame.brightness(on_bulb) > 700) >= 2
+  expect Frame(tab).has_lure_at(Vec.at(expected.her.lure()))
   for i, seen in expected.survey().reports {
     expect roster(tab)[i + 1] == "{cast.fish(i).label} {cast.remark(seen)}"
   }

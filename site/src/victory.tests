@@ -1,21 +1,24 @@
 import test_tabs { css, wait }
+import ./draw/pixels { Frame }
 import ./game/progress { charted }
 import ./player {
-  alarmed, before_her, before_pip, color, drag, fooled, hold, open_game, point, roster, slab, win,
+  alarmed, before_her, before_pip, drag, fooled, hold, open_game, point, roster, slab, win,
 }
 import ./rules/geometry { Point }
+import ./rules/vec { Vec }
 
 with test_tabs
 
 test "once all are fooled they drift in, and nothing can be moved" {
   tab = open_game()
-  expect color(tab, 1010, 376).g > 200
+  expect Frame(tab).color(Vec(1010.0, 376.0)).g > 200
   drag(tab, slab, before_her)
   drag(tab, before_her, slab)
 
   // Pip lingers at the lure from 2.2 seconds until her jaws start to darken the sea, at 2.6.
   wait(2100ms)
-  expect color(tab, 495, 262).g > 200 and color(tab, 1010, 376).g < 120
+  expect Frame(tab).color(Vec(495.0, 262.0)).g > 200
+    and Frame(tab).color(Vec(1010.0, 376.0)).g < 120
   wait(2s)
   expect roster(tab) == fooled and tab.is_visible("Pip saw only the light.")
   tab.click("Play again")

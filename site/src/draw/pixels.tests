@@ -1,6 +1,6 @@
-// What the tests of the drawing share. They read the canvas back, and compare it with a plain
-// model.
-import test_tabs { BrowserTab, TestColor, css, wait }
+// Reading the canvas back, for any test that looks at what's drawn.
+import test_tabs { BoundingBox, BrowserTab, TestColor, css, wait }
+import ../player { on_canvas }
 import ../rules/geometry { Point }
 import ../rules/layout { Layout }
 import ../rules/vec { Vec }
@@ -9,15 +9,16 @@ import ../rules/vec { Vec }
 pub fn posts(layout: Layout) -> List<Point> { layout.watchers.map(fish => fish.post()) }
 
 // The canvas as it is now, to be read in the sea's own units.
-pub type Frame { tab: BrowserTab, scale: F64 }
+pub type Frame { tab: BrowserTab, canvas: BoundingBox }
 
 pub fn Frame.new(tab: BrowserTab) -> Frame {
   wait(250ms)
-  Frame { tab, scale: tab.bounding_box(css("canvas")).width / 1200.0 }
+  Frame { tab, canvas: tab.bounding_box(css("canvas")) }
 }
 
 pub fn Frame.color(self, at: Vec) -> TestColor {
-  @tab.color_at(css("canvas"), at.x * @scale, at.y * @scale)
+  (left, top) = on_canvas(@canvas, at)
+  @tab.color_at(css("canvas"), left, top)
 }
 
 pub fn Frame.brightness(self, at: Vec) -> Int {
@@ -33,6 +34,12 @@ pub fn Frame.water_brightness(self, at: Vec) -> Int {
 // A thin line may only partly cover the pixel at its center, so this tries those beside it too.
 pub fn Frame.shows(self, at: Vec, is_wanted: fn(TestColor) -> Bool) -> Bool {
   is_wanted(@color(at)) or around(at, 0.8).any(near => is_wanted(@color(near)))
+}
+
+// The lure's bulb is so small and bright that it shows where she is to within a few units. A sight
+// line may cover two of these four points of it.
+pub fn Frame.has_lure_at(self, lure: Vec) -> Bool {
+  around(lure, 4.0).count(on_bulb => @brightness(on_bulb) > 700) >= 2
 }
 
 pub fn around(at: Vec, radius: F64, count: Size = 4) -> List<Vec> {

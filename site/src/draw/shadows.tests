@@ -16,9 +16,7 @@ fn exposed_spot(glimpse: Glimpse) -> Vec {
 
 fn check_sight_lines(frame: Frame, layout: Layout) {
   lure = Vec.at(layout.her.lure())
-
-  // A sight line may cover two of these four points of the bulb.
-  expect around(lure, 4.0).count(on_bulb => frame.brightness(on_bulb) > 700) >= 2
+  expect frame.has_lure_at(lure)
   for i, verdict in layout.survey().verdicts() {
     (eye, marked) = (Vec.at(layout.watchers[i].post()), Vec.at(layout.survey().reports[i].eye))
     thought = frame.color(eye + Vec(24.0, -44.0))
