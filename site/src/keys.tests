@@ -4,8 +4,8 @@ import ./draw/pixels { Frame }
 import ./game/progress { scene_numbered }
 import ./game/targets
 import ./player {
-  alarmed, before_her, before_pip, click_at, drag, fooled, hold, open_calm_scene, open_game, roster,
-  saved_layout, slab, unaware,
+  alarmed, before_her, before_pip, click_at, drag, fooled, hold, open_calm_scene, open_game, resize,
+  roster, saved_layout, slab, unaware,
 }
 import ./rules/layout { Layout }
 import ./rules/moves { Thing, moved, pose_of }
@@ -82,8 +82,7 @@ test "W goes round the watchers, but not from behind the help" {
 // On a phone the sea lies on its side, so the way from the slab to her is up and to the right.
 test "the arrows follow the screen when the sea is on its side" {
   tab = open_game()
-  tab.resize(390, 800)
-  wait(250ms)
+  resize(tab, (390, 800))
   press_times(tab, "n", 5)
   press_times(tab, "up", 6)
   press_times(tab, "right", 4)

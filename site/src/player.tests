@@ -76,8 +76,8 @@ pub fn tap_at(tab: BrowserTab, at: (Int, Int)) {
 }
 
 // The sea is fitted to the window on the next frame.
-pub fn resize(tab: BrowserTab, size: (Int, Int)) {
-  tab.resize(size.0, size.1)
+pub fn resize(tab: BrowserTab, size: (Int, Int), pixel_ratio: F64 = 1.0) {
+  tab.resize(size.0, size.1, pixel_ratio: pixel_ratio)
   wait(250ms)
 }
 

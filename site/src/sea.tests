@@ -1,7 +1,7 @@
-import test_tabs { css, wait }
+import test_tabs { css }
 import ./draw/pixels { Frame }
 import ./player {
-  alarmed, before_her, before_pip, click_at, drag, fooled, hold, open_game, point, roster,
+  alarmed, before_her, before_pip, click_at, drag, fooled, hold, open_game, point, resize, roster,
   saved_layout, slab, to_pixels, unaware,
 }
 
@@ -73,8 +73,7 @@ test "small scrolls of the wheel add up, and a large one turns by only 5 degrees
 
 test "on a phone, a second finger is ignored and an interrupted drag is put back" {
   tab = open_game()
-  tab.resize(390, 800)
-  wait(250ms)
+  resize(tab, (390, 800))
   (from, to, her) = (to_pixels(tab, 660, 580), to_pixels(tab, 540, 400), to_pixels(tab, 330, 400))
   tab.finger_down(css("canvas"), from.0, from.1)
   tab.finger_move(css("canvas"), to.0, to.1)

@@ -3,7 +3,7 @@ import test_tabs { BrowserTab, css, wait }
 import ./draw/pixels { Frame, is_red }
 import ./game/scenes
 import ./game/targets
-import ./player { click_at, drag, hold, open_calm_scene, roster, saved_layout, to_pixels }
+import ./player { click_at, drag, hold, open_calm_scene, resize, roster, saved_layout, to_pixels }
 import ./rules/geometry { Point, Segment }
 import ./rules/layout { Layout }
 import ./rules/moves { Thing, pose_of }
@@ -87,8 +87,7 @@ test "keys and the wheel move a snapped thing off its outline, and it stays off"
 test "a finger snaps a thing too, unless its drag is interrupted" {
   set_time_limit(2m)
   tab = open_with_hints(dropped_anchor, 2)
-  tab.resize(390, 800)
-  wait(250ms)
+  resize(tab, (390, 800))
   (from, to) = (to_pixels(tab, 600, 610), to_pixels(tab, 916, 535))
   for is_interrupted in [true, false] {
     expect tab.is_disabled("Undo")

@@ -2,7 +2,7 @@
 import test_tabs { BrowserTab, TestColor, css, wait }
 import ./draw/pixels { Frame, around, is_red }
 import ./game/progress { charted }
-import ./player { before_her, drag, fooled, open_calm_scene, roster, slab, to_pixels }
+import ./player { before_her, drag, fooled, open_calm_scene, resize, roster, slab, to_pixels }
 import ./rules/vec { Vec }
 
 with test_tabs
@@ -161,8 +161,7 @@ test "with a thing chosen, the arrows move that unless the slider has the focus"
 test "on a phone a finger leads a swimmer, and a second finger is ignored" {
   set_time_limit(2m)
   tab = open_passing_by()
-  tab.resize(390, 800)
-  wait(250ms)
+  resize(tab, (390, 800))
   (from, to, her) = (to_pixels(tab, 1000, 460), to_pixels(tab, 1000, 330), to_pixels(tab, 330, 400))
   tab.finger_down(css("canvas"), from.0, from.1)
   tab.finger_up()
@@ -190,8 +189,7 @@ test "holding one swimmer leaves the others swimming" {
 // On a phone the sea lies on its side, and Pip sets out toward the left.
 test "the slider runs the way that the route does on the screen" {
   tab = open_passing_by(is_calm: true)
-  tab.resize(390, 800)
-  wait(250ms)
+  resize(tab, (390, 800))
   tab.press("w")
   tab.press_in(slider, "left")
   expect held_depth(tab) == 271

@@ -1,7 +1,7 @@
 // The page in windows of every size, down to one that's zoomed to 400%.
 import test_tabs { BoundingBox, BrowserTab, css }
 import ./game/progress { charted }
-import ./player { open_calm_scene, resize, win }
+import ./player { open_calm_scene, open_game, resize, roster, win }
 import ./rules/geometry { Point }
 
 with test_tabs
@@ -90,6 +90,36 @@ test "the card for a win covers no advice, verdict or button in a small window" 
     expect not tab.bounding_boxes(css("hgroup p, .roster ul, .tools")).any(it => it.overlaps(card))
     check_reachable(tab, size, ["Play again", "Dive deeper"])
   }
+}
+
+test "the fullest scene fits a phone, either way up" {
+  set_time_limit(2m)
+  tab = open_game()
+  tab.click("Scenes")
+  tab.click("12. The Whole School")
+  for (width, height) in [(360, 640), (740, 360)] {
+    resize(tab, (width, height))
+    hint = tab.bounding_box("Hint")
+    expect not tab.overflows_horizontally(css("html")) and hint.y + hint.height <= F64(height)
+  }
+}
+
+test "a phone shows every verdict without scrolling, and the sea doesn't move when they change" {
+  set_time_limit(3m)
+  tab = open_calm_scene(each(11, 33, charted[13]))
+  for (width, height) in [(1280, 800), (360, 640), (390, 664), (390, 844)] {
+    resize(tab, (width, height))
+    (list, sea) = (tab.bounding_box(css(".roster ul")), tab.bounding_box(css("canvas")))
+    expect not tab.overflows_horizontally(css(".roster ul")) and list.x + list.width <= F64(width)
+    expect list.y + list.height <= F64(height) and not list.overlaps(sea)
+    for i in 1..=tab.count(css(".roster li")) {
+      expect not tab.overflows_horizontally(css(".roster li:nth-child({i}) button"))
+    }
+  }
+
+  (before, sea) = (roster(tab), tab.bounding_box(css("canvas")))
+  for key in ["n", "ctrl+left", "right", "right", "right", "right", "right"] { tab.press(key) }
+  expect roster(tab) != before and tab.bounding_box(css("canvas")) == sea
 }
 
 test "phones and larger windows keep the size of their sea" {

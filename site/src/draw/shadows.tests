@@ -2,7 +2,7 @@ import test_tabs
 import ../rules/geometry { Point }
 import ../game/progress { charted }
 import ../game/scenes
-import ../player { hold, open_calm_scene, slab }
+import ../player { hold, open_calm_scene, resize, slab }
 import ../rules/moves { moved }
 import ../rules/plain { distance_to_any, distance_to_line, is_clear, is_hidden, is_inside }
 import ./pixels { Frame, around, grid, is_gold, is_red, posts }
@@ -41,9 +41,9 @@ test "in every scene, each alarmed watcher has a red line to the spot that it se
 
 test "the sight lines are in their places on screens of other sizes and densities" {
   set_time_limit(2m)
-  (width, height, ratio) = each((1024, 768, 2.0), (1536, 864, 1.25), (1180, 820, 3.0))
+  (size, ratio) = each(((1024, 768), 2.0), ((1536, 864), 1.25), ((1180, 820), 3.0))
   tab = open_calm_scene(3)
-  tab.resize(width, height, pixel_ratio: ratio)
+  resize(tab, size, pixel_ratio: ratio)
   check_sight_lines(Frame(tab), scenes.all[3].start)
 }
 
