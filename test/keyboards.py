@@ -9,6 +9,10 @@ import tempfile
 import threading
 import time
 
+# The numbers that these scenes are saved under.
+FIRST_LIGHT = 0
+PASSING_BY = 4_000_000_000
+
 
 class QuietFiles(http.server.SimpleHTTPRequestHandler):
     def log_message(self, *_):
@@ -84,7 +88,7 @@ def expect(found, wanted, what):
 
 
 def test_russian_and_french(tab):
-    tab.open_scene(0)
+    tab.open_scene(FIRST_LIGHT)
     expect(tab.press("т", "n")["chosen"], "Anglerfish chosen", "т")
     expect(tab.press("у", "e")["angle"], 5, "у")
     expect(tab.press("Й", "q", shift=True)["angle"], 4, "Й")
@@ -113,7 +117,7 @@ KEYBOARDS = {
 
 def play_every_key(tab, press):
     """Starts with her chosen and a swimmer held partway along its route, so that each key shows."""
-    tab.open_scene(4_000_000_000)
+    tab.open_scene(PASSING_BY)
     for letter in "nwddd":
         tab.press(letter, letter)
     return [(place, shift, press(place, shift)) for shift in [True, False] for place in "qeadnw"]

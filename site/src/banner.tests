@@ -1,7 +1,8 @@
 // Where the banner lies in a watcher's view.
 import test_tabs { BoundingBox, BrowserTab, css }
+import ./game/atlas { four_corners, start_of, trench_at, wreck_of_the_marigold }
 import ./game/cast
-import ./game/progress { charted, scene_numbered }
+import ./game/numbering { SceneNumber, charted }
 import ./player { open_calm_scene, resize, to_pixels }
 import ./rules/geometry { Point }
 import ./rules/watcher { Watcher }
@@ -26,24 +27,24 @@ fn box_of(tab: BrowserTab, fish: Watcher) -> BoundingBox {
 
 test "the banner is clear of watchers that are low on a phone's screen" {
   (number, i, size) = each(
-    (charted[8], 1, (390, 844)),
-    (charted[8], 3, (390, 844)),
-    (charted[10], 4, (360, 640)),
-    (charted[10], 2, (844, 390)),
+    (four_corners, 1, (390, 844)),
+    (four_corners, 3, (390, 844)),
+    (wreck_of_the_marigold, 4, (360, 640)),
+    (wreck_of_the_marigold, 2, (844, 390)),
   )
 
   tab = open_calm_scene(number, has_touch_screen: each(false, true))
   resize(tab, size)
   for _ in 0..=i { tab.press("w") }
   expect tab.is_visible("Through {cast.fish(i).label}'s eyes")
-  fish = box_of(tab, scene_numbered(number).start.watchers[i])
+  fish = box_of(tab, start_of(number).watchers[i])
   expect not tab.bounding_box(css(".banner")).overlaps(fish)
 }
 
 const sizes = [(390, 844), (360, 640), (844, 390), (1280, 800)]
 
 // The trench's scenes have from four to seven watchers, and up to two swimmers.
-const numbers: List<u32> = charted + [12, 13, 21, 22, 31, 32]
+const numbers: List<SceneNumber> = charted + [1100, 1200, 2000, 2100, 3000, 3100].map(trench_at)
 
 // A touch screen has larger buttons, and so a larger banner and a smaller sea.
 test "the banner is clear of each watcher that it names, and of all of its route" {
@@ -52,7 +53,7 @@ test "the banner is clear of each watcher that it names, and of all of its route
   tab = open_calm_scene(number, has_touch_screen: each(false, true))
   for size in sizes {
     resize(tab, size)
-    for fish in scene_numbered(number).start.watchers {
+    for fish in start_of(number).watchers {
       tab.press("w")
       expect not tab.bounding_box(css(".banner")).overlaps(box_of(tab, fish))
     }
@@ -64,12 +65,12 @@ test "the banner is clear of each watcher that it names, and of all of its route
 // The trench's routes are up to 300 units long, give or take the rounding of their ends.
 test "the banner would be clear of the trench's longest route, across the middle of the sea" {
   set_time_limit(3m)
-  number = u32(each(31, 32))
+  number = trench_at(each(3000, 3100))
   tab = open_calm_scene(number, has_touch_screen: each(false, true))
   routes = [Watcher(449, 360, to: Point(751, 360)), Watcher(600, 209, to: Point(600, 511))]
   for size in sizes {
     resize(tab, size)
-    for _ in scene_numbered(number).start.watchers {
+    for _ in start_of(number).watchers {
       tab.press("w")
       expect not routes.any(it => tab.bounding_box(css(".banner")).overlaps(box_of(tab, it)))
     }

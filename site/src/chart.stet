@@ -2,7 +2,7 @@
 import icons { Icon }
 import widgets/dialog
 import ./game/cast
-import ./game/progress { charted }
+import ./game/numbering { SceneNumber, charted }
 import ./game/scenes
 import ./rules/layout { Layout, sea_height, sea_width }
 import ./rules/shape { Shape }
@@ -12,7 +12,7 @@ pub view Chart(on.close) {
   live so_far = session.so_far
   live won = charted.count(number => @so_far.won.has(number))
 
-  fn choose(number: u32) {
+  fn choose(number: SceneNumber) {
     session.open(number)
     on.close()
   }
@@ -23,12 +23,12 @@ pub view Chart(on.close) {
       <p>"{@won} of {scenes.all.size} won"</p>
     </header>
     <ol>
-      for i, scene in scenes.all key i {
+      for place, scene in scenes.all key place {
         <li>
-          <button aria-current={session.number == charted[i]} on.click={choose(charted[i])}>
+          <button aria-current={session.number == charted[place]} on.click={choose(charted[place])}>
             <Thumbnail layout={scene.start}/>
-            <span>"{i + 1}. {scene.title}"</span>
-            if @so_far.won.has(charted[i]) {
+            <span>"{place + 1}. {scene.title}"</span>
+            if @so_far.won.has(charted[place]) {
               <span class="tick">
                 <Icon name={icons.check}/><span class="sr-only">" (won)"</span>
               </span>

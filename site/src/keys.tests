@@ -1,7 +1,7 @@
 import random
 import test_tabs { BrowserTab, css, wait }
 import ./draw/pixels { Frame }
-import ./game/progress { scene_numbered }
+import ./game/atlas { first_light, keyhole, start_of, trench_at, wreck_of_the_marigold }
 import ./game/targets
 import ./player {
   alarmed, before_her, before_pip, click_at, drag, fooled, hold, open_calm_scene, open_game, resize,
@@ -92,12 +92,13 @@ test "the arrows follow the screen when the sea is on its side" {
 
 // The rings of four watchers make a wall from (664, 141) to (971, 630), which pens in the shard.
 test "the keyboard can bring out a piece that starts behind the watchers" {
-  tab = open_calm_scene(3922)
+  number = trench_at(392_100)
+  tab = open_calm_scene(number)
   press_times(tab, "n", 5)
   expect tab.has_text(css("footer"), "Shard chosen")
-  expect saved_layout(tab, 3922).pieces[0].pose.at.x == 945
+  expect saved_layout(tab, number).pieces[0].pose.at.x == 945
   tab.press("ctrl+left")
-  expect saved_layout(tab, 3922).pieces[0].pose.at.x < 664
+  expect saved_layout(tab, number).pieces[0].pose.at.x < 664
 }
 
 // The layout after dragging a thing this way until it first comes out beyond something.
@@ -119,8 +120,8 @@ fn dragged_over(layout: Layout, thing: Thing, way: Vec) -> Layout {
 
 test "the keys hop a thing over whatever a drag would, and otherwise leave it be" {
   set_time_limit(3m)
-  number = u32(each(6, 10, 20))
-  var rng = random.new(number), layout = scene_numbered(number).start, hops = 0
+  number = each(keyhole, wreck_of_the_marigold, trench_at(1900))
+  var rng = random.new(Int(number)), layout = start_of(number), hops = 0
   tab = open_calm_scene(number)
   for thing in targets.things(layout) {
     tab.press("n")
@@ -153,9 +154,9 @@ test "Backspace starts over, and Undo takes that back, and a reload keeps the la
   tab.press("backspace")
   expect roster(tab) == alarmed
   tab.click("Undo")
-  expect saved_layout(tab, 0).pieces[0].pose == Pose(800, 370, 90)
+  expect saved_layout(tab, first_light).pieces[0].pose == Pose(800, 370, 90)
   tab.reload()
-  expect saved_layout(tab, 0).pieces[0].pose == Pose(800, 370, 90)
+  expect saved_layout(tab, first_light).pieces[0].pose == Pose(800, 370, 90)
   expect roster(tab) == unaware and tab.is_disabled("Undo")
 }
 
@@ -164,9 +165,9 @@ test "Alt with an arrow does nothing, and nor does Ctrl with E" {
   click_at(tab, slab)
   for key in ["alt+left", "ctrl+e"] {
     tab.press(key)
-    expect saved_layout(tab, 0).pieces[0].pose == Pose(660, 580, 90)
+    expect saved_layout(tab, first_light).pieces[0].pose == Pose(660, 580, 90)
   }
 
   tab.press("e")
-  expect saved_layout(tab, 0).pieces[0].pose == Pose(660, 580, 95)
+  expect saved_layout(tab, first_light).pieces[0].pose == Pose(660, 580, 95)
 }

@@ -1,7 +1,7 @@
 // Saves as the page wrote them when it had twelve charted scenes and no swimmers.
 import test_tabs { BrowserTab, css }
 import ./draw/pixels { Frame }
-import ./game/progress { scene_numbered }
+import ./game/atlas { start_of, trench_at }
 import ./player { open_game }
 import ./rules/vec { Vec }
 
@@ -24,6 +24,10 @@ const old_layouts = concat([
   `{"x":1093,"y":314},{"x":1060,"y":127}]}]]}`,
 ]).utf8_lossy()
 
+// These are written out, since they have to stay just as the old page had them.
+const saved_at_1300_m = 14
+const saved_at_2100_m = 22
+
 // Every scene before the current one has been won.
 fn open_old_save(current: Size) -> BrowserTab {
   won = List.filled_by(current, number => "{number}").join(",")
@@ -33,14 +37,14 @@ fn open_old_save(current: Size) -> BrowserTab {
 
 // As she was left, her lure is at (722, 340). It starts at (752, 320).
 test "an old save opens at the same depth, laid out as it was left" {
-  tab = open_old_save(14)
+  tab = open_old_save(saved_at_1300_m)
   expect tab.texts(css("h2")) == ["The Trench, 1,300 m down"]
   frame = Frame(tab)
   expect frame.has_lure_at(Vec(722.0, 340.0)) and not frame.has_lure_at(Vec(752.0, 320.0))
 }
 
 test "an old save's wins stay with their scenes and depths, and none goes to a new scene" {
-  tab = open_old_save(14)
+  tab = open_old_save(saved_at_1300_m)
   tab.click("Scenes")
   ticked = tab.texts(css("li:has(.tick)"))
   expect tab.is_visible("12 of 18 won")
@@ -57,7 +61,7 @@ test "an old save's wins stay with their scenes and depths, and none goes to a n
 // As she was left, her lure was at (757, 410).
 test "an old layout of a puzzle that has gained a swimmer is dropped, and the wins above it stay" {
   set_time_limit(2m)
-  (tab, start) = (open_old_save(22), scene_numbered(22).start)
+  (tab, start) = (open_old_save(saved_at_2100_m), start_of(trench_at(2100)))
   expect tab.texts(css("h2")) == ["The Trench, 2,100 m down"]
     and start.watchers.any(it => it.swims())
   frame = Frame(tab)

@@ -1,6 +1,7 @@
 // What the page tests share. Their positions are all in the sea's own units.
 import json
 import test_tabs { BoundingBox, BrowserTab, css, open_blank_tab, wait }
+import ./game/numbering { SceneNumber }
 import ./game/play { Play }
 import ./game/unfinished { Unfinished }
 import ./rules/geometry { Point }
@@ -24,14 +25,14 @@ pub fn open_game(
   tab
 }
 
-pub fn open_calm_scene(number: Int, has_touch_screen: Bool = false) -> BrowserTab {
+pub fn open_calm_scene(number: SceneNumber, has_touch_screen: Bool = false) -> BrowserTab {
   open_game(saves: [progress_at(number)], is_calm: true, has_touch_screen: has_touch_screen)
 }
 
-fn progress_at(number: Int) -> (Text, Text) { ("progress", "\{\"current\": {number}}") }
+fn progress_at(number: SceneNumber) -> (Text, Text) { ("progress", "\{\"current\": {number}}") }
 
 // How the scene would lie after a reload.
-pub fn saved_layout(tab: BrowserTab, number: u32) -> Layout {
+pub fn saved_layout(tab: BrowserTab, number: SceneNumber) -> Layout {
   json.decode<Unfinished>(tab.stored(:local, "unfinished") else "\{}").resume(number).layout
 }
 
@@ -82,7 +83,7 @@ pub fn resize(tab: BrowserTab, size: (Int, Int), pixel_ratio: F64 = 1.0) {
 }
 
 // Opens a scene with all but its first piece on their hints, and drags that one home.
-pub fn win(number: u32, from: Point) -> BrowserTab {
+pub fn win(number: SceneNumber, from: Point) -> BrowserTab {
   var attempt = Play(number), saved = Unfinished()
   var layout = attempt.scene.solved()
   to = layout.pieces[0].pose.at

@@ -1,5 +1,6 @@
 import test_tabs { css }
 import ./draw/pixels { Frame }
+import ./game/atlas { first_light }
 import ./player {
   alarmed, before_her, before_pip, click_at, drag, fooled, hold, open_game, point, resize, roster,
   saved_layout, slab, to_pixels, unaware,
@@ -67,7 +68,7 @@ test "small scrolls of the wheel add up, and a large one turns by only 5 degrees
   click_at(tab, slab)
   for (pixels, angle) in [(5.0, 90), (5.0, 90), (5.0, 90), (5.0, 91), (400.0, 96)] {
     tab.scroll_by(css("canvas"), 0.0, pixels)
-    expect saved_layout(tab, 0).pieces[0].pose.angle == angle
+    expect saved_layout(tab, first_light).pieces[0].pose.angle == angle
   }
 }
 

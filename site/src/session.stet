@@ -1,6 +1,7 @@
 // What the page knows about the game in progress.
 import storage
 import ./game/feast
+import ./game/numbering { SceneNumber }
 import ./game/play { Play }
 import ./game/progress { Progress }
 import ./game/swim { Swim }
@@ -60,7 +61,7 @@ pub live hint = @scene.hinted(if @is_won { 0 } else { @hints_shown })
 pub live is_feast_over = @is_won and @feast_seconds >= feast.ends
 
 fn save_win(won: Play) { @saved.change(it => it.record_win(won)) }
-fn save_place(scene_number: u32) { @saved.change(it => it.current = scene_number) }
+fn save_place(scene_number: SceneNumber) { @saved.change(it => it.current = scene_number) }
 fn save_layout(changed: Play) { @begun.change(it => it.record(changed)) }
 
 // Every move goes through here, so that it's saved as soon as it comes to rest.
@@ -97,7 +98,7 @@ task chime_for_each_fooled {
   @fooled_before = @survey.fooled
 }
 
-pub fn open(scene_number: u32) {
+pub fn open(scene_number: SceneNumber) {
   step_back()
   save_place(scene_number)
   if scene_number == @number and not @is_won { return }

@@ -2,6 +2,7 @@ import random
 import test_tabs { BrowserTab }
 import ./draw/pixels { Frame }
 import ./game/cast
+import ./game/numbering { charted }
 import ./game/scenes
 import ./player { before_pip, drag, open_calm_scene, open_game, roster, slab, unaware }
 import ./rules/layout { Layout }
@@ -67,7 +68,7 @@ test "however the player comes and goes, each scene is as they left it" {
   set_time_limit(6m)
   var rng = random.new(each(0..3)), playing = 0
   var left = scenes.all[..2].map(it => it.start)
-  tab = open_calm_scene(playing)
+  tab = open_calm_scene(charted[playing])
   for _ in 0..10 {
     at = left[playing].her.pose.at
     match Errand.all[rng.below(4)] {

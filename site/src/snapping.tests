@@ -1,7 +1,8 @@
 // Snapping onto a hint, played on the page. Where things lie is read from what the page has saved.
 import test_tabs { BrowserTab, css, wait }
 import ./draw/pixels { Frame, is_red }
-import ./game/scenes
+import ./game/atlas { dropped_anchor, first_light, lean_times }
+import ./game/numbering { SceneNumber, scene_numbered }
 import ./game/targets
 import ./player { click_at, drag, hold, open_calm_scene, resize, roster, saved_layout, to_pixels }
 import ./rules/geometry { Point, Segment }
@@ -12,10 +13,7 @@ import ./rules/vec { Vec }
 
 with test_tabs
 
-const dropped_anchor = 5
-const lean_times = 7
-
-fn open_with_hints(number: Int, hints: Int) -> BrowserTab {
+fn open_with_hints(number: SceneNumber, hints: Int) -> BrowserTab {
   tab = open_calm_scene(number)
   for shown in 0..hints {
     tab.click(if shown == 0 { "Hint" } else { "Next hint" })
@@ -27,7 +25,7 @@ fn open_with_hints(number: Int, hints: Int) -> BrowserTab {
 fn anchor(tab: BrowserTab) -> Pose { saved_layout(tab, dropped_anchor).pieces[0].pose }
 
 // Swings the chosen thing's front handle round to this angle.
-fn turn_to(tab: BrowserTab, number: u32, thing: Thing, angle: Degrees) {
+fn turn_to(tab: BrowserTab, number: SceneNumber, thing: Thing, angle: Degrees) {
   layout = saved_layout(tab, number)
   handle = targets.handles(layout, thing)[0].nearest_point()
   end = Pose { ..pose_of(layout, thing), angle }.place(Vec(130.0, 0.0))
@@ -163,7 +161,7 @@ test "a snap can win the scene" {
 }
 
 test "a drag that wins beside its outline still wins once it's let go, and the win is saved" {
-  tab = open_calm_scene(0)
+  tab = open_calm_scene(first_light)
   drag(tab, (330, 400), (330, 460))
   for label in ["Hint", "Next hint"] { tab.click(label) }
   hold(tab, (660, 580), (540, 414))
@@ -190,8 +188,8 @@ fn stroke_along(frame: Frame, edge: Segment) -> Stroke {
 
 // Her brow, the first link of her rod, and the longest edge of the first piece, as they're
 // outlined.
-fn strokes(tab: BrowserTab, number: Int) -> List<Stroke> {
-  (frame, answer) = (Frame(tab), scenes.all[number].solved())
+fn strokes(tab: BrowserTab, number: SceneNumber) -> List<Stroke> {
+  (frame, answer) = (Frame(tab), scene_numbered(number).solved())
   rod = answer.her.rod_points()
   longest = answer.pieces[0].shape().edges.max_by(Segment.length) else panic("it has no edges")
   [answer.her.shape().edges[30], Segment { from: rod[0], to: rod[1] }, longest].map(

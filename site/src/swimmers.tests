@@ -1,14 +1,14 @@
-// The thirteenth scene is First Light with Pip swimming between (1000, 270) and (1000, 470).
+// Passing By is First Light with Pip swimming between (1000, 270) and (1000, 470).
 import test_tabs { BrowserTab, TestColor, css, wait }
 import ./draw/pixels { Frame, around, is_red }
-import ./game/progress { charted }
+import ./game/atlas { both_banks, passing_by }
 import ./player { before_her, drag, fooled, open_calm_scene, resize, roster, slab, to_pixels }
 import ./rules/vec { Vec }
 
 with test_tabs
 
 fn open_passing_by(is_calm: Bool = false) -> BrowserTab {
-  tab = open_calm_scene(charted[12])
+  tab = open_calm_scene(passing_by)
   tab.set_reduced_motion(is_calm)
   tab
 }
@@ -177,7 +177,7 @@ test "on a phone a finger leads a swimmer, and a second finger is ignored" {
 
 test "holding one swimmer leaves the others swimming" {
   set_time_limit(2m)
-  tab = open_calm_scene(charted[16])
+  tab = open_calm_scene(both_banks)
   tab.set_reduced_motion(false)
   for key in ["w", "a"] { tab.press(key) }
   wait(2s)

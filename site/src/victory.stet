@@ -1,6 +1,6 @@
 // The card that follows a feast.
 import ./game/cast
-import ./game/progress { charted }
+import ./game/numbering { charted }
 import ./rules/layout { sea_height }
 import ./session
 

@@ -1,6 +1,6 @@
 import test_tabs { css, wait }
 import ./draw/pixels { Frame }
-import ./game/progress { charted }
+import ./game/atlas { rush_hour, whole_school }
 import ./player {
   alarmed, before_her, before_pip, drag, fooled, hold, open_game, point, roster, slab, win,
 }
@@ -59,7 +59,7 @@ test "starting over in a feast begins the scene afresh, and keeps the win" {
 
 test "the twelfth scene leads to the thirteenth" {
   set_time_limit(2m)
-  tab = win(11, Point(350, 230))
+  tab = win(whole_school, Point(350, 230))
   expect tab.count(css(".victory p")) == 1
   tab.click("Next scene")
   expect tab.texts(css("h2")) == ["Passing By"]
@@ -67,7 +67,7 @@ test "the twelfth scene leads to the thirteenth" {
 
 test "the last charted scene says so, and leads to the top of the trench" {
   set_time_limit(2m)
-  tab = win(charted[17], Point(330, 300))
+  tab = win(rush_hour, Point(330, 300))
   expect tab.has_text(css(".victory"), "That was the last charted scene.")
   tab.click("Dive deeper")
   expect tab.texts(css("h2")) == ["The Trench, 1,100 m down"]

@@ -1,6 +1,6 @@
 // The page in windows of every size, down to one that's zoomed to 400%.
 import test_tabs { BoundingBox, BrowserTab, css }
-import ./game/progress { charted }
+import ./game/atlas { blink, four_corners, mind_the_gap, rush_hour, trench_at, whole_school }
 import ./player { open_calm_scene, open_game, resize, roster, win }
 import ./rules/geometry { Point }
 
@@ -27,7 +27,7 @@ fn check_readable(tab: BrowserTab, size: (Int, Int)) {
 }
 
 test "Four Corners can be read and played at 320 by 256" {
-  tab = open_calm_scene(charted[8])
+  tab = open_calm_scene(four_corners)
   resize(tab, (320, 256))
   check_readable(tab, (320, 256))
   tab.click("Hint")
@@ -41,7 +41,7 @@ const heights = [256, 320, 479, 480, 800]
 // Mind the Gap has the longest advice, and Rush Hour has wide verdicts and many of them.
 test "the advice, each verdict and the whole sea can be seen in any window" {
   set_time_limit(3m)
-  tab = open_calm_scene(each(charted[14], charted[17]), has_touch_screen: each(false, true))
+  tab = open_calm_scene(each(mind_the_gap, rush_hour), has_touch_screen: each(false, true))
   for width in widths {
     for height in heights {
       resize(tab, (width, height))
@@ -68,7 +68,7 @@ fn verdicts(count: Size) -> List<Text> {
 test "every button can be reached in a small window" {
   set_time_limit(3m)
   size = each((320, 256), (320, 320), (559, 256))
-  tab = open_calm_scene(charted[17], has_touch_screen: each(false, true))
+  tab = open_calm_scene(rush_hour, has_touch_screen: each(false, true))
   resize(tab, size)
   tab.press("w")
   check_reachable(tab, size, tools + verdicts(6))
@@ -83,7 +83,7 @@ test "every button can be reached in a small window" {
 // The last scene's card is the tallest.
 test "the card for a win covers no advice, verdict or button in a small window" {
   set_time_limit(3m)
-  tab = win(charted[17], Point(330, 300))
+  tab = win(rush_hour, Point(330, 300))
   for size in [(320, 256), (320, 320), (320, 520), (559, 256), (560, 256)] {
     resize(tab, size)
     card = tab.bounding_box(css(".victory"))
@@ -106,7 +106,7 @@ test "the fullest scene fits a phone, either way up" {
 
 test "a phone shows every verdict without scrolling, and the sea doesn't move when they change" {
   set_time_limit(3m)
-  tab = open_calm_scene(each(11, 33, charted[13]))
+  tab = open_calm_scene(each(whole_school, trench_at(3200), blink))
   for (width, height) in [(1280, 800), (360, 640), (390, 664), (390, 844)] {
     resize(tab, (width, height))
     (list, sea) = (tab.bounding_box(css(".roster ul")), tab.bounding_box(css("canvas")))
@@ -125,7 +125,7 @@ test "a phone shows every verdict without scrolling, and the sea doesn't move wh
 test "phones and larger windows keep the size of their sea" {
   set_time_limit(3m)
   has_touch_screen = each(false, true)
-  tab = open_calm_scene(charted[17], has_touch_screen: has_touch_screen)
+  tab = open_calm_scene(rush_hour, has_touch_screen: has_touch_screen)
   for (size, by_mouse, by_touch) in [
     ((320, 568), 304, 304),
     ((360, 640), 380, 344),

@@ -1,6 +1,8 @@
 import test_tabs { BrowserTab, TestColor, css, wait }
+import ../game/atlas {
+  first_light, front_and_back, keyhole, round_the_corner, start_of, wreck_of_the_marigold,
+}
 import ../game/play { Play }
-import ../game/scenes
 import ../game/swim
 import ../game/targets
 import ../rules/geometry { Point, Segment }
@@ -72,22 +74,22 @@ fn check_outlines(frame: Frame, layout: Layout) {
 }
 
 // Between them, these scenes have every kind of piece.
-const showcase = [3, 6, 10]
+const showcase = [front_and_back, keyhole, wreck_of_the_marigold]
 
 expect Kind.all.all(
-  kind => showcase.any(i => scenes.all[i].start.pieces.any(it => it.kind == kind))
+  kind => showcase.any(number => start_of(number).pieces.any(it => it.kind == kind))
 )
 
 test "she and each kind of piece fill the outlines that are judged, and go no further" {
   set_time_limit(3m)
   number = showcase[each(0..showcase.size)]
-  check_outlines(through_the_eyes_of(open_calm_scene(number), 0), scenes.all[number].start)
+  check_outlines(through_the_eyes_of(open_calm_scene(number), 0), start_of(number))
 }
 
 test "her face and her paint turn with her outline" {
   set_time_limit(3m)
-  tab = open_calm_scene(0)
-  var play = Play(0)
+  tab = open_calm_scene(first_light)
+  var play = Play(first_light)
 
   // She's at (330, 400), and her front handle at (443, 400).
   (x, y) = each((380, 490), (240, 340))
@@ -106,7 +108,7 @@ test "her face and her paint turn with her outline" {
 
 test "each watcher's view is black just where something is in its way" {
   set_time_limit(3m)
-  (tab, layout) = (open_calm_scene(6), scenes.all[6].start)
+  (tab, layout) = (open_calm_scene(keyhole), start_of(keyhole))
   outlines = layout.pieces.map(piece => piece.shape().edges) + [layout.her.shape().edges]
   (solid, lure) = (outlines.flat_map(edges => edges), Vec.at(layout.her.lure()))
   for i, verdict in layout.survey().verdicts() {
@@ -125,7 +127,7 @@ test "each watcher's view is black just where something is in its way" {
 // bright near it is its own.
 test "a watcher can be clicked wherever it's painted" {
   set_time_limit(3m)
-  (frame, layout) = (Frame(open_calm_scene(2)), scenes.all[2].start)
+  (frame, layout) = (Frame(open_calm_scene(round_the_corner)), start_of(round_the_corner))
   for eye in posts(layout) {
     near = [36.0, 44.0, 52.0, 60.0].flat_map(radius => around(Vec.at(eye), radius, count: 48))
     beside_line =
@@ -153,7 +155,7 @@ fn share_swum(frame: Frame, post: Vec, lure: Vec) -> F64? {
 
 test "after a win all the watchers drift in together, each down its own sight line" {
   set_time_limit(3m)
-  (tab, start) = (open_calm_scene(2), scenes.all[2].start)
+  (tab, start) = (open_calm_scene(round_the_corner), start_of(round_the_corner))
   lure = Vec(400.0, 220.0)
   player.drag(tab, (start.her.lure().x, start.her.lure().y), (400, 220))
   for (pause, least, most) in [(750ms, 0.1, 0.4), (450ms, 0.55, 0.9)] {

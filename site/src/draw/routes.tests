@@ -1,5 +1,5 @@
 import test_tabs { BrowserTab, TestColor, wait }
-import ../game/progress { charted }
+import ../game/atlas { passing_by }
 import ../player { drag, hold, open_calm_scene, slab }
 import ./pixels { Frame, around, is_gold, is_red }
 
@@ -26,7 +26,7 @@ fn count_down(
 // The spots from 270 to 279 see her, those to 410 are fine, and the rest miss the light.
 test "a route has red rungs where it sees her, a gold line where it's fine, and dots elsewhere" {
   set_time_limit(2m)
-  tab = open_calm_scene(charted[12])
+  tab = open_calm_scene(passing_by)
   drag(tab, slab, (660, 400))
   tab.press("escape")
   frame = Frame(tab)
@@ -42,7 +42,7 @@ test "a route has red rungs where it sees her, a gold line where it's fine, and 
 // From (1000, 274), the tip of her spines just shows, at about (323, 347).
 test "a swimmer's red line starts from a marked spot that sees her, wherever the fish is" {
   set_time_limit(2m)
-  tab = open_calm_scene(charted[12])
+  tab = open_calm_scene(passing_by)
   drag(tab, slab, (660, 400))
   tab.set_reduced_motion(false)
   wait(3600ms)
@@ -56,7 +56,7 @@ test "a swimmer's red line starts from a marked spot that sees her, wherever the
 }
 
 test "a route that's fine throughout is all gold, with no mark" {
-  tab = open_calm_scene(charted[12])
+  tab = open_calm_scene(passing_by)
   hold(tab, slab, (540, 400))
   frame = Frame(tab)
   for y in 300..470 by 10 { expect is_gold(frame.color(Vec(1000.0, F64(y)))) }

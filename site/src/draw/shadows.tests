@@ -1,7 +1,10 @@
 import test_tabs
+import ../game/atlas {
+  blink, broadside, dropped_anchor, first_light, front_and_back, keyhole, mind_the_gap,
+  round_the_corner, start_of,
+}
+import ../game/numbering { charted }
 import ../rules/geometry { Point }
-import ../game/progress { charted }
-import ../game/scenes
 import ../player { hold, open_calm_scene, resize, slab }
 import ../rules/moves { moved }
 import ../rules/plain { distance_to_any, distance_to_line, is_clear, is_hidden, is_inside }
@@ -35,22 +38,22 @@ fn check_sight_lines(frame: Frame, layout: Layout) {
 
 test "in every scene, each alarmed watcher has a red line to the spot that it sees" {
   set_time_limit(3m)
-  i = each(0..scenes.all.size)
-  check_sight_lines(Frame(open_calm_scene(charted[i])), scenes.all[i].start)
+  number = charted[each(0..charted.size)]
+  check_sight_lines(Frame(open_calm_scene(number)), start_of(number))
 }
 
 test "the sight lines are in their places on screens of other sizes and densities" {
   set_time_limit(2m)
   (size, ratio) = each(((1024, 768), 2.0), ((1536, 864), 1.25), ((1180, 820), 3.0))
-  tab = open_calm_scene(3)
+  tab = open_calm_scene(front_and_back)
   resize(tab, size, pixel_ratio: ratio)
-  check_sight_lines(Frame(tab), scenes.all[3].start)
+  check_sight_lines(Frame(tab), start_of(front_and_back))
 }
 
 test "when only the tip of an edge shows, the red line goes there and not through the rock" {
-  tab = open_calm_scene(0)
+  tab = open_calm_scene(first_light)
   hold(tab, slab, (540, 442))
-  layout = moved(scenes.all[0].start, :piece(0), :pull(Point(540, 442)))
+  layout = moved(start_of(first_light), :piece(0), :pull(Point(540, 442)))
   [:alarmed(glimpse)] = layout.survey().verdicts() else panic("Pip isn't alarmed")
   (pip, rock) = (layout.watchers[0].post(), layout.pieces[0].shape().edges)
   expect is_hidden(pip, Vec.along(glimpse.spot.edge, 0.5), rock)
@@ -61,7 +64,7 @@ test "when only the tip of an edge shows, the red line goes there and not throug
 }
 
 test "through a watcher's eyes, its own red line shows and the other's doesn't" {
-  (tab, layout) = (open_calm_scene(1), scenes.all[1].start)
+  (tab, layout) = (open_calm_scene(broadside), start_of(broadside))
   for viewer in 0..2 {
     tab.press("w")
     frame = Frame(tab)
@@ -74,7 +77,7 @@ test "through a watcher's eyes, its own red line shows and the other's doesn't" 
 }
 
 test "each fooled watcher has a golden line to the lure, and nobody else has" {
-  (tab, start) = (open_calm_scene(2), scenes.all[2].start)
+  (tab, start) = (open_calm_scene(round_the_corner), start_of(round_the_corner))
   hold(tab, (start.her.lure().x, start.her.lure().y), (400, 260))
   layout = moved(start, :joint(2), :pull(Point(400, 260)))
   expect layout.survey().verdicts() is [:fooled, :fooled, :unaware]
@@ -105,14 +108,14 @@ fn check_faint_line(frame: Frame, layout: Layout, eye: Point) {
 }
 
 test "a watcher that can't see the light has a faint line toward it, as far as what's in the way" {
-  (frame, layout) = (Frame(open_calm_scene(2)), scenes.all[2].start)
+  (frame, layout) = (Frame(open_calm_scene(round_the_corner)), start_of(round_the_corner))
   for eye in posts(layout) { check_faint_line(frame, layout, eye) }
 }
 
 test "her outline is red wherever someone can see it, and nowhere else" {
   set_time_limit(2m)
-  number = each(1, 5, 6)
-  (frame, layout) = (Frame(open_calm_scene(number)), scenes.all[number].start)
+  number = each(broadside, dropped_anchor, keyhole)
+  (frame, layout) = (Frame(open_calm_scene(number)), start_of(number))
   outline = layout.her.shape().edges
   solid = layout.pieces.flat_map(piece => piece.shape().edges) + outline
   rings = layout.survey().verdicts().filter_map(verdict => {
@@ -159,8 +162,8 @@ fn in_open_water(layout: Layout, points: [Vec]) -> List<Vec> {
 
 test "the darkest water is hidden from everyone, and no other water is" {
   set_time_limit(2m)
-  number = each(2, 6)
-  (frame, layout) = (Frame(open_calm_scene(number)), scenes.all[number].start)
+  number = each(round_the_corner, keyhole)
+  (frame, layout) = (Frame(open_calm_scene(number)), start_of(number))
   var from_all = List<Int>(), from_some = List<Int>(), from_none = List<Int>()
   for at in in_open_water(layout, grid(40)) {
     hidden = hidden_from(layout, at) else continue
@@ -182,8 +185,8 @@ test "the darkest water is hidden from everyone, and no other water is" {
 // In these scenes some water is hidden from both ends of the route, and glimpsed in between.
 test "the darkest water is hidden from every spot of a route, and no other water is" {
   set_time_limit(3m)
-  i = each(13, 14)
-  (frame, layout) = (Frame(open_calm_scene(charted[i])), scenes.all[i].start)
+  number = each(blink, mind_the_gap)
+  (frame, layout) = (Frame(open_calm_scene(number)), start_of(number))
   (walls, swimmer) = (layout.stage().walls, layout.watchers[0])
   var from_all = List<Int>(), from_ends = List<Int>()
   for at in grid(30) {
@@ -199,12 +202,12 @@ test "the darkest water is hidden from every spot of a route, and no other water
     }
   }
 
-  expect from_all.size > 5 and (i == 13 or from_ends.size > 5)
+  expect from_all.size > 5 and (number == blink or from_ends.size > 5)
   expect from_all.all(darkest => darkest < 75) and from_ends.all(other => other > 85)
 }
 
 test "a swimmer that loses sight of the light has a faint line from a spot that does" {
-  (frame, layout) = (Frame(open_calm_scene(charted[13])), scenes.all[13].start)
+  (frame, layout) = (Frame(open_calm_scene(blink)), start_of(blink))
   eye = layout.survey().reports[0].eye
   expect is_hidden(eye, Vec.at(layout.her.lure()), layout.stage().walls)
   check_faint_line(frame, layout, eye)
@@ -212,7 +215,7 @@ test "a swimmer that loses sight of the light has a faint line from a spot that 
 
 test "each watcher's own wedges darken the water" {
   set_time_limit(2m)
-  (frame, layout) = (Frame(open_calm_scene(2)), scenes.all[2].start)
+  (frame, layout) = (Frame(open_calm_scene(round_the_corner)), start_of(round_the_corner))
   var drops = layout.watchers.map(_ => List<Int>())
   for at in in_open_water(layout, grid(6)) {
     below = at + Vec(0.0, 14.0)

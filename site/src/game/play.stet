@@ -6,7 +6,7 @@ import ../rules/shape { degrees }
 import ../rules/snap { snapped }
 import ../rules/survey { is_fooled }
 import ../rules/vec { Vec }
-import ./progress { number_after, scene_numbered }
+import ./numbering { SceneNumber, number_after, scene_numbered }
 import ./scene { Scene }
 
 pub type Grip = pulling | turning
@@ -15,11 +15,11 @@ pub type Grip = pulling | turning
 pub data Drag { thing: Thing, grip: Grip, from: Vec, before: Layout }
 
 // No claim can look inside a History, so each step in it carries its own.
-type Step { number: u32, layout: Layout }
+type Step { number: SceneNumber, layout: Layout }
   claim is_allowed(@layout, scene_numbered(@number))
 
 pub type Play {
-  pub readonly number: u32,
+  pub readonly number: SceneNumber,
   pub readonly scene: Scene,
   pub readonly layout: Layout,
   pub readonly drag: Drag? = none,
@@ -52,7 +52,7 @@ fn is_allowed(layout: Layout, scene: Scene) -> Bool {
   layout.is_legal() and is_same_puzzle(scene.start, layout)
 }
 
-pub fn Play.new(number: u32) -> Play {
+pub fn Play.new(number: SceneNumber) -> Play {
   claim result.number == number and result.layout == result.scene.start
   claim result.drag is none and not result.is_won()
 
@@ -62,7 +62,7 @@ pub fn Play.new(number: u32) -> Play {
   Play { number, scene, layout: scene.start }
 }
 
-pub fn Play.next_number(self) -> u32 { number_after(@number) }
+pub fn Play.next_number(self) -> SceneNumber { number_after(@number) }
 
 // The watchers wait for a drag to end, so nobody wins by dragging a rock past the right spot.
 pub fn Play.is_won(self) -> Bool {

@@ -1,13 +1,12 @@
 import ../rules/shape { Pose }
-import ./progress { charted }
-import ./scenes
+import ./atlas { down_the_lane, dropped_anchor, first_light, front_and_back, lean_times, start_of }
 
 const slab = Thing.piece(0)
-const start = scenes.all[0].start
+const start = start_of(first_light)
 
 // The slab lies at (660, 580), and is picked up a little off its center.
 fn holding_the_slab_at(x: F64, y: F64) -> Play {
-  var play = Play(0)
+  var play = Play(first_light)
   play.grab(slab, :pulling, Vec(665.0, 570.0))
   play.drag_to(Vec(x + 5.0, y - 10.0))
   play
@@ -48,14 +47,14 @@ test "the rod springs back once a piece has passed" {
 }
 
 test "a handle turns its piece by the angle that it's swung through" {
-  var play = Play(0)
+  var play = Play(first_light)
   play.grab(slab, :turning, Vec(660.0, 480.0))
   play.drag_to(Vec(760.0, 480.0))
   expect pose_of(play.layout, slab) == Pose(660, 580, 135)
 }
 
 test "nudges are undone a thing at a time, and so is starting over" {
-  var play = Play(0)
+  var play = Play(first_light)
   for _ in 0..3 { play.turn(slab, 10) }
   for _ in 0..3 { play.shift(:her, Vec(-5.0, 0.0)) }
   play.start_over()
@@ -66,7 +65,7 @@ test "nudges are undone a thing at a time, and so is starting over" {
 }
 
 test "twenty small steps move the lure twenty units" {
-  var play = Play(3)
+  var play = Play(front_and_back)
   goal = Vec.at(play.layout.her.lure()) + Vec(0.0, -20.0)
   for _ in 0..20 { play.shift(:joint(2), Vec(0.0, -1.0)) }
   expect Vec.at(play.layout.her.lure()).distance(goal) < 1.5
@@ -156,7 +155,7 @@ fn Model.go_to(edit self, at: Int) {
 }
 
 fn check_run(actions: [Action]) {
-  var play = Play(0), model = Model { stops: [start] }
+  var play = Play(first_light), model = Model { stops: [start] }
   for action in actions {
     act(edit play, action)
     model.act(action, play.layout)
@@ -190,7 +189,7 @@ fn hold_at(edit play: Play, thing: Thing, x: F64, y: F64) {
 }
 
 test "in Dropped Anchor, the anchor only snaps once it's let go" {
-  var play = Play(5)
+  var play = Play(dropped_anchor)
   hold_at(edit play, :piece(0), 920.0, 541.0)
   expect play.layout.pieces[0].pose == Pose(920, 541, 330)
   play.release(hints_shown: 2)
@@ -198,7 +197,7 @@ test "in Dropped Anchor, the anchor only snaps once it's let go" {
 }
 
 test "a drag that snaps back to where it began leaves no step to undo" {
-  var play = Play(0)
+  var play = Play(first_light)
   hold_at(edit play, :her, 335.0, 405.0)
   play.release(hints_shown: 1)
   expect play.layout == start and not play.can_undo()
@@ -206,7 +205,7 @@ test "a drag that snaps back to where it began leaves no step to undo" {
 
 // She starts on her outline in the first scene, and so does her rod.
 test "a drag of any joint snaps the whole rod, but a click on one doesn't" {
-  var play = Play(0)
+  var play = Play(first_light)
   joint = Thing.joint(each(0, 1, 2))
   play.turn(:joint(2), 5)
   (bent, at) = (play.layout, Vec.at(pose_of(play.layout, joint).at))
@@ -219,7 +218,7 @@ test "a drag of any joint snaps the whole rod, but a click on one doesn't" {
 }
 
 test "in Lean Times, the hull fools three while it's held, and wins by snapping" {
-  var play = Play(7)
+  var play = Play(lean_times)
   play.restore(Layout { ..play.layout, her: play.scene.answer.her })
   play.turn(:piece(0), -3)
   hold_at(edit play, :piece(0), 590.0, 397.0)
@@ -230,7 +229,7 @@ test "in Lean Times, the hull fools three while it's held, and wins by snapping"
 
 test "in First Light, a slab that wins near its outline stays there, and one that doesn't snaps" {
   (y, lands_at, is_won) = each((414.0, 414, true), (390.0, 400, false))
-  var play = Play(0)
+  var play = Play(first_light)
   hold_at(edit play, :her, 330.0, 460.0)
   play.release()
   hold_at(edit play, slab, 540.0, y)
@@ -247,7 +246,7 @@ test "a slab that wins stays there, even though its outline would have won too" 
 
 test "in Down the Lane, a boulder that wins near its outline stays there" {
   (boulder, lure) = (Thing.piece(0), Thing.joint(2))
-  var play = Play(charted[15])
+  var play = Play(down_the_lane)
   play.turn(:her, -10)
   hold_at(edit play, :her, 93.0, 573.0)
   play.release()

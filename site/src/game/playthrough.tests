@@ -7,12 +7,13 @@ import ../rules/plain { is_clear, is_hidden }
 import ../rules/shape { Degrees }
 import ../rules/snap { is_on_outline }
 import ../rules/vec { Vec }
+import ./atlas { trench_at }
+import ./numbering { SceneNumber, charted, scene_numbered }
 import ./play { Grip, Play }
-import ./progress { charted, scene_numbered }
 import ./scene { Scene }
 import ./targets
 
-const numbers: List<u32> = charted + [12, 13, 14, 21, 31]
+const numbers: List<SceneNumber> = charted + [1100, 1200, 1300, 2000, 3000].map(trench_at)
 type Choice = Int where 0 <= it < numbers.size
 type Offset = Int where -60 <= it <= 60
 data Slip { thing: u8, dx: Offset, dy: Offset, angle: Degrees? }
@@ -76,15 +77,15 @@ fn onto_hints(scene: Scene, from: Layout) -> Layout {
 }
 
 test "moving everything onto its hint wins the scene" {
-  played = charted + List.filled_by(12, i => u32(12 + i))
+  played = charted + List.filled_by(12, i => trench_at(1100 + 100 * i))
   scene = scene_numbered(played[each(0..played.size)])
   expect onto_hints(scene, scene.start).survey().is_won
 }
 
 // Two things may be in each other's way, or one may have no room to turn, until it's put aside.
-fn can_be_won(number: u32) -> Bool {
+fn can_be_won(number: SceneNumber) -> Bool {
   scene = scene_numbered(number)
-  var rng = random.new(number), layout = onto_hints(scene, scene.start)
+  var rng = random.new(Int(number)), layout = onto_hints(scene, scene.start)
   for _ in 0..20 {
     if layout.survey().is_won { return true }
     for thing in targets.things(layout) {
@@ -101,7 +102,7 @@ fn can_be_won(number: u32) -> Bool {
 }
 
 test "the hints win each trench scene from 2,000 m to 4,900 m" {
-  expect can_be_won(u32(each(21..51)))
+  expect can_be_won(trench_at(100 * each(20..=49)))
 }
 
 fn let_go(edit play: Play, thing: Thing, grip: Grip, from: Vec, to: Vec) {

@@ -2,6 +2,7 @@ import ../rules/layout { is_in_sea }
 import ../rules/moves { Move, moved, pose_of }
 import ../rules/shape { degrees }
 import ../rules/survey { Sight }
+import ./atlas { blink, mind_the_gap, rush_hour, start_of }
 import ./targets
 
 test "every scene starts legally, with nobody fooled" {
@@ -27,20 +28,21 @@ test "no watcher is outside the sea or buried in coral" {
 test "the last six scenes have swimmers, and the very last has still watchers as well" {
   expect all.map(it => it.start.watchers.count(Watcher.swims))
     == List.filled(12, 0) + [1, 1, 1, 1, 2, 3]
-  expect all[17].start.watchers.count(it => not it.swims()) == 3
+  expect start_of(rush_hour).watchers.count(it => not it.swims()) == 3
   expect Set.of(all.map(it => it.advice)).size == 18
 }
 
 test "two scenes start in a way that suits both ends of a route, and fails between them" {
-  (i, failing) = each((13, Sight.no_light), (14, Sight.her))
-  stretches = all[i].start.survey().reports[0].stretches
+  (number, failing) = each((blink, Sight.no_light), (mind_the_gap, Sight.her))
+  stretches = start_of(number).survey().reports[0].stretches
   expect stretches.first()?.sight == :only_light and stretches.last()?.sight == :only_light
   expect stretches.any(it => it.sight == failing)
 }
 
 // A hint is followed by eye, so it mustn't need matching to the unit.
 test "a swimmer's scene is still won with anything two units or degrees off its hint" {
-  solved = all[each(12..all.size)].solved()
+  with_swimmers = all.filter(scene => scene.start.watchers.any(Watcher.swims))
+  solved = with_swimmers[each(0..with_swimmers.size)].solved()
   for thing in targets.things(solved) {
     Pose { at, angle } = pose_of(solved, thing)
     for slip in [-2, 2] {

@@ -1,6 +1,6 @@
-import ./scenes
+import ./atlas { first_light, passing_by, round_the_corner, start_of }
 
-const first = scenes.all[0].start
+const first = start_of(first_light)
 const pip = swim.setting_out(first.watchers)
 
 expect target_at(first, pip, none, Vec(330.0, 400.0), 8.0) == :thing(:her)
@@ -10,12 +10,12 @@ expect target_at(first, pip, none, Vec(660.0, 466.0), 8.0) is none
 expect target_at(first, pip, :piece(0), Vec(660.0, 466.0), 8.0) == :handle(:piece(0))
 
 test "a reef can't be picked up" {
-  start = scenes.all[2].start
+  start = start_of(round_the_corner)
   expect target_at(start, swim.setting_out(start.watchers), none, Vec(570.0, 460.0), 8.0) is none
 }
 
 test "a swimmer is where it has swum to, and its route is all of its length" {
-  start = scenes.all[12].start
+  start = start_of(passing_by)
   at_the_far_end = [Swim { watcher: start.watchers[0], phase: 3.14 }]
   for (x, y, is_pip) in [
     (1045, 470, true), (1045, 270, false), (1010, 270, true), (1000, 240, false),

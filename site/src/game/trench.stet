@@ -13,12 +13,17 @@ import ../rules/verdict { Stage }
 import ../rules/watcher { Watcher }
 import ./scene { Answer, Scene }
 
+pub type Meters = distinct Int
+
+// The trench has a scene at its top, and another at each level below that.
+pub const top = Meters(1100)
+pub const level_spacing = Meters(100)
+
+const depths_that_add_a_swimmer: List<Meters> = [2000, 3000]
+
 const watcher_spacing = 100.0
 const route_spacing = 70.0
 const route_tries = 600
-
-// Depth 1 is 1,100 m, so these are 2,000 m and 3,000 m.
-const depths_that_add_a_swimmer = [10, 20]
 
 // A long piece can hide her from two watchers at once.
 const long_kinds: List<Kind> = [:shard, :slab, :plank, :hull]
@@ -26,20 +31,20 @@ const short_kinds: List<Kind> = [:pebble, :boulder, :jar, :anchor]
 
 // A depth always gives the same scene. There are more watchers than pieces, and more of both
 // further down.
-pub fn scene_at(depth: Int) -> Scene {
+pub fn scene_at(depth: Meters) -> Scene {
   claim is_fair(result)
-  spec meters = 1000 + 100 * depth
   claim result.start.watchers.count(Watcher.swims)
-    >= if meters >= 3000 { 2 } else if meters >= 2000 { 1 } else { 0 }
+    >= if depth >= 3000 { 2 } else if depth >= 2000 { 1 } else { 0 }
 
-  var rng = random.new(depth)
-  (pairs, singles) = (if depth < 5 { 2 } else { 3 }, 1 - depth % 2)
+  level = 1 + (depth - top) / level_spacing
+  var rng = random.new(level)
+  (pairs, singles) = (if depth < 1500 { 2 } else { 3 }, 1 - level % 2)
   swimmers = depths_that_add_a_swimmer.count(from => depth >= from)
   loop {
     kinds = rng.sample(long_kinds, pairs) + rng.sample(short_kinds, singles)
     solved = hideout(edit rng, kinds, swimmers) else continue
     scene = Scene {
-      title: "The Trench, {(1000 + 100 * depth).with_commas()} m down",
+      title: "The Trench, {Int(depth).with_commas()} m down",
       advice: "Nobody has charted these waters, but there is always a way to hide.",
       start: scattered(edit rng, solved),
       answer: Answer {

@@ -1,16 +1,16 @@
 import ./cast
 
 test "each depth has a scene, with a name for every watcher and too few pieces to go round" {
-  scene = scene_at(each(1..=30))
+  scene = scene_at(top + level_spacing * each(0..30))
   expect scene.answer.poses.size + 2 <= scene.start.watchers.size <= cast.Fish.all.size
 }
 
 test "a depth's scene is always the same, and isn't the next one's" {
-  expect scene_at(4) == scene_at(4) and scene_at(4).start != scene_at(5).start
+  expect scene_at(1400) == scene_at(1400) and scene_at(1400).start != scene_at(1500).start
 }
 
 fn swimmers_at(meters: Int) -> Int {
-  scene = scene_at((meters - 1000) / 100)
+  scene = scene_at(Meters(meters))
   expect scene.title == "The Trench, {meters.with_commas()} m down"
   scene.start.watchers.count(Watcher.swims)
 }
@@ -36,7 +36,7 @@ fn routes(layout: Layout) -> List<(Text, Point, Point)> {
 }
 
 test "the scene at 2,000 m starts as it always has" {
-  start = scene_at(10).start
+  start = scene_at(2000).start
   expect start.her.pose == Pose(843, 453, 180)
   expect movable_pieces(start) == [
     Piece(:shard, 360, 597, 189), Piece(:plank, 531, 302, 348), Piece(:hull, 592, 578, 244),
@@ -47,7 +47,7 @@ test "the scene at 2,000 m starts as it always has" {
 }
 
 test "the scene at 3,000 m starts as it always has" {
-  start = scene_at(20).start
+  start = scene_at(3000).start
   expect start.her.pose == Pose(303, 500, 0)
   expect movable_pieces(start) == [
     Piece(:hull, 734, 531, 220), Piece(:plank, 946, 113, 158), Piece(:shard, 694, 290, 241),

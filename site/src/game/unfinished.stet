@@ -1,9 +1,10 @@
 // How the player left each scene that they've begun and not yet won.
 import json { Json }
 import ../rules/layout { Layout }
+import ./numbering { SceneNumber }
 import ./play { Play }
 
-pub type Unfinished { layouts: Map<u32, Layout> = Map() }
+pub type Unfinished { layouts: Map<SceneNumber, Layout> = Map() }
 pub Unfinished is Json
 
 pub fn Unfinished.new() -> Unfinished { Unfinished {} }
@@ -12,7 +13,7 @@ pub fn Unfinished.new() -> Unfinished { Unfinished {} }
 pub fn Unfinished.record(edit self, attempt: Play) {
   claim @layouts.get(attempt.number)
     == if attempt.is_won() { none } else { some(attempt.resting_layout()) }
-  claim every other: u32 {
+  claim every other: SceneNumber {
     other == attempt.number or @layouts.get(other) == (old @layouts).get(other)
   }
 
@@ -23,7 +24,7 @@ pub fn Unfinished.record(edit self, attempt: Play) {
   }
 }
 
-pub fn Unfinished.resume(self, number: u32) -> Play {
+pub fn Unfinished.resume(self, number: SceneNumber) -> Play {
   claim result.number == number and not result.is_won()
 
   // Nothing that the player could have arranged is refused when they come back to it.

@@ -1,9 +1,9 @@
 import ../rules/vec { Vec }
-import ./progress { charted }
-import ./scenes
+import ./atlas { broadside, first_light, start_of, trench_at }
+import ./numbering { charted, scene_numbered }
 
 test "every scene's layout comes back from its saved text" {
-  numbers = charted + [12, 13, 21, 31]
+  numbers = charted + [1100, 1200, 2000, 3000].map(trench_at)
   var attempt = Play(numbers[each(0..numbers.size)]), saved = Unfinished()
   attempt.shift(:her, Vec(-10.0, 10.0))
   saved.record(attempt)
@@ -12,14 +12,14 @@ test "every scene's layout comes back from its saved text" {
 }
 
 test "a saved layout is ignored if it's illegal, already won or of another puzzle" {
-  var layout = copy scenes.all[0].start
+  var layout = start_of(first_light)
   match each(0..3) {
     0 => layout.pieces[0].pose = layout.her.pose
-    1 => layout = scenes.all[0].solved()
-    else => layout = scenes.all[1].start
+    1 => layout = scene_numbered(first_light).solved()
+    else => layout = start_of(broadside)
   }
 
   var saved = Unfinished()
-  saved.layouts[0] = layout
-  expect saved.resume(0).layout == scenes.all[0].start
+  saved.layouts[first_light] = layout
+  expect saved.resume(first_light).layout == start_of(first_light)
 }
