@@ -1,9 +1,10 @@
 import icons { Icon }
 import widgets/tooltips
+import ./banner { ViewerBanner }
 import ./chart { Chart }
 import ./help { Help }
 import ./keys
-import ./roster { Roster, ViewerBanner }
+import ./roster { Roster }
 import ./sea { Sea }
 import ./session
 import ./sound

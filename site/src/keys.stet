@@ -1,8 +1,8 @@
 // The whole game can be played from the keyboard.
 import unicode
 import widgets/shortcuts { Command }
+import ./frames
 import ./rules/vec { Vec }
-import ./sea
 import ./session
 
 pub type Action = choose_next | view_next | step_back | undo | redo | start_over
@@ -75,7 +75,7 @@ fn lead(event: KeyEvent) -> Bool {
     "a" => -1
     "d" => 1
     _ if session.chosen is not none => return false
-    else => fish.way_toward(sea.camera.direction(arrow(event.key) else return false))
+    else => fish.way_toward(frames.camera.direction(arrow(event.key) else return false))
   }
 
   session.hold_further(if event.shift { way } else { 10 * way })
@@ -89,7 +89,7 @@ fn nudge(event: KeyEvent) {
   is_command = event.ctrl or event.meta
   (stride, angle) = if event.shift { (1.0, 1) } else { (10.0, 5) }
   if arrow(event.key) is some(on_screen) {
-    direction = sea.camera.direction(on_screen)
+    direction = frames.camera.direction(on_screen)
     if is_command {
       session.hop(thing, direction)
     } else {

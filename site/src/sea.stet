@@ -1,19 +1,15 @@
 // The canvas, and what the pointer does on it.
-import browser
-import ./draw/camera { Camera }
-import ./draw/picture { Picture }
-import ./draw/slits
+import browser  // This makes `element` an HTMLCanvasElement.
+import ./frames
 import ./game/targets { Target }
 import ./rules/vec { Vec }
 import ./session
 import ./taps
 
-pub var camera = Camera {}
-
 var hovered: Target? = none
 
 // The pointer that began the drag. Other fingers are ignored until it's lifted.
-var holder = 0
+var dragging_pointer = 0
 
 // The swimmer that's being led along its route by that pointer.
 var led: Int? = none
@@ -22,11 +18,6 @@ var led: Int? = none
 var wheel_degrees = 0.0
 
 live is_dragging = session.attempt.drag is not none or @led is not none
-
-// These are kept apart, so that the fans aren't worked out again when only she has moved.
-live watchers = session.layout.watchers
-live shapes = session.layout.shapes()
-live fans = slits.fans(@watchers, @shapes)
 
 pub view Sea() {
   <canvas
@@ -38,12 +29,12 @@ pub view Sea() {
     class.dragging={@is_dragging}
     on.pointerdown={press(event)}
     on.pointermove={follow(event)}
-    on.pointerup={if event.id == @holder { release() }}
-    on.pointercancel={if event.id == @holder { cancel() }}
+    on.pointerup={if event.id == @dragging_pointer { release() }}
+    on.pointercancel={if event.id == @dragging_pointer { cancel() }}
     on.wheel={turn_by_wheel(event)}
     on.mount={
       taps.keep_on(element)
-      await animate(element)
+      await frames.animate(element)
     }
   ></canvas>
 }
@@ -66,17 +57,17 @@ fn cancel() {
   session.cancel()
 }
 
-fn place_of(event: PointerEvent) -> Vec { @camera.to_sea(Vec(event.x, event.y)) }
+fn place_of(event: PointerEvent) -> Vec { frames.camera.to_sea(Vec(event.x, event.y)) }
 
 fn target_of(event: PointerEvent) -> Target? {
   if session.is_won { return none }
-  reach = (if event.touch { 18.0 } else { 8.0 }) / @camera.scale
+  reach = (if event.touch { 18.0 } else { 8.0 }) / frames.camera.scale
   targets.target_at(session.layout, session.swims, session.chosen, place_of(event), reach)
 }
 
 fn press(event: PointerEvent) {
   if event.button != 0 or @is_dragging { return }
-  @holder = event.id
+  @dragging_pointer = event.id
   target = target_of(event)
   if target is some(:watcher(i)) and session.viewer == i and session.viewed_swimmer is not none {
     @led = i
@@ -95,7 +86,7 @@ fn lead_to(pointer: Vec) {
 fn follow(event: PointerEvent) {
   if not @is_dragging {
     @hovered = target_of(event)
-  } else if event.id == @holder {
+  } else if event.id == @dragging_pointer {
     if @led is none { session.drag_to(place_of(event)) } else { lead_to(place_of(event)) }
   }
 }
@@ -109,44 +100,4 @@ fn turn_by_wheel(event: PointerEvent) {
   whole = @wheel_degrees.trunc()
   @wheel_degrees -= whole
   session.turn(thing, whole.to_int_clamped())
-}
-
-fn animate(canvas: HTMLCanvasElement) {
-  pen = canvas.get_context("2d") else return
-  var last_frame: F64? = none
-  loop {
-    now = await Window.next_frame()
-    is_calm = Window.matches_media("(prefers-reduced-motion: reduce)")
-    if not is_calm { session.let_swim((now - (last_frame else now)) / 1000.0) }
-    last_frame = now
-    pixel_ratio = min(window.device_pixel_ratio, 2.0)
-    fit(canvas, pixel_ratio)
-    picture.draw(pen, picture_at(now, is_calm), pixel_ratio)
-  }
-}
-
-fn picture_at(milliseconds: F64, is_calm: Bool) -> Picture {
-  Picture {
-    layout: session.layout,
-    swims: session.swims,
-    survey: session.survey,
-    glimpses: session.glimpses,
-    fans: @fans,
-    chosen: if session.is_won { none } else { session.chosen },
-    hint: session.hint,
-    viewer: session.viewer,
-    feast_seconds: if session.is_won { session.feast_seconds } else { none },
-    camera: @camera,
-    time: if is_calm { 0.0 } else { milliseconds / 1000.0 },
-    is_calm,
-  }
-}
-
-fn fit(canvas: HTMLCanvasElement, pixel_ratio: F64) {
-  box = canvas.get_bounding_client_rect()
-  @camera = Camera(box.width, box.height)
-  width = (box.width * pixel_ratio).to_int_clamped(1, 8192)
-  height = (box.height * pixel_ratio).to_int_clamped(1, 8192)
-  if canvas.width != width { canvas.width = width }
-  if canvas.height != height { canvas.height = height }
 }

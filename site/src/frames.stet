@@ -1,0 +1,53 @@
+// The frame loop, which lets the swimmers swim, fits the sea to the canvas and paints it.
+import browser
+import ./draw/camera { Camera }
+import ./draw/picture { Picture }
+import ./draw/slits
+import ./session
+
+pub var camera = Camera {}
+
+// These are kept apart, so that the fans aren't worked out again when only she has moved.
+live watchers = session.layout.watchers
+live shapes = session.layout.shapes()
+live fans = slits.fans(@watchers, @shapes)
+
+pub fn animate(canvas: HTMLCanvasElement) {
+  pen = canvas.get_context("2d") else return
+  var last_frame: F64? = none
+  loop {
+    now = await Window.next_frame()
+    is_calm = Window.matches_media("(prefers-reduced-motion: reduce)")
+    if not is_calm { session.let_swim((now - (last_frame else now)) / 1000.0) }
+    last_frame = now
+    pixel_ratio = min(window.device_pixel_ratio, 2.0)
+    fit(canvas, pixel_ratio)
+    picture.draw(pen, picture_at(now, is_calm), pixel_ratio)
+  }
+}
+
+fn picture_at(milliseconds: F64, is_calm: Bool) -> Picture {
+  Picture {
+    layout: session.layout,
+    swims: session.swims,
+    survey: session.survey,
+    glimpses: session.glimpses,
+    fans: @fans,
+    chosen: if session.is_won { none } else { session.chosen },
+    hint: session.hint,
+    viewer: session.viewer,
+    feast_seconds: if session.is_won { session.feast_seconds } else { none },
+    camera: @camera,
+    time: if is_calm { 0.0 } else { milliseconds / 1000.0 },
+    is_calm,
+  }
+}
+
+fn fit(canvas: HTMLCanvasElement, pixel_ratio: F64) {
+  box = canvas.get_bounding_client_rect()
+  @camera = Camera(box.width, box.height)
+  width = (box.width * pixel_ratio).to_int_clamped(1, 8192)
+  height = (box.height * pixel_ratio).to_int_clamped(1, 8192)
+  if canvas.width != width { canvas.width = width }
+  if canvas.height != height { canvas.height = height }
+}
