@@ -1,10 +1,12 @@
 import icons { Icon }
 import widgets/tooltips
+import ./attempt
 import ./banner { ViewerBanner }
 import ./chart { Chart }
 import ./help { Help }
 import ./keys
 import ./roster { Roster }
+import ./saves
 import ./sea { Sea }
 import ./session
 import ./sound
@@ -13,9 +15,9 @@ import ./victory { Victory }
 
 // No handler can go round `Progress.record_win` by saving something of its own.
 claim never uses Storage.set except [
-  session.save_win,
-  session.save_place,
-  session.save_layout,
+  saves.save_win,
+  saves.save_current,
+  saves.save_layout,
   sound.toggle,
 ]
 
@@ -27,8 +29,8 @@ view Page() {
     <header>
       <h1>"Hide the " <em>"Anglerfish"</em></h1>
       <hgroup>
-        <h2>{session.scene.title}</h2>
-        <p>{session.scene.advice}</p>
+        <h2>{attempt.scene.title}</h2>
+        <p>{attempt.scene.advice}</p>
       </hgroup>
       <nav class="tools">
         <button on.click={@shows_chart = true}><Icon name={icons.map}/>"Scenes"</button>

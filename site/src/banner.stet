@@ -1,5 +1,6 @@
 // The banner that says whose view is shown.
 import icons { Icon }
+import ./attempt
 import ./frames
 import ./game/cast
 import ./game/swim { Swim }
@@ -11,7 +12,7 @@ import ./tools { IconButton }
 
 pub view ViewerBanner() {
   if session.viewer is some(i) {
-    <div class="banner" class.high={is_low(session.layout.watchers[i])}>
+    <div class="banner" class.high={is_low(attempt.layout.watchers[i])}>
       <span>"Through {cast.fish(i).label}'s eyes"</span>
       // A tap on a watcher can bring this up under the finger, and a second tap is meant to close
       // the view. Without the attribute, Stet would drop a quick one as half of a double tap.

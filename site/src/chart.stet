@@ -1,15 +1,17 @@
 // The dialog for choosing a scene.
 import icons { Icon }
 import widgets/dialog
+import ./attempt
 import ./game/cast
 import ./game/numbering { SceneNumber, charted }
 import ./game/scenes
 import ./rules/layout { Layout, sea_height, sea_width }
 import ./rules/shape { Shape }
+import ./saves
 import ./session
 
 pub view Chart(on.close) {
-  live so_far = session.so_far
+  live so_far = saves.so_far
   live won = charted.count(number => @so_far.won.has(number))
 
   fn choose(number: SceneNumber) {
@@ -25,7 +27,7 @@ pub view Chart(on.close) {
     <ol>
       for place, scene in scenes.all key place {
         <li>
-          <button aria-current={session.number == charted[place]} on.click={choose(charted[place])}>
+          <button aria-current={attempt.number == charted[place]} on.click={choose(charted[place])}>
             <Thumbnail layout={scene.start}/>
             <span>"{place + 1}. {scene.title}"</span>
             if @so_far.won.has(charted[place]) {

@@ -1,5 +1,6 @@
 // The frame loop, which lets the swimmers swim, fits the sea to the canvas and paints it.
 import browser
+import ./attempt
 import ./draw/camera { Camera }
 import ./draw/picture { Picture }
 import ./draw/slits
@@ -8,8 +9,8 @@ import ./session
 pub var camera = Camera {}
 
 // These are kept apart, so that the fans aren't worked out again when only she has moved.
-live watchers = session.layout.watchers
-live shapes = session.layout.shapes()
+live watchers = attempt.layout.watchers
+live shapes = attempt.layout.shapes()
 live fans = slits.fans(@watchers, @shapes)
 
 pub fn animate(canvas: HTMLCanvasElement) {
@@ -28,15 +29,15 @@ pub fn animate(canvas: HTMLCanvasElement) {
 
 fn picture_at(milliseconds: F64, is_calm: Bool) -> Picture {
   Picture {
-    layout: session.layout,
+    layout: attempt.layout,
     swims: session.swims,
-    survey: session.survey,
+    survey: attempt.survey,
     glimpses: session.glimpses,
     fans: @fans,
-    chosen: if session.is_won { none } else { session.chosen },
+    chosen: if attempt.is_won { none } else { attempt.chosen },
     hint: session.hint,
     viewer: session.viewer,
-    feast_seconds: if session.is_won { session.feast_seconds } else { none },
+    feast_seconds: if attempt.is_won { session.feast_seconds } else { none },
     camera: @camera,
     time: if is_calm { 0.0 } else { milliseconds / 1000.0 },
     is_calm,

@@ -1,6 +1,7 @@
 // The whole game can be played from the keyboard.
 import unicode
 import widgets/shortcuts { Command }
+import ./attempt
 import ./frames
 import ./rules/vec { Vec }
 import ./session
@@ -26,11 +27,11 @@ pub fn press(pressed: KeyEvent) {
   }
 
   match action {
-    :choose_next => session.choose_next()
+    :choose_next => attempt.choose_next()
     :view_next => session.view_next()
-    :step_back => if session.attempt.drag is none { session.step_back() } else { session.cancel() }
-    :undo => session.undo()
-    :redo => session.redo()
+    :step_back => if attempt.is_dragging { attempt.cancel() } else { session.step_back() }
+    :undo => attempt.undo()
+    :redo => attempt.redo()
     :start_over => session.start_over()
   }
 }
@@ -74,7 +75,7 @@ fn lead(event: KeyEvent) -> Bool {
   way = match event.key.lower_ascii() {
     "a" => -1
     "d" => 1
-    _ if session.chosen is not none => return false
+    _ if attempt.chosen is not none => return false
     else => fish.way_toward(frames.camera.direction(arrow(event.key) else return false))
   }
 
@@ -84,21 +85,21 @@ fn lead(event: KeyEvent) -> Bool {
 }
 
 fn nudge(event: KeyEvent) {
-  thing = session.chosen else return
+  thing = attempt.chosen else return
   if event.alt { return }
   is_command = event.ctrl or event.meta
   (stride, angle) = if event.shift { (1.0, 1) } else { (10.0, 5) }
   if arrow(event.key) is some(on_screen) {
     direction = frames.camera.direction(on_screen)
     if is_command {
-      session.hop(thing, direction)
+      attempt.hop(thing, direction)
     } else {
-      session.shift(thing, direction * stride)
+      attempt.shift(thing, direction * stride)
     }
   } else {
     match event.key.lower_ascii() {
-      "q" if not is_command => session.turn(thing, -angle)
-      "e" if not is_command => session.turn(thing, angle)
+      "q" if not is_command => attempt.turn(thing, -angle)
+      "e" if not is_command => attempt.turn(thing, angle)
       else => return
     }
   }

@@ -1,5 +1,6 @@
 // The canvas, and what the pointer does on it.
 import browser  // This makes `element` an HTMLCanvasElement.
+import ./attempt
 import ./frames
 import ./game/targets { Target }
 import ./rules/vec { Vec }
@@ -17,7 +18,7 @@ var led: Int? = none
 // A trackpad's wheel turns by less than a degree at a time, so the remainder is saved up.
 var wheel_degrees = 0.0
 
-live is_dragging = session.attempt.drag is not none or @led is not none
+live is_dragging = attempt.is_dragging or @led is not none
 
 pub view Sea() {
   <canvas
@@ -49,31 +50,38 @@ task drop_on_leaving {
 
 fn release() {
   @led = none
-  session.release()
+  attempt.release(session.hints_shown)
 }
 
 fn cancel() {
   @led = none
-  session.cancel()
+  attempt.cancel()
 }
 
 fn place_of(event: PointerEvent) -> Vec { frames.camera.to_sea(Vec(event.x, event.y)) }
 
 fn target_of(event: PointerEvent) -> Target? {
-  if session.is_won { return none }
+  if attempt.is_won { return none }
   reach = (if event.touch { 18.0 } else { 8.0 }) / frames.camera.scale
-  targets.target_at(session.layout, session.swims, session.chosen, place_of(event), reach)
+  targets.target_at(attempt.layout, session.swims, attempt.chosen, place_of(event), reach)
 }
 
 fn press(event: PointerEvent) {
   if event.button != 0 or @is_dragging { return }
   @dragging_pointer = event.id
-  target = target_of(event)
-  if target is some(:watcher(i)) and session.viewer == i and session.viewed_swimmer is not none {
-    @led = i
-    lead_to(place_of(event))
-  } else {
-    session.press(target, place_of(event))
+  at = place_of(event)
+  match target_of(event) {
+    some(:thing(thing)) => {
+      attempt.choose(thing)
+      attempt.grab(thing, :pulling, at)
+    }
+    some(:handle(thing)) => attempt.grab(thing, :turning, at)
+    some(:watcher(i)) if session.viewer == i and session.viewed_swimmer is not none => {
+      @led = i
+      lead_to(at)
+    }
+    some(:watcher(i)) => session.toggle_viewer(i)
+    none => session.step_back()
   }
 }
 
@@ -87,17 +95,17 @@ fn follow(event: PointerEvent) {
   if not @is_dragging {
     @hovered = target_of(event)
   } else if event.id == @dragging_pointer {
-    if @led is none { session.drag_to(place_of(event)) } else { lead_to(place_of(event)) }
+    if @led is none { attempt.drag_to(place_of(event)) } else { lead_to(place_of(event)) }
   }
 }
 
 // The wheel turns the chosen thing, since a long one would swing out from under the pointer.
 fn turn_by_wheel(event: PointerEvent) {
-  thing = session.chosen else return
+  thing = attempt.chosen else return
   if event.ctrl { return }
   event.prevent_default()
   @wheel_degrees += (event.dy / 20.0).clamp(-5.0, 5.0)
   whole = @wheel_degrees.trunc()
   @wheel_degrees -= whole
-  session.turn(thing, whole.to_int_clamped())
+  attempt.turn(thing, whole.to_int_clamped())
 }

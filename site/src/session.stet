@@ -1,29 +1,15 @@
 // What the page knows about the game in progress.
-import storage
+import ./attempt
 import ./game/feast
 import ./game/numbering { SceneNumber }
-import ./game/play { Play }
-import ./game/progress { Progress }
 import ./game/swim { Swim }
-import ./game/targets { Target }
-import ./game/unfinished { Unfinished }
 import ./rules/geometry { Point }
-import ./rules/moves { Thing }
-import ./rules/vec { Vec }
 import ./rules/verdict
 import ./rules/watcher { Watcher }
+import ./saves
 import ./sound
 
-live saved = storage.slot("progress", Progress())
-pub live so_far = @saved.value
-
-// These have a slot of their own, so that a layout that can't be read costs nobody their wins.
-live begun = storage.slot("unfinished", Unfinished())
-
-// This is kept apart from what's saved, so that another tab can't change the scene in this one.
-pub var attempt = @begun.value.resume(@so_far.current)
-pub var swims = swim.setting_out(@attempt.layout.watchers)
-pub var chosen: Thing? = none
+pub var swims = swim.setting_out(attempt.layout.watchers)
 
 // The watcher whose eyes the player has borrowed.
 pub var viewer: Int? = none
@@ -33,19 +19,15 @@ var is_holding = false
 pub var feast_seconds = 0.0
 pub var hints_shown = 0
 
-pub live number = @attempt.number
-pub live scene = @attempt.scene
-pub live layout = @attempt.layout
-pub live survey = @layout.survey()
-live stage = @layout.stage()
+live stage = attempt.layout.stage()
 
 // The spots whose glimpses of her are marked. From above, a swimmer has its ends and its worst
 // spot.
 live eyes: List<Point> = if @viewer is some(i) {
   [@swims[i].eye()]
 } else {
-  ends = @layout.watchers.flat_map(Watcher.ends)
-  ends + @survey.reports.map(it => it.eye).filter(eye => not ends.has(eye))
+  ends = attempt.layout.watchers.flat_map(Watcher.ends)
+  ends + attempt.survey.reports.map(it => it.eye).filter(eye => not ends.has(eye))
 }
 
 pub live glimpses = @eyes.flat_map(eye => verdict.glimpses(eye, @stage))
@@ -56,26 +38,14 @@ pub live viewed_swimmer: Swim? = if @viewer is some(i) and @swims[i].watcher.swi
   none
 }
 
-pub live is_won = @attempt.is_won()
-pub live hint = @scene.hinted(if @is_won { 0 } else { @hints_shown })
-pub live is_feast_over = @is_won and @feast_seconds >= feast.ends
-
-fn save_win(won: Play) { @saved.change(it => it.record_win(won)) }
-fn save_place(scene_number: SceneNumber) { @saved.change(it => it.current = scene_number) }
-fn save_layout(changed: Play) { @begun.change(it => it.record(changed)) }
-
-// Every move goes through here, so that it's saved as soon as it comes to rest.
-fn make_move(move: pure fn(edit Play)) {
-  before = @attempt.resting_layout()
-  move(edit @attempt)
-  if @attempt.resting_layout() != before { save_layout(@attempt) }
-}
+pub live hint = attempt.scene.hinted(if attempt.is_won { 0 } else { @hints_shown })
+pub live is_feast_over = attempt.is_won and @feast_seconds >= feast.ends
 
 task hold_feast {
-  run while @is_won
+  run while attempt.is_won
 
   step_back()
-  save_win(@attempt)
+  saves.save_win(attempt.state)
   began = await Window.next_frame()
   loop {
     now = await Window.next_frame()
@@ -92,18 +62,18 @@ task gulp {
 var fooled_before = 0
 
 task chime_for_each_fooled {
-  restart on @survey.fooled
+  restart on attempt.survey.fooled
 
-  if @survey.fooled > @fooled_before { sound.chime(@survey.fooled) }
-  @fooled_before = @survey.fooled
+  if attempt.survey.fooled > @fooled_before { sound.chime(attempt.survey.fooled) }
+  @fooled_before = attempt.survey.fooled
 }
 
 pub fn open(scene_number: SceneNumber) {
   step_back()
-  save_place(scene_number)
-  if scene_number == @number and not @is_won { return }
-  @attempt = @begun.value.resume(scene_number)
-  @swims = swim.setting_out(@layout.watchers)
+  saves.save_current(scene_number)
+  if scene_number == attempt.number and not attempt.is_won { return }
+  attempt.take_up(scene_number)
+  @swims = swim.setting_out(attempt.layout.watchers)
   @feast_seconds = 0.0
   @hints_shown = 0
 }
@@ -111,9 +81,9 @@ pub fn open(scene_number: SceneNumber) {
 // Once the scene is won, each swimmer leaves its route from wherever it had got to.
 pub fn let_swim(seconds: F64) {
   // Every verdict, and the win, follows from the attempt, which only these two change.
-  claim make_move never called and open never called
+  claim attempt.make_move never called and attempt.take_up never called
 
-  if @is_won { return }
+  if attempt.is_won { return }
   for i in 0..@swims.size {
     if not (@is_holding and @viewer == i) { @swims[i].glide(seconds) }
   }
@@ -121,7 +91,7 @@ pub fn let_swim(seconds: F64) {
 
 // Holds the swimmer whose view is shown, this many steps along its route.
 pub fn hold_at(step: Int) {
-  claim make_move never called and open never called
+  claim attempt.make_move never called and attempt.take_up never called
 
   i = @viewer else return
   if not @swims[i].watcher.swims() { return }
@@ -138,62 +108,27 @@ fn see_as(watcher: Int?) {
   @is_holding = false
 }
 
-pub fn press(target: Target?, at: Vec) {
-  match target {
-    some(:thing(thing)) => {
-      @chosen = thing
-      make_move(it => it.grab(thing, :pulling, at))
-    }
-    some(:handle(thing)) => make_move(it => it.grab(thing, :turning, at))
-    some(:watcher(i)) => toggle_viewer(i)
-    none => step_back()
-  }
-}
-
 pub fn toggle_viewer(watcher: Int) {
   see_as(if @viewer == watcher { none } else { watcher })
 }
 
 pub fn view_next() {
   next = (@viewer else -1) + 1
-  see_as(if next < @layout.watchers.size and not @is_won { next } else { none })
-}
-
-pub fn choose_next() {
-  if @attempt.drag is not none { return }
-  things = targets.things(@layout)
-  position = things.find_where(thing => @chosen == thing) else -1
-  @chosen = things[(position + 1) % things.size]
+  see_as(if next < attempt.layout.watchers.size and not attempt.is_won { next } else { none })
 }
 
 pub fn step_back() {
-  @chosen = none
+  attempt.choose(none)
   see_as(none)
 }
 
-pub fn drag_to(at: Vec) { make_move(it => it.drag_to(at)) }
-
-pub fn release() {
-  shown = @hints_shown
-  make_move(it => it.release(hints_shown: shown))
-}
-
-pub fn cancel() { make_move(it => it.cancel()) }
-
-pub fn turn(thing: Thing, angle: Int) { make_move(it => it.turn(thing, angle)) }
-
-pub fn shift(thing: Thing, offset: Vec) { make_move(it => it.shift(thing, offset)) }
-pub fn hop(thing: Thing, direction: Vec) { make_move(it => it.hop(thing, direction)) }
-pub fn undo() { make_move(it => it.undo()) }
-pub fn redo() { make_move(it => it.redo()) }
-
 // After the last hint, this puts them all away.
 pub fn next_hint() {
-  claim make_move never called and open never called
+  claim attempt.make_move never called and attempt.take_up never called
 
-  @hints_shown = (@hints_shown + 1) % (@scene.hint_count() + 1)
+  @hints_shown = (@hints_shown + 1) % (attempt.scene.hint_count() + 1)
 }
 
 pub fn start_over() {
-  if @is_won { open(@number) } else { make_move(it => it.start_over()) }
+  if attempt.is_won { open(attempt.number) } else { attempt.start_over() }
 }

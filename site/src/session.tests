@@ -6,6 +6,7 @@ import ./game/numbering { charted }
 import ./game/scenes
 import ./player { before_pip, drag, open_calm_scene, open_game, roster, slab, unaware }
 import ./rules/layout { Layout }
+import ./rules/vec { Vec }
 
 with test_tabs
 

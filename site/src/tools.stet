@@ -1,13 +1,14 @@
 import icons { Icon }
+import ./attempt
 import ./game/targets
 import ./session
 
 pub view Tools() {
   <div class="tools">
-    <IconButton label="Undo" disabled={not session.attempt.can_undo()} on.click={session.undo()}>
+    <IconButton label="Undo" disabled={not attempt.state.can_undo()} on.click={attempt.undo()}>
       <Icon name={icons.undo_2}/>
     </IconButton>
-    <IconButton label="Redo" disabled={not session.attempt.can_redo()} on.click={session.redo()}>
+    <IconButton label="Redo" disabled={not attempt.state.can_redo()} on.click={attempt.redo()}>
       <Icon name={icons.redo_2}/>
     </IconButton>
     <IconButton label="Start over" on.click={session.start_over()}>
@@ -16,19 +17,19 @@ pub view Tools() {
     <button
       class="hint"
       data-tip="Green outlines show one way to win"
-      disabled={session.is_won}
+      disabled={attempt.is_won}
       on.click={session.next_hint()}
     >
       if session.hints_shown == 0 {
         "Hint"
-      } else if session.hints_shown < session.scene.hint_count() {
+      } else if session.hints_shown < attempt.scene.hint_count() {
         "Next hint"
       } else {
         "Hide hints"
       }
     </button>
     <p class="sr-only" role="status">
-      if session.chosen is some(thing) { "{targets.name_of(session.layout, thing)} chosen" }
+      if attempt.chosen is some(thing) { "{targets.name_of(attempt.layout, thing)} chosen" }
     </p>
   </div>
 }
