@@ -5,6 +5,8 @@ import ./draw/camera { Camera }
 import ./draw/picture { Picture }
 import ./draw/slits
 import ./session
+import ./swimmers
+import ./viewer
 
 pub var camera = Camera {}
 
@@ -19,7 +21,7 @@ pub fn animate(canvas: HTMLCanvasElement) {
   loop {
     now = await Window.next_frame()
     is_calm = Window.matches_media("(prefers-reduced-motion: reduce)")
-    if not is_calm { session.let_swim((now - (last_frame else now)) / 1000.0) }
+    if not is_calm { swimmers.let_swim((now - (last_frame else now)) / 1000.0) }
     last_frame = now
     pixel_ratio = min(window.device_pixel_ratio, 2.0)
     fit(canvas, pixel_ratio)
@@ -30,13 +32,13 @@ pub fn animate(canvas: HTMLCanvasElement) {
 fn picture_at(milliseconds: F64, is_calm: Bool) -> Picture {
   Picture {
     layout: attempt.layout,
-    swims: session.swims,
+    swims: swimmers.swims,
     survey: attempt.survey,
-    glimpses: session.glimpses,
+    glimpses: viewer.glimpses,
     fans: @fans,
     chosen: if attempt.is_won { none } else { attempt.chosen },
     hint: session.hint,
-    viewer: session.viewer,
+    viewer: viewer.watcher,
     feast_seconds: if attempt.is_won { session.feast_seconds } else { none },
     camera: @camera,
     time: if is_calm { 0.0 } else { milliseconds / 1000.0 },

@@ -5,6 +5,8 @@ import ./attempt
 import ./frames
 import ./rules/vec { Vec }
 import ./session
+import ./swimmers
+import ./viewer
 
 pub type Action = choose_next | view_next | step_back | undo | redo | start_over
 
@@ -22,13 +24,13 @@ var listener = shortcuts.Listener()
 pub fn press(pressed: KeyEvent) {
   event = KeyEvent { ..pressed, key: in_latin(pressed.key, pressed.code) }
   action = @listener.press(event, commands) else {
-    if not lead(event) { nudge(event) }
+    if not hold_swimmer(event) { nudge(event) }
     return
   }
 
   match action {
     :choose_next => attempt.choose_next()
-    :view_next => session.view_next()
+    :view_next => viewer.see_as_next()
     :step_back => if attempt.is_dragging { attempt.cancel() } else { session.step_back() }
     :undo => attempt.undo()
     :redo => attempt.redo()
@@ -69,17 +71,20 @@ table arrow(key: Str) -> Vec? {
 
 // A and D hold the swimmer whose view is shown, and move it along its route. So do the arrows, if
 // there's no chosen thing for them to move. Returns whether it took the key.
-fn lead(event: KeyEvent) -> Bool {
-  fish = session.viewed_swimmer else return false
+fn hold_swimmer(event: KeyEvent) -> Bool {
+  swimmer = viewer.swimmer else return false
   if event.alt or event.ctrl or event.meta { return false }
   way = match event.key.lower_ascii() {
     "a" => -1
     "d" => 1
     _ if attempt.chosen is not none => return false
-    else => fish.way_toward(frames.camera.direction(arrow(event.key) else return false))
+    else => {
+      on_screen = arrow(event.key) else return false
+      swimmers.swims[swimmer].way_toward(frames.camera.direction(on_screen))
+    }
   }
 
-  session.hold_further(if event.shift { way } else { 10 * way })
+  swimmers.hold_further(swimmer, if event.shift { way } else { 10 * way })
   event.prevent_default()
   true
 }

@@ -1,7 +1,7 @@
 // The watchers in words: how many are fooled, and what each one sees.
 import ./attempt
 import ./game/cast
-import ./session
+import ./viewer
 
 pub view Roster() {
   <div class="roster">
@@ -17,8 +17,8 @@ pub view Roster() {
             class.fooled={report.verdict is :fooled}
             class.alarmed={report.verdict is :alarmed(_)}
             disabled={attempt.is_won}
-            aria-pressed={session.viewer == i}
-            on.click={session.toggle_viewer(i)}
+            aria-pressed={viewer.watcher == i}
+            on.click={viewer.toggle(i)}
           >
             <strong style.color="hsl({fish.hue} 75% 74%)">{fish.label}</strong>
             " {cast.remark(report)}"

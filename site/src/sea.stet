@@ -5,20 +5,22 @@ import ./frames
 import ./game/targets { Target }
 import ./rules/vec { Vec }
 import ./session
+import ./swimmers
 import ./taps
+import ./viewer
 
 var hovered: Target? = none
 
 // The pointer that began the drag. Other fingers are ignored until it's lifted.
 var dragging_pointer = 0
 
-// The swimmer that's being led along its route by that pointer.
-var led: Int? = none
+// The swimmer that it came down on, if that pointer is dragging one along its route.
+var dragged_swimmer: Int? = none
 
 // A trackpad's wheel turns by less than a degree at a time, so the remainder is saved up.
 var wheel_degrees = 0.0
 
-live is_dragging = attempt.is_dragging or @led is not none
+live is_dragging = attempt.is_dragging or @dragged_swimmer is not none
 
 pub view Sea() {
   <canvas
@@ -49,12 +51,12 @@ task drop_on_leaving {
 }
 
 fn release() {
-  @led = none
+  @dragged_swimmer = none
   attempt.release(session.hints_shown)
 }
 
 fn cancel() {
-  @led = none
+  @dragged_swimmer = none
   attempt.cancel()
 }
 
@@ -63,7 +65,7 @@ fn place_of(event: PointerEvent) -> Vec { frames.camera.to_sea(Vec(event.x, even
 fn target_of(event: PointerEvent) -> Target? {
   if attempt.is_won { return none }
   reach = (if event.touch { 18.0 } else { 8.0 }) / frames.camera.scale
-  targets.target_at(attempt.layout, session.swims, attempt.chosen, place_of(event), reach)
+  targets.target_at(attempt.layout, swimmers.swims, attempt.chosen, place_of(event), reach)
 }
 
 fn press(event: PointerEvent) {
@@ -76,18 +78,12 @@ fn press(event: PointerEvent) {
       attempt.grab(thing, :pulling, at)
     }
     some(:handle(thing)) => attempt.grab(thing, :turning, at)
-    some(:watcher(i)) if session.viewer == i and session.viewed_swimmer is not none => {
-      @led = i
-      lead_to(at)
+    some(:watcher(i)) if viewer.swimmer == i => {
+      @dragged_swimmer = i
+      swimmers.hold_near(i, at)
     }
-    some(:watcher(i)) => session.toggle_viewer(i)
+    some(:watcher(i)) => viewer.toggle(i)
     none => session.step_back()
-  }
-}
-
-fn lead_to(pointer: Vec) {
-  if session.viewer == @led and session.viewed_swimmer is some(fish) {
-    session.hold_at(fish.step_nearest(pointer))
   }
 }
 
@@ -95,8 +91,14 @@ fn follow(event: PointerEvent) {
   if not @is_dragging {
     @hovered = target_of(event)
   } else if event.id == @dragging_pointer {
-    if @led is none { attempt.drag_to(place_of(event)) } else { lead_to(place_of(event)) }
+    drag_to(place_of(event))
   }
+}
+
+// A key may have changed the view since the drag began, and a swimmer is only held in its own.
+fn drag_to(at: Vec) {
+  swimmer = @dragged_swimmer else return attempt.drag_to(at)
+  if viewer.swimmer == swimmer { swimmers.hold_near(swimmer, at) }
 }
 
 // The wheel turns the chosen thing, since a long one would swing out from under the pointer.

@@ -3,7 +3,6 @@ import test_tabs { BrowserTab, TestColor, css, wait }
 import ./draw/pixels { Frame, around, is_red }
 import ./game/atlas { both_banks, passing_by }
 import ./player { before_her, drag, fooled, open_calm_scene, resize, roster, slab, to_pixels }
-import ./rules/vec { Vec }
 
 with test_tabs
 
