@@ -3,12 +3,12 @@ import widgets/tooltips
 import ./attempt
 import ./banner { ViewerBanner }
 import ./chart { Chart }
+import ./feasting
 import ./help { Help }
 import ./keys
 import ./roster { Roster }
 import ./saves
 import ./sea { Sea }
-import ./session
 import ./sound
 import ./tools { IconButton, Tools }
 import ./victory { Victory }
@@ -48,7 +48,7 @@ view Page() {
     <div class="tank">
       <div class="glass">
         <Sea/>
-        if session.is_feast_over { <Victory/> }
+        if feasting.is_over { <Victory/> }
       </div>
       <ViewerBanner/>
     </div>

@@ -4,7 +4,8 @@ import ./attempt
 import ./draw/camera { Camera }
 import ./draw/picture { Picture }
 import ./draw/slits
-import ./session
+import ./feasting
+import ./hints
 import ./swimmers
 import ./viewer
 
@@ -37,9 +38,9 @@ fn picture_at(milliseconds: F64, is_calm: Bool) -> Picture {
     glimpses: viewer.glimpses,
     fans: @fans,
     chosen: if attempt.is_won { none } else { attempt.chosen },
-    hint: session.hint,
+    hint: hints.hint,
     viewer: viewer.watcher,
-    feast_seconds: if attempt.is_won { session.feast_seconds } else { none },
+    feast_seconds: if attempt.is_won { feasting.seconds } else { none },
     camera: @camera,
     time: if is_calm { 0.0 } else { milliseconds / 1000.0 },
     is_calm,

@@ -3,6 +3,7 @@ import browser  // This makes `element` an HTMLCanvasElement.
 import ./attempt
 import ./frames
 import ./game/targets { Target }
+import ./hints
 import ./rules/vec { Vec }
 import ./session
 import ./swimmers
@@ -52,7 +53,7 @@ task drop_on_leaving {
 
 fn release() {
   @dragged_swimmer = none
-  attempt.release(session.hints_shown)
+  attempt.release(hints.shown)
 }
 
 fn cancel() {

@@ -1,6 +1,8 @@
-// A few soft notes, made on the spot.
+// A few soft notes, and when they're played.
 import browser
 import storage
+import ./attempt
+import ./feasting
 
 // A pentatonic scale, in hertz. Each watcher that's fooled climbs one note.
 const scale = [392.0, 440.0, 523.25, 587.33, 659.25, 783.99, 880.0]
@@ -13,12 +15,27 @@ var audio: AudioContext? = none
 
 pub fn toggle() { @muted.set(not @is_muted) }
 
-pub fn chime(fooled: Int) {
+task gulp_as_jaws_shut {
+  run while feasting.have_jaws_shut
+
+  gulp()
+}
+
+var fooled_before = 0
+
+task chime_for_each_fooled {
+  restart on attempt.survey.fooled
+
+  if attempt.survey.fooled > @fooled_before { chime(attempt.survey.fooled) }
+  @fooled_before = attempt.survey.fooled
+}
+
+fn chime(fooled: Int) {
   pitch = scale[min(fooled, scale.size) - 1]
   play(pitch, pitch, 0.7, 0.1)
 }
 
-pub fn gulp() {
+fn gulp() {
   play(190.0, 45.0, 0.45, 0.5)
   play(900.0, 200.0, 0.08, 0.15)
 }

@@ -1,6 +1,7 @@
 import icons { Icon }
 import ./attempt
 import ./game/targets
+import ./hints
 import ./session
 
 pub view Tools() {
@@ -18,11 +19,11 @@ pub view Tools() {
       class="hint"
       data-tip="Green outlines show one way to win"
       disabled={attempt.is_won}
-      on.click={session.next_hint()}
+      on.click={hints.show_next()}
     >
-      if session.hints_shown == 0 {
+      if hints.shown == 0 {
         "Hint"
-      } else if session.hints_shown < attempt.scene.hint_count() {
+      } else if hints.shown < attempt.scene.hint_count() {
         "Next hint"
       } else {
         "Hide hints"
