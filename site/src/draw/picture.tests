@@ -31,8 +31,10 @@ fn through_the_eyes_of(tab: BrowserTab, watcher: Int) -> Frame {
 fn is_drawn_over(layout: Layout, verdict: Verdict, eye: Point, at: Vec) -> Bool {
   rod = layout.her.rod_points().map(Vec.at)
   if verdict is :alarmed(glimpse) {
-    spot = Vec.along(glimpse.spot.edge, glimpse.spot.at.to_float())
-    if at.distance(spot) < 30.0 or distance_to_line(at, Vec.at(eye), spot) < 4.0 { return true }
+    exposed = Vec.along(glimpse.point.edge, glimpse.point.at.to_float())
+    if at.distance(exposed) < 30.0 or distance_to_line(at, Vec.at(eye), exposed) < 4.0 {
+      return true
+    }
   }
 
   at.distance(rod[3]) < 60.0

@@ -90,10 +90,10 @@ pub fn draw_sight_line(pen: Pen, eye: Vec, report: Report, stage: Stage, time: F
       pen.line_dash_offset = 0
     }
     :alarmed(glimpse) => {
-      spot = Vec.along(glimpse.spot.edge, glimpse.spot.at.to_float())
-      ink.line(pen, marked, spot, alarm_color, 2.0)
-      ink.glow(pen, spot, 30.0, 355, 0.6)
-      ink.ring(pen, spot, 7.0 + 1.5 * (time * 5.0).sin(), alarm_color, 2.0)
+      exposed = Vec.along(glimpse.point.edge, glimpse.point.at.to_float())
+      ink.line(pen, marked, exposed, alarm_color, 2.0)
+      ink.glow(pen, exposed, 30.0, 355, 0.6)
+      ink.ring(pen, exposed, 7.0 + 1.5 * (time * 5.0).sin(), alarm_color, 2.0)
     }
     :unaware => {
       stop = marked.mix(lure, sight.share_in_view(report.eye, stage.lure, stage.walls))
@@ -105,8 +105,8 @@ pub fn draw_sight_line(pen: Pen, eye: Vec, report: Report, stage: Stage, time: F
 
 pub fn draw_exposure(pen: Pen, glimpses: [Glimpse]) {
   for glimpse in glimpses {
-    from = Vec.along(glimpse.spot.edge, glimpse.span.from.to_float())
-    to = Vec.along(glimpse.spot.edge, glimpse.span.to.to_float())
+    from = Vec.along(glimpse.point.edge, glimpse.span.from.to_float())
+    to = Vec.along(glimpse.point.edge, glimpse.span.to.to_float())
     ink.line(pen, from, to, alarm_color, 2.5)
   }
 }

@@ -12,8 +12,8 @@ import ./pixels { Frame, around, grid, is_gold, is_red, posts }
 
 with test_tabs
 
-fn exposed_spot(glimpse: Glimpse) -> Vec {
-  (edge, at) = (glimpse.spot.edge, glimpse.spot.at)
+fn exposed_point(glimpse: Glimpse) -> Vec {
+  (edge, at) = (glimpse.point.edge, glimpse.point.at)
   (Vec.at(edge.from) * F64(at.bottom - at.top) + Vec.at(edge.to) * F64(at.top)) / F64(at.bottom)
 }
 
@@ -30,13 +30,16 @@ fn check_sight_lines(frame: Frame, layout: Layout) {
     expect dashes.any(at => frame.shows(at, is_gold)) == (verdict is :fooled)
 
     :alarmed(glimpse) = verdict else continue
-    spot = exposed_spot(glimpse)
-    for share in [0.2, 0.5, 0.8, 0.9, 0.95] { expect frame.shows(marked.mix(spot, share), is_red) }
-    for on_ring in around(spot, 7.0) { expect frame.shows(on_ring, is_red) }
+    exposed = exposed_point(glimpse)
+    for share in [0.2, 0.5, 0.8, 0.9, 0.95] {
+      expect frame.shows(marked.mix(exposed, share), is_red)
+    }
+
+    for on_ring in around(exposed, 7.0) { expect frame.shows(on_ring, is_red) }
   }
 }
 
-test "in every scene, each alarmed watcher has a red line to the spot that it sees" {
+test "in every scene, each alarmed watcher has a red line to the point that it sees" {
   set_time_limit(3m)
   number = charted[each(0..charted.size)]
   check_sight_lines(Frame(open_calm_scene(number)), start_of(number))
@@ -56,11 +59,11 @@ test "when only the tip of an edge shows, the red line goes there and not throug
   layout = moved(start_of(first_light), :piece(0), :pull(Point(540, 442)))
   [:alarmed(glimpse)] = layout.survey().verdicts() else panic("Pip isn't alarmed")
   (pip, rock) = (layout.watchers[0].post(), layout.pieces[0].shape().edges)
-  expect is_hidden(pip, Vec.along(glimpse.spot.edge, 0.5), rock)
-  expect is_clear(pip, exposed_spot(glimpse), rock)
+  expect is_hidden(pip, Vec.along(glimpse.point.edge, 0.5), rock)
+  expect is_clear(pip, exposed_point(glimpse), rock)
   frame = Frame(tab)
   check_sight_lines(frame, layout)
-  expect not frame.shows(Vec.along(glimpse.spot.edge, 0.85), is_red)
+  expect not frame.shows(Vec.along(glimpse.point.edge, 0.85), is_red)
 }
 
 test "through a watcher's eyes, its own red line shows and the other's doesn't" {
@@ -70,7 +73,7 @@ test "through a watcher's eyes, its own red line shows and the other's doesn't" 
     frame = Frame(tab)
     for i, verdict in layout.survey().verdicts() {
       :alarmed(glimpse) = verdict else panic("both should be alarmed")
-      on_line = Vec.at(layout.watchers[i].post()).mix(exposed_spot(glimpse), 0.3)
+      on_line = Vec.at(layout.watchers[i].post()).mix(exposed_point(glimpse), 0.3)
       expect frame.shows(on_line, is_red) == (i == viewer)
     }
   }
@@ -119,7 +122,7 @@ test "her outline is red wherever someone can see it, and nowhere else" {
   outline = layout.her.shape().edges
   solid = layout.pieces.flat_map(piece => piece.shape().edges) + outline
   rings = layout.survey().verdicts().filter_map(verdict => {
-    if verdict is :alarmed(glimpse) { some(exposed_spot(glimpse)) } else { none }
+    if verdict is :alarmed(glimpse) { some(exposed_point(glimpse)) } else { none }
   })
 
   var red = 0, plain = 0

@@ -64,7 +64,7 @@ pub fn Play.new(number: SceneNumber) -> Play {
 
 pub fn Play.next_number(self) -> SceneNumber { number_after(@number) }
 
-// The watchers wait for a drag to end, so nobody wins by dragging a rock past the right spot.
+// The watchers wait for a drag to end, so nobody wins by dragging a rock past the right place.
 pub fn Play.is_won(self) -> Bool {
   claim result
     == (@drag is none and every fish in @layout.watchers { is_fooled(fish, @layout.stage()) })

@@ -26,8 +26,8 @@ fn check_verdicts(layout: Layout) {
     (eye, verdict) = (report.eye, report.verdict)
     expect layout.watchers[i].eyes().has(eye)
     if verdict is :alarmed(glimpse) {
-      spot = Vec.along(glimpse.spot.edge, glimpse.spot.at.to_float())
-      expect is_clear(eye, spot, walls) and is_clear(eye, spot, outline)
+      exposed = Vec.along(glimpse.point.edge, glimpse.point.at.to_float())
+      expect is_clear(eye, exposed, walls) and is_clear(eye, exposed, outline)
       continue
     }
 

@@ -4,20 +4,25 @@ import ./geometry { Point, Segment, is_simple }
 import ./near_side/corners
 import ./near_side/crossings
 import ./near_side/edge_on
-import ./sight { Spot, blocks, is_in_plain_view, is_in_view, spot_at }
+import ./sight { EdgePoint, as_edge_point, blocks, is_in_plain_view, is_in_view }
 import ./spans { Fraction, is_on_edge }
 
-// If the walls leave any spot of an outline uncovered, even one on its far side, here's a spot
+// If the walls leave any point of an outline uncovered, even one on its far side, here's a point
 // that nothing hides at all.
-pub spec fn plain_spot(eye: Point, spot: Spot, outline: [Segment], walls: [Segment]) -> Spot {
-  require is_simple(outline) and outline.has(spot.edge) and is_on_edge(spot.at)
-  require is_in_view(eye, spot, walls)
+pub spec fn plain_point(
+  eye: Point,
+  point: EdgePoint,
+  outline: [Segment],
+  walls: [Segment],
+) -> EdgePoint {
+  require is_simple(outline) and outline.has(point.edge) and is_on_edge(point.at)
+  require is_in_view(eye, point, walls)
   claim is_in_plain_view(eye, result, outline, walls)
 
-  turned = if edge_on.points_at(spot.edge, eye) {
-    edge_on.round_the_corner(eye, spot, outline, walls)
+  turned = if edge_on.points_at(point.edge, eye) {
+    edge_on.round_the_corner(eye, point, outline, walls)
   } else {
-    spot
+    point
   }
 
   if edge_on.is_edge_on(turned.edge, eye) {
@@ -41,10 +46,12 @@ pub proof fn what_is_in_front_shows(
   outline: [Segment],
   walls: [Segment],
 ) {
-  spec target = spot_at(point)
+  spec target = as_edge_point(point)
   claim every edge in outline {
     if is_in_view(eye, target, walls) and blocks(edge, eye, target) {
-      any at: Fraction { is_on_edge(at) and is_in_view(eye, Spot { edge, at }, walls) }
+      any at: Fraction {
+        is_on_edge(at) and is_in_view(eye, EdgePoint { edge, at }, walls)
+      }
     }
   } by {
     spec near = crossings.crossing(edge, eye, target)
@@ -52,6 +59,6 @@ pub proof fn what_is_in_front_shows(
       crossings.what_hides_a_crossing(wall, edge, eye, target)
     }
 
-    prove is_on_edge(near.at) and is_in_view(eye, Spot { edge, at: near.at }, walls)
+    prove is_on_edge(near.at) and is_in_view(eye, EdgePoint { edge, at: near.at }, walls)
   }
 }

@@ -3,41 +3,46 @@ import ./geometry { Point, Segment, side }
 import ./spans { Fraction, Gap, Span, is_in_shadow, is_lit, is_on_edge }
 
 // Any point of an edge, whether or not it's on the grid.
-pub data Spot { edge: Segment, at: Fraction }
+pub data EdgePoint { edge: Segment, at: Fraction }
 
-// `geometry.side` of a spot. It's multiplied through by the fraction's bottom, which keeps its
-// sign.
-pub spec fn side_of_spot(a: Point, b: Point, spot: Spot) -> Int {
-  (edge, at) = (spot.edge, spot.at)
+// `geometry.side` of an EdgePoint. It's multiplied through by the fraction's bottom, which keeps
+// its sign.
+pub spec fn side_of_edge_point(a: Point, b: Point, point: EdgePoint) -> Int {
+  (edge, at) = (point.edge, point.at)
   x = edge.from.x * at.bottom + (edge.to.x - edge.from.x) * at.top
   y = edge.from.y * at.bottom + (edge.to.y - edge.from.y) * at.top
   (b.x - a.x) * (y - a.y * at.bottom) - (b.y - a.y) * (x - a.x * at.bottom)
 }
 
-// This is what "blocked" means in every claim: the spot is in the wedge that runs from the eye
+// This is what "blocked" means in every claim: the point is in the wedge that runs from the eye
 // through the wall's two ends, and is no nearer than the wall. Grazing an end counts as blocked.
-pub spec fn blocks(wall: Segment, eye: Point, spot: Spot) -> Bool {
+pub spec fn blocks(wall: Segment, eye: Point, point: EdgePoint) -> Bool {
   facing = side(wall.from, wall.to, eye)
-  (facing > 0 and is_in_wedge(eye, wall.from, wall.to, spot))
-    or (facing < 0 and is_in_wedge(eye, wall.to, wall.from, spot))
+  (facing > 0 and is_in_wedge(eye, wall.from, wall.to, point))
+    or (facing < 0 and is_in_wedge(eye, wall.to, wall.from, point))
 }
 
-pub spec fn is_in_wedge(eye: Point, first: Point, second: Point, spot: Spot) -> Bool {
-  side_of_spot(eye, first, spot) >= 0
-    and side_of_spot(second, eye, spot) >= 0
-    and side_of_spot(second, first, spot) >= 0
+pub spec fn is_in_wedge(eye: Point, first: Point, second: Point, point: EdgePoint) -> Bool {
+  side_of_edge_point(eye, first, point) >= 0
+    and side_of_edge_point(second, eye, point) >= 0
+    and side_of_edge_point(second, first, point) >= 0
 }
 
-pub spec fn is_in_view(eye: Point, spot: Spot, walls: [Segment]) -> Bool {
-  every wall in walls { not blocks(wall, eye, spot) }
+pub spec fn is_in_view(eye: Point, point: EdgePoint, walls: [Segment]) -> Bool {
+  every wall in walls { not blocks(wall, eye, point) }
 }
 
-// A spot on an outline, which neither the walls nor the outline's other edges hide.
-pub spec fn is_in_plain_view(eye: Point, spot: Spot, outline: [Segment], walls: [Segment]) -> Bool {
-  outline.has(spot.edge)
-    and is_on_edge(spot.at)
-    and is_in_view(eye, spot, walls)
-    and every edge in outline { edge == spot.edge or not blocks(edge, eye, spot) }
+// A point on an outline, which neither the walls nor the outline's other edges hide.
+pub spec fn is_in_plain_view(
+  eye: Point,
+  point: EdgePoint,
+  outline: [Segment],
+  walls: [Segment],
+) -> Bool {
+  outline.has(point.edge)
+    and is_on_edge(point.at)
+    and is_in_view(eye, point, walls)
+    and every edge in outline { edge == point.edge or not blocks(edge, eye, point) }
 }
 
 // The part of an edge that's on the line from a to b, or on its positive side.
@@ -45,7 +50,7 @@ fn part_beside(a: Point, b: Point, edge: Segment) -> Span? {
   claim every at: Fraction {
     if is_on_edge(at) {
       (result is some(part) and is_in_shadow(at, part))
-        == (side_of_spot(a, b, Spot { edge, at }) >= 0)
+        == (side_of_edge_point(a, b, EdgePoint { edge, at }) >= 0)
     }
   }
 
@@ -66,7 +71,7 @@ fn part_beside(a: Point, b: Point, edge: Segment) -> Span? {
 fn shadow(wall: Segment, eye: Point, edge: Segment) -> Span? {
   claim every at: Fraction {
     if is_on_edge(at) {
-      (result is some(part) and is_in_shadow(at, part)) == blocks(wall, eye, Spot { edge, at })
+      (result is some(part) and is_in_shadow(at, part)) == blocks(wall, eye, EdgePoint { edge, at })
     }
   }
 
@@ -77,11 +82,11 @@ fn shadow(wall: Segment, eye: Point, edge: Segment) -> Span? {
   spans.overlap(wedge, try part_beside(second, first, edge))
 }
 
-// All the stretches of an edge that the eye can see.
+// All the parts of an edge that the eye can see.
 pub fn visible_parts(eye: Point, edge: Segment, walls: [Segment]) -> List<Gap> {
   claim every at: Fraction {
     if is_on_edge(at) {
-      is_lit(at, result) == is_in_view(eye, Spot { edge, at }, walls)
+      is_lit(at, result) == is_in_view(eye, EdgePoint { edge, at }, walls)
     }
   }
 
@@ -95,7 +100,7 @@ pub fn visible_parts(eye: Point, edge: Segment, walls: [Segment]) -> List<Gap> {
 
 pub spec fn is_all_hidden(eye: Point, edge: Segment, walls: [Segment]) -> Bool {
   every at: Fraction {
-    if is_on_edge(at) { not is_in_view(eye, Spot { edge, at }, walls) }
+    if is_on_edge(at) { not is_in_view(eye, EdgePoint { edge, at }, walls) }
   }
 }
 
@@ -107,18 +112,19 @@ pub fn hides_all_of(eye: Point, edge: Segment, walls: [Segment]) -> Bool {
 
 fn hides_both_ends(wall: Segment, eye: Point, edge: Segment) -> Bool {
   claim every at: Fraction {
-    if result and is_on_edge(at) { blocks(wall, eye, Spot { edge, at }) }
+    if result and is_on_edge(at) { blocks(wall, eye, EdgePoint { edge, at }) }
   } by {
-    a_wedge_is_convex(wall, eye, Spot { edge, at })
+    a_wedge_is_convex(wall, eye, EdgePoint { edge, at })
   }
 
   hides_point(wall, eye, edge.from) and hides_point(wall, eye, edge.to)
 }
 
-proof fn a_wedge_is_convex(wall: Segment, eye: Point, spot: Spot) {
-  require is_on_edge(spot.at)
-  claim if blocks(wall, eye, spot_at(spot.edge.from)) and blocks(wall, eye, spot_at(spot.edge.to)) {
-    blocks(wall, eye, spot)
+proof fn a_wedge_is_convex(wall: Segment, eye: Point, point: EdgePoint) {
+  require is_on_edge(point.at)
+  claim if blocks(wall, eye, as_edge_point(point.edge.from))
+      and blocks(wall, eye, as_edge_point(point.edge.to)) {
+    blocks(wall, eye, point)
   }
 
   spec (first, second) = if side(wall.from, wall.to, eye) > 0 {
@@ -127,17 +133,17 @@ proof fn a_wedge_is_convex(wall: Segment, eye: Point, spot: Spot) {
     (wall.to, wall.from)
   }
 
-  // A wedge has three borders, and the spot is within each if both ends of its edge are.
-  stays_beside(eye, first, spot)
-  stays_beside(second, eye, spot)
-  stays_beside(second, first, spot)
+  // A wedge has three borders, and the point is within each if both ends of its edge are.
+  stays_beside(eye, first, point)
+  stays_beside(second, eye, point)
+  stays_beside(second, first, point)
 }
 
-proof fn stays_beside(a: Point, b: Point, spot: Spot) {
-  require is_on_edge(spot.at)
-  claim if side_of_spot(a, b, spot_at(spot.edge.from)) >= 0
-      and side_of_spot(a, b, spot_at(spot.edge.to)) >= 0 {
-    side_of_spot(a, b, spot) >= 0
+proof fn stays_beside(a: Point, b: Point, point: EdgePoint) {
+  require is_on_edge(point.at)
+  claim if side_of_edge_point(a, b, as_edge_point(point.edge.from)) >= 0
+      and side_of_edge_point(a, b, as_edge_point(point.edge.to)) >= 0 {
+    side_of_edge_point(a, b, point) >= 0
   }
 }
 
@@ -147,7 +153,7 @@ pub type Cover = hidden_by(List<Segment>) | shows_at(Fraction)
 pub fn cover_for(eye: Point, edge: Segment, walls: [Segment]) -> Cover {
   claim match result {
     :hidden_by(few) => is_all_hidden(eye, edge, walls) and every wall in few { walls.has(wall) }
-    :shows_at(at) => is_on_edge(at) and is_in_view(eye, Spot { edge, at }, walls)
+    :shows_at(at) => is_on_edge(at) and is_in_view(eye, EdgePoint { edge, at }, walls)
   }
 
   if can_see(eye, edge.from, walls) { return :shows_at(spans.zero) }
@@ -160,7 +166,7 @@ pub fn cover_for(eye: Point, edge: Segment, walls: [Segment]) -> Cover {
   for done, wall in walls {
     invariant every at: Fraction {
       if is_on_edge(at) {
-        is_lit(at, gaps) == is_in_view(eye, Spot { edge, at }, walls[..done])
+        is_lit(at, gaps) == is_in_view(eye, EdgePoint { edge, at }, walls[..done])
       }
     }
 
@@ -172,12 +178,13 @@ pub fn cover_for(eye: Point, edge: Segment, walls: [Segment]) -> Cover {
   if gaps.first() is some(gap) { :shows_at(gap.middle()) } else { :hidden_by(few) }
 }
 
-pub fn spot_at(point: Point) -> Spot {
-  Spot { edge: Segment { from: point, to: point }, at: Fraction { top: 0, bottom: 1 } }
+// A point of the grid, as an edge that has no length.
+pub fn as_edge_point(point: Point) -> EdgePoint {
+  EdgePoint { edge: Segment { from: point, to: point }, at: Fraction { top: 0, bottom: 1 } }
 }
 
 pub fn can_see(eye: Point, point: Point, walls: [Segment]) -> Bool {
-  claim result == is_in_view(eye, spot_at(point), walls)
+  claim result == is_in_view(eye, as_edge_point(point), walls)
 
   not walls.any(wall => hides_point(wall, eye, point))
 }
@@ -193,7 +200,7 @@ pub fn share_in_view(eye: Point, point: Point, walls: [Segment]) -> F64 {
 }
 
 fn hides_point(wall: Segment, eye: Point, point: Point) -> Bool {
-  claim result == blocks(wall, eye, spot_at(point))
+  claim result == blocks(wall, eye, as_edge_point(point))
 
   facing = side(wall.from, wall.to, eye)
   if facing == 0 { return false }
@@ -201,10 +208,17 @@ fn hides_point(wall: Segment, eye: Point, point: Point) -> Bool {
   side(eye, first, point) >= 0 and side(second, eye, point) >= 0 and side(second, first, point) >= 0
 }
 
-// Whether going `way` of the way from the eye to the spot, and `along` of the way along the wall,
+// Whether going `way` of the way from the eye to the point, and `along` of the way along the wall,
 // lead to the same place. Both are counted out of `total`.
-spec fn meets(wall: Segment, eye: Point, spot: Spot, way: Int, along: Int, total: Int) -> Bool {
-  (edge, at) = (spot.edge, spot.at)
+spec fn meets(
+  wall: Segment,
+  eye: Point,
+  point: EdgePoint,
+  way: Int,
+  along: Int,
+  total: Int,
+) -> Bool {
+  (edge, at) = (point.edge, point.at)
   dx = (edge.from.x - eye.x) * at.bottom + (edge.to.x - edge.from.x) * at.top
   dy = (edge.from.y - eye.y) * at.bottom + (edge.to.y - edge.from.y) * at.top
   total > 0
@@ -215,13 +229,13 @@ spec fn meets(wall: Segment, eye: Point, spot: Spot, way: Int, along: Int, total
 }
 
 // These two check `blocks` itself against the everyday meaning: the sight line touches the wall.
-pub proof fn a_blocked_line_touches_the_wall(wall: Segment, eye: Point, spot: Spot) {
+pub proof fn a_blocked_line_touches_the_wall(wall: Segment, eye: Point, point: EdgePoint) {
   spec facing = side(wall.from, wall.to, eye)
   spec sign = if facing > 0 { 1 } else { -1 }
-  spec along = side_of_spot(eye, wall.from, spot)
-  spec total = along + side_of_spot(wall.to, eye, spot)
-  claim if blocks(wall, eye, spot) {
-    meets(wall, eye, spot, sign * facing * spot.at.bottom, sign * along, sign * total)
+  spec along = side_of_edge_point(eye, wall.from, point)
+  spec total = along + side_of_edge_point(wall.to, eye, point)
+  claim if blocks(wall, eye, point) {
+    meets(wall, eye, point, sign * facing * point.at.bottom, sign * along, sign * total)
   }
 }
 
@@ -229,18 +243,18 @@ pub proof fn a_blocked_line_touches_the_wall(wall: Segment, eye: Point, spot: Sp
 pub proof fn a_line_that_touches_is_blocked(
   wall: Segment,
   eye: Point,
-  spot: Spot,
+  point: EdgePoint,
   way: Int,
   along: Int,
   total: Int,
 ) {
   require side(wall.from, wall.to, eye) != 0
-  claim if meets(wall, eye, spot, way, along, total) { blocks(wall, eye, spot) }
+  claim if meets(wall, eye, point, way, along, total) { blocks(wall, eye, point) }
 
-  if meets(wall, eye, spot, way, along, total) {
-    spec area = side(wall.from, wall.to, eye) * spot.at.bottom
-    spec first = side_of_spot(eye, wall.from, spot)
-    spec second = side_of_spot(wall.to, eye, spot)
+  if meets(wall, eye, point, way, along, total) {
+    spec area = side(wall.from, wall.to, eye) * point.at.bottom
+    spec first = side_of_edge_point(eye, wall.from, point)
+    spec second = side_of_edge_point(wall.to, eye, point)
 
     // The sight line cuts the triangle of the eye and the wall in two, as it cuts the wall.
     prove first * way == area * along and second * way == area * (total - along)

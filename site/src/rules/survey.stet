@@ -2,7 +2,7 @@
 import ./cover { Covers }
 import ./geometry { Point }
 import ./near_side
-import ./sight { can_see, is_in_view, spot_at }
+import ./sight { as_edge_point, can_see, is_in_view }
 import ./verdict { Stage, Verdict, is_concealed, is_right, outline_of, sees_only_the_light }
 import ./watcher { Watcher }
 
@@ -58,7 +58,9 @@ pub fn report(watcher: Watcher, stage: Stage) -> Report {
 
   // Nobody is fooled by a light that's behind her for any part of the way.
   claim every eye in watcher.eyes() {
-    if result.verdict is :fooled { is_in_view(eye, spot_at(stage.lure), outline_of(stage)) }
+    if result.verdict is :fooled {
+      is_in_view(eye, as_edge_point(stage.lure), outline_of(stage))
+    }
   } by {
     near_side.what_is_in_front_shows(eye, stage.lure, outline_of(stage), stage.walls)
   }

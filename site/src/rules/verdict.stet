@@ -1,7 +1,7 @@
-// The verdict from one spot: whether an eye there is fooled or alarmed.
+// The verdict from one spot of a route: whether an eye there is fooled or alarmed.
 import ./geometry { Point, Segment, is_simple }
 import ./near_side
-import ./sight { Spot, blocks, is_in_plain_view, is_in_view, spot_at }
+import ./sight { EdgePoint, as_edge_point, blocks, is_in_plain_view, is_in_view }
 import ./spans { Fraction, Gap, Span, is_in_gap, is_in_shadow, is_on_edge }
 
 // When a watcher can see several parts, `fright` weighs which one it notices.
@@ -19,8 +19,8 @@ pub data BodyEdge { edge: Segment, part: Part }
 // All that there is to look at. The walls are the edges of the scenery.
 pub data Stage { walls: List<Segment>, body: List<BodyEdge>, lure: Point }
 
-// A stretch of her outline that a watcher can see. The sight line runs to `spot`, in its middle.
-pub data Glimpse { part: Part, spot: Spot, span: Span }
+// A span of her outline that a watcher can see. The sight line runs to `point`, in its middle.
+pub data Glimpse { part: Part, point: EdgePoint, span: Span }
 
 // A watcher that's unaware sees nothing of her, and no light either.
 pub type Verdict = fooled | unaware | alarmed(Glimpse)
@@ -29,29 +29,29 @@ pub spec fn is_concealed(eye: Point, stage: Stage) -> Bool {
   every skin in stage.body {
     every at: Fraction {
       if is_on_edge(at) {
-        not is_in_view(eye, Spot { edge: skin.edge, at }, stage.walls)
+        not is_in_view(eye, EdgePoint { edge: skin.edge, at }, stage.walls)
       }
     }
   }
 }
 
 pub spec fn sees_only_the_light(eye: Point, stage: Stage) -> Bool {
-  is_in_view(eye, spot_at(stage.lure), stage.walls) and is_concealed(eye, stage)
+  is_in_view(eye, as_edge_point(stage.lure), stage.walls) and is_concealed(eye, stage)
 }
 
 pub spec fn outline_of(stage: Stage) -> [Segment] { stage.body.map(skin => skin.edge) }
 
-// The spot is on the part that's named, and no scenery is in the way.
+// The point is on the part that's named, and no scenery is in the way.
 pub spec fn is_uncovered(eye: Point, stage: Stage, glimpse: Glimpse) -> Bool {
-  stage.body.has(BodyEdge { edge: glimpse.spot.edge, part: glimpse.part })
-    and is_on_edge(glimpse.spot.at)
-    and is_in_view(eye, glimpse.spot, stage.walls)
+  stage.body.has(BodyEdge { edge: glimpse.point.edge, part: glimpse.part })
+    and is_on_edge(glimpse.point.at)
+    and is_in_view(eye, glimpse.point, stage.walls)
 }
 
 // Nor is any other part of her.
 pub spec fn is_sight_line(eye: Point, stage: Stage, glimpse: Glimpse) -> Bool {
   is_uncovered(eye, stage, glimpse)
-    and is_in_plain_view(eye, glimpse.spot, outline_of(stage), stage.walls)
+    and is_in_plain_view(eye, glimpse.point, outline_of(stage), stage.walls)
 }
 
 pub fn judge(eye: Point, stage: Stage) -> Verdict {
@@ -63,7 +63,9 @@ pub fn judge(eye: Point, stage: Stage) -> Verdict {
   }
 
   // Nobody is fooled by a light that's behind her.
-  claim if result is :fooled { is_in_view(eye, spot_at(stage.lure), outline_of(stage)) }
+  claim if result is :fooled {
+    is_in_view(eye, as_edge_point(stage.lure), outline_of(stage))
+  }
 
   if first_exposed(eye, stage) is some(exposed) {
     // That one may be on her far side, so point to the plainest part that faces the watcher.
@@ -82,12 +84,12 @@ proof fn something_faces_the_eye(eye: Point, stage: Stage, exposed: Glimpse, fac
   claim if is_simple(outline_of(stage)) { not facing.is_empty() }
 
   if is_simple(outline_of(stage)) {
-    spec spot = near_side.plain_spot(eye, exposed.spot, outline_of(stage), stage.walls)
-    prove is_all_marked(spot.edge, eye, stage, facing)
+    spec point = near_side.plain_point(eye, exposed.point, outline_of(stage), stage.walls)
+    prove is_all_marked(point.edge, eye, stage, facing)
   }
 }
 
-// Any stretch of her that the scenery leaves uncovered.
+// Any span of her that the scenery leaves uncovered.
 fn first_exposed(eye: Point, stage: Stage) -> Glimpse? {
   claim (result is none) == is_concealed(eye, stage)
   claim if result is some(glimpse) { is_uncovered(eye, stage, glimpse) }
@@ -101,16 +103,16 @@ fn first_exposed(eye: Point, stage: Stage) -> Glimpse? {
   none
 }
 
-// Every point of the edge that's in plain view is in one of the marked stretches.
+// Every point of the edge that's in plain view is in one of the marked spans.
 spec fn is_all_marked(edge: Segment, eye: Point, stage: Stage, marks: [Glimpse]) -> Bool {
   every at: Fraction {
-    if is_in_plain_view(eye, Spot { edge, at }, outline_of(stage), stage.walls) {
-      any mark in marks { mark.spot.edge == edge and is_in_shadow(at, mark.span) }
+    if is_in_plain_view(eye, EdgePoint { edge, at }, outline_of(stage), stage.walls) {
+      any mark in marks { mark.point.edge == edge and is_in_shadow(at, mark.span) }
     }
   }
 }
 
-// The stretches that are hidden neither by the scenery nor by the rest of her.
+// The spans that are hidden neither by the scenery nor by the rest of her.
 pub fn glimpses(eye: Point, stage: Stage) -> List<Glimpse> {
   claim every glimpse in result { is_sight_line(eye, stage, glimpse) }
   claim every skin in stage.body { is_all_marked(skin.edge, eye, stage, result) }
@@ -131,7 +133,7 @@ fn glimpses_of(skin: BodyEdge, eye: Point, stage: Stage) -> List<Glimpse> {
   prove every gap in gaps {
     every at: Fraction {
       if is_on_edge(at) and is_in_gap(at, gap.span) {
-        is_in_plain_view(eye, Spot { edge: skin.edge, at }, outline_of(stage), stage.walls)
+        is_in_plain_view(eye, EdgePoint { edge: skin.edge, at }, outline_of(stage), stage.walls)
       }
     }
   }
@@ -148,18 +150,22 @@ fn all_that_could_hide(edge: Segment, stage: Stage) -> List<Segment> {
 }
 
 fn glimpse_through(gap: Gap, skin: BodyEdge) -> Glimpse {
-  Glimpse { part: skin.part, spot: Spot { edge: skin.edge, at: gap.middle() }, span: gap.on_edge() }
+  Glimpse {
+    part: skin.part,
+    point: EdgePoint { edge: skin.edge, at: gap.middle() },
+    span: gap.on_edge(),
+  }
 }
 
 fn prominence(glimpse: Glimpse) -> F64 {
   share = glimpse.span.to.to_float() - glimpse.span.from.to_float()
-  share * glimpse.spot.edge.length() * glimpse.part.fright
+  share * glimpse.point.edge.length() * glimpse.part.fright
 }
 
 pub spec fn is_right(verdict: Verdict, eye: Point, stage: Stage) -> Bool {
   match verdict {
-    :fooled =>
-      sees_only_the_light(eye, stage) and is_in_view(eye, spot_at(stage.lure), outline_of(stage))
+    :fooled => sees_only_the_light(eye, stage)
+      and is_in_view(eye, as_edge_point(stage.lure), outline_of(stage))
     :unaware => is_concealed(eye, stage) and not sees_only_the_light(eye, stage)
     :alarmed(alarm) => is_uncovered(eye, stage, alarm)
       and if is_simple(outline_of(stage)) { is_sight_line(eye, stage, alarm) }

@@ -26,7 +26,7 @@ test "a watcher that sees nothing is unaware" {
 
 test "a screen that's one unit short gives her away, and the line ends on what sticks out" {
   :alarmed(alarm) = judge(west, stage_with([screen(-225, -25, 24)])) else panic("no alarm")
-  expect alarm.part == :teeth and alarm.spot.at.to_float() == 0.01
+  expect alarm.part == :teeth and alarm.point.at.to_float() == 0.01
 }
 
 test "she's alarming even when the lure is hidden" {

@@ -1,7 +1,7 @@
-// At a corner, each of two edges hides the other. But a spot that's in view can always be moved a
+// At a corner, each of two edges hides the other. But a point that's in view can always be moved a
 // little along its edge, so that it's still in view and its line touches no corner.
 import ../geometry { Point, Segment, side }
-import ../sight { Spot, blocks, side_of_spot }
+import ../sight { EdgePoint, blocks, side_of_edge_point }
 import ../spans { Fraction, Span, is_in_gap, is_in_shadow, is_on_edge, precedes }
 import ./crossings {
   cut_by, is_modest, is_real, largest_side, misses_corners, side_is_limited, side_is_linear,
@@ -57,18 +57,18 @@ spec fn is_unmarked(span: Span, wall: Segment, eye: Point, edge: Segment) -> Boo
     and not is_in_gap(mark(wall.to, wall.from, edge), span)
 }
 
-// A stretch of edge round the spot, in which no wedge begins or ends.
-spec fn leeway(eye: Point, spot: Spot, walls: [Segment]) -> Span {
-  require is_on_edge(spot.at)
-  claim surrounds(result, spot.at)
-  claim every wall in walls { is_unmarked(result, wall, eye, spot.edge) }
+// A span of edge round the point, in which no wedge begins or ends.
+spec fn leeway(eye: Point, point: EdgePoint, walls: [Segment]) -> Span {
+  require is_on_edge(point.at)
+  claim surrounds(result, point.at)
+  claim every wall in walls { is_unmarked(result, wall, eye, point.edge) }
 
   wall = walls.first()
     else return Span { from: Fraction { top: 0, bottom: 1 }, to: Fraction { top: 1, bottom: 1 } }
-  rest = leeway(eye, spot, walls[1..])
-  once = trimmed(rest, spot.at, mark(eye, wall.from, spot.edge))
-  twice = trimmed(once, spot.at, mark(wall.to, eye, spot.edge))
-  trimmed(twice, spot.at, mark(wall.to, wall.from, spot.edge))
+  rest = leeway(eye, point, walls[1..])
+  once = trimmed(rest, point.at, mark(eye, wall.from, point.edge))
+  twice = trimmed(once, point.at, mark(wall.to, eye, point.edge))
+  trimmed(twice, point.at, mark(wall.to, wall.from, point.edge))
 }
 
 // Adding the tops and the bottoms keeps the numbers smaller than taking the middle would.
@@ -97,20 +97,20 @@ proof fn signs_hold(start: Int, end: Int, span: Span, at: Fraction, near: Fracti
     or (precedes(near, limit) and not precedes(limit, at))
 }
 
-proof fn sides_hold(a: Point, b: Point, span: Span, spot: Spot) {
-  require is_on_edge(spot.at)
-    and surrounds(span, spot.at)
-    and not is_in_gap(mark(a, b, spot.edge), span)
+proof fn sides_hold(a: Point, b: Point, span: Span, point: EdgePoint) {
+  require is_on_edge(point.at)
+    and surrounds(span, point.at)
+    and not is_in_gap(mark(a, b, point.edge), span)
 
-  spec was = side_of_spot(a, b, spot)
-  spec now = side_of_spot(a, b, Spot { ..spot, at: inside(span) })
+  spec was = side_of_edge_point(a, b, point)
+  spec now = side_of_edge_point(a, b, EdgePoint { ..point, at: inside(span) })
   claim if was < 0 { now < 0 }
   claim if was > 0 { now > 0 }
   claim if now == 0 {
-    side(a, b, spot.edge.from) == 0 and side(a, b, spot.edge.to) == 0
+    side(a, b, point.edge.from) == 0 and side(a, b, point.edge.to) == 0
   }
 
-  signs_hold(side(a, b, spot.edge.from), side(a, b, spot.edge.to), span, spot.at, inside(span))
+  signs_hold(side(a, b, point.edge.from), side(a, b, point.edge.to), span, point.at, inside(span))
 }
 
 proof fn in_line_is_edge_on(eye: Point, corner: Point, edge: Segment) {
@@ -119,42 +119,42 @@ proof fn in_line_is_edge_on(eye: Point, corner: Point, edge: Segment) {
   }
 }
 
-proof fn a_small_step_is_harmless(wall: Segment, eye: Point, span: Span, spot: Spot) {
-  require is_on_edge(spot.at)
-    and surrounds(span, spot.at)
-    and is_unmarked(span, wall, eye, spot.edge)
-  require side(spot.edge.from, spot.edge.to, eye) != 0
+proof fn a_small_step_is_harmless(wall: Segment, eye: Point, span: Span, point: EdgePoint) {
+  require is_on_edge(point.at)
+    and surrounds(span, point.at)
+    and is_unmarked(span, wall, eye, point.edge)
+  require side(point.edge.from, point.edge.to, eye) != 0
 
-  spec near = Spot { ..spot, at: inside(span) }
-  claim if blocks(wall, eye, near) { blocks(wall, eye, spot) }
+  spec near = EdgePoint { ..point, at: inside(span) }
+  claim if blocks(wall, eye, near) { blocks(wall, eye, point) }
   claim misses_corners(wall, eye, near)
 
-  sides_hold(eye, wall.from, span, spot)
-  sides_hold(wall.to, eye, span, spot)
-  sides_hold(wall.to, wall.from, span, spot)
-  in_line_is_edge_on(eye, wall.from, spot.edge)
-  in_line_is_edge_on(eye, wall.to, spot.edge)
+  sides_hold(eye, wall.from, span, point)
+  sides_hold(wall.to, eye, span, point)
+  sides_hold(wall.to, wall.from, span, point)
+  in_line_is_edge_on(eye, wall.from, point.edge)
+  in_line_is_edge_on(eye, wall.to, point.edge)
 }
 
-proof fn a_line_meets_its_own_edge(eye: Point, spot: Spot) {
-  require is_on_edge(spot.at) and side(spot.edge.from, spot.edge.to, eye) != 0
-  claim blocks(spot.edge, eye, spot)
+proof fn a_line_meets_its_own_edge(eye: Point, point: EdgePoint) {
+  require is_on_edge(point.at) and side(point.edge.from, point.edge.to, eye) != 0
+  claim blocks(point.edge, eye, point)
 }
 
-pub spec fn off_the_corners(eye: Point, spot: Spot, walls: [Segment]) -> Spot {
-  require is_on_edge(spot.at) and side(spot.edge.from, spot.edge.to, eye) != 0
-  claim result.edge == spot.edge and is_modest(result) and blocks(result.edge, eye, result)
+pub spec fn off_the_corners(eye: Point, point: EdgePoint, walls: [Segment]) -> EdgePoint {
+  require is_on_edge(point.at) and side(point.edge.from, point.edge.to, eye) != 0
+  claim result.edge == point.edge and is_modest(result) and blocks(result.edge, eye, result)
   claim every wall in walls {
-    misses_corners(wall, eye, result) and if blocks(wall, eye, result) { blocks(wall, eye, spot) }
+    misses_corners(wall, eye, result) and if blocks(wall, eye, result) { blocks(wall, eye, point) }
   }
 
-  span = leeway(eye, spot, walls)
-  near = Spot { ..spot, at: inside(span) }
+  span = leeway(eye, point, walls)
+  near = EdgePoint { ..point, at: inside(span) }
   proof a_line_meets_its_own_edge(eye, near)
   prove every wall in walls {
-    misses_corners(wall, eye, near) and if blocks(wall, eye, near) { blocks(wall, eye, spot) }
+    misses_corners(wall, eye, near) and if blocks(wall, eye, near) { blocks(wall, eye, point) }
   } by {
-    a_small_step_is_harmless(wall, eye, span, spot)
+    a_small_step_is_harmless(wall, eye, span, point)
   }
 
   near

@@ -1,7 +1,7 @@
 // If an edge points straight at the eye and some of it is in view, then so is its nearer corner.
 // That's on the next edge too, and so on until the outline turns or comes to the eye.
 import ../geometry { Point, Segment, is_simple, leads_on, other_end, reach, side }
-import ../sight { Spot, blocks, is_in_view, side_of_spot }
+import ../sight { EdgePoint, blocks, is_in_view, side_of_edge_point }
 import ../spans { Fraction, is_on_edge }
 import ./crossings { side_is_linear }
 
@@ -11,12 +11,12 @@ pub spec fn is_alongside(edge: Segment, point: Point) -> Bool {
   0 <= reach(edge, point) <= reach(edge, edge.to)
 }
 
-pub spec fn closest(edge: Segment, eye: Point) -> Spot {
+pub spec fn closest(edge: Segment, eye: Point) -> EdgePoint {
   require edge.from != edge.to
   claim is_on_edge(result.at)
 
   length = reach(edge, edge.to)
-  Spot { edge, at: Fraction { top: max(0, min(reach(edge, eye), length)), bottom: length } }
+  EdgePoint { edge, at: Fraction { top: max(0, min(reach(edge, eye), length)), bottom: length } }
 }
 
 // Something runs evenly along an edge from `start` to `end`. The eye is `way / length` along it.
@@ -39,54 +39,64 @@ proof fn it_grows_away_from_the_eye(
   }
 }
 
-proof fn side_of_the_closest(eye: Point, spot: Spot, a: Point, b: Point) {
-  require spot.edge.from != spot.edge.to and is_edge_on(spot.edge, eye) and is_on_edge(spot.at)
+proof fn side_of_the_closest(eye: Point, point: EdgePoint, a: Point, b: Point) {
+  require point.edge.from != point.edge.to and is_edge_on(point.edge, eye) and is_on_edge(point.at)
   require side(a, b, eye) <= 0
-  claim if side_of_spot(a, b, closest(spot.edge, eye)) >= 0 {
-    if is_alongside(spot.edge, eye) { side(a, b, eye) == 0 } else { side_of_spot(a, b, spot) >= 0 }
+  claim if side_of_edge_point(a, b, closest(point.edge, eye)) >= 0 {
+    if is_alongside(point.edge, eye) {
+      side(a, b, eye) == 0
+    } else {
+      side_of_edge_point(a, b, point) >= 0
+    }
   }
 
-  side_is_linear(a, b, closest(spot.edge, eye))
+  side_is_linear(a, b, closest(point.edge, eye))
   it_grows_away_from_the_eye(
-    side(a, b, spot.edge.from),
-    side(a, b, spot.edge.to),
-    spot.at,
-    reach(spot.edge, eye),
-    reach(spot.edge, spot.edge.to),
+    side(a, b, point.edge.from),
+    side(a, b, point.edge.to),
+    point.at,
+    reach(point.edge, eye),
+    reach(point.edge, point.edge.to),
     side(a, b, eye),
   )
 }
 
-pub proof fn what_hides_the_closest(wall: Segment, eye: Point, spot: Spot) {
-  require spot.edge.from != spot.edge.to and is_edge_on(spot.edge, eye) and is_on_edge(spot.at)
-  claim if blocks(wall, eye, closest(spot.edge, eye)) {
-    blocks(wall, eye, spot) and not is_alongside(spot.edge, eye)
+pub proof fn what_hides_the_closest(wall: Segment, eye: Point, point: EdgePoint) {
+  require point.edge.from != point.edge.to and is_edge_on(point.edge, eye) and is_on_edge(point.at)
+  claim if blocks(wall, eye, closest(point.edge, eye)) {
+    blocks(wall, eye, point) and not is_alongside(point.edge, eye)
   }
 
   spec first = if side(wall.from, wall.to, eye) > 0 { wall.from } else { wall.to }
   spec second = if side(wall.from, wall.to, eye) > 0 { wall.to } else { wall.from }
-  side_of_the_closest(eye, spot, eye, first)     // One border of the wall's wedge.
-  side_of_the_closest(eye, spot, second, eye)    // The other.
-  side_of_the_closest(eye, spot, second, first)  // The wall itself.
+  side_of_the_closest(eye, point, eye, first)     // One border of the wall's wedge.
+  side_of_the_closest(eye, point, second, eye)    // The other.
+  side_of_the_closest(eye, point, second, first)  // The wall itself.
 }
 
-spec fn is_at(spot: Spot, corner: Point) -> Bool {
-  (spot.at.top == 0 and spot.edge.from == corner)
-    or (spot.at.top == spot.at.bottom and spot.edge.to == corner)
+spec fn is_at(point: EdgePoint, corner: Point) -> Bool {
+  (point.at.top == 0 and point.edge.from == corner)
+    or (point.at.top == point.at.bottom and point.edge.to == corner)
 }
 
-proof fn side_of_a_corner(spot: Spot, corner: Point, a: Point, b: Point) {
-  require is_at(spot, corner)
-  claim (side_of_spot(a, b, spot) >= 0) == (side(a, b, corner) >= 0)
+proof fn side_of_a_corner(point: EdgePoint, corner: Point, a: Point, b: Point) {
+  require is_at(point, corner)
+  claim (side_of_edge_point(a, b, point) >= 0) == (side(a, b, corner) >= 0)
 }
 
-proof fn a_corner_is_one_place(wall: Segment, eye: Point, one: Spot, other: Spot, corner: Point) {
+proof fn a_corner_is_one_place(
+  wall: Segment,
+  eye: Point,
+  one: EdgePoint,
+  other: EdgePoint,
+  corner: Point,
+) {
   require is_at(one, corner) and is_at(other, corner)
   claim blocks(wall, eye, one) == blocks(wall, eye, other)
 
   prove every a: Point {
     every b: Point {
-      (side_of_spot(a, b, one) >= 0) == (side_of_spot(a, b, other) >= 0)
+      (side_of_edge_point(a, b, one) >= 0) == (side_of_edge_point(a, b, other) >= 0)
     }
   } by {
     side_of_a_corner(one, corner, a, b)
@@ -141,26 +151,31 @@ proof fn each_step_gets_nearer(next: Segment, edge: Segment, eye: Point) {
   it_heads_for_the_eye(other_end(edge, corner), corner, other_end(next, corner), eye)
 }
 
-pub spec fn round_the_corner(eye: Point, spot: Spot, outline: [Segment], walls: [Segment]) -> Spot {
-  require is_simple(outline) and outline.has(spot.edge) and points_at(spot.edge, eye)
-  require is_on_edge(spot.at) and is_in_view(eye, spot, walls)
+pub spec fn round_the_corner(
+  eye: Point,
+  point: EdgePoint,
+  outline: [Segment],
+  walls: [Segment],
+) -> EdgePoint {
+  require is_simple(outline) and outline.has(point.edge) and points_at(point.edge, eye)
+  require is_on_edge(point.at) and is_in_view(eye, point, walls)
   claim outline.has(result.edge) and not points_at(result.edge, eye)
   claim is_on_edge(result.at) and is_in_view(eye, result, walls)
-  decreases distance_squared(nearer_corner(spot.edge, eye), eye)
+  decreases distance_squared(nearer_corner(point.edge, eye), eye)
 
-  corner = nearer_corner(spot.edge, eye)
-  next = outline.first_where(edge => leads_on(edge, spot.edge, corner)) else return spot
-  near = Spot {
+  corner = nearer_corner(point.edge, eye)
+  next = outline.first_where(edge => leads_on(edge, point.edge, corner)) else return point
+  near = EdgePoint {
     edge: next,
     at: Fraction { top: if next.from == corner { 0 } else { 1 }, bottom: 1 },
   }
 
   prove every wall in walls { not blocks(wall, eye, near) } by {
-    what_hides_the_closest(wall, eye, spot)
-    a_corner_is_one_place(wall, eye, near, closest(spot.edge, eye), corner)
+    what_hides_the_closest(wall, eye, point)
+    a_corner_is_one_place(wall, eye, near, closest(point.edge, eye), corner)
   }
 
   if not points_at(next, eye) { return near }
-  proof each_step_gets_nearer(next, spot.edge, eye)
+  proof each_step_gets_nearer(next, point.edge, eye)
   round_the_corner(eye, near, outline, walls)
 }
