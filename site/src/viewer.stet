@@ -19,14 +19,14 @@ live stage = attempt.layout.stage()
 
 // The spots whose glimpses of her are marked. From above, a swimmer has its ends and its worst
 // spot.
-live eyes: List<Point> = if @watcher is some(i) {
-  [swimmers.swims[i].eye()]
+live marking_spots: List<Point> = if @watcher is some(i) {
+  [swimmers.swims[i].spot()]
 } else {
   ends = attempt.layout.watchers.flat_map(Watcher.ends)
-  ends + attempt.survey.reports.map(it => it.eye).filter(eye => not ends.has(eye))
+  ends + attempt.survey.reports.map(it => it.spot).filter(spot => not ends.has(spot))
 }
 
-pub live glimpses = @eyes.flat_map(eye => verdict.glimpses(eye, @stage))
+pub live glimpses = @marking_spots.flat_map(spot => verdict.glimpses(spot, @stage))
 
 fn see_as(next: Int?) {
   @watcher = next

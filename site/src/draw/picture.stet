@@ -83,7 +83,7 @@ fn draw_from_above(pen: Pen, picture: Picture) {
 
 // The scenery and her outline still show in the dark, so that the player can go on moving them.
 fn draw_through_eyes(pen: Pen, picture: Picture, viewer: Int) {
-  (her, eye) = (picture.layout.her, picture.swims[viewer].eye())
+  (her, eye) = (picture.layout.her, picture.swims[viewer].spot())
   (walls, outline) = (picture.layout.stage().walls, her.shape().edges)
   seabed.draw_sand(pen)
   ink.glow(pen, Vec.at(eye), 900.0, cast.fish(viewer).hue, 0.3)

@@ -46,5 +46,5 @@ fn spaced(from: Vec, to: Vec, spacing: F64) -> List<Vec> {
 pub fn draw_mark(pen: Pen, watcher: Watcher, report: Report) {
   if not watcher.swims() or report.verdict is :fooled { return }
   color = if report.verdict is :alarmed(_) { alarm_color } else { unaware_color }
-  ink.ring(pen, Vec.at(report.eye), 11.0, color, 2.5)
+  ink.ring(pen, Vec.at(report.spot), 11.0, color, 2.5)
 }

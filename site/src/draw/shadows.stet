@@ -82,7 +82,7 @@ fn draw_borders(pen: Pen, eye: Vec, shape: Shape, color: Str) {
 }
 
 pub fn draw_sight_line(pen: Pen, eye: Vec, report: Report, stage: Stage, time: F64) {
-  (marked, lure) = (Vec.at(report.eye), Vec.at(stage.lure))
+  (marked, lure) = (Vec.at(report.spot), Vec.at(stage.lure))
   match report.verdict {
     :fooled => {
       pen.line_dash_offset = -18.0 * time
@@ -96,7 +96,7 @@ pub fn draw_sight_line(pen: Pen, eye: Vec, report: Report, stage: Stage, time: F
       ink.ring(pen, exposed, 7.0 + 1.5 * (time * 5.0).sin(), alarm_color, 2.0)
     }
     :unaware => {
-      stop = marked.mix(lure, sight.share_in_view(report.eye, stage.lure, stage.walls))
+      stop = marked.mix(lure, sight.share_in_view(report.spot, stage.lure, stage.walls))
       ink.line(pen, marked, stop, "rgb(215 230 245 / 0.4)", 2.0)
       ink.disc(pen, stop, 4.0, unaware_color)
     }

@@ -21,7 +21,7 @@ fn check_sight_lines(frame: Frame, layout: Layout) {
   lure = Vec.at(layout.her.lure())
   expect frame.has_lure_at(lure)
   for i, verdict in layout.survey().verdicts() {
-    (eye, marked) = (Vec.at(layout.watchers[i].post()), Vec.at(layout.survey().reports[i].eye))
+    (eye, marked) = (Vec.at(layout.watchers[i].post()), Vec.at(layout.survey().reports[i].spot))
     thought = frame.color(eye + Vec(24.0, -44.0))
     expect is_red(thought) == (verdict is :alarmed(_)) and is_gold(thought) == (verdict is :fooled)
 
@@ -198,7 +198,7 @@ test "the darkest water is hidden from every spot of a route, and no other water
     if layout.her.shape().distance(at.nearest_point()) < 30.0 { continue }
     near = around(at, 5.0)
     if not near.all(point => swimmer.ends().all(eye => is_hidden(eye, point, walls))) { continue }
-    match near.count(point => swimmer.eyes().all(eye => is_hidden(eye, point, walls))) {
+    match near.count(point => swimmer.spots().all(spot => is_hidden(spot, point, walls))) {
       4 => from_all.push(frame.water_brightness(at))
       0 => from_ends.push(frame.water_brightness(at))
       else => {}
@@ -211,7 +211,7 @@ test "the darkest water is hidden from every spot of a route, and no other water
 
 test "a swimmer that loses sight of the light has a faint line from a spot that does" {
   (frame, layout) = (Frame(open_calm_scene(blink)), start_of(blink))
-  eye = layout.survey().reports[0].eye
+  eye = layout.survey().reports[0].spot
   expect is_hidden(eye, Vec.at(layout.her.lure()), layout.stage().walls)
   check_faint_line(frame, layout, eye)
 }

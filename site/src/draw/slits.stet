@@ -18,10 +18,10 @@ pub fn fans(watchers: [Watcher], shapes: [Shape]) -> List<List<Vec>> {
   walls = shapes.flat_map(shape => shape.edges)
   var found = List<List<Vec>>()
   for watcher in watchers.filter(Watcher.swims) {
-    eyes = watcher.eyes().map(Vec.at)
+    spots = watcher.spots().map(Vec.at)
     for corner in shapes.flat_map(shape => grazed_corners(shape, watcher.route())) {
       // The spots stray a little from the route, so this takes the two that lie widest apart.
-      (first, last) = Vec.at(corner).outermost(eyes)
+      (first, last) = Vec.at(corner).outermost(spots)
       span = Segment { from: first.nearest_point(), to: last.nearest_point() }
       for gap in sight.visible_parts(corner, span, walls) {
         (from, to) = (gap.on_edge().from.to_float(), gap.on_edge().to.to_float())

@@ -29,13 +29,14 @@ fn check_fans(seed: Int) -> Int {
     if shapes.any(shape => is_inside(at, shape.edges)) { continue }
     if not swimmer.ends().all(eye => is_hidden(eye, at, walls)) { continue }
     is_lit = found.any(fan => is_in_fan(at, fan))
-    if swimmer.eyes().any(eye => not is_hidden(eye, at, walls)) {
+    if swimmer.spots().any(spot => not is_hidden(spot, at, walls)) {
       expect is_lit
       glimpsed += 1
     } else if is_lit {
       // A slit may be so thin that the swimmer steps over the line from here, so look just beside.
-      expect around(at, 2.0, count: 16)
-        .any(near => { swimmer.eyes().any(eye => not is_hidden(eye, near, walls)) })
+      expect around(at, 2.0, count: 16).any(near => {
+        swimmer.spots().any(spot => not is_hidden(spot, near, walls))
+      })
     }
   }
 

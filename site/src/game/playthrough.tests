@@ -23,18 +23,18 @@ fn check_verdicts(layout: Layout) {
   outline = layout.her.shape().edges
   lure = Vec.at(layout.her.lure())
   for i, report in layout.survey().reports {
-    (eye, verdict) = (report.eye, report.verdict)
-    expect layout.watchers[i].eyes().has(eye)
+    (spot, verdict) = (report.spot, report.verdict)
+    expect layout.watchers[i].spots().has(spot)
     if verdict is :alarmed(glimpse) {
       exposed = Vec.along(glimpse.point.edge, glimpse.point.at.to_float())
-      expect is_clear(eye, exposed, walls) and is_clear(eye, exposed, outline)
+      expect is_clear(spot, exposed, walls) and is_clear(spot, exposed, outline)
       continue
     }
 
-    if verdict is :unaware { expect is_hidden(eye, lure, walls) }
+    if verdict is :unaware { expect is_hidden(spot, lure, walls) }
 
     // The model is slow, so it tries both ends of a route and every fortieth spot between.
-    for near in layout.watchers[i].eyes().chunks(40).map(run => run[0])
+    for near in layout.watchers[i].spots().chunks(40).map(run => run[0])
         + layout.watchers[i].ends()[1..] {
       if verdict is :fooled {
         expect is_clear(near, lure, walls) and is_clear(near, lure, outline)

@@ -20,8 +20,8 @@ test "every scene's answer is legal, and wins" {
 // `is_legal` leaves out the coral, since it can't move.
 test "no watcher is outside the sea or buried in coral" {
   start = all[each(0..all.size)].start
-  for eye in start.watchers.flat_map(Watcher.eyes) {
-    expect is_in_sea(eye, 40) and start.shapes().all(shape => shape.distance(eye) > 50.0)
+  for spot in start.watchers.flat_map(Watcher.spots) {
+    expect is_in_sea(spot, 40) and start.shapes().all(shape => shape.distance(spot) > 50.0)
   }
 }
 
@@ -39,7 +39,7 @@ test "two scenes start in a way that suits both ends of a route, and fails betwe
   expect stretches.any(it => it.sight == failing)
 }
 
-// A hint is followed by eye, so it mustn't need matching to the unit.
+// A hint is followed by spot, so it mustn't need matching to the unit.
 test "a swimmer's scene is still won with anything two units or degrees off its hint" {
   with_swimmers = all.filter(scene => scene.start.watchers.any(Watcher.swims))
   solved = with_swimmers[each(0..with_swimmers.size)].solved()

@@ -29,7 +29,7 @@ pub fn Swim.put_at(edit self, step: Int) {
 
 pub fn Swim.step_nearest(self, pointer: Vec) -> Int {
   steps = List.filled_by(@watcher.steps() + 1, step => step)
-  steps.min_by(step => pointer.distance(Vec.at(@watcher.eye_after(step))))
+  steps.min_by(step => pointer.distance(Vec.at(@watcher.spot_after(step))))
     else panic("every route has a spot")
 }
 
@@ -49,7 +49,7 @@ pub fn Swim.step(self) -> Int {
   (@share() * F64(@watcher.steps())).round().to_int() else panic("a phase is always a number")
 }
 
-pub fn Swim.eye(self) -> Point { @watcher.eye_after(@step()) }
+pub fn Swim.spot(self) -> Point { @watcher.spot_after(@step()) }
 
 // It faces the lure at rest, and more and more the way that it's going as it gathers speed.
 pub fn Swim.heading(self, lure: Vec) -> F64 {

@@ -152,7 +152,7 @@ fn with_swimmer(edit rng: Rng, layout: Layout) -> Layout? {
 fn samples(watcher: Watcher) -> List<Point> {
   gaps = watcher.steps().ceil_div(30)
   if gaps == 0 { return [watcher.post()] }
-  List.filled_by(gaps + 1, i => watcher.eye_after(watcher.steps() * i / gaps))
+  List.filled_by(gaps + 1, i => watcher.spot_after(watcher.steps() * i / gaps))
 }
 
 fn are_apart(swimmer: Watcher, other: Watcher) -> Bool {

@@ -16,57 +16,57 @@ pub table Sight | gravity: Int {
 // The spots from `first` to `last` steps along a route, which all show the same.
 pub data Stretch { first: Size, last: Size, sight: Sight }
 
-// The verdict is from `eye`, a spot in the middle of the worst stretch.
-pub data Report { verdict: Verdict, eye: Point, stretches: List<Stretch> }
+// The verdict is from `spot`, which is in the middle of the worst stretch.
+pub data Report { verdict: Verdict, spot: Point, stretches: List<Stretch> }
 
 // Whether any of the route is fine.
 pub fn Report.is_ever_fooled(self) -> Bool { @stretches.any(it => it.sight is :only_light) }
 
 pub spec fn is_fooled(watcher: Watcher, stage: Stage) -> Bool {
-  every eye in watcher.eyes() { sees_only_the_light(eye, stage) }
+  every spot in watcher.spots() { sees_only_the_light(spot, stage) }
 }
 
-spec fn is_shown(sight: Sight, eye: Point, stage: Stage) -> Bool {
+spec fn is_shown(sight: Sight, spot: Point, stage: Stage) -> Bool {
   match sight {
-    :only_light => sees_only_the_light(eye, stage)
-    :no_light => is_concealed(eye, stage) and not sees_only_the_light(eye, stage)
-    :her => not is_concealed(eye, stage)
+    :only_light => sees_only_the_light(spot, stage)
+    :no_light => is_concealed(spot, stage) and not sees_only_the_light(spot, stage)
+    :her => not is_concealed(spot, stage)
   }
 }
 
 // Every spot is in a stretch, and shows what that stretch says.
-spec fn is_well_divided(stretches: [Stretch], eyes: [Point], stage: Stage) -> Bool {
-  every step, eye in eyes {
+spec fn is_well_divided(stretches: [Stretch], spots: [Point], stage: Stage) -> Bool {
+  every step, spot in spots {
     (any it in stretches { it.first <= step <= it.last }) and every it in stretches {
-      if it.first <= step <= it.last { is_shown(it.sight, eye, stage) }
+      if it.first <= step <= it.last { is_shown(it.sight, spot, stage) }
     }
   }
 }
 
 pub spec fn is_true_report(report: Report, watcher: Watcher, stage: Stage) -> Bool {
-  eyes = watcher.eyes()
+  spots = watcher.spots()
   (report.verdict is :fooled) == is_fooled(watcher, stage)
-    and (report.verdict is :alarmed(_)) == (any eye in eyes { not is_concealed(eye, stage) })
-    and report.is_ever_fooled() == (any eye in eyes { sees_only_the_light(eye, stage) })
-    and is_well_divided(report.stretches, eyes, stage)
-    and eyes.has(report.eye)
-    and is_right(report.verdict, report.eye, stage)
+    and (report.verdict is :alarmed(_)) == (any spot in spots { not is_concealed(spot, stage) })
+    and report.is_ever_fooled() == (any spot in spots { sees_only_the_light(spot, stage) })
+    and is_well_divided(report.stretches, spots, stage)
+    and spots.has(report.spot)
+    and is_right(report.verdict, report.spot, stage)
 }
 
 pub fn report(watcher: Watcher, stage: Stage) -> Report {
   claim is_true_report(result, watcher, stage)
 
   // Nobody is fooled by a light that's behind her for any part of the way.
-  claim every eye in watcher.eyes() {
+  claim every spot in watcher.spots() {
     if result.verdict is :fooled {
-      is_in_view(eye, as_edge_point(stage.lure), outline_of(stage))
+      is_in_view(spot, as_edge_point(stage.lure), outline_of(stage))
     }
   } by {
-    near_side.what_is_in_front_shows(eye, stage.lure, outline_of(stage), stage.walls)
+    near_side.what_is_in_front_shows(spot, stage.lure, outline_of(stage), stage.walls)
   }
 
-  eyes = watcher.eyes()
-  sights = sights_from(eyes, stage)
+  spots = watcher.spots()
+  sights = sights_from(spots, stage)
   stretches = stretches_of(sights)
   worst = stretches.max_by(it => (it.sight.gravity, it.last - it.first))
     else panic("every route has a spot")
@@ -74,21 +74,21 @@ pub fn report(watcher: Watcher, stage: Stage) -> Report {
   middle = (worst.first + worst.last) / 2
   prove sights[middle] == worst.sight
   prove every sight in sights { sight.gravity <= worst.sight.gravity }
-  prove every it in stretches { is_shown(it.sight, eyes[it.first], stage) }
-  prove is_well_divided(stretches, eyes, stage)
-  Report { verdict: verdict.judge(eyes[middle], stage), eye: eyes[middle], stretches }
+  prove every it in stretches { is_shown(it.sight, spots[it.first], stage) }
+  prove is_well_divided(stretches, spots, stage)
+  Report { verdict: verdict.judge(spots[middle], stage), spot: spots[middle], stretches }
 }
 
-fn sights_from(eyes: [Point], stage: Stage) -> List<Sight> {
-  claim result.size == eyes.size
-  claim every i, eye in eyes { is_shown(result[i], eye, stage) }
+fn sights_from(spots: [Point], stage: Stage) -> List<Sight> {
+  claim result.size == spots.size
+  claim every i, spot in spots { is_shown(result[i], spot, stage) }
 
   var sights = List<Sight>(), covers = Covers(stage)
-  for eye in eyes {
+  for spot in spots {
     sights.push(
-      if not covers.conceal(eye, stage) {
+      if not covers.conceal(spot, stage) {
         :her
-      } else if can_see(eye, stage.lure, stage.walls) {
+      } else if can_see(spot, stage.lure, stage.walls) {
         :only_light
       } else {
         :no_light

@@ -34,14 +34,14 @@ test "one stretch that sees her alarms a swimmer, whatever the others see" {
   seen = passing([Piece(:slab, 660, 400, 90)]).survey()
   expect stretches_in(seen) == [(270, 279, :her), (280, 410, :only_light), (411, 470, :no_light)]
   expect seen.reports.map(remark) == ["sees her spines!"] and seen.fooled == 0
-  expect seen.reports[0].eye == Point(1000, 274)
+  expect seen.reports[0].spot == Point(1000, 274)
 }
 
 test "a glimpse from a single spot alarms a swimmer" {
   seen = passing([Piece(:shard, 520, 438, 150), Piece(:jar, 470, 373, 105)]).survey()
   expect stretches_in(seen) == [(270, 297, :only_light), (298, 298, :her), (299, 470, :only_light)]
   expect seen.reports.map(remark) == ["sees her jaw!"] and not seen.is_won
-  expect seen.reports[0].eye == Point(1000, 298)
+  expect seen.reports[0].spot == Point(1000, 298)
 }
 
 test "a swimmer that misses the light between its ends loses sight of it" {
@@ -49,13 +49,13 @@ test "a swimmer that misses the light between its ends loses sight of it" {
   expect stretches_in(seen)
     == [(270, 342, :only_light), (343, 411, :no_light), (412, 470, :only_light)]
   expect seen.reports.map(remark) == ["loses sight of the light"] and seen.fooled == 0
-  expect seen.reports[0].eye == Point(1000, 377)
+  expect seen.reports[0].spot == Point(1000, 377)
 }
 
 test "that swimmer's view toward the lure stops at the near side of the pebble" {
   layout = passing([good_slab, Piece(:pebble, 800, 330, 0)])
-  (eye, stage) = (layout.survey().reports[0].eye, layout.stage())
-  stop = Vec.at(eye).mix(Vec.at(stage.lure), sight.share_in_view(eye, stage.lure, stage.walls))
+  (spot, stage) = (layout.survey().reports[0].spot, layout.stage())
+  stop = Vec.at(spot).mix(Vec.at(stage.lure), sight.share_in_view(spot, stage.lure, stage.walls))
   expect stop.x > 830.0 and plain.distance_to_any(stop, layout.pieces[1].shape().edges) < 1e-6
 }
 
@@ -79,10 +79,10 @@ fn heaped(seed: Int) -> Layout {
 
 test "each stretch shows what a still watcher would see from each of its spots" (seed: Int) {
   layout = heaped(seed)
-  (stage, eyes) = (layout.stage(), layout.watchers[0].eyes())
+  (stage, spots) = (layout.stage(), layout.watchers[0].spots())
   stretches = layout.survey().reports[0].stretches
   sights = stretches.flat_map(it => List.filled(it.last - it.first + 1, it.sight))
-  expect sights == eyes.map(eye => match verdict.judge(eye, stage) {
+  expect sights == spots.map(spot => match verdict.judge(spot, stage) {
     :fooled => Sight.only_light
     :unaware => :no_light
     :alarmed(_) => :her

@@ -1,4 +1,5 @@
-// Where a watcher looks from. One that holds still has a route with a single spot.
+// Where a watcher looks from. A spot is a place on its route, to the nearest unit, and a still
+// watcher has just one.
 import ./geometry { Coordinate, Point, Segment }
 import ./shape { Shape }
 import ./spans { Fraction, is_on_edge }
@@ -28,10 +29,10 @@ pub fn Watcher.post(self) -> Point { Point(@x, @y) }
 pub fn Watcher.route(self) -> Segment { Segment { from: @post(), to: @to else @post() } }
 
 pub fn Watcher.ends(self) -> List<Point> {
-  claim every end in result { @eyes().has(end) }
+  claim every end in result { @spots().has(end) }
   claim result.has(@route().from) and result.has(@route().to)
 
-  prove @eyes()[0] == @route().from and @eyes()[@steps()] == @route().to
+  prove @spots()[0] == @route().from and @spots()[@steps()] == @route().to
   if @to is some(end) { [@post(), end] } else { [@post()] }
 }
 
@@ -42,7 +43,7 @@ pub fn Watcher.steps(self) -> Size {
   (to.x - from.x).abs() + (to.y - from.y).abs()
 }
 
-pub fn Watcher.eye_after(self, step: Int) -> Point {
+pub fn Watcher.spot_after(self, step: Int) -> Point {
   require 0 <= step <= @steps()
 
   if step == 0 { return @post() }
@@ -56,33 +57,35 @@ fn advanced(from: Coordinate, to: Coordinate, units: Int) -> Int {
 }
 
 // Every spot on its route, to the nearest unit, from one end to the other.
-pub fn Watcher.eyes(self) -> List<Point> { List.filled_by(@steps() + 1, step => @eye_after(step)) }
+pub fn Watcher.spots(self) -> List<Point> {
+  List.filled_by(@steps() + 1, step => @spot_after(step))
+}
 
-// The eye is that point of the route, to the nearest unit.
-spec fn rounds_to(route: Segment, at: Fraction, eye: Point) -> Bool {
-  is_rounded((route.to.x - route.from.x) * at.top, at.bottom, eye.x - route.from.x)
-    and is_rounded((route.to.y - route.from.y) * at.top, at.bottom, eye.y - route.from.y)
+// The spot is that far along the route, to the nearest unit.
+spec fn rounds_to(route: Segment, at: Fraction, spot: Point) -> Bool {
+  is_rounded((route.to.x - route.from.x) * at.top, at.bottom, spot.x - route.from.x)
+    and is_rounded((route.to.y - route.from.y) * at.top, at.bottom, spot.y - route.from.y)
 }
 
 spec fn is_rounded(top: Int, bottom: Int, whole: Int) -> Bool {
   -bottom <= 2 * (whole * bottom - top) <= bottom
 }
 
-// These two check `eyes` against the route itself. Nobody is judged from a spot that it never
+// These two check `spots` against the route itself. Nobody is judged from a spot that it never
 // visits.
-pub proof fn every_eye_is_on_the_route(watcher: Watcher, step: Size) {
+pub proof fn every_spot_is_on_the_route(watcher: Watcher, step: Size) {
   require step <= watcher.steps()
   claim rounds_to(
     watcher.route(),
     Fraction { top: step, bottom: max(watcher.steps(), 1) },
-    watcher.eyes()[step],
+    watcher.spots()[step],
   )
 }
 
-// And no glimpse is missed because its part of the route has no eye.
-pub proof fn every_point_has_an_eye(watcher: Watcher, at: Fraction) {
+// And no glimpse is missed because its part of the route has no spot.
+pub proof fn every_point_has_a_spot(watcher: Watcher, at: Fraction) {
   require is_on_edge(at)
-  claim any eye in watcher.eyes() { rounds_to(watcher.route(), at, eye) }
+  claim any spot in watcher.spots() { rounds_to(watcher.route(), at, spot) }
 
   spec route = watcher.route()
   spec (wide, deep) = ((route.to.x - route.from.x).abs(), (route.to.y - route.from.y).abs())
@@ -91,11 +94,11 @@ pub proof fn every_point_has_an_eye(watcher: Watcher, at: Fraction) {
   prove 0 <= across <= wide and 0 <= down <= deep
   if watcher.steps() > 0 { rounded_steps_agree(wide, deep, across, down, at) }
 
-  spec eye = watcher.eye_after(across + down)
-  prove eye.x == advanced(route.from.x, route.to.x, across)
-  prove eye.y == advanced(route.from.y, route.to.y, down)
-  prove rounds_to(route, at, eye)
-  prove watcher.eyes()[across + down] == eye  // So this is the eye that the claim asks for.
+  spec spot = watcher.spot_after(across + down)
+  prove spot.x == advanced(route.from.x, route.to.x, across)
+  prove spot.y == advanced(route.from.y, route.to.y, down)
+  prove rounds_to(route, at, spot)
+  prove watcher.spots()[across + down] == spot  // So this is the spot that the claim asks for.
 }
 
 proof fn rounded_steps_agree(wide: Int, deep: Int, across: Int, down: Int, at: Fraction) {

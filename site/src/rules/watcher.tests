@@ -2,11 +2,11 @@ import json
 import ../game/unfinished { Unfinished }
 import ./plain { distance_to_line }
 
-expect Watcher(70, 90).eyes() == [Point(70, 90)]
+expect Watcher(70, 90).spots() == [Point(70, 90)]
 
 test "a route that runs straight down has each whole number, ends included" {
   pip = Watcher(1000, 270, to: Point(1000, 470))
-  expect pip.eyes() == List.filled_by(201, i => Point(1000, 270 + i))
+  expect pip.spots() == List.filled_by(201, i => Point(1000, 270 + i))
 }
 
 type Run = Int where -400 <= it <= 400
@@ -14,12 +14,12 @@ type Run = Int where -400 <= it <= 400
 test "a slanting route has every point of it, rounded, and strays no further" (dx: Run, dy: Run) {
   if not is_route_length(dx, dy) { return }
   swimmer = Watcher(600, 360, to: Point(600 + dx, 360 + dy))
-  (from, to, eyes) = (Vec(600.0, 360.0), Vec(F64(600 + dx), F64(360 + dy)), swimmer.eyes())
-  expect eyes.first() == from.nearest_point() and eyes.last() == to.nearest_point()
-  expect eyes.all(eye => distance_to_line(Vec.at(eye), from, to) < 0.71)
+  (from, to, spots) = (Vec(600.0, 360.0), Vec(F64(600 + dx), F64(360 + dy)), swimmer.spots())
+  expect spots.first() == from.nearest_point() and spots.last() == to.nearest_point()
+  expect spots.all(spot => distance_to_line(Vec.at(spot), from, to) < 0.71)
 
   // With an odd number of parts, no sample is just halfway between two spots.
-  visited = Set.of(eyes)
+  visited = Set.of(spots)
   for i in 0..=4001 {
     expect visited.has(from.mix(to, F64(i) / 4001.0).nearest_point())
   }
