@@ -15,7 +15,7 @@ pub fn draw_route(pen: Pen, watcher: Watcher, report: Report, hue: Int) {
   ink.line(pen, Vec.at(route.from), Vec.at(route.to), "hsl({hue} 70% 60% / 0.22)", 16.0)
 
   // The gravest go on top, so that even one spot that sees her shows.
-  for stretch in report.stretches.sorted_by(it => it.sight.gravity) {
+  for stretch in report.stretches.sorted_by(it => it.outlook.gravity) {
     draw_stretch(pen, watcher, stretch)
   }
 }
@@ -24,7 +24,7 @@ fn draw_stretch(pen: Pen, watcher: Watcher, stretch: Stretch) {
   (route, steps) = (watcher.route(), F64(watcher.steps()))
   from = Vec.along(route, F64(stretch.first) / steps)
   to = Vec.along(route, F64(stretch.last) / steps)
-  match stretch.sight {
+  match stretch.outlook {
     :only_light => ink.line(pen, from, to, fooled_color, 3.5)
     :no_light => for at in spaced(from, to, 11.0) { ink.disc(pen, at, 3.0, unaware_color) }
     :her => {

@@ -1,7 +1,7 @@
 import ../rules/layout { is_in_sea }
 import ../rules/moves { Move, moved, pose_of }
 import ../rules/shape { degrees }
-import ../rules/survey { Sight }
+import ../rules/survey { Outlook }
 import ./atlas { blink, mind_the_gap, rush_hour, start_of }
 import ./targets
 
@@ -33,10 +33,10 @@ test "the last six scenes have swimmers, and the very last has still watchers as
 }
 
 test "two scenes start in a way that suits both ends of a route, and fails between them" {
-  (number, failing) = each((blink, Sight.no_light), (mind_the_gap, Sight.her))
+  (number, failing) = each((blink, Outlook.no_light), (mind_the_gap, Outlook.her))
   stretches = start_of(number).survey().reports[0].stretches
-  expect stretches.first()?.sight == :only_light and stretches.last()?.sight == :only_light
-  expect stretches.any(it => it.sight == failing)
+  expect stretches.first()?.outlook == :only_light and stretches.last()?.outlook == :only_light
+  expect stretches.any(it => it.outlook == failing)
 }
 
 // A hint is followed by spot, so it mustn't need matching to the unit.

@@ -75,7 +75,10 @@ fn hideout(edit rng: Rng, kinds: [Kind], swimmers: Size) -> Layout? {
 
   her = Angler { pose, rod: [rng.between(250, 300), rng.between(240, 300), rng.between(230, 310)] }
   var layout = Layout { her, pieces: [], watchers: [] }
-  for i, kind in kinds { layout = try with_cover(edit rng, layout, kind, 180 * i) }
+  for i, kind in kinds {
+    layout = try with_piece_and_watchers(edit rng, layout, kind, 180 * i)
+  }
+
   for _ in 0..swimmers { layout = try with_swimmer(edit rng, layout) }
   for _ in 0..4 {
     coral = Piece {
@@ -90,7 +93,7 @@ fn hideout(edit rng: Rng, kinds: [Kind], swimmers: Size) -> Layout? {
 }
 
 // Adds a piece on roughly this side of her, and the watchers that it hides her from.
-fn with_cover(edit rng: Rng, layout: Layout, kind: Kind, side: Int) -> Layout? {
+fn with_piece_and_watchers(edit rng: Rng, layout: Layout, kind: Kind, side: Int) -> Layout? {
   (her, outline) = (Vec.at(layout.her.pose.at), layout.her.shape().edges)
   for _ in 0..80 {
     bearing = side + rng.between(-80, 80)
@@ -104,7 +107,7 @@ fn with_cover(edit rng: Rng, layout: Layout, kind: Kind, side: Int) -> Layout? {
     eyes = posts.map(Vec.nearest_point)
     if not eyes.all(eye => is_good_post(eye, layout)) { continue }
     walls = piece.shape().edges
-    if not eyes.all(eye => is_well_covered(eye, outline, walls)) { continue }
+    if not eyes.all(eye => is_well_hidden(eye, outline, walls)) { continue }
     if with_added(layout, piece, eyes) is some(grown) { return grown }
   }
 
@@ -136,7 +139,7 @@ fn with_swimmer(edit rng: Rng, layout: Layout) -> Layout? {
     others = layout.watchers[..i] + layout.watchers[i + 1..]
     is_good_route = others.all(other => are_apart(swimmer, other))
       and sees_lure_well(swimmer, stage)
-      and ([to] + samples(swimmer)).all(eye => is_well_covered(eye, her.edges, stage.walls))
+      and ([to] + samples(swimmer)).all(eye => is_well_hidden(eye, her.edges, stage.walls))
       and solids.all(shape => is_well_clear(swimmer, shape))
     if not is_good_route { continue }
 
@@ -174,7 +177,7 @@ fn is_good_post(eye: Point, layout: Layout) -> Bool {
 
 // A quick guess that she's hidden from anywhere near this eye, so that the answer needn't be
 // matched to the pixel. It only looks at her corners, and `is_fair` has the last word.
-fn is_well_covered(eye: Point, outline: [Segment], walls: [Segment]) -> Bool {
+fn is_well_hidden(eye: Point, outline: [Segment], walls: [Segment]) -> Bool {
   around(eye).all(near => not outline.any(edge => sight.can_see(near, edge.from, walls)))
 }
 

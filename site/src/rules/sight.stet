@@ -148,9 +148,9 @@ proof fn stays_beside(a: Point, b: Point, point: EdgePoint) {
 }
 
 // A few of the walls that hide an edge between them, or a point of it that shows.
-pub type Cover = hidden_by(List<Segment>) | shows_at(Fraction)
+pub type Finding = hidden_by(List<Segment>) | shows_at(Fraction)
 
-pub fn cover_for(eye: Point, edge: Segment, walls: [Segment]) -> Cover {
+pub fn inspect(eye: Point, edge: Segment, walls: [Segment]) -> Finding {
   claim match result {
     :hidden_by(few) => is_all_hidden(eye, edge, walls) and every wall in few { walls.has(wall) }
     :shows_at(at) => is_on_edge(at) and is_in_view(eye, EdgePoint { edge, at }, walls)

@@ -1,33 +1,33 @@
 // What each watcher makes of a stage from its whole route, and when a scene is won.
-import ./cover { Covers }
 import ./geometry { Point }
 import ./near_side
+import ./recent_walls { RecentWalls }
 import ./sight { as_edge_point, can_see, is_in_view }
 import ./verdict { Stage, Verdict, is_concealed, is_right, outline_of, sees_only_the_light }
 import ./watcher { Watcher }
 
 // What one spot shows. A watcher goes by the gravest on its route.
-pub table Sight | gravity: Int {
-  only_light    | 0
-  no_light      | 1
-  her           | 2
+pub table Outlook | gravity: Int {
+  only_light      | 0
+  no_light        | 1
+  her             | 2
 }
 
 // The spots from `first` to `last` steps along a route, which all show the same.
-pub data Stretch { first: Size, last: Size, sight: Sight }
+pub data Stretch { first: Size, last: Size, outlook: Outlook }
 
 // The verdict is from `spot`, which is in the middle of the worst stretch.
 pub data Report { verdict: Verdict, spot: Point, stretches: List<Stretch> }
 
 // Whether any of the route is fine.
-pub fn Report.is_ever_fooled(self) -> Bool { @stretches.any(it => it.sight is :only_light) }
+pub fn Report.is_ever_fooled(self) -> Bool { @stretches.any(it => it.outlook is :only_light) }
 
 pub spec fn is_fooled(watcher: Watcher, stage: Stage) -> Bool {
   every spot in watcher.spots() { sees_only_the_light(spot, stage) }
 }
 
-spec fn is_shown(sight: Sight, spot: Point, stage: Stage) -> Bool {
-  match sight {
+spec fn is_shown(outlook: Outlook, spot: Point, stage: Stage) -> Bool {
+  match outlook {
     :only_light => sees_only_the_light(spot, stage)
     :no_light => is_concealed(spot, stage) and not sees_only_the_light(spot, stage)
     :her => not is_concealed(spot, stage)
@@ -38,7 +38,7 @@ spec fn is_shown(sight: Sight, spot: Point, stage: Stage) -> Bool {
 spec fn is_well_divided(stretches: [Stretch], spots: [Point], stage: Stage) -> Bool {
   every step, spot in spots {
     (any it in stretches { it.first <= step <= it.last }) and every it in stretches {
-      if it.first <= step <= it.last { is_shown(it.sight, spot, stage) }
+      if it.first <= step <= it.last { is_shown(it.outlook, spot, stage) }
     }
   }
 }
@@ -66,27 +66,27 @@ pub fn report(watcher: Watcher, stage: Stage) -> Report {
   }
 
   spots = watcher.spots()
-  sights = sights_from(spots, stage)
-  stretches = stretches_of(sights)
-  worst = stretches.max_by(it => (it.sight.gravity, it.last - it.first))
+  outlooks = outlooks_from(spots, stage)
+  stretches = stretches_of(outlooks)
+  worst = stretches.max_by(it => (it.outlook.gravity, it.last - it.first))
     else panic("every route has a spot")
 
   middle = (worst.first + worst.last) / 2
-  prove sights[middle] == worst.sight
-  prove every sight in sights { sight.gravity <= worst.sight.gravity }
-  prove every it in stretches { is_shown(it.sight, spots[it.first], stage) }
+  prove outlooks[middle] == worst.outlook
+  prove every outlook in outlooks { outlook.gravity <= worst.outlook.gravity }
+  prove every it in stretches { is_shown(it.outlook, spots[it.first], stage) }
   prove is_well_divided(stretches, spots, stage)
   Report { verdict: verdict.judge(spots[middle], stage), spot: spots[middle], stretches }
 }
 
-fn sights_from(spots: [Point], stage: Stage) -> List<Sight> {
+fn outlooks_from(spots: [Point], stage: Stage) -> List<Outlook> {
   claim result.size == spots.size
   claim every i, spot in spots { is_shown(result[i], spot, stage) }
 
-  var sights = List<Sight>(), covers = Covers(stage)
+  var outlooks = List<Outlook>(), recent = RecentWalls(stage)
   for spot in spots {
-    sights.push(
-      if not covers.conceal(spot, stage) {
+    outlooks.push(
+      if not recent.conceal(spot, stage) {
         :her
       } else if can_see(spot, stage.lure, stage.walls) {
         :only_light
@@ -96,28 +96,28 @@ fn sights_from(spots: [Point], stage: Stage) -> List<Sight> {
     )
   }
 
-  sights
+  outlooks
 }
 
-fn stretches_of(sights: [Sight]) -> List<Stretch> {
-  claim every it in result { it.first <= it.last < sights.size }
+fn stretches_of(outlooks: [Outlook]) -> List<Stretch> {
+  claim every it in result { it.first <= it.last < outlooks.size }
   claim every it in result {
-    every step in it.first..=it.last { sights[step] == it.sight }
+    every step in it.first..=it.last { outlooks[step] == it.outlook }
   }
 
-  claim every step in 0..sights.size {
+  claim every step in 0..outlooks.size {
     any it in result { it.first <= step <= it.last }
   }
 
   var stretches = List<Stretch>(), first = 0
-  for last, sight in sights {
-    invariant first <= last and (last < sights.size or first == last)
+  for last, outlook in outlooks {
+    invariant first <= last and (last < outlooks.size or first == last)
     invariant every step in 0..first {
       any it in stretches { it.first <= step <= it.last }
     }
 
-    if sights.get(last + 1) == sight { continue }
-    stretches.push(Stretch { first, last, sight })
+    if outlooks.get(last + 1) == outlook { continue }
+    stretches.push(Stretch { first, last, outlook })
     first = last + 1
   }
 
@@ -147,6 +147,6 @@ pub fn Survey.verdicts(self) -> List<Verdict> { @reports.map(it => it.verdict) }
 pub fn is_won(watchers: [Watcher], stage: Stage) -> Bool {
   claim result == every fish in watchers { is_fooled(fish, stage) }
 
-  watchers.all(fish => sights_from(fish.ends(), stage).all(sight => sight is :only_light))
+  watchers.all(fish => outlooks_from(fish.ends(), stage).all(outlook => outlook is :only_light))
     and Survey(watchers, stage).is_won
 }

@@ -20,8 +20,8 @@ pub fn passing(pieces: List<Piece>) -> Layout {
 pub const good_slab = Piece(:slab, 540, 400, 90)
 
 // Each stretch, by where it lies down the sea.
-fn stretches_in(seen: Survey) -> List<(Int, Int, Sight)> {
-  seen.reports[0].stretches.map(it => (270 + it.first, 270 + it.last, it.sight))
+fn stretches_in(seen: Survey) -> List<(Int, Int, Outlook)> {
+  seen.reports[0].stretches.map(it => (270 + it.first, 270 + it.last, it.outlook))
 }
 
 test "a swimmer that sees only the light all along its route is fooled, and counts once" {
@@ -44,7 +44,7 @@ test "a glimpse from a single spot alarms a swimmer" {
   expect seen.reports[0].spot == Point(1000, 298)
 }
 
-test "a swimmer that misses the light between its ends loses sight of it" {
+test "a swimmer that misses the light between its ends loses outlook of it" {
   seen = passing([good_slab, Piece(:pebble, 800, 330, 0)]).survey()
   expect stretches_in(seen)
     == [(270, 342, :only_light), (343, 411, :no_light), (412, 470, :only_light)]
@@ -81,9 +81,9 @@ test "each stretch shows what a still watcher would see from each of its spots" 
   layout = heaped(seed)
   (stage, spots) = (layout.stage(), layout.watchers[0].spots())
   stretches = layout.survey().reports[0].stretches
-  sights = stretches.flat_map(it => List.filled(it.last - it.first + 1, it.sight))
-  expect sights == spots.map(spot => match verdict.judge(spot, stage) {
-    :fooled => Sight.only_light
+  outlooks = stretches.flat_map(it => List.filled(it.last - it.first + 1, it.outlook))
+  expect outlooks == spots.map(spot => match verdict.judge(spot, stage) {
+    :fooled => Outlook.only_light
     :unaware => :no_light
     :alarmed(_) => :her
   })

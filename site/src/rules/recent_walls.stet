@@ -6,28 +6,28 @@ import ./sight { hides_all_of }
 import ./verdict { Stage, is_concealed }
 
 // For each edge of her, the walls that last hid it.
-pub data Covers { of_edge: List<List<Segment>> }
+pub data RecentWalls { of_edge: List<List<Segment>> }
 
-pub spec fn belong_to(covers: Covers, stage: Stage) -> Bool {
-  covers.of_edge.size == stage.body.size and every cover in covers.of_edge {
-    every wall in cover { stage.walls.has(wall) }
+pub spec fn belong_to(recent: RecentWalls, stage: Stage) -> Bool {
+  recent.of_edge.size == stage.body.size and every few in recent.of_edge {
+    every wall in few { stage.walls.has(wall) }
   }
 }
 
-pub fn Covers.new(stage: Stage) -> Covers {
+pub fn RecentWalls.new(stage: Stage) -> RecentWalls {
   claim belong_to(result, stage)
 
-  Covers { of_edge: stage.body.map(_ => List<Segment>()) }
+  RecentWalls { of_edge: stage.body.map(_ => List<Segment>()) }
 }
 
-pub fn Covers.conceal(edit self, eye: Point, stage: Stage) -> Bool {
+pub fn RecentWalls.conceal(edit self, eye: Point, stage: Stage) -> Bool {
   proved require belong_to(self, stage)
   claim belong_to(self, stage)
   claim result == is_concealed(eye, stage)
 
   for i, skin in stage.body {
     if hides_all_of(eye, skin.edge, @of_edge[i]) { continue }
-    :hidden_by(walls) = sight.cover_for(eye, skin.edge, stage.walls) else return false
+    :hidden_by(walls) = sight.inspect(eye, skin.edge, stage.walls) else return false
     @of_edge[i] = walls
   }
 
