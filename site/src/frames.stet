@@ -38,7 +38,7 @@ fn picture_at(milliseconds: F64, is_calm: Bool) -> Picture {
     glimpses: viewer.glimpses,
     fans: @fans,
     chosen: if attempt.is_won { none } else { attempt.chosen },
-    hint: hints.hint,
+    outlines: hints.outlines,
     viewer: viewer.watcher,
     feast_seconds: if attempt.is_won { feasting.seconds } else { none },
     camera: @camera,

@@ -2,7 +2,7 @@
 import ./attempt
 
 pub var shown = 0
-pub live hint = attempt.scene.hinted(if attempt.is_won { 0 } else { @shown })
+pub live outlines = attempt.scene.outlines(if attempt.is_won { 0 } else { @shown })
 
 // After the last hint, this puts them all away.
 pub fn show_next() {

@@ -3,29 +3,26 @@ import browser
 import math { pi }
 import ../game/cast
 import ../game/targets
-import ../rules/angler { lure_joint }
 import ../rules/geometry { Segment }
 import ../rules/layout { Layout, shy_radius }
 import ../rules/moves { Thing, pose_of }
-import ../rules/snap { is_in_reach, is_on_outline }
+import ../rules/snap { Outlines, is_in_reach }
 import ../rules/vec { Vec }
-import ./hunter
 import ./ink { Pen }
 
 const chalk = "#e9f6ff"
-const hint_color = "#8dffb0"
 const slate = "#10283c"
 
-pub fn draw_chosen(pen: Pen, layout: Layout, thing: Thing, hint: Layout?) {
+pub fn draw_chosen(pen: Pen, layout: Layout, thing: Thing, outlines: Outlines?) {
   shape = targets.shape_of(layout, thing) else {
     ink.ring(pen, Vec.at(pose_of(layout, thing).at), 15.0, chalk, 1.5)
     return
   }
 
-  // Her outline is left for the red marks of what's exposed. Near a piece's hint, chalk would fill
+  // Her edge is left for the red marks of what's exposed. Near a piece's outline, chalk would fill
   // the gaps between the dashes.
-  is_near_hint = hint is some(shown) and is_in_reach(layout, thing, shown)
-  if thing is not :her and not is_near_hint {
+  is_near_outline = outlines is some(shown) and is_in_reach(layout, thing, shown)
+  if thing is not :her and not is_near_outline {
     ink.outline(pen, shape)
     ink.stroke(pen, chalk, 1.5)
   }
@@ -45,21 +42,6 @@ fn outline_ring(pen: Pen, route: Segment) {
   pen.arc(from.x, from.y, shy_radius, aside, aside + pi)
   pen.arc(to.x, to.y, shy_radius, aside - pi, aside)
   pen.close_path()
-}
-
-// An outline is solid while its thing lies exactly on it, and otherwise dashed. A solid one is wide
-// enough to show on both sides of a red mark.
-pub fn draw_hint(pen: Pen, hint: Layout, layout: Layout) {
-  for thing in targets.things(hint) {
-    (width, dash) = if is_on_outline(layout, thing, hint) { (4.5, 0.0) } else { (1.5, 3.0) }
-    if targets.shape_of(hint, thing) is some(shape) {
-      ink.outline(pen, shape)
-      ink.fill(pen, "rgb(141 255 176 / 0.16)")
-      ink.stroke(pen, hint_color, width, dash: dash)
-    } else if thing == :joint(lure_joint) {
-      hunter.draw_ghost_rod(pen, hint.her, hint_color, width, dash)
-    }
-  }
 }
 
 fn draw_handle(pen: Pen, at: Vec) {

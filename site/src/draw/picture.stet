@@ -7,12 +7,13 @@ import ../game/swim { Swim }
 import ../rules/layout { Layout, sea_height }
 import ../rules/moves { Thing }
 import ../rules/sight
-import ../rules/snap { is_on_outline }
+import ../rules/snap { Outlines }
 import ../rules/survey { Survey }
 import ../rules/vec { Vec }
 import ../rules/verdict { Glimpse }
 import ./camera { Camera }
 import ./handles
+import ./hint_outlines
 import ./hunter
 import ./ink { Pen }
 import ./jaws
@@ -32,7 +33,7 @@ pub data Picture {
   glimpses: List<Glimpse>,
   fans: List<List<Vec>>,
   chosen: Thing?,
-  hint: Layout?,
+  outlines: Outlines?,
   viewer: Int?,         // The watcher whose eyes the player has borrowed.
   feast_seconds: F64?,  // How long ago the scene was won.
   camera: Camera,
@@ -57,15 +58,12 @@ pub fn draw(pen: Pen, picture: Picture, pixel_ratio: F64) {
     draw_watchers(pen, picture)
   }
 
-  if picture.hint is some(hint) {
-    handles.draw_hint(pen, hint, picture.layout)
-
-    // Her solid outline would hide the red marks of what's exposed.
-    if is_on_outline(picture.layout, :her, hint) { shadows.draw_exposure(pen, picture.glimpses) }
+  if picture.outlines is some(outlines) {
+    hint_outlines.draw(pen, outlines, picture.layout, picture.glimpses)
   }
 
   if picture.chosen is some(thing) {
-    handles.draw_chosen(pen, picture.layout, thing, picture.hint)
+    handles.draw_chosen(pen, picture.layout, thing, picture.outlines)
   }
 
   seabed.draw_snow(pen, picture.time)

@@ -3,7 +3,7 @@ import extra/undo
 import ../rules/layout { Layout }
 import ../rules/moves { Move, Thing, is_same_puzzle, moved, pose_of }
 import ../rules/shape { degrees }
-import ../rules/snap { snapped }
+import ../rules/snap { Outlines, snapped }
 import ../rules/survey { is_fooled }
 import ../rules/vec { Vec }
 import ./numbering { SceneNumber, number_after, scene_numbered }
@@ -116,7 +116,7 @@ pub fn Play.release(edit self, hints_shown: Int = 0) {
     == if old @drag is some(held)
         and old @layout != held.before
         and not old @layout.is_won()
-        and @scene.hinted(hints_shown) is some(outlines) {
+        and @scene.outlines(hints_shown) is some(outlines) {
           snapped(old @layout, held.thing, outlines, held.before.her.rod)
         } else {
           old @layout
@@ -129,11 +129,16 @@ pub fn Play.release(edit self, hints_shown: Int = 0) {
   claim @layout == old @layout
     or (old @drag is some(held)
       and hints_shown >= (if held.thing is :piece(i) { i + 2 } else { 1 })
-      and snap.has_landed(@layout, held.thing, @scene.solved()))
+      and snap.has_landed(@layout, held.thing, Outlines {
+        her: @scene.solved().her,
+        pieces: @scene.solved().pieces,
+      }))
 
   drag = @drag.take() else return
-  if @layout != drag.before and @scene.hinted(hints_shown) is some(hint) and not @layout.is_won() {
-    @layout = snapped(@layout, drag.thing, hint, drag.before.her.rod)
+  if @layout != drag.before
+      and @scene.outlines(hints_shown) is some(outlines)
+      and not @layout.is_won() {
+    @layout = snapped(@layout, drag.thing, outlines, drag.before.her.rod)
   }
 
   @remember(drag.before)

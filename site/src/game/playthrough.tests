@@ -135,11 +135,10 @@ fn copy_by_eye(edit play: Play, thing: Thing, edit rng: random.Rng) {
 test "copying the hints by eye wins each charted scene" {
   set_time_limit(2m)
   var play = Play(charted[each(0..charted.size)]), rng = random.new(each(0..5))
+  outlines = play.scene.outlines(play.scene.hint_count()) else panic("every scene has a hint")
   for _ in 0..10 {
     for thing in targets.things(play.layout).reversed() {
-      if not is_on_outline(play.layout, thing, play.scene.solved()) {
-        copy_by_eye(edit play, thing, edit rng)
-      }
+      if not is_on_outline(play.layout, thing, outlines) { copy_by_eye(edit play, thing, edit rng) }
     }
   }
 

@@ -1,6 +1,7 @@
 import ../rules/angler { Angler }
 import ../rules/layout { Layout }
 import ../rules/shape { Pose }
+import ../rules/snap { Outlines }
 
 // A puzzle. `answer` is one of the many ways to win it, and is what the hints show.
 pub data Scene { title: Text, advice: Text, start: Layout, answer: Answer }
@@ -14,19 +15,19 @@ pub fn Scene.solved(self) -> Layout {
   layout
 }
 
-// The first hint places her, and each of the others places a piece.
+// The first hint outlines her and her rod, and each of the others outlines one more piece.
 pub fn Scene.hint_count(self) -> Int { 1 + @answer.poses.size }
 
 // As much of the answer as this many hints give away.
-pub fn Scene.hinted(self, count: Int) -> Layout? {
-  claim (result is none) == (count <= 0)
-  claim if result is some(hint) {
-    hint.her == @solved().her
-      and hint.pieces == @solved().pieces[..min(count - 1, @solved().pieces.size)]
+pub fn Scene.outlines(self, hints_shown: Int) -> Outlines? {
+  claim (result is none) == (hints_shown <= 0)
+  claim if result is some(shown) {
+    shown.her == @solved().her
+      and shown.pieces == @solved().pieces[..min(hints_shown - 1, @solved().pieces.size)]
   }
 
-  if count <= 0 { return none }
+  if hints_shown <= 0 { return none }
   var layout = @solved()
-  layout.pieces.truncate(count - 1)
-  layout
+  layout.pieces.truncate(hints_shown - 1)
+  Outlines { her: layout.her, pieces: layout.pieces }
 }

@@ -1,29 +1,38 @@
-// A thing that's let go near its hint snaps onto it. A hint is a layout that has her, her rod, and
-// just those pieces whose outlines are showing.
+// A thing that's let go near its outline snaps onto it.
+import ./angler { Angler }
 import ./geometry { Point }
 import ./layout { Layout }
 import ./moves { Thing, can_move, is_same_puzzle, pose_of, with_rod_freed }
+import ./scenery { Piece }
 import ./shape { Degrees, Pose }
 
 const snap_distance = 15
 const snap_angle = 10
 
+// What the hints are showing: her, her rod, and the first few pieces, as they lie in the answer.
+pub data Outlines { her: Angler, pieces: List<Piece> }
+
 // Lands the thing exactly on its outline if it's near enough and there's room, and otherwise
 // changes nothing. `resting_rod` is how the rod was bent before the drag.
-pub fn snapped(layout: Layout, thing: Thing, hint: Layout, resting_rod: [Degrees; 3]) -> Layout {
-  claim result == layout or (result.is_legal() and has_landed(result, thing, hint))
+pub fn snapped(
+  layout: Layout,
+  thing: Thing,
+  outlines: Outlines,
+  resting_rod: [Degrees; 3],
+) -> Layout {
+  claim result == layout or (result.is_legal() and has_landed(result, thing, outlines))
   claim is_same_puzzle(layout, result)
 
   // It never snaps from too far, and always does from near enough if the rod needn't give way.
-  spec may_snap = can_move(layout, thing) and is_close_enough(layout, thing, hint)
+  spec may_snap = can_move(layout, thing) and is_close_enough(layout, thing, outlines)
   claim may_snap or result == layout
-  claim if may_snap and thing is :joint(_) and (Layout { ..layout, her: hint.her }).is_legal() {
-    result.her == hint.her
+  claim if may_snap and thing is :joint(_) and (Layout { ..layout, her: outlines.her }).is_legal() {
+    result.her == outlines.her
   }
 
   claim if may_snap and thing is not :joint(_) {
-    sprung = placed(layout, thing, hint, resting_rod)
-    as_held = placed(layout, thing, hint, layout.her.rod)
+    sprung = placed(layout, thing, outlines, resting_rod)
+    as_held = placed(layout, thing, outlines, layout.her.rod)
     if sprung.is_legal() { result == sprung } else { not as_held.is_legal() or result == as_held }
   }
 
@@ -33,13 +42,13 @@ pub fn snapped(layout: Layout, thing: Thing, hint: Layout, resting_rod: [Degrees
     (thing is :piece(held) and held == i) or result.pieces[i] == piece
   }
 
-  if not can_move(layout, thing) or not is_in_reach(layout, thing, hint) { return layout }
+  if not can_move(layout, thing) or not is_in_reach(layout, thing, outlines) { return layout }
   var proposed = copy layout
   match thing {
-    :her => proposed.her.pose = hint.her.pose
-    :piece(i) => proposed.pieces[i].pose = hint.pieces[i].pose
+    :her => proposed.her.pose = outlines.her.pose
+    :piece(i) => proposed.pieces[i].pose = outlines.pieces[i].pose
     :joint(_) => {
-      proposed.her.rod = hint.her.rod
+      proposed.her.rod = outlines.her.rod
       return if proposed.is_legal() { proposed } else { layout }
     }
   }
@@ -54,19 +63,21 @@ pub fn snapped(layout: Layout, thing: Thing, hint: Layout, resting_rod: [Degrees
 }
 
 // Whether the thing lies exactly on its own outline. Any joint stands for the whole rod.
-pub fn is_on_outline(layout: Layout, thing: Thing, hint: Layout) -> Bool {
+pub fn is_on_outline(layout: Layout, thing: Thing, outlines: Outlines) -> Bool {
   match thing {
-    :her => layout.her.pose == hint.her.pose
-    :joint(_) => layout.her.rod_points() == hint.her.rod_points()
-    :piece(i) => i < hint.pieces.size and layout.pieces[i].pose == hint.pieces[i].pose
+    :her => layout.her.pose == outlines.her.pose
+    :joint(_) => layout.her.rod_points() == outlines.her.rod_points()
+    :piece(i) => i < outlines.pieces.size and layout.pieces[i].pose == outlines.pieces[i].pose
   }
 }
 
-pub fn is_in_reach(layout: Layout, thing: Thing, hint: Layout) -> Bool {
+pub fn is_in_reach(layout: Layout, thing: Thing, outlines: Outlines) -> Bool {
   match thing {
-    :her => is_lined_up(layout.her.pose, hint.her.pose)
-    :joint(_) => layout.her.pose == hint.her.pose and is_near(layout.her.lure(), hint.her.lure())
-    :piece(i) => i < hint.pieces.size and is_lined_up(layout.pieces[i].pose, hint.pieces[i].pose)
+    :her => is_lined_up(layout.her.pose, outlines.her.pose)
+    :joint(_) =>
+      layout.her.pose == outlines.her.pose and is_near(layout.her.lure(), outlines.her.lure())
+    :piece(i) =>
+      i < outlines.pieces.size and is_lined_up(layout.pieces[i].pose, outlines.pieces[i].pose)
   }
 }
 
@@ -80,37 +91,37 @@ fn is_near(a: Point, b: Point) -> Bool {
   across * across + down * down <= snap_distance * snap_distance
 }
 
-pub spec fn has_landed(layout: Layout, thing: Thing, hint: Layout) -> Bool {
+pub spec fn has_landed(layout: Layout, thing: Thing, outlines: Outlines) -> Bool {
   match thing {
-    :her => layout.her.pose == hint.her.pose
-    :joint(_) => layout.her == hint.her
-    :piece(i) => i < hint.pieces.size and layout.pieces[i].pose == hint.pieces[i].pose
+    :her => layout.her.pose == outlines.her.pose
+    :joint(_) => layout.her == outlines.her
+    :piece(i) => i < outlines.pieces.size and layout.pieces[i].pose == outlines.pieces[i].pose
   }
 }
 
 // The limits as the rules give them, kept apart from the code that's checked against them.
-spec fn is_close_enough(layout: Layout, thing: Thing, hint: Layout) -> Bool {
-  if thing is :piece(i) and i >= hint.pieces.size { return false }
-  (held, goal) = match thing {
-    :joint(_) => (layout.her.lure(), hint.her.lure())
-    else => (pose_of(layout, thing).at, pose_of(hint, thing).at)
+spec fn is_close_enough(layout: Layout, thing: Thing, outlines: Outlines) -> Bool {
+  if thing is :piece(i) and i >= outlines.pieces.size { return false }
+  outlined = if thing is :piece(i) { outlines.pieces[i].pose } else { outlines.her.pose }
+  (at, goal) = match thing {
+    :joint(_) => (layout.her.lure(), outlines.her.lure())
+    else => (pose_of(layout, thing).at, outlined.at)
   }
 
-  turn = pose_of(layout, thing).angle - pose_of(hint, thing).angle
+  turn = pose_of(layout, thing).angle - outlined.angle
   is_aligned = match thing {
-    :joint(_) => layout.her.pose == hint.her.pose
+    :joint(_) => layout.her.pose == outlines.her.pose
     else => -10 <= turn <= 10 or turn <= -350 or turn >= 350
   }
 
-  is_aligned
-    and (held.x - goal.x) * (held.x - goal.x) + (held.y - goal.y) * (held.y - goal.y) <= 225
+  is_aligned and (at.x - goal.x) * (at.x - goal.x) + (at.y - goal.y) * (at.y - goal.y) <= 225
 }
 
 // The layout with her or a piece on its outline, and the rod bent like this.
-spec fn placed(layout: Layout, thing: Thing, hint: Layout, rod: [Degrees; 3]) -> Layout {
+spec fn placed(layout: Layout, thing: Thing, outlines: Outlines, rod: [Degrees; 3]) -> Layout {
   var changed = layout
   changed.her.rod = rod
-  if thing is :her { changed.her.pose = hint.her.pose }
-  if thing is :piece(i) { changed.pieces[i].pose = hint.pieces[i].pose }
+  if thing is :her { changed.her.pose = outlines.her.pose }
+  if thing is :piece(i) { changed.pieces[i].pose = outlines.pieces[i].pose }
   changed
 }

@@ -1,6 +1,4 @@
-import ./angler { Angler }
 import ./moves { moved, pose_of }
-import ./scenery { Piece }
 import ./shape { degrees }
 import ./watcher { Watcher }
 
@@ -16,6 +14,8 @@ fn answer() -> Layout {
   }
 }
 
+fn outlines_of(layout: Layout) -> Outlines { Outlines { her: layout.her, pieces: layout.pieces } }
+
 fn with_pose(take layout: Layout, thing: Thing, pose: Pose) -> Layout {
   if thing is :piece(i) { layout.pieces[i].pose = pose } else { layout.her.pose = pose }
   expect layout.is_legal()
@@ -29,7 +29,8 @@ test "she and a piece snap from 15 units in any direction, and from no further" 
     for dy in -16..=16 {
       held = with_pose(answer(), thing, Pose(at.x + dx, at.y + dy, angle))
       is_close = F64(dx).hypot(F64(dy)) < 15.001
-      expect snapped(held, thing, answer(), upright) == if is_close { answer() } else { held }
+      expect snapped(held, thing, outlines_of(answer()), upright)
+        == if is_close { answer() } else { held }
     }
   }
 }
@@ -39,13 +40,14 @@ test "she and a piece snap from 10 degrees either way, even across 0, and from n
   goal = pose_of(answer(), thing)
   for turn in -179..=180 {
     held = with_pose(answer(), thing, Pose { ..goal, angle: degrees(goal.angle + turn) })
-    expect snapped(held, thing, answer(), upright) == if turn.abs() <= 10 { answer() } else { held }
+    expect snapped(held, thing, outlines_of(answer()), upright)
+      == if turn.abs() <= 10 { answer() } else { held }
   }
 }
 
 test "a piece doesn't snap onto its twin's outline" {
   held = with_pose(with_pose(answer(), :piece(1), Pose(600, 100, 0)), plank, Pose(603, 600, 0))
-  expect snapped(held, plank, answer(), upright) == held
+  expect snapped(held, plank, outlines_of(answer()), upright) == held
 }
 
 test "a thing stays where it's let go when another lies on its outline" {
@@ -55,26 +57,26 @@ test "a thing stays where it's let go when another lies on its outline" {
   )
 
   held = with_pose(with_pose(answer(), thing, pose), :piece(1), blocker)
-  expect snapped(held, thing, answer(), upright) == held
+  expect snapped(held, thing, outlines_of(answer()), upright) == held
 }
 
 test "the rod doesn't snap through a piece" {
   var held = answer()
   held.her.rod[2] = 260
-  expect snapped(held, :joint(2), answer(), upright) == answer()
+  expect snapped(held, :joint(2), outlines_of(answer()), upright) == answer()
   blocked = with_pose(held, plank, Pose(344, 130, 90))
-  expect snapped(blocked, :joint(2), answer(), upright) == blocked
+  expect snapped(blocked, :joint(2), outlines_of(answer()), upright) == blocked
 }
 
 test "a rod that the drag pushed aside springs back with the snap" {
-  hint = with_pose(answer(), plank, Pose(352, 150, 90))
+  goal = with_pose(answer(), plank, Pose(352, 150, 90))
   (thing, at) = each((plank, Point(342, 150)), (Thing.her, Point(310, 400)))
-  held = moved(hint, thing, :pull(at))
+  held = moved(goal, thing, :pull(at))
   expect pose_of(held, thing).at == at and held.her.rod != upright
-  expect snapped(held, thing, hint, upright) == hint
+  expect snapped(held, thing, outlines_of(goal), upright) == goal
 }
 
-// This hint's rod leans away from the plank, which lies where an upright one would end.
+// This answer's rod leans away from the plank, which lies where an upright one would end.
 fn leaning_answer() -> Layout {
   var layout = answer()
   layout.her.rod = [240, 240, 240]
@@ -84,7 +86,7 @@ fn leaning_answer() -> Layout {
 test "a rod with no room to spring back keeps the bend that it was let go with" {
   var held = with_pose(leaning_answer(), :her, Pose(305, 400, 0))
   held.her.rod = [270, 250, 250]
-  expect snapped(held, :her, leaning_answer(), upright).her
+  expect snapped(held, :her, outlines_of(leaning_answer()), upright).her
     == Angler { pose: Pose(300, 400, 0), rod: [270, 250, 250] }
 }
 
@@ -93,7 +95,7 @@ test "a rod that's in the way of a snap gives way, rather than stop it" {
   var held = with_pose(leaning_answer(), thing, pose)
   held.her.rod = upright
   expect held.is_legal()
-  landed = snapped(held, thing, leaning_answer(), upright)
+  landed = snapped(held, thing, outlines_of(leaning_answer()), upright)
   expect landed.is_legal() and pose_of(landed, thing) == pose_of(leaning_answer(), thing)
 
   // The last link starts at (335, 252), and has to pass the plank's corner at (331, 230).
