@@ -38,7 +38,7 @@ pub fn choose_next() {
 
 pub fn grab(thing: Thing, grip: Grip, at: Vec) { make_move(it => it.grab(thing, grip, at)) }
 pub fn drag_to(at: Vec) { make_move(it => it.drag_to(at)) }
-pub fn release(hints_shown: Int) { make_move(it => it.release(hints_shown: hints_shown)) }
+pub fn release(hints_shown: Int) { make_move(it => it.release(hints_shown)) }
 pub fn cancel() { make_move(it => it.cancel()) }
 
 pub fn turn(thing: Thing, angle: Int) { make_move(it => it.turn(thing, angle)) }

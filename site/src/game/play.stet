@@ -3,11 +3,11 @@ import extra/undo
 import ../rules/layout { Layout }
 import ../rules/moves { Move, Thing, is_same_puzzle, moved, pose_of }
 import ../rules/shape { degrees }
-import ../rules/snap { Outlines, snapped }
+import ../rules/snap { has_landed, is_close_enough, landing, snapped }
 import ../rules/survey { is_fooled }
 import ../rules/vec { Vec }
 import ./numbering { SceneNumber, number_after, scene_numbered }
-import ./scene { Scene }
+import ./scene { Scene, hints_needed }
 
 pub type Grip = pulling | turning
 
@@ -108,31 +108,25 @@ fn Drag.move_to(self, pointer: Vec) -> Move {
   }
 }
 
-// The snap is part of the drag, so they're undone together. A click that moves nothing never snaps,
-// and nor does a drag that already wins.
-pub fn Play.release(edit self, hints_shown: Int = 0) {
+// The snap is part of the drag, so they're undone together.
+pub fn Play.release(edit self, hints_shown: Int) {
   claim @drag is none
-  claim @layout
-    == if old @drag is some(held)
-        and old @layout != held.before
-        and not old @layout.is_won()
-        and @scene.outlines(hints_shown) is some(outlines) {
-          snapped(old @layout, held.thing, outlines, held.before.her.rod)
-        } else {
-          old @layout
-        }
 
   // Nobody who has fooled every watcher loses that by letting go.
   claim if old @layout.is_won() { @is_won() and @layout == old @layout }
 
-  // Whatever moves lands on its part of the answer, and only once the hints have given that away.
+  // Nothing moves unless a snap is due, and then it lands exactly on its part of the answer.
+  spec is_due = is_snap_due(old self, hints_shown)
   claim @layout == old @layout
-    or (old @drag is some(held)
-      and hints_shown >= (if held.thing is :piece(i) { i + 2 } else { 1 })
-      and snap.has_landed(@layout, held.thing, Outlines {
-        her: @scene.solved().her,
-        pieces: @scene.solved().pieces,
-      }))
+    or (is_due
+      and old @drag is some(drag)
+      and has_landed(@layout, drag.thing, @scene.all_outlines()))
+
+  // A snap that's due does happen if there's room, with the rod bent as the rules say.
+  claim if is_due and old @drag is some(drag) {
+    @scene.outlines(hints_shown) is some(showing)
+      and @layout == landing(old @layout, drag.thing, showing, drag.before.her.rod)
+  }
 
   drag = @drag.take() else return
   if @layout != drag.before
@@ -142,6 +136,14 @@ pub fn Play.release(edit self, hints_shown: Int = 0) {
   }
 
   @remember(drag.before)
+}
+
+spec fn is_snap_due(play: Play, hints_shown: Int) -> Bool {
+  drag = play.drag else return false
+  if play.layout == drag.before { return false }  // It was a click, or it changed nothing.
+  if play.layout.is_won() { return false }  // A drag that wins stays where it's let go.
+  if hints_shown < hints_needed(drag.thing) { return false }  // Its outline isn't showing.
+  is_close_enough(play.layout, drag.thing, play.scene.all_outlines())
 }
 
 // Puts back whatever was being dragged.

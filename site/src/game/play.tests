@@ -15,7 +15,7 @@ fn holding_the_slab_at(x: F64, y: F64) -> Play {
 test "a scene isn't won until the player lets go, and then nothing moves" {
   var play = holding_the_slab_at(540.0, 400.0)
   expect play.layout.survey().is_won and not play.is_won()
-  play.release()
+  play.release(hints_shown: 0)
   play.turn(slab, 90)
   play.undo()
   play.grab(:her, :pulling, Vec(330.0, 400.0))
@@ -25,7 +25,7 @@ test "a scene isn't won until the player lets go, and then nothing moves" {
 test "a whole drag is one step to undo" {
   var play = holding_the_slab_at(700.0, 600.0)
   play.drag_to(Vec(805.0, 590.0))
-  play.release()
+  play.release(hints_shown: 0)
   play.undo()
   expect play.layout == start and not play.can_undo()
   play.redo()
@@ -35,7 +35,7 @@ test "a whole drag is one step to undo" {
 test "a canceled drag, or one that ends where it began, leaves no trace" {
   var play = holding_the_slab_at(700.0, 600.0)
   if each(true, false) { play.cancel() } else { play.drag_to(Vec(665.0, 570.0)) }
-  play.release()
+  play.release(hints_shown: 0)
   expect play.layout == start and not play.can_undo()
 }
 
@@ -105,7 +105,7 @@ fn act(edit play: Play, action: Action) {
   match action {
     :grab(subject) => play.grab(thing_for(subject), :pulling, Vec(0.0, 0.0))
     :haul(haul) => play.drag_to(Vec(haul.x, haul.y))
-    :release => play.release()
+    :release => play.release(hints_shown: 0)
     :cancel => play.cancel()
     :shift(subject, haul) => play.shift(thing_for(subject), Vec(haul.x, haul.y))
     :turn(subject) => play.turn(thing_for(subject), 40)
@@ -231,7 +231,7 @@ test "in First Light, a slab that wins near its outline stays there, and one tha
   (y, lands_at, is_won) = each((414.0, 414, true), (390.0, 400, false))
   var play = Play(first_light)
   hold_at(edit play, :her, 330.0, 460.0)
-  play.release()
+  play.release(hints_shown: 0)
   hold_at(edit play, slab, 540.0, y)
   expect play.layout.survey().is_won == is_won
   play.release(hints_shown: 2)
@@ -249,11 +249,11 @@ test "in Down the Lane, a boulder that wins near its outline stays there" {
   var play = Play(down_the_lane)
   play.turn(:her, -10)
   hold_at(edit play, :her, 93.0, 573.0)
-  play.release()
+  play.release(hints_shown: 0)
   expect play.layout.her.pose == Pose(93, 573, 170)
   play.grab(lure, :pulling, Vec(12.0, 494.0))
   play.drag_to(Vec(94.0, 400.0))
-  play.release()
+  play.release(hints_shown: 0)
   play.turn(boulder, 225)
   hold_at(edit play, boulder, 262.0, 513.0)
   expect play.layout.survey().is_won

@@ -1,5 +1,6 @@
 import ../rules/angler { Angler }
 import ../rules/layout { Layout }
+import ../rules/moves { Thing }
 import ../rules/shape { Pose }
 import ../rules/snap { Outlines }
 
@@ -17,6 +18,16 @@ pub fn Scene.solved(self) -> Layout {
 
 // The first hint outlines her and her rod, and each of the others outlines one more piece.
 pub fn Scene.hint_count(self) -> Int { 1 + @answer.poses.size }
+
+// How many hints it takes to outline a thing.
+pub spec fn hints_needed(thing: Thing) -> Int {
+  :piece(i) = thing else return 1
+  1 + (i + 1)  // One for her, and one for each piece up to this one, which are counted from 0.
+}
+
+pub spec fn Scene.all_outlines(self) -> Outlines {
+  Outlines { her: @solved().her, pieces: @solved().pieces }
+}
 
 // As much of the answer as this many hints give away.
 pub fn Scene.outlines(self, hints_shown: Int) -> Outlines? {

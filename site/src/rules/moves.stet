@@ -44,7 +44,7 @@ pub fn moved(
   // Moving one thing never disturbs another that the player has placed, apart from the rod.
   claim thing is :her or result.her.pose == layout.her.pose
   claim every i, piece in layout.pieces {
-    (thing is :piece(held) and held == i) or result.pieces[i] == piece
+    (thing is :piece(moving) and moving == i) or result.pieces[i] == piece
   }
 
   if not can_move(layout, thing) { return layout }

@@ -23,23 +23,15 @@ pub fn snapped(
   claim result == layout or (result.is_legal() and has_landed(result, thing, outlines))
   claim is_same_puzzle(layout, result)
 
-  // It never snaps from too far, and always does from near enough if the rod needn't give way.
-  spec may_snap = can_move(layout, thing) and is_close_enough(layout, thing, outlines)
-  claim may_snap or result == layout
-  claim if may_snap and thing is :joint(_) and (Layout { ..layout, her: outlines.her }).is_legal() {
-    result.her == outlines.her
-  }
-
-  claim if may_snap and thing is not :joint(_) {
-    sprung = placed(layout, thing, outlines, resting_rod)
-    as_held = placed(layout, thing, outlines, layout.her.rod)
-    if sprung.is_legal() { result == sprung } else { not as_held.is_legal() or result == as_held }
-  }
+  // It never snaps from too far, and always does from near enough if there's room.
+  spec is_close = is_close_enough(layout, thing, outlines)
+  claim if not is_close { result == layout }
+  claim if is_close { result == landing(layout, thing, outlines, resting_rod) }
 
   // A snap never disturbs anything else that the player has placed, apart from the rod.
   claim thing is :her or result.her.pose == layout.her.pose
   claim every i, piece in layout.pieces {
-    (thing is :piece(held) and held == i) or result.pieces[i] == piece
+    (thing is :piece(moving) and moving == i) or result.pieces[i] == piece
   }
 
   if not can_move(layout, thing) or not is_in_reach(layout, thing, outlines) { return layout }
@@ -47,19 +39,22 @@ pub fn snapped(
   match thing {
     :her => proposed.her.pose = outlines.her.pose
     :piece(i) => proposed.pieces[i].pose = outlines.pieces[i].pose
-    :joint(_) => {
-      proposed.her.rod = outlines.her.rod
-      return if proposed.is_legal() { proposed } else { layout }
-    }
+    :joint(_) => proposed.her.rod = outlines.her.rod
   }
 
-  // The rod springs back if the drag had pushed it aside, and only gives way if it has to.
-  for rod in [resting_rod, layout.her.rod, with_rod_freed(proposed.her, proposed.shapes()).rod] {
+  for rod in rods_to_try(proposed, thing, resting_rod) {
     proposed.her.rod = rod
     if proposed.is_legal() { return proposed }
   }
 
   layout
+}
+
+// A rod that snaps has to keep its outline's bend. Otherwise it springs back if the drag had pushed
+// it aside, and only gives way if it has to.
+fn rods_to_try(landed: Layout, thing: Thing, resting_rod: [Degrees; 3]) -> List<[Degrees; 3]> {
+  if thing is :joint(_) { return [landed.her.rod] }
+  [resting_rod, landed.her.rod, with_rod_freed(landed.her, landed.shapes()).rod]
 }
 
 // Whether the thing lies exactly on its own outline. Any joint stands for the whole rod.
@@ -91,6 +86,8 @@ fn is_near(a: Point, b: Point) -> Bool {
   across * across + down * down <= snap_distance * snap_distance
 }
 
+// The rest of this file gives the rules, apart from the code that's checked against them.
+
 pub spec fn has_landed(layout: Layout, thing: Thing, outlines: Outlines) -> Bool {
   match thing {
     :her => layout.her.pose == outlines.her.pose
@@ -99,8 +96,9 @@ pub spec fn has_landed(layout: Layout, thing: Thing, outlines: Outlines) -> Bool
   }
 }
 
-// The limits as the rules give them, kept apart from the code that's checked against them.
-spec fn is_close_enough(layout: Layout, thing: Thing, outlines: Outlines) -> Bool {
+// Within 15 units and 10 degrees. The rod goes by its lure, and only while she's on her outline.
+pub spec fn is_close_enough(layout: Layout, thing: Thing, outlines: Outlines) -> Bool {
+  if not can_move(layout, thing) { return false }
   if thing is :piece(i) and i >= outlines.pieces.size { return false }
   outlined = if thing is :piece(i) { outlines.pieces[i].pose } else { outlines.her.pose }
   (at, goal) = match thing {
@@ -115,6 +113,26 @@ spec fn is_close_enough(layout: Layout, thing: Thing, outlines: Outlines) -> Boo
   }
 
   is_aligned and (at.x - goal.x) * (at.x - goal.x) + (at.y - goal.y) * (at.y - goal.y) <= 225
+}
+
+// How things lie once a thing that's close enough has been let go.
+pub spec fn landing(
+  layout: Layout,
+  thing: Thing,
+  outlines: Outlines,
+  resting_rod: [Degrees; 3],
+) -> Layout {
+  if thing is :joint(_) {
+    bent = Layout { ..layout, her: outlines.her }
+    return if bent.is_legal() { bent } else { layout }
+  }
+
+  sprung_back = placed(layout, thing, outlines, resting_rod)
+  if sprung_back.is_legal() { return sprung_back }
+  as_let_go = placed(layout, thing, outlines, layout.her.rod)
+  if as_let_go.is_legal() { return as_let_go }
+  given_way = placed(layout, thing, outlines, with_rod_freed(as_let_go.her, as_let_go.shapes()).rod)
+  if given_way.is_legal() { given_way } else { layout }
 }
 
 // The layout with her or a piece on its outline, and the rod bent like this.
