@@ -1,5 +1,5 @@
 import test_tabs { css, wait }
-import ./player { before_her, drag, fooled, hold, open_game, roster, slab }
+import ./player { before_her, begin_drag, drag, fooled, open_game, roster, slab }
 
 with test_tabs
 
@@ -43,9 +43,9 @@ test "leaving during a feast keeps that win, and doesn't win the next scene" {
   expect tab.texts(css("li:has(.tick)")) == ["1. First Light (won)"]
 }
 
-test "a scene that's left with a piece held in a winning place isn't recorded as won" {
+test "a scene that's left with a piece being dragged over a winning place isn't recorded as won" {
   tab = open_game()
-  hold(tab, slab, before_her)
+  begin_drag(tab, slab, before_her)
   wait(1s)
   expect roster(tab) == fooled
   tab.reload()

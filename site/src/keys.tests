@@ -4,8 +4,8 @@ import ./draw/pixels { Frame }
 import ./game/atlas { first_light, keyhole, start_of, trench_at, wreck_of_the_marigold }
 import ./game/targets
 import ./player {
-  alarmed, before_her, before_pip, click_at, drag, fooled, hold, open_calm_scene, open_game, resize,
-  roster, saved_layout, slab, unaware,
+  alarmed, before_her, before_pip, begin_drag, click_at, drag, fooled, open_calm_scene, open_game,
+  resize, roster, saved_layout, slab, unaware,
 }
 import ./rules/layout { Layout }
 import ./rules/moves { Thing, moved, pose_of }
@@ -60,7 +60,7 @@ test "undo, redo and starting over work by button and by key" {
 test "during a drag Undo does nothing, and Escape puts the piece back" {
   tab = open_game()
   drag(tab, slab, before_pip)
-  hold(tab, before_pip, before_her)
+  begin_drag(tab, before_pip, before_her)
   tab.press("ctrl+z")
   expect roster(tab) == fooled
   tab.press("escape")

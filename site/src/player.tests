@@ -56,14 +56,15 @@ pub fn point(tab: BrowserTab, x: Int, y: Int) {
   tab.point_at(css("canvas"), left, top)
 }
 
-pub fn hold(tab: BrowserTab, from: (Int, Int), to: (Int, Int)) {
+// Leaves the pointer down.
+pub fn begin_drag(tab: BrowserTab, from: (Int, Int), to: (Int, Int)) {
   point(tab, from.0, from.1)
   tab.pointer_down()
   point(tab, to.0, to.1)
 }
 
 pub fn drag(tab: BrowserTab, from: (Int, Int), to: (Int, Int)) {
-  hold(tab, from, to)
+  begin_drag(tab, from, to)
   tab.pointer_up()
 }
 

@@ -2,8 +2,8 @@ import test_tabs { css }
 import ./draw/pixels { Frame }
 import ./game/atlas { first_light }
 import ./player {
-  alarmed, before_her, before_pip, click_at, drag, fooled, hold, open_game, point, resize, roster,
-  saved_layout, slab, to_pixels, unaware,
+  alarmed, before_her, before_pip, begin_drag, click_at, drag, fooled, open_game, point, resize,
+  roster, saved_layout, slab, to_pixels, unaware,
 }
 
 with test_tabs
@@ -26,7 +26,7 @@ test "an alarm's red line runs from the watcher to what it saw" {
 
 test "the verdict follows a piece while it's dragged" {
   tab = open_game()
-  hold(tab, slab, before_her)
+  begin_drag(tab, slab, before_her)
   expect roster(tab) == fooled
   point(tab, 540, 330)
   expect roster(tab) == ["0 of 1 fooled", "Pip sees her jaw!"]
@@ -44,7 +44,7 @@ test "she can be dragged into a shadow, and her lure out of it" {
   expect roster(tab) == alarmed
   drag(tab, (330, 200), (330, 400))
   expect roster(tab) == unaware
-  hold(tab, (490, 400), (400, 220))
+  begin_drag(tab, (490, 400), (400, 220))
   expect roster(tab) == fooled
 }
 

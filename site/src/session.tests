@@ -29,7 +29,7 @@ test "two tabs that play different scenes at once lose neither" {
   (first, second) = (open_game(), open_game())
   second.click("Scenes")
   second.click("3. Round the Corner")
-  player.hold(first, slab, before_pip)
+  player.begin_drag(first, slab, before_pip)
   drag(second, (471, 379), (400, 260))
   first.pointer_up()
   third = open_game()
@@ -95,7 +95,7 @@ test "however the player comes and goes, each scene is as they left it" {
       :reload => tab.reload()
       :reload_in_a_drag => {
         her = left[playing].her.pose.at
-        player.hold(tab, (her.x, her.y), (her.x, her.y - 50))
+        player.begin_drag(tab, (her.x, her.y), (her.x, her.y - 50))
         tab.reload()
         tab.pointer_up()
       }

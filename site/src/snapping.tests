@@ -4,7 +4,9 @@ import ./draw/pixels { Frame, is_red }
 import ./game/atlas { dropped_anchor, first_light, lean_times }
 import ./game/numbering { SceneNumber, scene_numbered }
 import ./game/targets
-import ./player { click_at, drag, hold, open_calm_scene, resize, roster, saved_layout, to_pixels }
+import ./player {
+  begin_drag, click_at, drag, open_calm_scene, resize, roster, saved_layout, to_pixels,
+}
 import ./rules/geometry { Point, Segment }
 import ./rules/layout { Layout }
 import ./rules/moves { Thing, pose_of }
@@ -151,7 +153,7 @@ test "a snap can win the scene" {
   click_at(tab, (600, 640))
   turn_to(tab, lean_times, :piece(0), 357)
   expect saved_layout(tab, lean_times).pieces[0].pose == Pose(600, 620, 357)
-  hold(tab, (600, 640), (590, 417))
+  begin_drag(tab, (600, 640), (590, 417))
   expect roster(tab)[0] == "3 of 4 fooled"
   tab.pointer_up()
   expect roster(tab)[0] == "4 of 4 fooled"
@@ -164,7 +166,7 @@ test "a drag that wins beside its outline still wins once it's let go, and the w
   tab = open_calm_scene(first_light)
   drag(tab, (330, 400), (330, 460))
   for label in ["Hint", "Next hint"] { tab.click(label) }
-  hold(tab, (660, 580), (540, 414))
+  begin_drag(tab, (660, 580), (540, 414))
   expect roster(tab)[0] == "1 of 1 fooled"
   tab.pointer_up()
   expect roster(tab)[0] == "1 of 1 fooled"
@@ -200,7 +202,7 @@ fn strokes(tab: BrowserTab, number: SceneNumber) -> List<Stroke> {
 test "the anchor's outline is solid just while the anchor lies exactly on it" {
   set_time_limit(2m)
   tab = open_with_hints(dropped_anchor, 2)
-  hold(tab, (600, 610), (920, 541))
+  begin_drag(tab, (600, 610), (920, 541))
   expect strokes(tab, dropped_anchor) == [:dashed, :dashed, :dashed]
   tab.pointer_up()
   expect strokes(tab, dropped_anchor) == [:dashed, :dashed, :solid]

@@ -157,7 +157,7 @@ test "with a thing chosen, the arrows move that unless the slider has the focus"
   expect not tab.is_visible("Through Pip's eyes")
 }
 
-test "on a phone a finger leads a swimmer, and a second finger is ignored" {
+test "on a phone a finger holds a swimmer, and a second finger is ignored" {
   set_time_limit(2m)
   tab = open_passing_by()
   resize(tab, (390, 800))

@@ -2,7 +2,7 @@ import test_tabs { css, wait }
 import ./draw/pixels { Frame }
 import ./game/atlas { rush_hour, whole_school }
 import ./player {
-  alarmed, before_her, before_pip, drag, fooled, hold, open_game, point, roster, slab, win,
+  alarmed, before_her, before_pip, begin_drag, drag, fooled, open_game, point, roster, slab, win,
 }
 import ./rules/geometry { Point }
 import ./rules/vec { Vec }
@@ -27,7 +27,7 @@ test "once all are fooled they drift in, and nothing can be moved" {
 
 test "passing through a winning place wins nothing" {
   tab = open_game()
-  hold(tab, slab, before_her)
+  begin_drag(tab, slab, before_her)
   wait(5s)
   point(tab, before_pip.0, before_pip.1)
   tab.pointer_up()

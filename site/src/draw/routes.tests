@@ -1,6 +1,6 @@
 import test_tabs { BrowserTab, TestColor, wait }
 import ../game/atlas { passing_by }
-import ../player { drag, hold, open_calm_scene, slab }
+import ../player { begin_drag, drag, open_calm_scene, slab }
 import ./pixels { Frame, around, is_gold, is_red }
 
 with test_tabs
@@ -57,7 +57,7 @@ test "a swimmer's red line starts from a marked spot that sees her, wherever the
 
 test "a route that's fine throughout is all gold, with no mark" {
   tab = open_calm_scene(passing_by)
-  hold(tab, slab, (540, 400))
+  begin_drag(tab, slab, (540, 400))
   frame = Frame(tab)
   for y in 300..470 by 10 { expect is_gold(frame.color(Vec(1000.0, F64(y)))) }
   expect frame.brightness(Vec(989.0, 370.0)) < 300

@@ -5,7 +5,7 @@ import ../game/atlas {
 }
 import ../game/numbering { charted }
 import ../rules/geometry { Point }
-import ../player { hold, open_calm_scene, resize, slab }
+import ../player { begin_drag, open_calm_scene, resize, slab }
 import ../rules/moves { moved }
 import ../rules/plain { distance_to_any, distance_to_line, is_clear, is_hidden, is_inside }
 import ./pixels { Frame, around, grid, is_gold, is_red, posts }
@@ -55,7 +55,7 @@ test "the sight lines are in their places on screens of other sizes and densitie
 
 test "when only the tip of an edge shows, the red line goes there and not through the rock" {
   tab = open_calm_scene(first_light)
-  hold(tab, slab, (540, 442))
+  begin_drag(tab, slab, (540, 442))
   layout = moved(start_of(first_light), :piece(0), :pull(Point(540, 442)))
   [:alarmed(glimpse)] = layout.survey().verdicts() else panic("Pip isn't alarmed")
   (pip, rock) = (layout.watchers[0].post(), layout.pieces[0].shape().edges)
@@ -81,7 +81,7 @@ test "through a watcher's eyes, its own red line shows and the other's doesn't" 
 
 test "each fooled watcher has a golden line to the lure, and nobody else has" {
   (tab, start) = (open_calm_scene(round_the_corner), start_of(round_the_corner))
-  hold(tab, (start.her.lure().x, start.her.lure().y), (400, 260))
+  begin_drag(tab, (start.her.lure().x, start.her.lure().y), (400, 260))
   layout = moved(start, :joint(2), :pull(Point(400, 260)))
   expect layout.survey().verdicts() is [:fooled, :fooled, :unaware]
   check_sight_lines(Frame(tab), layout)

@@ -5,7 +5,7 @@ const slab = Thing.piece(0)
 const start = start_of(first_light)
 
 // The slab lies at (660, 580), and is picked up a little off its center.
-fn holding_the_slab_at(x: F64, y: F64) -> Play {
+fn dragging_the_slab_to(x: F64, y: F64) -> Play {
   var play = Play(first_light)
   play.grab(slab, :pulling, Vec(665.0, 570.0))
   play.drag_to(Vec(x + 5.0, y - 10.0))
@@ -13,7 +13,7 @@ fn holding_the_slab_at(x: F64, y: F64) -> Play {
 }
 
 test "a scene isn't won until the player lets go, and then nothing moves" {
-  var play = holding_the_slab_at(540.0, 400.0)
+  var play = dragging_the_slab_to(540.0, 400.0)
   expect play.layout.survey().is_won and not play.is_won()
   play.release(hints_shown: 0)
   play.turn(slab, 90)
@@ -23,7 +23,7 @@ test "a scene isn't won until the player lets go, and then nothing moves" {
 }
 
 test "a whole drag is one step to undo" {
-  var play = holding_the_slab_at(700.0, 600.0)
+  var play = dragging_the_slab_to(700.0, 600.0)
   play.drag_to(Vec(805.0, 590.0))
   play.release(hints_shown: 0)
   play.undo()
@@ -33,14 +33,14 @@ test "a whole drag is one step to undo" {
 }
 
 test "a canceled drag, or one that ends where it began, leaves no trace" {
-  var play = holding_the_slab_at(700.0, 600.0)
+  var play = dragging_the_slab_to(700.0, 600.0)
   if each(true, false) { play.cancel() } else { play.drag_to(Vec(665.0, 570.0)) }
   play.release(hints_shown: 0)
   expect play.layout == start and not play.can_undo()
 }
 
 test "the rod springs back once a piece has passed" {
-  var play = holding_the_slab_at(440.0, 200.0)
+  var play = dragging_the_slab_to(440.0, 200.0)
   expect play.layout.her != start.her
   play.drag_to(Vec(700.0, 150.0))
   expect play.layout.her == start.her
@@ -116,22 +116,22 @@ fn act(edit play: Play, action: Action) {
 }
 
 // All the layouts that the player has come to rest at, and which of them they're at now.
-data Model { stops: List<Layout>, at: Int = 0, held: Layout? = none, nudged: Subject? = none }
+data Model { stops: List<Layout>, at: Int = 0, dragged: Layout? = none, nudged: Subject? = none }
 
-fn Model.layout(self) -> Layout { @held else @stops[@at] }
+fn Model.layout(self) -> Layout { @dragged else @stops[@at] }
 
 // Where a move ends up is for moves.tests, so the model is told that as `outcome`.
 fn Model.act(edit self, action: Action, outcome: Layout) {
-  if @held is some(held) {
-    if action is :release { @stop_at(held) }
-    if action is :release | :cancel { @held = none }
-    if action is :haul(_) { @held = outcome }
+  if @dragged is some(dragged) {
+    if action is :release { @stop_at(dragged) }
+    if action is :release | :cancel { @dragged = none }
+    if action is :haul(_) { @dragged = outcome }
     return
   }
 
   if @layout().survey().is_won { return }
   match action {
-    :grab(_) => @held = @layout()
+    :grab(_) => @dragged = @layout()
     :shift(subject, _) | :turn(subject) => if outcome != @layout() {
       if @nudged == subject { @stops[@at] = outcome } else { @stop_at(outcome) }
       @nudged = subject
@@ -159,7 +159,7 @@ fn check_run(actions: [Action]) {
   for action in actions {
     act(edit play, action)
     model.act(action, play.layout)
-    is_won = model.held is none and model.layout().survey().is_won
+    is_won = model.dragged is none and model.layout().survey().is_won
     expect play.layout == model.layout() and play.is_won() == is_won
     expect play.can_undo() == (model.at > 0 and not is_won)
     expect play.can_redo() == (model.at + 1 < model.stops.size and not is_won)
@@ -183,14 +183,14 @@ test "a nudge that follows any other action is undone as the model says" {
   check_run([nudge] + between + [nudge, :undo, :undo, :redo])
 }
 
-fn hold_at(edit play: Play, thing: Thing, x: F64, y: F64) {
+fn begin_drag(edit play: Play, thing: Thing, x: F64, y: F64) {
   play.grab(thing, :pulling, Vec.at(pose_of(play.layout, thing).at))
   play.drag_to(Vec(x, y))
 }
 
 test "in Dropped Anchor, the anchor only snaps once it's let go" {
   var play = Play(dropped_anchor)
-  hold_at(edit play, :piece(0), 920.0, 541.0)
+  begin_drag(edit play, :piece(0), 920.0, 541.0)
   expect play.layout.pieces[0].pose == Pose(920, 541, 330)
   play.release(hints_shown: 2)
   expect play.layout.pieces[0].pose == Pose(911, 529, 324)
@@ -198,7 +198,7 @@ test "in Dropped Anchor, the anchor only snaps once it's let go" {
 
 test "a drag that snaps back to where it began leaves no step to undo" {
   var play = Play(first_light)
-  hold_at(edit play, :her, 335.0, 405.0)
+  begin_drag(edit play, :her, 335.0, 405.0)
   play.release(hints_shown: 1)
   expect play.layout == start and not play.can_undo()
 }
@@ -209,19 +209,19 @@ test "a drag of any joint snaps the whole rod, but a click on one doesn't" {
   joint = Thing.joint(each(0, 1, 2))
   play.turn(:joint(2), 5)
   (bent, at) = (play.layout, Vec.at(pose_of(play.layout, joint).at))
-  hold_at(edit play, joint, at.x, at.y)
+  begin_drag(edit play, joint, at.x, at.y)
   play.release(hints_shown: 1)
   expect play.layout == bent and bent != start
-  hold_at(edit play, joint, at.x - 3.0, at.y - 3.0)
+  begin_drag(edit play, joint, at.x - 3.0, at.y - 3.0)
   play.release(hints_shown: 1)
   expect play.layout == start
 }
 
-test "in Lean Times, the hull fools three while it's held, and wins by snapping" {
+test "in Lean Times, the hull fools three while it's dragged, and wins by snapping" {
   var play = Play(lean_times)
   play.restore(Layout { ..play.layout, her: play.scene.answer.her })
   play.turn(:piece(0), -3)
-  hold_at(edit play, :piece(0), 590.0, 397.0)
+  begin_drag(edit play, :piece(0), 590.0, 397.0)
   expect play.layout.pieces[0].pose == Pose(590, 397, 357) and play.layout.survey().fooled == 3
   play.release(hints_shown: 2)
   expect play.layout.pieces[0].pose == Pose(586, 385, 5) and play.is_won()
@@ -230,16 +230,16 @@ test "in Lean Times, the hull fools three while it's held, and wins by snapping"
 test "in First Light, a slab that wins near its outline stays there, and one that doesn't snaps" {
   (y, lands_at, is_won) = each((414.0, 414, true), (390.0, 400, false))
   var play = Play(first_light)
-  hold_at(edit play, :her, 330.0, 460.0)
+  begin_drag(edit play, :her, 330.0, 460.0)
   play.release(hints_shown: 0)
-  hold_at(edit play, slab, 540.0, y)
+  begin_drag(edit play, slab, 540.0, y)
   expect play.layout.survey().is_won == is_won
   play.release(hints_shown: 2)
   expect pose_of(play.layout, slab) == Pose(540, lands_at, 90) and play.is_won() == is_won
 }
 
 test "a slab that wins stays there, even though its outline would have won too" {
-  var play = holding_the_slab_at(545.0, 405.0)
+  var play = dragging_the_slab_to(545.0, 405.0)
   play.release(hints_shown: 2)
   expect pose_of(play.layout, slab) == Pose(545, 405, 90) and play.is_won()
 }
@@ -248,14 +248,14 @@ test "in Down the Lane, a boulder that wins near its outline stays there" {
   (boulder, lure) = (Thing.piece(0), Thing.joint(2))
   var play = Play(down_the_lane)
   play.turn(:her, -10)
-  hold_at(edit play, :her, 93.0, 573.0)
+  begin_drag(edit play, :her, 93.0, 573.0)
   play.release(hints_shown: 0)
   expect play.layout.her.pose == Pose(93, 573, 170)
   play.grab(lure, :pulling, Vec(12.0, 494.0))
   play.drag_to(Vec(94.0, 400.0))
   play.release(hints_shown: 0)
   play.turn(boulder, 225)
-  hold_at(edit play, boulder, 262.0, 513.0)
+  begin_drag(edit play, boulder, 262.0, 513.0)
   expect play.layout.survey().is_won
   play.release(hints_shown: 2)
   expect pose_of(play.layout, boulder) == Pose(262, 513, 245) and play.is_won()

@@ -74,7 +74,7 @@ pub fn Angler.lure(self) -> Point { @joint(lure_joint) }
 // Bends the rod to bring a joint as near to the target as it will go. It pulls the links toward
 // the target and then back toward the root, until they settle.
 pub fn Angler.reaching(self, joint: Joint, target: Point) -> Angler {
-  // A joint that's held still doesn't stir the rod, and no pull moves her.
+  // A joint that's kept still doesn't stir the rod, and no pull moves her.
   claim if @joint(joint) == target { result == self }
   claim result.pose == @pose
 
