@@ -10,7 +10,7 @@ import ../rules/shape { Pose, Shape, degrees }
 import ../rules/sight
 import ../rules/vec { Vec }
 import ../rules/verdict { Stage }
-import ../rules/watcher { Watcher }
+import ../rules/watcher { Watcher, shortest_route }
 import ./scene { Answer, Scene }
 
 pub type Meters = distinct Int
@@ -21,9 +21,24 @@ pub const level_spacing = Meters(100)
 
 const depths_that_add_a_swimmer: List<Meters> = [2000, 3000]
 
+// These keep the fish clear of each other, and of the edge of the sea.
 const watcher_spacing = 100.0
 const route_spacing = 70.0
+const watcher_margin = 60
+
+// A route that ran straight at her would be no harder to fool than a post, so the first to be tried
+// are long and cross the watcher's view. Later ones are shorter and slant more.
 const route_tries = 600
+const first_longest = 300
+const last_longest = 120
+const first_slant = 30  // In degrees, either way from straight across the view.
+const last_slant = 75
+
+// This leaves room for a route's ends to be rounded.
+const shortest = shortest_route + 5
+
+// How far the middle of a route may be from the watcher's post, across and down.
+const route_stray = 120
 
 // A long piece can hide her from two watchers at once.
 const long_kinds: List<Kind> = [:shard, :slab, :plank, :hull]
@@ -114,9 +129,7 @@ fn with_piece_and_watchers(edit rng: Rng, layout: Layout, kind: Kind, side: Int)
   none
 }
 
-// Gives a still watcher a route near its post. One that ran straight at her would be no harder to
-// fool, so the first to be tried are long and cross its view. Later ones are shorter and slant
-// more.
+// Gives a still watcher a route near its post.
 fn with_swimmer(edit rng: Rng, layout: Layout) -> Layout? {
   claim if result is some(grown) {
     grown.watchers.count(Watcher.swims) == layout.watchers.count(Watcher.swims) + 1
@@ -127,13 +140,8 @@ fn with_swimmer(edit rng: Rng, layout: Layout) -> Layout? {
   for tries in 0..route_tries {
     i = rng.below(layout.watchers.size)
     if layout.watchers[i].swims() { continue }
-    (slant, longest) = (30 + 45 * tries / route_tries, 300 - 180 * tries / route_tries)
-    offset = Vec(F64(rng.between(-120, 120)), F64(rng.between(-120, 120)))
-    middle = Vec.at(layout.watchers[i].post()) + offset
-    heading = (middle - Vec.at(layout.her.pose.at)).degrees() + 90 + rng.between(-slant, slant)
-    half = Vec.toward(F64(heading).to_radians()) * F64(rng.between(105, longest)) / 2.0
-    (from, to) = ((middle - half).nearest_point(), (middle + half).nearest_point())
-    if not is_in_sea(from, 60) or not is_in_sea(to, 60) { continue }
+    Segment { from, to } = route_near(edit rng, layout.watchers[i].post(), layout.her, tries)
+    if not is_in_sea(from, watcher_margin) or not is_in_sea(to, watcher_margin) { continue }
 
     swimmer = Watcher(from.x, from.y, to: to)
     others = layout.watchers[..i] + layout.watchers[i + 1..]
@@ -149,6 +157,19 @@ fn with_swimmer(edit rng: Rng, layout: Layout) -> Layout? {
   }
 
   none
+}
+
+// Every depth's scene depends on the order in which this draws its numbers.
+fn route_near(edit rng: Rng, post: Point, her: Angler, tries: Int) -> Segment {
+  longest = first_longest + (last_longest - first_longest) * tries / route_tries
+  slant = first_slant + (last_slant - first_slant) * tries / route_tries
+  across = rng.between(-route_stray, route_stray)
+  down = rng.between(-route_stray, route_stray)
+  middle = Vec.at(post) + Vec(F64(across), F64(down))
+  square_to_view = (middle - Vec.at(her.pose.at)).degrees() + 90
+  heading = square_to_view + rng.between(-slant, slant)
+  half = Vec.toward(F64(heading).to_radians()) * F64(rng.between(shortest, longest)) / 2.0
+  Segment { from: (middle - half).nearest_point(), to: (middle + half).nearest_point() }
 }
 
 // Enough of a watcher's spots to make a guess by, with both of its ends.
@@ -171,7 +192,7 @@ fn sees_lure_well(watcher: Watcher, stage: Stage) -> Bool {
 }
 
 fn is_good_post(eye: Point, layout: Layout) -> Bool {
-  is_in_sea(eye, 60)
+  is_in_sea(eye, watcher_margin)
     and layout.watchers.all(other => Vec.at(other.post()).distance(Vec.at(eye)) > watcher_spacing)
 }
 
