@@ -163,14 +163,14 @@ dialog h2 { font-family: var(--font-heading); font-size: 1.4rem }
 .help h2 { outline: none }
 .help b { color: var(--lure) }
 
+/* Small windows. The first two queries arrange the page, and the last two size its text and margins.
+   No window gets the same property from two of them, so their order doesn't matter. */
+
+/* A phone that's upright, or any narrow window: the advice and the verdicts get rows of their own. */
 @media (width < 44rem) and (orientation: portrait), (width < 35rem) {
-  .game { gap: 0.4rem; padding: 0.5rem }
   .game > header { flex-wrap: wrap; justify-content: space-between; column-gap: 0 }
   h1 { font-size: 0.8rem }
-  h1 em { font-size: 1.35rem }
   .game > header hgroup { order: 1; flex-basis: 100%; padding: 0; border: 0 }
-  .game > header h2 { font-size: 1rem }
-  .game > header p { font-size: 0.8rem }
   .game > footer { flex-wrap: wrap; justify-content: space-between; row-gap: 0.3rem }
   .roster { display: contents }
 
@@ -182,13 +182,22 @@ dialog h2 { font-family: var(--font-heading); font-size: 1.4rem }
   .tally strong { display: inline }
 }
 
-/* A window that's zoomed in has no room for everything at once, so it scrolls. The sea takes a drag
-   and the wheel, so it leaves some of the window free to scroll by. */
+/* A narrow window that's wider than it's tall, as when it's zoomed in, has no room for those rows, so
+   it scrolls. The sea takes a drag and the wheel, so it leaves some of the window free to scroll by. */
 @media (width < 35rem) and (orientation: landscape) {
   .game { grid-template-rows: auto min(100dvh - 3rem, 60vw) auto; height: auto }
   .tank { margin-inline: -0.5rem }
 }
 
+/* A phone that's upright, or a narrow window that has height to spare: smaller text and margins. */
+@media (width < 44rem) and (height >= 30rem) and (orientation: portrait) {
+  .game { gap: 0.4rem; padding: 0.5rem }
+  h1 em { font-size: 1.35rem }
+  .game > header h2 { font-size: 1rem }
+  .game > header p { font-size: 0.8rem }
+}
+
+/* A phone on its side, or any short window: the smallest of all, to leave the height to the sea. */
 @media (height < 30rem), (width < 40rem) and (orientation: landscape) {
   .game { gap: 0.25rem; padding: 0.25rem 0.6rem }
   h1 em { font-size: 1.2rem }
