@@ -9,6 +9,7 @@ import ../rules/geometry { Point, Segment }
 import ../rules/plain { distance_to_any, distance_to_line, is_hidden, is_inside }
 import ../rules/scenery { Kind }
 import ../player { open_calm_scene }
+import ../rules/survey { verdicts_of }
 import ../rules/verdict { Verdict }
 import ./pixels { Frame, around, grid, is_on_canvas, posts }
 
@@ -59,7 +60,7 @@ fn expected_paint(pip: Point, body: [Segment], pieces: [List<Segment>], at: Vec)
 // Reads the pixels all round every corner, and round the middle of every edge.
 fn check_outlines(frame: Frame, layout: Layout) {
   (body, pieces) = (layout.her.shape().edges, layout.pieces.map(piece => piece.shape().edges))
-  (pip, verdict) = (layout.watchers[0].post(), layout.survey().verdicts()[0])
+  (pip, verdict) = (layout.watchers[0].post(), verdicts_of(layout)[0])
   for outline in pieces + [body] {
     var found = Set<Paint>()
     for edge in outline {
@@ -113,7 +114,7 @@ test "each watcher's view is black just where something is in its way" {
   (tab, layout) = (open_calm_scene(keyhole), start_of(keyhole))
   outlines = layout.pieces.map(piece => piece.shape().edges) + [layout.her.shape().edges]
   (solid, lure) = (outlines.flat_map(edges => edges), Vec.at(layout.her.lure()))
-  for i, verdict in layout.survey().verdicts() {
+  for i, verdict in verdicts_of(layout) {
     (frame, eye) = (through_the_eyes_of(tab, i), layout.watchers[i].post())
     expect (frame.brightness(lure + Vec(3.0, 0.0)) < 300) == is_hidden(eye, lure, solid)
     for at in grid(75) {

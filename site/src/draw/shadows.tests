@@ -8,6 +8,7 @@ import ../rules/geometry { Point }
 import ../player { begin_drag, open_calm_scene, resize, slab }
 import ../rules/moves { moved }
 import ../rules/plain { distance_to_any, distance_to_line, is_clear, is_hidden, is_inside }
+import ../rules/survey { verdicts_of }
 import ./pixels { Frame, around, grid, is_gold, is_red, posts }
 
 with test_tabs
@@ -20,7 +21,7 @@ fn exposed_point(glimpse: Glimpse) -> Vec {
 fn check_sight_lines(frame: Frame, layout: Layout) {
   lure = Vec.at(layout.her.lure())
   expect frame.has_lure_at(lure)
-  for i, verdict in layout.survey().verdicts() {
+  for i, verdict in verdicts_of(layout) {
     (eye, marked) = (Vec.at(layout.watchers[i].post()), Vec.at(layout.survey().reports[i].spot))
     thought = frame.color(eye + Vec(24.0, -44.0))
     expect is_red(thought) == (verdict is :alarmed(_)) and is_gold(thought) == (verdict is :fooled)
@@ -57,7 +58,7 @@ test "when only the tip of an edge shows, the red line goes there and not throug
   tab = open_calm_scene(first_light)
   begin_drag(tab, slab, (540, 442))
   layout = moved(start_of(first_light), :piece(0), :pull(Point(540, 442)))
-  [:alarmed(glimpse)] = layout.survey().verdicts() else panic("Pip isn't alarmed")
+  [:alarmed(glimpse)] = verdicts_of(layout) else panic("Pip isn't alarmed")
   (pip, rock) = (layout.watchers[0].post(), layout.pieces[0].shape().edges)
   expect is_hidden(pip, Vec.along(glimpse.point.edge, 0.5), rock)
   expect is_clear(pip, exposed_point(glimpse), rock)
@@ -71,7 +72,7 @@ test "through a watcher's eyes, its own red line shows and the other's doesn't" 
   for viewer in 0..2 {
     tab.press("w")
     frame = Frame(tab)
-    for i, verdict in layout.survey().verdicts() {
+    for i, verdict in verdicts_of(layout) {
       :alarmed(glimpse) = verdict else panic("both should be alarmed")
       on_line = Vec.at(layout.watchers[i].post()).mix(exposed_point(glimpse), 0.3)
       expect frame.shows(on_line, is_red) == (i == viewer)
@@ -83,7 +84,7 @@ test "each fooled watcher has a golden line to the lure, and nobody else has" {
   (tab, start) = (open_calm_scene(round_the_corner), start_of(round_the_corner))
   begin_drag(tab, (start.her.lure().x, start.her.lure().y), (400, 260))
   layout = moved(start, :joint(2), :pull(Point(400, 260)))
-  expect layout.survey().verdicts() is [:fooled, :fooled, :unaware]
+  expect verdicts_of(layout) is [:fooled, :fooled, :unaware]
   check_sight_lines(Frame(tab), layout)
 }
 
@@ -121,7 +122,7 @@ test "her outline is red wherever someone can see it, and nowhere else" {
   (frame, layout) = (Frame(open_calm_scene(number)), start_of(number))
   outline = layout.her.shape().edges
   solid = layout.pieces.flat_map(piece => piece.shape().edges) + outline
-  rings = layout.survey().verdicts().filter_map(verdict => {
+  rings = verdicts_of(layout).filter_map(verdict => {
     if verdict is :alarmed(glimpse) { some(exposed_point(glimpse)) } else { none }
   })
 

@@ -17,7 +17,7 @@ test "every scene's answer is legal, and wins" {
   expect scene.solved().survey().is_won
 }
 
-// `is_legal` leaves out the coral, since it can't move.
+// `is_legal` only keeps coral off a swimmer's route. This asks for room round every watcher.
 test "no watcher is outside the sea or buried in coral" {
   start = all[each(0..all.size)].start
   for spot in start.watchers.flat_map(Watcher.spots) {

@@ -1,5 +1,6 @@
 import ./geometry
 import ./layout { Layout }
+import ./survey { verdicts_of }
 import ./watcher { Watcher }
 
 const straight = Angler { pose: Pose(600, 400, 0), rod: [0, 0, 0] }
@@ -94,7 +95,7 @@ test "at every angle she keeps her shape, and each edge is named for the part th
 
 fn part_seen_from(x: geometry.Coordinate, y: geometry.Coordinate) -> Part? {
   layout = Layout { her: straight, pieces: [], watchers: [Watcher(x, y)] }
-  [:alarmed(alarm)] = layout.survey().verdicts() else return none
+  [:alarmed(alarm)] = verdicts_of(layout) else return none
   alarm.part
 }
 

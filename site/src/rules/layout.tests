@@ -2,7 +2,7 @@ import random { Rng }
 import ./plain { crosses, distance_to_any, is_inside }
 import ./scenery { Kind }
 import ./shape { Pose }
-import ./survey { good_slab, passing }
+import ./survey { good_slab, passing, verdicts_of }
 import ./vec { Vec }
 
 fn with_pieces(pieces: List<Piece>) -> Layout {
@@ -15,7 +15,7 @@ fn with_pieces(pieces: List<Piece>) -> Layout {
 
 test "a slab hides her when it's turned across the view, and not when it's end-on" {
   expect with_pieces([Piece(:slab, 480, 400, 90)]).survey().is_won
-  expect with_pieces([Piece(:slab, 480, 400, 0)]).survey().verdicts() is [:alarmed(_)]
+  expect verdicts_of(with_pieces([Piece(:slab, 480, 400, 0)])) is [:alarmed(_)]
 }
 
 test "a piece can't lie on her, on her rod, beside a watcher or outside the sea" {
@@ -24,7 +24,7 @@ test "a piece can't lie on her, on her rod, beside a watcher or outside the sea"
   expect not with_pieces([Piece(:pebble, x, y, 0)]).is_legal()
 }
 
-test "pieces can't overlap, though reefs may grow together and out of the sea" {
+test "pieces can't overlap, though fixed ones may grow together and out of the sea" {
   expect not with_pieces([Piece(:pebble, 600, 100, 0), Piece(:reef, 600, 100, 0)]).is_legal()
   expect with_pieces([Piece(:coral, 600, 0, 0), Piece(:reef, 600, 0, 0)]).is_legal()
 }

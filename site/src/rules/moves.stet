@@ -23,7 +23,8 @@ pub fn pose_of(layout: Layout, thing: Thing) -> Pose {
   }
 }
 
-// Whether two layouts have the same watchers, the same pieces, and their reefs in the same places.
+// Whether two layouts have the same watchers and the same pieces, with those that are fixed in the
+// same places.
 pub fn is_same_puzzle(a: Layout, b: Layout) -> Bool {
   a.watchers == b.watchers and a.pieces.size == b.pieces.size and every i, piece in a.pieces {
     b.pieces[i].kind == piece.kind and (not piece.kind.is_fixed or b.pieces[i] == piece)

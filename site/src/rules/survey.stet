@@ -141,8 +141,6 @@ pub fn Survey.new(watchers: [Watcher], stage: Stage) -> Survey {
   Survey { reports, fooled, is_won: fooled == watchers.size }
 }
 
-pub fn Survey.verdicts(self) -> List<Verdict> { @reports.map(it => it.verdict) }
-
 // Most layouts fail at the end of some route, which is far quicker to find than a whole survey.
 pub fn is_won(watchers: [Watcher], stage: Stage) -> Bool {
   claim result == every fish in watchers { is_fooled(fish, stage) }

@@ -19,6 +19,10 @@ pub fn passing(pieces: List<Piece>) -> Layout {
 
 pub const good_slab = Piece(:slab, 540, 400, 90)
 
+pub fn verdicts_of(layout: Layout) -> List<Verdict> {
+  layout.survey().reports.map(it => it.verdict)
+}
+
 // Each stretch, by where it lies down the sea.
 fn stretches_in(seen: Survey) -> List<(Int, Int, Outlook)> {
   seen.reports[0].stretches.map(it => (270 + it.first, 270 + it.last, it.outlook))
