@@ -1,5 +1,5 @@
 import test_tabs { css, wait }
-import ./player { before_her, begin_drag, drag, fooled, open_game, roster, slab }
+import ./player { alarmed, before_her, begin_drag, drag, fooled, open_game, roster, slab }
 
 with test_tabs
 
@@ -8,6 +8,18 @@ test "the page opens on the first scene" {
   expect tab.texts(css("h2")) == ["First Light"]
   expect tab.texts(css(".roster li")) == ["Pip sees her teeth!"]
   expect tab.texts(css(".tally")) == ["0 of 1 fooled"]
+}
+
+test "the first win goes as README.md shows it" {
+  tab = open_game()
+  expect tab.texts(css("h2")) == ["First Light"] and roster(tab) == alarmed
+  tab.click("Hint")
+  tab.click("Next hint")
+  begin_drag(tab, slab, before_her)
+  expect roster(tab) == fooled
+  tab.pointer_up()
+  wait(5s)
+  expect tab.is_visible("Dinner is served")
 }
 
 test "a win leads to the next scene, and is remembered once however often it's repeated" {
